@@ -1,0 +1,110 @@
+// Where all the grease is, in drops. Other modules can only move it by `brush`, `tread` and `wipe`,
+// so whatever they do, it moves by touch and its total stays the same.
+import ./neighbor { Neighbor }
+import ./square { level_count, tile_at, tile_count }
+
+// A shirt or a tile soaks up this many drops. From then on it's greasy, and smears what touches it.
+pub const greasy_from = 400
+
+// What a clean shirt takes off the pole in one hug, and what a greasy one does.
+pub const armful = 60_000
+pub const dab = 200
+
+pub type Grease {
+  pub readonly on_pole: List<Size>,
+  pub readonly on_people: List<Size>,
+  pub readonly on_ground: List<Size>,
+  pub readonly total: Size,
+} where on_pole.size == level_count and on_ground.size == tile_count
+  claim @on_pole.sum() + @on_people.sum() + @on_ground.sum() == @total
+
+// At first all of it is on the pole.
+pub fn Grease.new(coat: List<Size>, people: Size) -> Grease {
+  require coat.size == level_count
+  claim result.on_pole == coat and result.total == coat.sum()
+  claim result.on_people.size == people and result.on_people.all(drops => drops == 0)
+
+  Grease {
+    on_pole: coat,
+    on_people: List.filled(people, 0),
+    on_ground: List.filled(tile_count, 0),
+    total: coat.sum(),
+  }
+}
+
+pub fn Grease.is_greasy(self, who: Size) -> Bool { @on_people[who] >= greasy_from }
+
+// The lowest level that still has grease on it, or none once the pole is clean.
+pub fn Grease.lowest_on_pole(self) -> Size? { @on_pole.find_where(drops => drops > 0) }
+
+// How many drops pass to one thing from another, which is negative if they go the other way.
+fn smear(to: Size, from: Size, share: Int) -> Int {
+  require share >= 2
+
+  if max(to, from) < greasy_from { 0 } else { (from - to) / share }
+}
+
+// If two people touch, the greasier one smears the other.
+pub fn Grease.brush(edit self, people: [Neighbor], one: Size, other: Size) {
+  spec before = old @on_people
+  claim identical(self, Grease { ..old self, on_people: @on_people })
+  claim @on_people.size == before.size
+  claim every who in 0..before.size { who == one or who == other or @on_people[who] == before[who] }
+  claim if not people[one].touches(people[other]) { @on_people == before }
+  claim if people[one].touches(people[other]) and max(before[one], before[other]) >= greasy_from {
+    @on_people[one] > 0 and @on_people[other] > 0
+  }
+
+  if not people[one].touches(people[other]) { return }
+  drops = smear(@on_people[one], @on_people[other], 6)
+  @on_people[one] += drops
+  @on_people[other] -= drops
+}
+
+// Someone who's on the ground leaves grease on the tile under them, or picks some up from it.
+pub fn Grease.tread(edit self, people: [Neighbor], who: Size) {
+  spec before = old self
+  claim @total == before.total and @on_pole == before.on_pole
+  claim @on_people.size == before.on_people.size
+  claim every other in 0..@on_people.size {
+    other == who or @on_people[other] == before.on_people[other]
+  }
+
+  claim every other in 0..tile_count {
+    other == tile_at(people[who].at) or @on_ground[other] == before.on_ground[other]
+  }
+
+  claim if people[who].height > 0 { identical(self, before) }
+
+  if people[who].height > 0 { return }
+  tile = tile_at(people[who].at)
+  drops = smear(@on_people[who], @on_ground[tile], 120)
+  @on_people[who] += drops
+  @on_ground[tile] -= drops
+}
+
+// Someone who can reach the pole wipes the level that they're at. Returns how much came off.
+pub fn Grease.wipe(edit self, people: [Neighbor], who: Size) -> Size {
+  spec before = old self
+  spec reached = people[who].level_in_reach()
+  claim @total == before.total and @on_ground == before.on_ground
+  claim @on_people.size == before.on_people.size
+  claim every other in 0..@on_people.size {
+    @on_people[other] == before.on_people[other] + (if other == who { result } else { 0 })
+  }
+
+  claim every other in 0..level_count {
+    @on_pole[other] == before.on_pole[other] - (if reached == other { result } else { 0 })
+  }
+
+  claim if reached is some(at) and before.on_pole[at] > 0 { result > 0 } else { result == 0 }
+  claim if reached is some(at) and not before.is_greasy(who) and before.on_pole[at] <= armful {
+    @on_pole[at] == 0
+  }
+
+  level = people[who].level_in_reach() else return 0
+  drops = min(@on_pole[level], if @is_greasy(who) { dab } else { armful })
+  @on_pole[level] -= drops
+  @on_people[who] += drops
+  drops
+}

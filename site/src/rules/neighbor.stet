@@ -1,0 +1,28 @@
+// One neighbor's body, and what it can touch.
+import shading { Vec2 }
+import ./square { Level, level_height }
+
+pub const body_width: F32 = 0.66
+pub const body_height: F32 = 1.9
+pub const arm_length: F32 = 1.3
+
+pub type Stance = standing | climbing | sliding | laughing
+
+// `at` is a place on the ground, and `height` is how far their feet are above it.
+pub data Neighbor {
+  at: Vec2,
+  velocity: Vec2 = Vec2.zero(),
+  height: F32 = 0,
+  stance: Stance = :standing,
+}
+
+pub fn Neighbor.touches(self, other: Neighbor) -> Bool {
+  (@at - other.at).length_squared() < body_width * body_width
+    and (@height - other.height).abs() < body_height
+}
+
+// The level of the pole that they have their arms around, if they're near enough to it.
+pub fn Neighbor.level_in_reach(self) -> Level? {
+  if @at.length_squared() > arm_length * arm_length { return none }
+  (@height / level_height).to_int_clamped(0, square.top_level)
+}

@@ -1,0 +1,57 @@
+// The heap of people around the pole. It's made of ladders that lean on one another, each of them
+// one person taller than the last, so it has to be wide to be tall.
+import ./ladder { Ladder }
+
+pub type Tower { pub readonly ladders: List<Ladder> = [], pub readonly size: Size = 0 }
+  // Only the newest ladder has places to fill.
+  claim every k in 0..@ladders.size - 1 { @ladders[k].climbers.size == k + 1 }
+  claim if @ladders.last() is some(newest) {
+    newest.climbers.size <= @ladders.size
+      and @size == people_in(@ladders.size - 1) + newest.climbers.size
+  } else {
+    @size == 0
+  }
+
+// How many people it takes to build a tower with this many levels.
+pub fn people_in(levels: Size) -> Int { levels * (levels + 1) / 2 }
+
+pub fn Tower.new() -> Tower { Tower {} }
+
+// Gives someone the next free place. They start on the ground.
+pub fn Tower.join(edit self, who: Size) {
+  claim @size == old @size + 1
+
+  count = @ladders.size
+  if count > 0 and @ladders[count - 1].climbers.size < count {
+    @ladders[count - 1].join(who)
+  } else {
+    @ladders.push(Ladder(who))
+  }
+
+  @size += 1
+}
+
+// Everyone who's ready tries for the next level, unless they've reached the ceiling.
+pub fn Tower.climb(edit self, ceiling: Size, is_ready: fn(Size) -> Bool) {
+  for edit ladder in @ladders { climb_ladder(edit ladder, ceiling, is_ready) }
+}
+
+fn climb_ladder(edit ladder: Ladder, ceiling: Size, is_ready: fn(Size) -> Bool) {
+  claim ladder.climbers.size == old ladder.climbers.size
+
+  // The last go first, so that nobody steps on shoulders that arrived in the same instant.
+  for position in reverse 0..ladder.climbers.size {
+    climber = ladder.climbers[position]
+    if climber.level < ceiling and is_ready(climber.who) { ladder.climb(position) }
+  }
+}
+
+// The level of the highest climber.
+pub fn Tower.top(self) -> Size {
+  var top: Size = 0
+  for ladder in @ladders {
+    for climber in ladder.climbers { top = max(top, climber.level) }
+  }
+
+  top
+}

@@ -1,0 +1,113 @@
+// Street plans: what stands in the square, and so where the lanes can go.
+import math { tau }
+import random { Rng }
+import shading { Vec2, direction, vec2 }
+import ./square { tile_at, tile_count }
+
+pub table Layout | title: Str {
+  market         | "Market Square"
+  fountains      | "Fountain Place"
+  palms          | "Palm Circus"
+  banyans        | "Banyan Green"
+}
+
+pub table FixtureKind | radius: F32 {
+  stall               | 3.2
+  fountain            | 8.0
+  palm                | 1.8
+  banyan              | 5.5
+}
+
+// Something that people have to walk around. Its footprint is a circle.
+pub data Fixture { kind: FixtureKind, at: Vec2 }
+
+// The fixtures are sorted from the back of the square to the front. `nearby` has the position in
+// that list of the one that reaches into each tile.
+pub type Plan {
+  pub readonly layout: Layout,
+  pub readonly fixtures: List<Fixture>,
+  nearby: List<u8?>,
+}
+
+// There's always this much room to walk between two fixtures, or between one and a wall.
+const passage: F32 = 2
+
+pub fn Plan.new(seed: u32) -> Plan {
+  var rng = random.new(seed), fixtures = List<Fixture>()
+  layout = Layout.all[(Int(seed) + 3) % Layout.all.size]
+  for fixture in sketch(layout, edit rng) {
+    if fixture.has_room(fixtures) { fixtures.push(fixture) }
+  }
+
+  fixtures.sort_with((a, b) => a.at.y < b.at.y)
+  Plan { layout, fixtures, nearby: map_footprints(fixtures) }
+}
+
+// Proposes fixtures, of which some may not fit.
+fn sketch(layout: Layout, edit rng: Rng) -> List<Fixture> {
+  match layout {
+    :market => stall_rows(edit rng) + scatter(:palm, 8, edit rng)
+    :fountains => ring(:fountain, 5, vec2(62, 42), edit rng) + scatter(:stall, 10, edit rng)
+    :palms => ring(:palm, 16, vec2(50, 40), edit rng) + ring(:stall, 18, vec2(88, 58), edit rng)
+    :banyans => ring(:banyan, 7, vec2(70, 46), edit rng) + scatter(:stall, 10, edit rng)
+  }
+}
+
+// A row of stalls in each quarter of the square.
+fn stall_rows(edit rng: Rng) -> List<Fixture> {
+  var stalls = List<Fixture>()
+  for quarter in [vec2(-1, -1), vec2(1, -1), vec2(-1, 1), vec2(1, 1)] {
+    start = vec2(F32(rng.between(28, 55)), F32(rng.between(16, 44)))
+    for k in 0..rng.between(4, 6) {
+      stalls.push(Fixture { kind: :stall, at: (start + vec2(F32(k) * 8.6, 0)) * quarter })
+    }
+  }
+
+  stalls
+}
+
+fn ring(kind: FixtureKind, count: Size, radii: Vec2, edit rng: Rng) -> List<Fixture> {
+  turn = F32(rng.float())
+  List.filled_by(count, k => Fixture {
+    kind,
+    at: direction((F32(k) + turn) * tau / F32(count)) * radii,
+  })
+}
+
+fn scatter(kind: FixtureKind, count: Size, edit rng: Rng) -> List<Fixture> {
+  List.filled_by(count, _ => Fixture { kind, at: anywhere(edit rng) })
+}
+
+pub fn anywhere(edit rng: Rng) -> Vec2 {
+  (x, y) = rng.float32_pair()
+  (vec2(x, y) * 2 - 1) * square.corner
+}
+
+// How far a place is from the fixture's edge, which is negative inside it.
+pub fn Fixture.distance_to(self, place: Vec2) -> F32 { (place - @at).length() - @kind.radius }
+
+fn Fixture.has_room(self, others: [Fixture]) -> Bool {
+  to_walls = square.corner - @at.abs()
+  @distance_to(Vec2.zero()) > square.clearing_radius + 8
+    and min(to_walls.x, to_walls.y) > @kind.radius + passage
+    and others.all(other => other.distance_to(@at) > @kind.radius + passage)
+}
+
+fn map_footprints(fixtures: [Fixture]) -> List<u8?> {
+  var nearby: List<u8?> = List.filled(tile_count, none)
+  for k, fixture in fixtures {
+    square.each_tile_around(fixture.at, fixture.kind.radius, tile => {
+      if fixture.distance_to(square.center_of(tile)) < 0.75 { nearby[tile] = u8(k) }
+    })
+  }
+
+  nearby
+}
+
+// The nearest place where a person can stand, which is inside the walls and outside the fixtures.
+pub fn Plan.nearest_open(self, place: Vec2) -> Vec2 {
+  inside = place.min(square.corner).max(square.corner * -1)
+  fixture = @fixtures[@nearby[tile_at(inside)] else return inside]
+  if fixture.distance_to(inside) >= 0 { return inside }
+  fixture.at + ((inside - fixture.at).normalize() else vec2(0, 1)) * fixture.kind.radius
+}

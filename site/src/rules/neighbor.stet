@@ -8,12 +8,14 @@ pub const arm_length: F32 = 1.3
 
 pub type Stance = standing | climbing | sliding | laughing
 
-// `at` is a place on the ground, and `height` is how far their feet are above it.
+// `at` is a place on the ground, and `height` is how far their feet are above it. Someone who's
+// keen heads for the pole without being told.
 pub data Neighbor {
   at: Vec2,
   velocity: Vec2 = Vec2.zero(),
   height: F32 = 0,
   stance: Stance = :standing,
+  is_keen: Bool = false,
 }
 
 pub fn Neighbor.touches(self, other: Neighbor) -> Bool {
@@ -26,3 +28,5 @@ pub fn Neighbor.level_in_reach(self) -> Level? {
   if @at.length_squared() > arm_length * arm_length { return none }
   (@height / level_height).to_int_clamped(0, square.top_level)
 }
+
+pub fn Neighbor.can_be_pushed(self) -> Bool { @height == 0 and @stance != :climbing }

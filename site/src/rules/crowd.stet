@@ -1,0 +1,105 @@
+// How people on their feet get around: where they want to go, and who they bump into on the way.
+import random
+import shading { Vec2, noise, smoothstep, vec2 }
+import ./drift { Drift }
+import ./grease { Grease }
+import ./lanes { Lanes }
+import ./nearby { Nearby }
+import ./neighbor { Neighbor }
+import ./plan { Plan }
+import ./square { clearing_radius, neighbor_count, tick_seconds, tile_count }
+
+const running_speed: F32 = 9
+const elbow_room: F32 = 0.95
+
+// How far a greasy person can spot a way out from.
+const exit_sight: F32 = 36
+
+// Everybody arrives, and takes one of the best tiles to watch from.
+pub fn gather(plan: Plan, seed: u32) -> List<Neighbor> {
+  var rng = random.new(seed)
+  patches = vec2(F32(rng.below(100)), F32(rng.below(100)))
+  spots = List.filled_by(tile_count, tile => {
+    (x, y) = rng.float32_pair()
+    at = square.center_of(tile) + (vec2(x, y) - 0.5) * 0.7
+    (at, appeal(plan, at) + noise(at * 0.06 + patches) * 0.7 + F32(rng.float()))
+  })
+
+  var ranking = List.filled_by(tile_count, tile => tile)
+  ranking.sort_by_int(tile => (spots[tile].1 * -10_000).to_int_clamped())
+
+  // People who stand together are kept together in the list, which makes them quicker to compare.
+  ranking[..neighbor_count].sorted().map(tile => Neighbor { at: spots[tile].0 })
+}
+
+fn appeal(plan: Plan, at: Vec2) -> F32 {
+  if at.length() < clearing_radius or plan.nearest_open(at) != at { return -9 }
+  toward_walls = at / square.corner
+  smoothstep(1.15, 0.75, (toward_walls * toward_walls).length())
+}
+
+// Everyone who's standing takes a step.
+pub fn walk(edit people: [Neighbor], grease: Grease, lanes: Lanes, drift: Drift) {
+  exits = lanes.exits()
+  for who, edit person in people {
+    if person.stance != :standing { continue }
+    wanted = match choose_way(edit person, grease.is_greasy(who), lanes, exits) {
+      some(way) => way * pace(who)
+      none => drift.velocity_at(person.at)
+    }
+
+    person.velocity = person.velocity.mix(wanted, 0.16)
+    person.at += person.velocity * tick_seconds
+  }
+}
+
+fn pace(who: Size) -> F32 { running_speed * (0.85 + F32(who % 16) * 0.02) }
+
+// The way that someone is running, or none if they're only milling around. A lane that brings them
+// near the pole makes them keen to climb, and they stay keen until another one leads them away.
+fn choose_way(edit person: Neighbor, is_greasy: Bool, lanes: Lanes, exits: [Vec2]) -> Vec2? {
+  if lanes.flow_at(person.at) is some(flow) {
+    distance = person.at.length()
+    if flow.dot(person.at) < 0 {
+      if distance < clearing_radius + 8 { person.is_keen = true }
+    } else if is_greasy or distance > clearing_radius {
+      person.is_keen = false
+    }
+
+    if not person.is_keen or distance > clearing_radius { return flow }
+  }
+
+  if not person.is_keen { return none }
+  goal = if is_greasy { exit_in_sight(person.at, exits) } else { none }
+  ((goal else Vec2.zero()) - person.at).normalize_or_zero()
+}
+
+fn exit_in_sight(from: Vec2, exits: [Vec2]) -> Vec2? {
+  var nearest: Vec2? = none, least = exit_sight * exit_sight
+  for exit in exits {
+    if (exit - from).length_squared() < least {
+      (nearest, least) = (exit, (exit - from).length_squared())
+    }
+  }
+
+  nearest
+}
+
+// People elbow each other apart and out of the fixtures, and smear whatever they touch.
+pub fn jostle(edit people: [Neighbor], edit grease: Grease, plan: Plan) {
+  Nearby(people).each_pair((one, other) => {
+    gap = people[one].at - people[other].at
+    if gap.length_squared() >= elbow_room * elbow_room { return }
+    grease.brush(people, one, other)
+    if people[one].can_be_pushed() and people[other].can_be_pushed() {
+      push = (gap.normalize() else vec2(1, 0)) * ((elbow_room - gap.length()) * 0.25)
+      people[one].at += push
+      people[other].at -= push
+    }
+  })
+
+  for who in 0..people.size {
+    people[who].at = plan.nearest_open(people[who].at)
+    grease.tread(people, who)
+  }
+}

@@ -1,0 +1,69 @@
+// Walks some people along some lanes. The first of them is greasy if `is_first_greasy`.
+fn after_walking(
+  take people: List<Neighbor>,
+  strokes: [(Vec2, Vec2)],
+  seconds: Int,
+  is_first_greasy: Bool = false,
+) -> (List<Neighbor>, Grease) {
+  var grease = Grease(List.filled(square.level_count, 30_000), people.size), lanes = Lanes()
+  if is_first_greasy { _ = grease.wipe([Neighbor { at: vec2(1, 0) }], 0) }
+  for (from, to) in strokes {
+    lanes.sweep_to(from)
+    lanes.sweep_to(to)
+    lanes.end_sweep()
+  }
+
+  lanes.step()
+  (plan, drift) = (Plan(1), Drift(people))
+  for _ in 0..seconds * square.ticks_per_second {
+    walk(edit people, grease, lanes, drift)
+    jostle(edit people, edit grease, plan)
+  }
+
+  (people, grease)
+}
+
+test "twenty thousand gather, clear of the pole and the fixtures" {
+  seed = u32(each(1..5))
+  plan = Plan(seed)
+  people = gather(plan, seed)
+  expect people.size == 20_000
+  expect people.all(
+    person => person.at.length() >= 17 and plan.nearest_open(person.at) == person.at
+  )
+}
+
+test "a lane that stops short still gets people to the pole, and leaves the others alone" {
+  people = [Neighbor { at: vec2(-40, 3) }, Neighbor { at: vec2(-40, 10) }]
+  (walked, _) = after_walking(people, [(vec2(-50, 0), vec2(-22, 0))], 7)
+  expect walked[0].at.length() < 2
+  expect walked[1].at == vec2(-40, 10)
+}
+
+test "a greasy failure goes back for another try, unless there's a way out" {
+  failure = Neighbor { at: vec2(12, 12), is_keen: true }
+  (unled, _) = after_walking([failure], [], 7, is_first_greasy: true)
+  expect unled[0].at.length() < 2
+  (led, _) = after_walking([failure], [(vec2(10, 0), vec2(60, 0))], 7, is_first_greasy: true)
+  expect led[0].at.x > 45 and not led[0].is_keen
+}
+
+test "a greasy runner smears those in the way, and nobody else" {
+  runner = Neighbor { at: vec2(-20, 0), is_keen: true }
+  people = [runner, Neighbor { at: vec2(-15, 0.1) }, Neighbor { at: vec2(-15, 2) }]
+  (_, grease) = after_walking(people, [], 2, is_first_greasy: true)
+  expect grease.is_greasy(1) and grease.on_people[2] == 0
+}
+
+test "two people on the same spot step apart" {
+  (walked, _) = after_walking([Neighbor { at: vec2(20, 0) }, Neighbor { at: vec2(20, 0) }], [], 1)
+  expect (walked[0].at - walked[1].at).length() > 0.9
+}
+
+test "onlookers drift into a gap in the crowd, and out of the clearing" {
+  people = gather(Plan(1), 1)
+  var drift = Drift(people)
+  drift.update(people.filter(person => not (40 < person.at.x < 60)), 0)
+  expect drift.velocity_at(vec2(38, 0)).x > 1 and drift.velocity_at(vec2(62, 0)).x < -1
+  expect drift.velocity_at(vec2(0, 9)).y > 2
+}

@@ -15,6 +15,7 @@ pub data Neighbor {
   velocity: Vec2 = Vec2.zero(),
   height: F32 = 0,
   stance: Stance = :standing,
+  seconds_in_stance: F32 = 0,
   is_keen: Bool = false,
 }
 
@@ -30,3 +31,7 @@ pub fn Neighbor.level_in_reach(self) -> Level? {
 }
 
 pub fn Neighbor.can_be_pushed(self) -> Bool { @height == 0 and @stance != :climbing }
+
+pub fn Neighbor.take_stance(edit self, stance: Stance) {
+  (@stance, @seconds_in_stance) = (stance, 0)
+}

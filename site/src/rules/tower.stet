@@ -1,6 +1,6 @@
 // The heap of people around the pole. It's made of ladders that lean on one another, each of them
 // one person taller than the last, so it has to be wide to be tall.
-import ./ladder { Ladder }
+import ./ladder { Climber, Ladder }
 
 pub type Tower { pub readonly ladders: List<Ladder> = [], pub readonly size: Size = 0 }
   // Only the newest ladder has places to fill.
@@ -31,18 +31,21 @@ pub fn Tower.join(edit self, who: Size) {
   @size += 1
 }
 
-// Everyone who's ready tries for the next level, unless they've reached the ceiling.
-pub fn Tower.climb(edit self, ceiling: Size, is_ready: fn(Size) -> Bool) {
+// Everyone below the ceiling tries for the next level. `is_ready` is asked about each climber, and
+// the one whose shoulders they'd step on.
+pub fn Tower.climb(edit self, ceiling: Size, is_ready: fn(Climber, Climber) -> Bool) {
   for edit ladder in @ladders { climb_ladder(edit ladder, ceiling, is_ready) }
 }
 
-fn climb_ladder(edit ladder: Ladder, ceiling: Size, is_ready: fn(Size) -> Bool) {
+fn climb_ladder(edit ladder: Ladder, ceiling: Size, is_ready: fn(Climber, Climber) -> Bool) {
   claim ladder.climbers.size == old ladder.climbers.size
 
   // The last go first, so that nobody steps on shoulders that arrived in the same instant.
   for position in reverse 0..ladder.climbers.size {
     climber = ladder.climbers[position]
-    if climber.level < ceiling and is_ready(climber.who) { ladder.climb(position) }
+    if climber.level < ceiling and is_ready(climber, ladder.climbers[climber.level]) {
+      ladder.climb(position)
+    }
   }
 }
 

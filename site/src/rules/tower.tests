@@ -8,7 +8,7 @@ fn tower_of(people: Int) -> Tower {
 
 fn settled_top(people: Int, ceiling: Size = 99) -> Size {
   var tower = tower_of(people)
-  for _ in 0..60 { tower.climb(ceiling, _ => true) }
+  for _ in 0..60 { tower.climb(ceiling, (_, _) => true) }
   tower.top()
 }
 
@@ -26,6 +26,6 @@ test "people_in is just enough people to reach a level" (level: Level) {
 test "nobody gets past a climber who stays on the ground" {
   // The third ladder is made of neighbors 3, 4 and 5.
   var tower = tower_of(6)
-  for _ in 0..10 { tower.climb(99, who => who != 4) }
+  for _ in 0..10 { tower.climb(99, (climber, _) => climber.who != 4) }
   expect tower.ladders[2].climbers.map(climber => climber.level) == [0, 0, 1]
 }

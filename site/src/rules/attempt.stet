@@ -1,0 +1,135 @@
+// One try at the pole, from the first person to reach it until the tower falls or gets to the top.
+// The Tower decides who's at what level, and this moves their bodies to match.
+import math { pi }
+import shading { Vec2, direction, mix, sin, vec2 }
+import ./grease { Grease, greasy_from }
+import ./ladder { Climber }
+import ./neighbor { Neighbor }
+import ./square { level_height, tick_seconds, top_level }
+import ./tower { Tower, people_in }
+
+// A tower slides if it has touched fresh grease, and flops if its own footing gives way first.
+pub type Outcome = slide | flop | summit
+
+// These are in meters for each tick.
+const climbing_step: F32 = 0.375
+const sideways_step: F32 = 0.45
+
+// Each ladder stands this far around from the last, so that any number of them are evenly spread.
+const golden_angle: F32 = 2.39996
+
+// Even a tower with perfect footing slides once it has wiped this many levels.
+const most_levels_wiped = 4
+
+// A tower made of nobody but greasy people falls when it's this tall.
+const greasy_tower_levels: F32 = 11
+
+// The tower falls when `strain` from its footing and `slip` from the pole add up to 1. `girth` is
+// the number of levels that its base is spread for, and `shove` is the way that people were running
+// when they joined.
+pub type Attempt {
+  pub readonly tower: Tower = Tower(),
+  pub readonly strain: F32 = 0,
+  pub readonly shove: Vec2 = Vec2.zero(),
+  slip: F32 = 0,
+  girth: F32 = 0,
+  seconds: F32 = 0,
+}
+
+pub fn Attempt.new() -> Attempt { Attempt {} }
+
+pub fn Attempt.wobble(self) -> F32 { min(@strain + @slip, 1) }
+
+pub fn Attempt.step(edit self, edit people: [Neighbor], edit grease: Grease) -> Outcome? {
+  // Nobody gets past a level until it's been wiped clean.
+  ceiling = grease.lowest_on_pole() else top_level
+  @seconds += tick_seconds
+  @girth = mix(@girth, F32(min(@tower.ladders.size, ceiling)), 0.1)
+  @admit(edit people, people_in(ceiling + most_levels_wiped))
+  @tower.climb(ceiling, (climber, holder) => has_a_grip(people, climber, holder))
+  @move_bodies(edit people)
+  @wipe(people, edit grease, ceiling)
+  @strain = @greasiness(grease) * F32(@tower.top()) / greasy_tower_levels
+
+  if @summiteer(people) is not none { return :summit }
+  if @wobble() < 1 { return none }
+  if @slip > 0 { :slide } else { :flop }
+}
+
+fn Attempt.admit(edit self, edit people: [Neighbor], places: Int) {
+  edge = heap_radius(@girth) + 1.5
+  for who, edit person in people {
+    if @tower.size >= places { return }
+    if person.is_keen and person.stance == :standing and person.at.length() < edge {
+      person.take_stance(:climbing)
+      @shove -= person.at.normalize_or_zero()
+      @tower.join(who)
+    }
+  }
+}
+
+fn height_of(climber: Climber) -> F32 { F32(climber.level) * level_height }
+
+fn has_a_grip(people: [Neighbor], climber: Climber, holder: Climber) -> Bool {
+  people[climber.who].height == height_of(climber)
+    and people[holder.who].height == height_of(holder)
+    and people[climber.who].touches(people[holder.who])
+}
+
+// The heap flares out like a trumpet, and this is its radius some levels below its tip.
+fn heap_radius(depth: F32) -> F32 { 0.3 + depth * 0.13 + depth * depth * 0.0014 }
+
+fn Attempt.move_bodies(self, edit people: [Neighbor]) {
+  for k, ladder in @tower.ladders {
+    bearing = direction(F32(k) * golden_angle)
+    for position, climber in ladder.climbers {
+      // Those who are still on their way go up the outside.
+      overhang: F32 = if climber.level < position { 0.35 } else { 0 }
+      radius = heap_radius(max(@girth - F32(climber.level), 0)) + overhang
+      edit person = people[climber.who]
+      gap = bearing * radius + @sway(climber.level) - person.at
+      step = gap / max(gap.length() / sideways_step, 1)
+      person.at += step
+      person.velocity = step / tick_seconds
+      person.height = min(person.height + climbing_step, height_of(climber))
+    }
+  }
+}
+
+// The tower is held at its foot and its tip, and snakes about in between.
+fn Attempt.sway(self, level: Size) -> Vec2 {
+  belly = sin(min(F32(level) / (@girth + 1), 1) * pi) * @girth * 0.055
+  vec2(sin(@seconds * 6 - F32(level) * 0.2) * belly * (0.06 + @wobble() * @wobble()), 0)
+}
+
+// Each level that's wiped shakes the tower, and from the first touch it can only hold on so long.
+fn Attempt.wipe(edit self, people: [Neighbor], edit grease: Grease, ceiling: Size) {
+  var drops = 0
+  for ladder in @tower.ladders {
+    for climber in ladder.climbers {
+      if climber.level == ceiling { drops += grease.wipe(people, climber.who) }
+    }
+  }
+
+  if drops > 0 or @slip > 0 { @slip += 0.14 * tick_seconds }
+  if drops > 0 and grease.on_pole[ceiling] == 0 { @slip += 1 / F32(most_levels_wiped) }
+}
+
+// This is 0 if the whole tower is spotless, and 1 if everybody in it is greasy.
+fn Attempt.greasiness(self, grease: Grease) -> F32 {
+  soaked = @tower.ladders.sum(
+    ladder => ladder.climbers.sum(climber => min(grease.on_people[climber.who], greasy_from))
+  )
+  F32(soaked) / F32(max(@tower.size, 1) * greasy_from)
+}
+
+// Somebody who has got all the way up to the prizes.
+pub fn Attempt.summiteer(self, people: [Neighbor]) -> Size? {
+  for ladder in @tower.ladders {
+    for climber in ladder.climbers {
+      if people[climber.who].height >= F32(top_level) * level_height { return climber.who }
+    }
+  }
+
+  none
+}

@@ -8,6 +8,7 @@ import ./nearby { Nearby }
 import ./neighbor { Neighbor }
 import ./plan { Plan }
 import ./square { clearing_radius, neighbor_count, tick_seconds, tile_count }
+import ./tumble
 
 const running_speed: F32 = 9
 const elbow_room: F32 = 0.95
@@ -95,6 +96,8 @@ pub fn jostle(edit people: [Neighbor], edit grease: Grease, plan: Plan) {
       push = (gap.normalize() else vec2(1, 0)) * ((elbow_room - gap.length()) * 0.25)
       people[one].at += push
       people[other].at -= push
+      tumble.bowl_over(edit people, one, other)
+      tumble.bowl_over(edit people, other, one)
     }
   })
 

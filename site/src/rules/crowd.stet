@@ -13,7 +13,7 @@ import ./tumble
 const running_speed: F32 = 9
 const elbow_room: F32 = 0.95
 
-// How far a greasy person can spot a way out from.
+// How far a stained person can spot a way out from.
 const exit_sight: F32 = 36
 
 // Everybody arrives, and takes one of the best tiles to watch from.
@@ -44,7 +44,7 @@ pub fn walk(edit people: [Neighbor], grease: Grease, lanes: Lanes, drift: Drift)
   exits = lanes.exits()
   for who, edit person in people {
     if person.stance != :standing { continue }
-    wanted = match choose_way(edit person, grease.is_greasy(who), lanes, exits) {
+    wanted = match choose_way(edit person, grease.is_stained(who), lanes, exits) {
       some(way) => way * pace(who)
       none => drift.velocity_at(person.at)
     }
@@ -58,12 +58,12 @@ fn pace(who: Size) -> F32 { running_speed * (0.85 + F32(who % 16) * 0.02) }
 
 // The way that someone is running, or none if they're only milling around. A lane that brings them
 // near the pole makes them keen to climb, and they stay keen until another one leads them away.
-fn choose_way(edit person: Neighbor, is_greasy: Bool, lanes: Lanes, exits: [Vec2]) -> Vec2? {
+fn choose_way(edit person: Neighbor, is_stained: Bool, lanes: Lanes, exits: [Vec2]) -> Vec2? {
   if lanes.flow_at(person.at) is some(flow) {
     distance = person.at.length()
     if flow.dot(person.at) < 0 {
       if distance < clearing_radius + 8 { person.is_keen = true }
-    } else if is_greasy or distance > clearing_radius {
+    } else if is_stained or distance > clearing_radius {
       person.is_keen = false
     }
 
@@ -71,7 +71,7 @@ fn choose_way(edit person: Neighbor, is_greasy: Bool, lanes: Lanes, exits: [Vec2
   }
 
   if not person.is_keen { return none }
-  goal = if is_greasy { exit_in_sight(person.at, exits) } else { none }
+  goal = if is_stained { exit_in_sight(person.at, exits) } else { none }
   ((goal else Vec2.zero()) - person.at).normalize_or_zero()
 }
 

@@ -6,6 +6,10 @@ import ./square { level_count, tile_at, tile_count }
 // A shirt or a tile soaks up this many drops. From then on it's greasy, and smears what touches it.
 pub const greasy_from = 400
 
+// A shirt shows its stains long before that, and only drips on the ground long after.
+pub const stained_from = 120
+const dripping_from = 2000
+
 // What a clean shirt takes off the pole in one hug, and what a greasy one does.
 pub const armful = 60_000
 pub const dab = 200
@@ -34,15 +38,10 @@ pub fn Grease.new(coat: List<Size>, people: Size) -> Grease {
 
 pub fn Grease.is_greasy(self, who: Size) -> Bool { @on_people[who] >= greasy_from }
 
+pub fn Grease.is_stained(self, who: Size) -> Bool { @on_people[who] >= stained_from }
+
 // The lowest level that still has grease on it, or none once the pole is clean.
 pub fn Grease.lowest_on_pole(self) -> Size? { @on_pole.find_where(drops => drops > 0) }
-
-// How many drops pass to one thing from another, which is negative if they go the other way.
-fn smear(to: Size, from: Size, share: Int) -> Int {
-  require share >= 2
-
-  if max(to, from) < greasy_from { 0 } else { (from - to) / share }
-}
 
 // If two people touch, the greasier one smears the other.
 pub fn Grease.brush(edit self, people: [Neighbor], one: Size, other: Size) {
@@ -56,7 +55,8 @@ pub fn Grease.brush(edit self, people: [Neighbor], one: Size, other: Size) {
   }
 
   if not people[one].touches(people[other]) { return }
-  drops = smear(@on_people[one], @on_people[other], 6)
+  if not @is_greasy(one) and not @is_greasy(other) { return }
+  drops = (@on_people[other] - @on_people[one]) / 6
   @on_people[one] += drops
   @on_people[other] -= drops
 }
@@ -78,7 +78,14 @@ pub fn Grease.tread(edit self, people: [Neighbor], who: Size) {
 
   if people[who].height > 0 { return }
   tile = tile_at(people[who].at)
-  drops = smear(@on_people[who], @on_ground[tile], 120)
+  drops = (@on_ground[tile] - @on_people[who]) / 120
+  can_pass = if drops > 0 {
+    @on_ground[tile] >= greasy_from
+  } else {
+    @on_people[who] >= dripping_from
+  }
+
+  if not can_pass { return }
   @on_people[who] += drops
   @on_ground[tile] -= drops
 }

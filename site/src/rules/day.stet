@@ -1,0 +1,81 @@
+// One afternoon in one square, from a freshly greased pole until the prizes or the sunset.
+import ./attempt { Attempt }
+import ./crowd
+import ./drift { Drift }
+import ./grease { Grease }
+import ./lanes { Lanes }
+import ./neighbor { Neighbor }
+import ./plan { Plan }
+import ./square { tick_seconds, ticks_per_second }
+import ./supply
+import ./tumble { Style }
+
+pub const sunset_tick = 6 * 60 * ticks_per_second
+
+// After a fall, nobody starts a new tower until the old one has finished landing.
+const landing_ticks = 4 * ticks_per_second
+
+const slide_styles: [Style; 5] = [:fan, :banana, :fan, :noodle, :corkscrew]
+
+pub type Phase = playing | won | lost
+pub data Fall { style: Style, size: Size, tick: Int }
+
+// `ended_at` is the tick at which the day was won or lost.
+pub type Day {
+  pub readonly seed: u32,
+  pub readonly plan: Plan,
+  pub readonly people: List<Neighbor>,
+  pub readonly grease: Grease,
+  pub lanes: Lanes = Lanes(),
+  pub readonly attempt: Attempt = Attempt(),
+  pub readonly falls: List<Fall> = [],
+  pub readonly phase: Phase = :playing,
+  pub readonly tick: Int = 0,
+  pub readonly ended_at: Int? = none,
+  drift: Drift,
+}
+
+pub fn Day.new(seed: u32) -> Day {
+  plan = Plan(seed)
+  people = crowd.gather(plan, seed)
+  Day { seed, plan, drift: Drift(people), people, grease: supply.grease_the_pole(seed) }
+}
+
+pub fn Day.step(edit self) {
+  @tick += 1
+  @lanes.step()
+  if @tick % 10 == 1 { @drift.update(@people, F32(@tick) * tick_seconds) }
+  crowd.walk(edit @people, @grease, @lanes, @drift)
+  tumble.step(edit @people)
+  if @phase == :playing { @climb() }
+  crowd.jostle(edit @people, edit @grease, @plan)
+  if @phase == :playing and @tick >= sunset_tick {
+    @end(:lost)
+    @let_go(:pancake)
+  }
+}
+
+fn Day.climb(edit self) {
+  if @falls.last() is some(fall) and @tick < fall.tick + landing_ticks { return }
+  match @attempt.step(edit @people, edit @grease) else return {
+    :slide => @fall(slide_styles[@falls.size % slide_styles.size])
+    :flop => @fall(:pancake)
+    :summit => @end(:won)
+  }
+}
+
+fn Day.fall(edit self, style: Style) {
+  @falls.push(Fall { style, size: @attempt.tower.size, tick: @tick })
+  @let_go(style)
+}
+
+fn Day.let_go(edit self, style: Style) {
+  tumble.collapse(edit @people, style, @attempt.shove)
+  @attempt = Attempt()
+}
+
+fn Day.end(edit self, phase: Phase) {
+  (@phase, @ended_at) = (phase, @tick)
+  for edit person in @people { person.is_keen = false }
+  @lanes.clear()
+}

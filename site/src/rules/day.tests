@@ -1,0 +1,49 @@
+import shading { vec2 }
+
+// Somebody's feet are on or above somebody else who's near enough to hold them.
+fn is_held_up(people: [Neighbor], who: Size) -> Bool {
+  people.any(
+    other => 0 < people[who].height - other.height < 2
+      and (people[who].at - other.at).length() < 1.3
+  )
+}
+
+test "one sweep builds a tower on real shoulders, whose slide takes grease off the pole" {
+  set_time_limit(120s)
+  var day = Day(1), rises = 0
+  morning = copy day.grease
+  day.lanes.sweep_to(vec2(-70, 0))
+  day.lanes.sweep_to(vec2(-5, 0))
+  for _ in 0..12 * ticks_per_second {
+    before = copy day.people
+    day.step()
+    for who, person in day.people {
+      if person.height > before[who].height {
+        expect is_held_up(day.people, who)
+        rises += 1
+      }
+    }
+  }
+
+  expect rises > 1000
+  expect day.falls.map(fall => fall.style) == [:fan]
+  grease = day.grease
+  expect grease.on_pole[supply.bare_levels] == 0 and grease.on_ground.sum() > 0
+  expect grease.on_people.count(drops => drops >= 400) > 50
+  expect grease.on_pole.sum() + grease.on_people.sum() + grease.on_ground.sum()
+    == morning.on_pole.sum()
+  for who, person in day.people {
+    if person.at.length() > 50 { expect grease.on_people[who] == 0 }
+  }
+}
+
+test "at sunset the day is lost, and the tower comes down" {
+  set_time_limit(120s)
+  var day = Day { ..Day(1), tick: sunset_tick - 4 * ticks_per_second }
+  day.lanes.sweep_to(vec2(-70, 0))
+  day.lanes.sweep_to(vec2(-5, 0))
+  while day.tick < sunset_tick - 1 { day.step() }
+  expect day.phase == :playing and day.people.any(person => person.height > 0)
+  for _ in 0..3 * ticks_per_second { day.step() }
+  expect day.phase == :lost and day.people.all(person => person.height == 0)
+}

@@ -2,7 +2,7 @@
 // The Tower decides who's at what level, and this moves their bodies to match.
 import math { pi }
 import shading { Vec2, direction, mix, sin, vec2 }
-import ./grease { Grease, greasy_from }
+import ./grease { Grease, soaked_from }
 import ./ladder { Climber }
 import ./neighbor { Neighbor }
 import ./square { level_height, tick_seconds, top_level }
@@ -21,7 +21,7 @@ const golden_angle: F32 = 2.39996
 // Even a tower with perfect footing slides once it has wiped this many levels.
 const most_levels_wiped = 4
 
-// A tower made of nobody but greasy people falls when it's this tall.
+// A tower made of nobody but soaked people falls when it's this tall.
 const greasy_tower_levels: F32 = 11
 
 // The tower falls when `strain` from its footing and `slip` from the pole add up to 1. `girth` is
@@ -115,12 +115,12 @@ fn Attempt.wipe(edit self, people: [Neighbor], edit grease: Grease, ceiling: Siz
   if drops > 0 and grease.on_pole[ceiling] == 0 { @slip += 1 / F32(most_levels_wiped) }
 }
 
-// This is 0 if the whole tower is spotless, and 1 if everybody in it is greasy.
+// This is 0 if the whole tower is spotless, and 1 if everybody in it is soaked.
 fn Attempt.greasiness(self, grease: Grease) -> F32 {
   soaked = @tower.ladders.sum(
-    ladder => ladder.climbers.sum(climber => min(grease.on_people[climber.who], greasy_from))
+    ladder => ladder.climbers.sum(climber => min(grease.on_people[climber.who], soaked_from))
   )
-  F32(soaked) / F32(max(@tower.size, 1) * greasy_from)
+  F32(soaked) / F32(max(@tower.size, 1) * soaked_from)
 }
 
 // Somebody who has got all the way up to the prizes.

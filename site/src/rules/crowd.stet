@@ -12,8 +12,9 @@ import ./tumble
 
 const running_speed: F32 = 9
 const elbow_room: F32 = 0.95
+const jam_squeeze: F32 = 1.1
 
-// How far a stained person can spot a way out from.
+// How far a greasy person can spot a way out from.
 const exit_sight: F32 = 36
 
 // Everybody arrives, and takes one of the best tiles to watch from.
@@ -44,8 +45,8 @@ pub fn walk(edit people: [Neighbor], grease: Grease, lanes: Lanes, drift: Drift)
   exits = lanes.exits()
   for who, edit person in people {
     if person.stance != :standing { continue }
-    wanted = match choose_way(edit person, grease.is_stained(who), lanes, exits) {
-      some(way) => way * pace(who)
+    wanted = match choose_way(edit person, grease.is_greasy(who), lanes, exits) {
+      some(way) => way * (pace(who) * headway(person, way))
       none => drift.velocity_at(person.at)
     }
 
@@ -56,14 +57,19 @@ pub fn walk(edit people: [Neighbor], grease: Grease, lanes: Lanes, drift: Drift)
 
 fn pace(who: Size) -> F32 { running_speed * (0.85 + F32(who % 16) * 0.02) }
 
+// People who are going in slow to a stop in a crush, and so form a queue. Those going out push on.
+fn headway(person: Neighbor, way: Vec2) -> F32 {
+  max(1 - person.squeeze / jam_squeeze, if way.dot(person.at) < 0 { 0 } else { 0.45 })
+}
+
 // The way that someone is running, or none if they're only milling around. A lane that brings them
 // near the pole makes them keen to climb, and they stay keen until another one leads them away.
-fn choose_way(edit person: Neighbor, is_stained: Bool, lanes: Lanes, exits: [Vec2]) -> Vec2? {
+fn choose_way(edit person: Neighbor, is_greasy: Bool, lanes: Lanes, exits: [Vec2]) -> Vec2? {
   if lanes.flow_at(person.at) is some(flow) {
     distance = person.at.length()
     if flow.dot(person.at) < 0 {
       if distance < clearing_radius + 8 { person.is_keen = true }
-    } else if is_stained or distance > clearing_radius {
+    } else if is_greasy or distance > clearing_radius {
       person.is_keen = false
     }
 
@@ -71,7 +77,7 @@ fn choose_way(edit person: Neighbor, is_stained: Bool, lanes: Lanes, exits: [Vec
   }
 
   if not person.is_keen { return none }
-  goal = if is_stained { exit_in_sight(person.at, exits) } else { none }
+  goal = if is_greasy { exit_in_sight(person.at, exits) } else { none }
   ((goal else Vec2.zero()) - person.at).normalize_or_zero()
 }
 
@@ -88,16 +94,12 @@ fn exit_in_sight(from: Vec2, exits: [Vec2]) -> Vec2? {
 
 // People elbow each other apart and out of the fixtures, and smear whatever they touch.
 pub fn jostle(edit people: [Neighbor], edit grease: Grease, plan: Plan) {
+  for edit person in people { person.squeeze = 0 }
   Nearby(people).each_pair((one, other) => {
-    gap = people[one].at - people[other].at
-    if gap.length_squared() >= elbow_room * elbow_room { return }
+    if (people[one].at - people[other].at).length_squared() >= elbow_room * elbow_room { return }
     grease.brush(people, one, other)
     if people[one].can_be_pushed() and people[other].can_be_pushed() {
-      push = (gap.normalize() else vec2(1, 0)) * ((elbow_room - gap.length()) * 0.25)
-      people[one].at += push
-      people[other].at -= push
-      tumble.bowl_over(edit people, one, other)
-      tumble.bowl_over(edit people, other, one)
+      bump(edit people, one, other)
     }
   })
 
@@ -105,4 +107,16 @@ pub fn jostle(edit people: [Neighbor], edit grease: Grease, plan: Plan) {
     people[who].at = plan.nearest_open(people[who].at)
     grease.tread(people, who)
   }
+}
+
+fn bump(edit people: [Neighbor], one: Size, other: Size) {
+  gap = people[one].at - people[other].at
+  overlap = elbow_room - gap.length()
+  push = (gap.normalize() else vec2(1, 0)) * (overlap * 0.25)
+  people[one].at += push
+  people[other].at -= push
+  people[one].squeeze += overlap
+  people[other].squeeze += overlap
+  tumble.bowl_over(edit people, one, other)
+  tumble.bowl_over(edit people, other, one)
 }

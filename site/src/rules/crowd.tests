@@ -67,3 +67,10 @@ test "onlookers drift into a gap in the crowd, and out of the clearing" {
   expect drift.velocity_at(vec2(38, 0)).x > 1 and drift.velocity_at(vec2(62, 0)).x < -1
   expect drift.velocity_at(vec2(0, 9)).y > 2
 }
+
+test "people who can't get to the pole queue for it, and aren't crushed together" {
+  people =
+    List.filled_by(400, k => Neighbor { at: vec2(F32(k % 20), F32(k / 20)) - 9.5, is_keen: true })
+  (walked, _) = after_walking(people, [], 8)
+  expect walked.count(person => person.at.length() < 4) < 200
+}

@@ -3,12 +3,11 @@
 import ./neighbor { Neighbor }
 import ./square { level_count, tile_at, tile_count }
 
-// A shirt or a tile soaks up this many drops. From then on it's greasy, and smears what touches it.
-pub const greasy_from = 400
+// A shirt or a tile with this many drops is greasy, and smears whoever touches it.
+pub const greasy_from = 150
 
-// A shirt shows its stains long before that, and only drips on the ground long after.
-pub const stained_from = 120
-const dripping_from = 2000
+// A shirt with this many is soaked through. It's no footing at all, and it drips on the ground.
+pub const soaked_from = 500
 
 // What a clean shirt takes off the pole in one hug, and what a greasy one does.
 pub const armful = 60_000
@@ -38,8 +37,6 @@ pub fn Grease.new(coat: List<Size>, people: Size) -> Grease {
 
 pub fn Grease.is_greasy(self, who: Size) -> Bool { @on_people[who] >= greasy_from }
 
-pub fn Grease.is_stained(self, who: Size) -> Bool { @on_people[who] >= stained_from }
-
 // The lowest level that still has grease on it, or none once the pole is clean.
 pub fn Grease.lowest_on_pole(self) -> Size? { @on_pole.find_where(drops => drops > 0) }
 
@@ -56,7 +53,10 @@ pub fn Grease.brush(edit self, people: [Neighbor], one: Size, other: Size) {
 
   if not people[one].touches(people[other]) { return }
   if not @is_greasy(one) and not @is_greasy(other) { return }
-  drops = (@on_people[other] - @on_people[one]) / 6
+
+  // People who slither over each other share far more than those who brush past.
+  is_slithering = people[one].stance == :sliding or people[other].stance == :sliding
+  drops = (@on_people[other] - @on_people[one]) / (if is_slithering { 5 } else { 60 })
   @on_people[one] += drops
   @on_people[other] -= drops
 }
@@ -82,7 +82,7 @@ pub fn Grease.tread(edit self, people: [Neighbor], who: Size) {
   can_pass = if drops > 0 {
     @on_ground[tile] >= greasy_from
   } else {
-    @on_people[who] >= dripping_from
+    @on_people[who] >= soaked_from
   }
 
   if not can_pass { return }

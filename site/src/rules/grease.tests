@@ -26,7 +26,13 @@ test "grease passes to someone alongside or underneath" {
   var grease = after_one_wipe()
   (one, other) = each((0, 1), (1, 0))
   grease.brush([person(5, height: each(0.0, 1.5)), person(5.5)], one, other)
-  expect grease.on_people == [10_000, 2000]
+  expect grease.on_people == [11_800, 200]
+}
+
+test "someone who's sliding shares much more" {
+  var grease = after_one_wipe()
+  grease.brush([Neighbor { ..person(5), stance: :sliding }, person(5.5)], 0, 1)
+  expect grease.on_people == [9600, 2400]
 }
 
 test "grease doesn't cross a gap" {

@@ -9,7 +9,8 @@ pub const arm_length: F32 = 1.3
 pub type Stance = standing | climbing | sliding | laughing
 
 // `at` is a place on the ground, and `height` is how far their feet are above it. Someone who's
-// keen heads for the pole without being told.
+// keen heads for the pole without being told. `squeeze` adds up how far others are inside their
+// elbow room.
 pub data Neighbor {
   at: Vec2,
   velocity: Vec2 = Vec2.zero(),
@@ -17,6 +18,7 @@ pub data Neighbor {
   stance: Stance = :standing,
   seconds_in_stance: F32 = 0,
   is_keen: Bool = false,
+  squeeze: F32 = 0,
 }
 
 pub fn Neighbor.touches(self, other: Neighbor) -> Bool {

@@ -1,0 +1,115 @@
+// Draws the neighbors. Each is posed once for each corner of its quad, and painted for each pixel.
+import gpu
+import graphics { RenderPass }
+import shading { Rgb, Rgba, Vec2, direction, noise, random, rgb, saturate, srgb, vec2 }
+import ../figures { Figure, shirt_count }
+import ./poses { Posture, posture_of }
+import ./shapes { box, disc, oval, stroke }
+import ./stage { Brush, Stage, grease_color }
+
+const shirts: [Rgb; shirt_count] = [
+  srgb(0xff3b3b), srgb(0xffd21f), srgb(0x14d2d8), srgb(0xff69b8),
+  srgb(0xfffaf0), srgb(0x3d8bff), srgb(0xff8c1a), srgb(0x63dd45),
+]
+
+const palest_skin: Rgb = srgb(0xf2c094)
+const darkest_skin: Rgb = srgb(0xa5683f)
+const hair: Rgb = srgb(0x4a3028)
+const trousers: Rgb = srgb(0x56608c)
+const shadow: Rgb = srgb(0x60384a)
+
+// `point` is the place on the body that a pixel shows.
+data Portrait { point: Vec2, posture: Posture, shirt: Rgb, quirk: F32, grime: F32, shade: F32 }
+
+// Draws the figures from `first` up to `end`. `lag` is how much of their latest move is still to
+// go.
+pub fn draw(
+  edit pass: RenderPass,
+  stage: Stage,
+  figures: gpu.Buffer<Figure>,
+  first: Size,
+  end: Size,
+  lag: F32,
+) {
+  camera = pass.camera
+  pass.draw(
+    :triangle_strip,
+    4,
+    end - first,
+    :premultiplied,
+    (corner, k) => {
+      figure = try figures.items().get(first + k)
+      portrait = portray(figure, corner, stage.seconds)
+      turned = portrait.point.rotate(direction(-portrait.posture.tilt))
+      feet = vec2(figure.x, figure.y) - vec2(figure.dx, figure.dy) * lag
+      (camera.project(feet + vec2(turned.x, -turned.y - portrait.posture.waist)), portrait)
+    },
+    (_, portrait, _) => portrait.paint(stage),
+  )
+}
+
+fn portray(figure: Figure, corner: Size, seconds: F32) -> Portrait {
+  Portrait {
+    point: vec2(if corner % 2 == 0 { -0.9 } else { 0.9 }, if corner < 2 { 1.25 } else { -1.1 }),
+    posture: posture_of(figure, seconds),
+    shirt: shirts[figure.shirt % shirt_count] * (0.82 + random(figure.who +% 50_000) * 0.22),
+    quirk: random(figure.who +% 90_000),
+    grime: saturate(figure.grime),
+    shade: if figure.pose == :upright { 0.25 } else { 0 },
+  }
+}
+
+fn Portrait.paint(self, stage: Stage) -> Rgba {
+  var brush = stage.brush()
+  (point, posture) = (@point, @posture)
+  skin = palest_skin.mix(darkest_skin, @quirk)
+  brush.paint(oval(point, vec2(0.15, -0.86), vec2(0.6, 0.2)), shadow, @shade)
+
+  legs = min(
+    stroke(point, vec2(-0.13, -0.1), posture.left_foot, 0.11),
+    stroke(point, vec2(0.13, -0.1), posture.right_foot, 0.11),
+  )
+  brush.paint(legs, trousers.mix(@shirt, 0.25).mix(grease_color, @grime))
+  hands = min(disc(point, posture.left_hand, 0.1), disc(point, posture.right_hand, 0.1))
+  @paint_shirt(edit brush)
+  brush.paint(hands, skin.mix(grease_color, @grime * 0.9))
+  @paint_head(edit brush, skin.mix(grease_color, @grime * 0.55))
+  stage.lit(brush)
+}
+
+// Grease spreads over a shirt in blots, until they join up and it shines.
+fn Portrait.paint_shirt(self, edit brush: Brush) {
+  sleeves = min(
+    stroke(@point, vec2(-0.27, 0.46), @posture.left_hand, 0.11),
+    stroke(@point, vec2(0.27, 0.46), @posture.right_hand, 0.11),
+  )
+  shirt = min(sleeves, box(@point, vec2(0, 0.18), vec2(0.16 + @quirk * 0.05, 0.27)) - 0.15)
+  brush.paint(shirt, @shirt * (0.8 + @point.y * 0.45 - @point.x * 0.25) * (1 - @grime * 0.4))
+  if @grime > 0.01 {
+    blots = (noise(@point * 3.5 + @quirk * 90) + 0.05 - @grime * 1.25) * 0.4
+    brush.paint(max(shirt - 0.02, blots), grease_color, saturate(@grime * 8))
+    brush.paint(
+      stroke(@point, vec2(-0.18, 0.42), vec2(-0.2, 0.2), 0.025),
+      rgb(0.8, 0.7, 0.5),
+      @grime.powi(3) * 0.3,
+    )
+  }
+}
+
+fn Portrait.paint_head(self, edit brush: Brush, skin: Rgb) {
+  face = vec2(@point.x.abs(), @point.y - 0.78)
+  brush.paint(disc(face, vec2(0, 0.04), 0.215), hair)
+  brush.paint(disc(face, vec2(0, -0.02), 0.2), skin)
+
+  // From far away, a face would only be a smudge.
+  clarity = saturate(1.6 - brush.pixel * 16)
+  if clarity > 0 {
+    brush.paint(disc(face, vec2(0.075, 0.03), 0.025), grease_color, clarity)
+    grin = max(
+      disc(face, vec2(0, -0.03), 0.1 + @posture.mouth * 0.04),
+      face.y + 0.085 - @posture.mouth * 0.05,
+    )
+    brush.paint(grin, rgb(0.25, 0.01, 0.02), clarity)
+    brush.paint(max(grin, -0.075 - face.y), rgb(1, 1, 1), clarity * @posture.mouth)
+  }
+}

@@ -28,7 +28,7 @@ task find_gpu {
 task play {
   run while @has_gpu == true and @screen is some(canvas)
 
-  var game = Game(1), scene = Scene(game)
+  var game = Game(1), scene = Scene(game.snapshot())
   var last_frame = await Window.next_frame(), ticks_due = 0.0
   loop {
     now = await Window.next_frame()
@@ -39,7 +39,7 @@ task play {
     while ticks_due >= 1 {
       game.step()
       ticks_due -= 1
-      if ticks_due < 1 { scene = Scene(game) }
+      if ticks_due < 1 { scene = Scene(game.snapshot()) }
     }
 
     graphics.resize_to_display(canvas)

@@ -2,31 +2,46 @@ import test_tabs { BrowserTab, TestColor, css, open_blank_tab, open_tab, wait }
 
 with test_tabs
 
+// At this size a meter is 4 pixels, and the foot of the pole is at (460, 368).
 fn open_square() -> BrowserTab {
   tab = open_blank_tab()
   tab.add_gpu()
-  tab.resize(1150, 700)
+  tab.resize(920, 560)
   tab.set_frame_rate(10)
   tab.visit("/")
   wait(300ms)
   tab
 }
 
+// The color at a point of the picture, in meters from the foot of the pole.
+fn look(tab: BrowserTab, x: F64, y: F64) -> TestColor {
+  tab.color_at(css("canvas"), 460 + x * 4, 368 + y * 4)
+}
+
+fn is_grease(color: TestColor) -> Bool { max(color.r, max(color.g, color.b)) < 70 }
+
+fn is_white(color: TestColor) -> Bool { min(color.r, min(color.g, color.b)) > 230 }
+
 fn is_vivid(color: TestColor) -> Bool {
   max(color.r, max(color.g, color.b)) - min(color.r, min(color.g, color.b)) > 120
 }
 
-// How many of a row of pixels have a color, starting from (x, y) and stepping right by 3.
+// How many of 12 points have a color, along the 8 meters to the right of (x, y).
 fn count_in_row(tab: BrowserTab, x: F64, y: F64, matches: fn(TestColor) -> Bool) -> Int {
-  List.filled_by(12, k => tab.color_at(css("canvas"), x + F64(k) * 3, y)).count(matches)
+  List.filled_by(12, k => look(tab, x + F64(k) * 0.75, y)).count(matches)
 }
 
 test "without a GPU, the page says what it needs" {
   expect open_tab("/").is_visible("This page needs WebGPU.")
 }
 
-test "the crowd wears bright shirts, and leaves a clearing" {
+test "the first picture has a bright crowd around a greased pole, under a high sun" {
+  set_time_limit(120s)
   tab = open_square()
-  expect count_in_row(tab, 400, 460, is_vivid) >= 3
-  expect count_in_row(tab, 520, 470, is_vivid) == 0
+  expect count_in_row(tab, -35, 0, is_vivid) >= 3
+  expect count_in_row(tab, -11, 2, is_vivid) == 0
+  expect is_grease(look(tab, -0.5, -60)) and not is_grease(look(tab, -0.5, -8))
+  expect is_white(look(tab, 30, -84))
+  sky = look(tab, -30, -90)
+  expect sky.b > sky.r + 100
 }

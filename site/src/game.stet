@@ -1,9 +1,11 @@
 // The game as the page sees it. This module runs as Wasm, which keeps the twenty thousand people to
 // itself, and hands the page only what it needs to draw them.
 import ./figures { Cast, Figure }
-import ./rules/day { Day }
+import ./rules/auntie { Auntie }
+import ./rules/day { Day, sunset_tick }
+import ./rules/grease { armful, greasy_from }
 
-pub unique type Game { day: Day, cast: Cast }
+pub unique type Game { day: Day, cast: Cast, auntie: Auntie = Auntie() }
 
 export fn Game.new(seed: u32) -> Game {
   day = Day(seed)
@@ -12,7 +14,19 @@ export fn Game.new(seed: u32) -> Game {
 
 export fn Game.step(edit self) {
   @cast.remember_places(@day)
+  if @day.phase == :playing { @auntie.steer(edit @day) }
   @day.step()
 }
 
-export fn Game.figures(self) -> List<Figure> { @cast.figures(@day) }
+// What there is to see. `grime` is 1 for a tile that's just become greasy, `coat` is the armfuls of
+// grease on each level of the pole, and `lateness` is 1 at sunset.
+pub data Snapshot { figures: List<Figure>, grime: List<F32>, coat: List<F32>, lateness: F32 }
+
+export fn Game.snapshot(self) -> Snapshot {
+  Snapshot {
+    figures: @cast.figures(@day),
+    grime: @day.grease.on_ground.map(drops => F32(drops) / greasy_from),
+    coat: @day.grease.on_pole.map(drops => F32(drops) / armful),
+    lateness: min(F32(@day.tick) / sunset_tick, 1.1),
+  }
+}

@@ -4,7 +4,7 @@ data Trial { attempt: Attempt, people: List<Neighbor>, grease: Grease }
 fn Trial.new(count: Size, bare_levels: Int, are_greasy: Bool = false) -> Trial {
   people = List.filled_by(count, k => Neighbor { at: direction(F32(k)), is_keen: true })
   var coat: List<Size> = List.filled_by(48, level => if level < bare_levels { 0 } else { 50_000 })
-  if are_greasy { coat[0] = count * 60_000 }
+  if are_greasy { coat[0] = count * grease.armful }
   var grease = Grease(coat, count)
   for who in 0..count { _ = grease.wipe(people, who) }
   Trial { attempt: Attempt(), people, grease }

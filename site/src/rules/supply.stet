@@ -14,7 +14,9 @@ pub fn grease_the_pole(seed: u32) -> Grease {
 
   var rng = random.new(seed), coat = List<Size>()
   for level in 0..top_level {
-    coat.push(if level < bare_levels { 0 } else { armful - rng.below(armful / 3) })
+    // It's laid on thicker toward the top.
+    thickness = (armful - rng.below(armful / 4)) * level / top_level
+    coat.push(if level < bare_levels { 0 } else { thickness })
   }
 
   // The prizes hang from the top level, so that's bare too.

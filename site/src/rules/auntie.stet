@@ -1,0 +1,72 @@
+// Auntie has marshaled this festival for forty years, and does the steering when nobody else is.
+// She can only do what a player can: sweep a lane, or rub the lanes out.
+import math { tau }
+import shading { Vec2, direction, mix }
+import ./day { Day }
+import ./square { ticks_per_second }
+
+const ticks_between_plans = 16 * ticks_per_second
+const ticks_per_sweep = 30
+
+// She thinks of the square as this many slices, which curl like the blades of a pinwheel.
+const slice_count = 24
+const curl_per_meter: F32 = 0.008
+
+// `source` and `dump` are the bearings of her two lanes, and `hand` is where she's pointing.
+pub type Auntie { source: F32 = 0, dump: F32 = 0, ticks: Int = 0, pub readonly hand: Vec2? = none }
+
+pub fn Auntie.new() -> Auntie { Auntie {} }
+
+pub fn Auntie.steer(edit self, edit day: Day) {
+  beat = @ticks % ticks_between_plans
+  @ticks += 1
+  if beat == 0 {
+    @source = cleanest_bearing(day)
+    @dump = @source + tau / 2
+    day.lanes.clear()
+  }
+
+  along = F32(beat % ticks_per_sweep) / F32(ticks_per_sweep - 1)
+  @hand = match beat / ticks_per_sweep {
+    0 => on_slice(@source, mix(length_of(@source), 6, along))
+    1 => on_slice(@dump, mix(10, length_of(@dump) * 0.8, along))
+    else => none
+  }
+
+  if along == 0 { day.lanes.end_sweep() }
+  if @hand is some(hand) { day.lanes.sweep_to(hand) }
+}
+
+fn on_slice(bearing: F32, distance: F32) -> Vec2 {
+  direction(bearing + distance * curl_per_meter) * distance
+}
+
+// How far a slice goes before it nears a wall.
+fn length_of(bearing: F32) -> F32 {
+  var distance: F32 = 50
+  while (on_slice(bearing, distance) / square.corner).max_abs_component() < 0.92 { distance += 2 }
+  distance
+}
+
+// A lane is as wide at its far end as near the pole, so it gets less of a slice's distant people.
+fn cleanest_bearing(day: Day) -> F32 {
+  var scores: List<F32> = List.filled(slice_count, 0)
+  for who, person in day.people {
+    distance = person.at.length()
+    if distance < square.clearing_radius { continue }
+    worth: F32 = if day.grease.is_greasy(who) { -4 } else { 1 }
+    scores[slice_at(person.at)] += worth / distance
+  }
+
+  best = List.filled_by(slice_count, k => k).max_by(k => {
+    neighbors = scores[(k + 1) % slice_count] + scores[(k + slice_count - 1) % slice_count]
+    ((scores[k] * 2 + neighbors) * 100).to_int_clamped()
+  }) else panic("There's always a slice.")
+
+  (F32(best) + 0.5) * tau / slice_count
+}
+
+fn slice_at(place: Vec2) -> Int {
+  turns = (place.y.atan2(place.x) - place.length() * curl_per_meter) / tau
+  (turns * slice_count).floor().to_int_clamped().floor_mod(slice_count)
+}

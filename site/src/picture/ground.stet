@@ -4,14 +4,14 @@ import math { tau }
 import shading { Rgb, Vec2, mix, noise, smoothstep, srgb, vec2 }
 import ../rules/square { clearing_radius, corner }
 import ./shapes { box, outline, stripes, stroke }
-import ./stage { Brush, Stage, grease_color }
+import ./stage { Brush, Stage, slick }
 
 const grass: Rgb = srgb(0x6fae5c)
 const sandstone: Rgb = srgb(0xf0dab0)
 const brick: Rgb = srgb(0xdd9a6c)
 const chalk: Rgb = srgb(0xfff4dc)
 const shadow: Rgb = srgb(0x60384a)
-const sheen: Rgb = srgb(0x7a6270)
+const sheen: Rgb = srgb(0x6f66b8)
 
 // `grime` has a cell for each tile, which is 1 where the tile has just become greasy.
 pub fn color_at(stage: Stage, grime: Grid<F32>, at: Vec2) -> Rgb {
@@ -45,7 +45,7 @@ fn paint_mosaic(edit brush: Brush, at: Vec2) {
 fn paint_grease(edit brush: Brush, at: Vec2, grime: F32) {
   if grime <= 0 { return }
   depth = grime * (0.6 + noise(at * 1.3) * 0.8)
-  brush.paint(-99, grease_color, smoothstep(0, 1.1, depth.sqrt()) * 0.96)
+  brush.paint(-99, slick(depth * 0.2), smoothstep(0, 1.1, depth.sqrt()) * 0.96)
   brush.paint(
     -99,
     sheen,

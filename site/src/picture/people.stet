@@ -5,11 +5,11 @@ import shading { Rgb, Rgba, Vec2, direction, noise, random, rgb, saturate, srgb,
 import ../figures { Figure, shirt_count }
 import ./poses { Posture, posture_of }
 import ./shapes { box, disc, oval, stroke }
-import ./stage { Brush, Stage, grease_color }
+import ./stage { Brush, Stage, grease_color, slick }
 
 const shirts: [Rgb; shirt_count] = [
   srgb(0xff3b3b), srgb(0xffd21f), srgb(0x14d2d8), srgb(0xff69b8),
-  srgb(0xfffaf0), srgb(0x3d8bff), srgb(0xff8c1a), srgb(0x63dd45),
+  srgb(0xfffaf0), srgb(0x58a8ff), srgb(0xff8c1a), srgb(0x63dd45),
 ]
 
 const palest_skin: Rgb = srgb(0xf2c094)
@@ -18,8 +18,18 @@ const hair: Rgb = srgb(0x4a3028)
 const trousers: Rgb = srgb(0x56608c)
 const shadow: Rgb = srgb(0x60384a)
 
-// `point` is the place on the body that a pixel shows.
-data Portrait { point: Vec2, posture: Posture, shirt: Rgb, quirk: F32, grime: F32, shade: F32 }
+// `point` is the place on the body that a pixel shows. Climbers have a `prominence` of 1, which
+// makes them larger and outlines them, so that the tower stands out from the crowd behind it.
+data Portrait {
+  point: Vec2,
+  posture: Posture,
+  shirt: Rgb,
+  quirk: F32,
+  grime: F32,
+  grease: Rgb,
+  shade: F32,
+  prominence: F32,
+}
 
 // Draws the figures from `first` up to `end`. `lag` is how much of their latest move is still to
 // go.
@@ -41,8 +51,9 @@ pub fn draw(
       figure = try figures.items().get(first + k)
       portrait = portray(figure, corner, stage.seconds)
       turned = portrait.point.rotate(direction(-portrait.posture.tilt))
+      size = 1 + portrait.prominence * 0.3
       feet = vec2(figure.x, figure.y) - vec2(figure.dx, figure.dy) * lag
-      (camera.project(feet + vec2(turned.x, -turned.y - portrait.posture.waist)), portrait)
+      (camera.project(feet + vec2(turned.x, -turned.y - portrait.posture.waist) * size), portrait)
     },
     (_, portrait, _) => portrait.paint(stage),
   )
@@ -54,7 +65,9 @@ fn portray(figure: Figure, corner: Size, seconds: F32) -> Portrait {
     posture: posture_of(figure, seconds),
     shirt: shirts[figure.shirt % shirt_count] * (0.82 + random(figure.who +% 50_000) * 0.22),
     quirk: random(figure.who +% 90_000),
-    grime: saturate(figure.grime),
+    grime: saturate(figure.grime * 1.9),
+    grease: slick(figure.grime),
+    prominence: if figure.pose is :climbing | :falling { 1 } else { 0 },
     shade: if figure.pose == :upright { 0.25 } else { 0 },
   }
 }
@@ -69,11 +82,12 @@ fn Portrait.paint(self, stage: Stage) -> Rgba {
     stroke(point, vec2(-0.13, -0.1), posture.left_foot, 0.11),
     stroke(point, vec2(0.13, -0.1), posture.right_foot, 0.11),
   )
-  brush.paint(legs, trousers.mix(@shirt, 0.25).mix(grease_color, @grime))
+  brush.paint(legs - 0.07, hair, @prominence)
+  brush.paint(legs, trousers.mix(@shirt, 0.25).mix(@grease, @grime))
   hands = min(disc(point, posture.left_hand, 0.1), disc(point, posture.right_hand, 0.1))
   @paint_shirt(edit brush)
-  brush.paint(hands, skin.mix(grease_color, @grime * 0.9))
-  @paint_head(edit brush, skin.mix(grease_color, @grime * 0.55))
+  brush.paint(hands, skin)
+  @paint_head(edit brush, skin)
   stage.lit(brush)
 }
 
@@ -84,13 +98,14 @@ fn Portrait.paint_shirt(self, edit brush: Brush) {
     stroke(@point, vec2(0.27, 0.46), @posture.right_hand, 0.11),
   )
   shirt = min(sleeves, box(@point, vec2(0, 0.18), vec2(0.16 + @quirk * 0.05, 0.27)) - 0.15)
+  brush.paint(shirt - 0.09, hair, @prominence)
   brush.paint(shirt, @shirt * (0.8 + @point.y * 0.45 - @point.x * 0.25) * (1 - @grime * 0.4))
   if @grime > 0.01 {
     blots = (noise(@point * 3.5 + @quirk * 90) + 0.05 - @grime * 1.25) * 0.4
-    brush.paint(max(shirt - 0.02, blots), grease_color, saturate(@grime * 8))
+    brush.paint(max(shirt - 0.02, blots), @grease, saturate(@grime * 8))
     brush.paint(
       stroke(@point, vec2(-0.18, 0.42), vec2(-0.2, 0.2), 0.025),
-      rgb(0.8, 0.7, 0.5),
+      rgb(0.7, 0.7, 1),
       @grime.powi(3) * 0.3,
     )
   }
@@ -100,6 +115,8 @@ fn Portrait.paint_head(self, edit brush: Brush, skin: Rgb) {
   face = vec2(@point.x.abs(), @point.y - 0.78)
   brush.paint(disc(face, vec2(0, 0.04), 0.215), hair)
   brush.paint(disc(face, vec2(0, -0.02), 0.2), skin)
+  headscarf = max(disc(face, vec2(0, 0.05), 0.23), 0.085 - face.y)
+  brush.paint(headscarf, @shirt.mix(@grease, saturate(@grime * 1.6)))
 
   // From far away, a face would only be a smudge.
   clarity = saturate(1.6 - brush.pixel * 16)

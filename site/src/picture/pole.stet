@@ -14,7 +14,7 @@ const tip_height: F32 = 86
 const wood: Rgb = srgb(0xffe7b0)
 const red_paint: Rgb = srgb(0xe83434)
 const bamboo: Rgb = srgb(0xd99a2b)
-const gleam: Rgb = srgb(0xa8969c)
+const gleam: Rgb = srgb(0x9a8cf0)
 
 // Where a prize is tied to the wheel, which turns slowly in the wind.
 pub fn hook(turns: F32, seconds: F32) -> Vec2 {

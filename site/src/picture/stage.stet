@@ -1,11 +1,19 @@
 // What every part of the picture shares: where things go, what light they're in, and a brush to
 // paint them with. The picture is flat, like a folk painting, and is measured in meters.
-import shading { Rgb, Rgba, Vec2, rgb, saturate, smoothstep, transparent, vec2, white }
+import shading { Rgb, Rgba, Vec2, rgb, saturate, sin, smoothstep, srgb, transparent, vec2, white }
 
 // The ground is squashed by this much, as if it were seen from a rooftop.
 pub const foreshortening: F32 = 0.6
 
-pub const grease_color: Rgb = rgb(0.022, 0.013, 0.016)
+pub const grease_color: Rgb = srgb(0x1b1145)
+const grease_violet: Rgb = srgb(0x55208c)
+const grease_teal: Rgb = srgb(0x0a4f6b)
+
+// Like oil on water, the grease shows bands of color as its thickness changes.
+pub fn slick(thickness: F32) -> Rgb {
+  band = sin(min(thickness, 2) * 14 - 2)
+  grease_color.mix(if band > 0 { grease_violet } else { grease_teal }, band * band * 0.7)
+}
 
 // Where something is in the picture, given the place on the ground that it's over.
 pub fn project(at: Vec2, height: F32 = 0) -> Vec2 { vec2(at.x, at.y * foreshortening - height) }

@@ -77,7 +77,7 @@ fn has_a_grip(people: [Neighbor], climber: Climber, holder: Climber) -> Bool {
 }
 
 // The heap flares out like a trumpet, and this is its radius some levels below its tip.
-fn heap_radius(depth: F32) -> F32 { 0.3 + depth * 0.13 + depth * depth * 0.0014 }
+fn heap_radius(depth: F32) -> F32 { 0.3 + depth * 0.16 + depth * depth * 0.0012 }
 
 fn Attempt.move_bodies(self, edit people: [Neighbor]) {
   for k, ladder in @tower.ladders {

@@ -1,8 +1,9 @@
 // Auntie has marshaled this festival for forty years, and does the steering when nobody else is.
 // She can only do what a player can: sweep a lane, or rub the lanes out.
 import math { tau }
-import shading { Vec2, direction, mix }
+import shading { Vec2, direction, mix, sin }
 import ./day { Day }
+import ./grease { greasy_from }
 import ./square { ticks_per_second }
 
 const ticks_between_plans = 16 * ticks_per_second
@@ -12,8 +13,8 @@ const ticks_per_sweep = 30
 const slice_count = 24
 const curl_per_meter: F32 = 0.008
 
-// `source` and `dump` are the bearings of her two lanes, and `hand` is where she's pointing.
-pub type Auntie { source: F32 = 0, dump: F32 = 0, ticks: Int = 0, pub readonly hand: Vec2? = none }
+// `source` is the bearing that she's fetching people from, and `hand` is where she's pointing.
+pub type Auntie { source: F32 = 0, bend: F32 = 0, ticks: Int = 0, pub readonly hand: Vec2? = none }
 
 pub fn Auntie.new() -> Auntie { Auntie {} }
 
@@ -22,19 +23,25 @@ pub fn Auntie.steer(edit self, edit day: Day) {
   @ticks += 1
   if beat == 0 {
     @source = cleanest_bearing(day)
-    @dump = @source + tau / 2
+    @bend = sin(F32(@ticks / ticks_between_plans) * 2.4) * 0.9 - 0.5
     day.lanes.clear()
   }
 
   along = F32(beat % ticks_per_sweep) / F32(ticks_per_sweep - 1)
   @hand = match beat / ticks_per_sweep {
     0 => on_slice(@source, mix(length_of(@source), 6, along))
-    1 => on_slice(@dump, mix(10, length_of(@dump) * 0.8, along))
+    1 => @on_exit(along)
     else => none
   }
 
   if along == 0 { day.lanes.end_sweep() }
   if @hand is some(hand) { day.lanes.sweep_to(hand) }
+}
+
+// Her exit starts opposite her source, and bends a different way each time to spread the mess.
+fn Auntie.on_exit(self, along: F32) -> Vec2 {
+  opposite = @source + tau / 2
+  on_slice(opposite + @bend * along, mix(8, length_of(opposite + @bend) * 0.9, along))
 }
 
 fn on_slice(bearing: F32, distance: F32) -> Vec2 {
@@ -56,6 +63,13 @@ fn cleanest_bearing(day: Day) -> F32 {
     if distance < square.clearing_radius { continue }
     worth: F32 = if day.grease.is_greasy(who) { -4 } else { 1 }
     scores[slice_at(person.at)] += worth / distance
+  }
+
+  for tile, drops in day.grease.on_ground {
+    at = square.center_of(tile)
+    if drops >= greasy_from {
+      scores[slice_at(at)] -= 8 / max(at.length(), square.clearing_radius)
+    }
   }
 
   best = List.filled_by(slice_count, k => k).max_by(k => {

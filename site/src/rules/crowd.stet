@@ -12,7 +12,7 @@ import ./tumble
 
 const running_speed: F32 = 9
 const elbow_room: F32 = 0.95
-const jam_squeeze: F32 = 1.1
+const jam_squeeze: F32 = 0.9
 
 // How far a greasy person can spot a way out from.
 const exit_sight: F32 = 36
@@ -59,21 +59,21 @@ fn pace(who: Size) -> F32 { running_speed * (0.85 + F32(who % 16) * 0.02) }
 
 // People who are going in slow to a stop in a crush, and so form a queue. Those going out push on.
 fn headway(person: Neighbor, way: Vec2) -> F32 {
-  max(1 - person.squeeze / jam_squeeze, if way.dot(person.at) < 0 { 0 } else { 0.45 })
+  max(1 - person.squeeze / jam_squeeze, if way.dot(person.at) < 0 { 0 } else { 0.2 })
 }
 
 // The way that someone is running, or none if they're only milling around. A lane that brings them
 // near the pole makes them keen to climb, and they stay keen until another one leads them away.
+// Only the greasy take an exit, and clean shirts shrink back to let them by.
 fn choose_way(edit person: Neighbor, is_greasy: Bool, lanes: Lanes, exits: [Vec2]) -> Vec2? {
   if lanes.flow_at(person.at) is some(flow) {
     distance = person.at.length()
-    if flow.dot(person.at) < 0 {
-      if distance < clearing_radius + 8 { person.is_keen = true }
-    } else if is_greasy or distance > clearing_radius {
-      person.is_keen = false
+    if flow.is_exit and not is_greasy {
+      if not person.is_keen and flow.aside != Vec2.zero() { return flow.aside * 0.3 }
+    } else {
+      person.is_keen = not flow.is_exit and distance < clearing_radius + 8
+      if not person.is_keen or distance > clearing_radius { return flow.way }
     }
-
-    if not person.is_keen or distance > clearing_radius { return flow }
   }
 
   if not person.is_keen { return none }
@@ -112,7 +112,7 @@ pub fn jostle(edit people: [Neighbor], edit grease: Grease, plan: Plan) {
 fn bump(edit people: [Neighbor], one: Size, other: Size) {
   gap = people[one].at - people[other].at
   overlap = elbow_room - gap.length()
-  push = (gap.normalize() else vec2(1, 0)) * (overlap * 0.25)
+  push = (gap.normalize() else vec2(1, 0)) * (overlap * 0.35)
   people[one].at += push
   people[other].at -= push
   people[one].squeeze += overlap

@@ -74,3 +74,8 @@ test "people who can't get to the pole queue for it, and aren't crushed together
   (walked, _) = after_walking(people, [], 8)
   expect walked.count(person => person.at.length() < 4) < 200
 }
+
+test "a clean shirt steps out of an exit, and doesn't follow it" {
+  (walked, _) = after_walking([Neighbor { at: vec2(30, 1) }], [(vec2(10, 0), vec2(60, 0))], 4)
+  expect walked[0].at.x == 30 and walked[0].at.y > 4
+}

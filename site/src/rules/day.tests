@@ -14,7 +14,7 @@ test "one sweep builds a tower on real shoulders, whose slide takes grease off t
   morning = copy day.grease
   day.lanes.sweep_to(vec2(-70, 0))
   day.lanes.sweep_to(vec2(-5, 0))
-  for _ in 0..12 * ticks_per_second {
+  for _ in 0..16 * ticks_per_second {
     before = copy day.people
     day.step()
     for who, person in day.people {

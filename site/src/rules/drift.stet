@@ -45,7 +45,7 @@ pub fn Drift.update(edit self, people: [Neighbor], seconds: F32) {
         excess[block(column - 1, row)] - excess[block(column + 1, row)],
         excess[block(column, row - 1)] - excess[block(column, row + 1)],
       )
-      velocity = downhill * 0.14 + eddy(vec2(F32(column), F32(row)) * 0.2 + seconds * 0.004)
+      velocity = downhill * 0.14 + eddy(vec2(F32(column), F32(row)) * 0.2 + seconds * 0.008)
       @velocities[block(column, row)] = velocity / max(velocity.length() / top_speed, 1)
     }
   }
@@ -54,12 +54,23 @@ pub fn Drift.update(edit self, people: [Neighbor], seconds: F32) {
 // This runs along the contours of some noise, so it stirs the crowd without bunching it up.
 fn eddy(at: Vec2) -> Vec2 {
   slope = vec2(noise(at + vec2(0.1, 0)), noise(at + vec2(0, 0.1))) - noise(at)
-  slope.perpendicular() * 3
+  slope.perpendicular() * 9
 }
 
 pub fn Drift.velocity_at(self, place: Vec2) -> Vec2 {
-  velocity = @velocities[block_at(place)]
+  velocity = @blend_blocks(place)
   if place.length() > clearing_radius + 2 { return velocity }
   inside_clearing = smoothstep(clearing_radius + 2, clearing_radius - 2, place.length())
   velocity.mix(place.normalize_or_zero() * top_speed, inside_clearing)
+}
+
+// Blends the four nearest blocks, since people would line up along any seam between them.
+fn Drift.blend_blocks(self, place: Vec2) -> Vec2 {
+  in_blocks = (place + square.corner) / block_size - 0.5
+  (column, row) =
+    (in_blocks.x.to_int_clamped(0, across - 2), in_blocks.y.to_int_clamped(0, down - 2))
+  (first, past) = (row * across + column, in_blocks - vec2(F32(column), F32(row)))
+  above = @velocities[first].mix(@velocities[first + 1], past.x)
+  below = @velocities[first + across].mix(@velocities[first + across + 1], past.x)
+  above.mix(below, past.y)
 }

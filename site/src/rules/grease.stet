@@ -10,7 +10,7 @@ pub const greasy_from = 150
 pub const soaked_from = 500
 
 // What a clean shirt takes off the pole in one hug, and what a greasy one does.
-pub const armful = 120_000
+pub const armful = 84_000
 pub const dab = 200
 
 pub type Grease {

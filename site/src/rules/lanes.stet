@@ -1,43 +1,55 @@
 // Lanes are what a sweep of the pointer leaves behind: a row of arrows that people follow until it
 // fades.
 import shading { Vec2, smoothstep }
-import ./square { clearing_radius, tick_seconds, tile_at, tile_count }
+import ./square { tick_seconds, tile_at, tile_count }
 
 const arrow_spacing: F32 = 2.5
 pub const lifetime: F32 = 30
 
 // People come from `reach` away to join a lane, and squeeze in to about `half_width` of its middle.
 pub const reach: F32 = 7
-const half_width: F32 = 2.2
+const half_width: F32 = 3.2
 
 // Past this many, the oldest arrows go early, so that scribbling can't slow the game.
 const most_arrows = 400
 
-pub data Arrow { at: Vec2, heading: Vec2, age: F32 = 0 }
+// A sweep that heads away from the pole from this near it makes an exit, which is for the greasy.
+const exit_radius: F32 = 45
 
-pub fn Arrow.leads_out(self) -> Bool { @heading.dot(@at) > 0 }
+pub data Arrow { at: Vec2, heading: Vec2, is_exit: Bool = false, age: F32 = 0 }
 
-// `flow` is the way to go from each tile, and `pen` is where the current sweep left its last arrow.
+// What a lane asks of someone: `way` follows it, and `aside` gets out of its way.
+pub data Flow { way: Vec2, aside: Vec2, is_exit: Bool }
+
+// `flow` has an item for each tile, and `pen` is the latest arrow of the sweep that's being made.
 pub type Lanes {
   pub readonly arrows: List<Arrow> = [],
-  flow: List<Vec2>,
-  pen: Vec2? = none,
+  flow: List<Flow?>,
+  pen: Arrow? = none,
   is_flow_stale: Bool = false,
 }
 
-pub fn Lanes.new() -> Lanes { Lanes { flow: List.filled(tile_count, Vec2.zero()) } }
+pub fn Lanes.new() -> Lanes { Lanes { flow: List.filled(tile_count, none) } }
 
 // Starts a sweep, or carries it on in a straight line.
 pub fn Lanes.sweep_to(edit self, place: Vec2) {
   goal = place.min(square.corner).max(square.corner * -1)
-  var pen = @pen else goal
-  while (goal - pen).length() >= arrow_spacing {
-    heading = (goal - pen).normalize_or_zero()
-    pen += heading * arrow_spacing
-    @add(Arrow { at: pen, heading })
+  var pen = @pen else Arrow { at: goal, heading: Vec2.zero() }
+  while (goal - pen.at).length() >= arrow_spacing {
+    pen = pen.next_toward(goal)
+    @add(pen)
   }
 
   @pen = pen
+}
+
+// An exit goes on being one until it turns back toward the pole.
+fn Arrow.next_toward(self, goal: Vec2) -> Arrow {
+  heading = (goal - @at).normalize_or_zero()
+  at = @at + heading * arrow_spacing
+  outward = heading.dot(at.normalize_or_zero())
+  is_exit = if @is_exit { outward > -0.7 } else { outward > 0.4 and at.length() < exit_radius }
+  Arrow { at, heading, is_exit }
 }
 
 pub fn Lanes.end_sweep(edit self) { @pen = none }
@@ -62,34 +74,33 @@ pub fn Lanes.step(edit self) {
 // Each tile follows the arrow that's nearest to it.
 fn Lanes.chart_flow(edit self) {
   var nearest = List.filled(tile_count, reach)
-  @flow.fill(Vec2.zero())
+  @flow.fill(none)
   for arrow in @arrows {
     square.each_tile_around(arrow.at, reach, tile => {
       offset = arrow.at - square.center_of(tile)
       if offset.length() < nearest[tile] {
         nearest[tile] = offset.length()
-        @flow[tile] = arrow.merge_from(offset)
+        @flow[tile] = arrow.flow_from(offset)
       }
     })
   }
 }
 
-// The way to go for someone who has the arrow at this offset: along it, and in from the side.
-fn Arrow.merge_from(self, offset: Vec2) -> Vec2 {
+// The flow for someone who has the arrow at this offset: along it, and in from the side.
+fn Arrow.flow_from(self, offset: Vec2) -> Flow {
   sideways = offset - @heading * offset.dot(@heading)
-  pull = smoothstep(half_width, half_width * 2, sideways.length())
-  (@heading + sideways.normalize_or_zero() * pull).normalize_or_zero()
+  to_middle = sideways.normalize() else @heading.perpendicular()
+  pull = smoothstep(half_width, reach, sideways.length())
+  Flow {
+    way: (@heading + to_middle * pull).normalize_or_zero(),
+    aside: to_middle * -smoothstep(half_width * 1.5, half_width, sideways.length()),
+    is_exit: @is_exit,
+  }
 }
 
-// The way that the lanes lead from a place, or none if there's no lane there.
-pub fn Lanes.flow_at(self, place: Vec2) -> Vec2? {
-  flow = @flow[tile_at(place)]
-  if flow == Vec2.zero() { none } else { flow }
-}
+pub fn Lanes.flow_at(self, place: Vec2) -> Flow? { @flow[tile_at(place)] }
 
-// The places near the pole where somebody could join a lane that leads away from it.
+// The places where somebody could join an exit.
 pub fn Lanes.exits(self) -> List<Vec2> {
-  @arrows
-    .filter(arrow => arrow.leads_out() and arrow.at.length() < clearing_radius * 3)
-    .map(arrow => arrow.at)
+  @arrows.filter(arrow => arrow.is_exit).map(arrow => arrow.at)
 }

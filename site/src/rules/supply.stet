@@ -5,7 +5,7 @@ import ./square { level_count, neighbor_count, top_level }
 import ./tower { people_in }
 
 // The foot of the pole is left bare, so that even the first tower has some way to fall.
-pub const bare_levels = 12
+pub const bare_levels = 16
 
 pub fn grease_the_pole(seed: u32) -> Grease {
   claim result.on_people.size == 20_000 and result.on_people.all(drops => drops == 0)

@@ -9,7 +9,7 @@ pub table Style | fling: F32 {
   fan           | 1.0
   banana        | 1.0
   noodle        | 1.2
-  corkscrew     | 0.8
+  carpet        | 0.8
   pancake       | 0.6
 }
 
@@ -38,7 +38,7 @@ fn veer(style: Style, who: Size, height: F32) -> F32 {
     :fan => luck
     :banana => F32(who % 3 - 1) * 1.15 + luck * 0.12
     :noodle => (height * 0.3).sin() * 0.4 + luck * 0.1
-    :corkscrew => height * 0.22 + luck * 0.12
+    :carpet => height * 0.045 - 1.3 + luck * 0.12
     :pancake => luck * 3.14
   }
 }

@@ -3,6 +3,7 @@ import browser
 import gpu
 import graphics
 import site
+import ./controls
 import ./game { Game }
 import ./picture/scene { Scene }
 import ./rules/square { ticks_per_second }
@@ -36,6 +37,7 @@ task play {
     // A hidden tab gets no frames, so the gap is limited.
     ticks_due = min(ticks_due + (now - last_frame) / 1000.0 * ticks_per_second, 3.5)
     last_frame = now
+    for order in controls.take_orders() { game.obey(order) }
     while ticks_due >= 1 {
       game.step()
       ticks_due -= 1
@@ -43,7 +45,14 @@ task play {
     }
 
     graphics.resize_to_display(canvas)
-    scene.draw(canvas, F32(now / 1000), F32(1 - ticks_due))
+    controls.resize(F64(canvas.client_width), F64(canvas.client_height))
+    scene.draw(
+      canvas,
+      controls.viewport.camera(),
+      controls.hand,
+      F32(now / 1000),
+      F32(1 - ticks_due),
+    )
   }
 }
 
@@ -53,6 +62,13 @@ view Page() {
       role="img"
       aria-label="Twenty thousand neighbors around a greased pole"
       on.mount={@screen = element}
+      on.pointerdown={controls.press(event)}
+      on.pointermove={controls.move(event)}
+      on.pointerup={controls.lift(event)}
+      on.pointercancel={controls.lift(event)}
+      on.pointerleave={controls.leave()}
+      on.wheel={controls.turn_wheel(event)}
+      on.contextmenu={event.prevent_default()}
     ></canvas>
     if @has_gpu == false { <p>"This page needs WebGPU."</p> }
   </main>

@@ -45,3 +45,37 @@ test "the first picture has a bright crowd around a greased pole, under a high s
   sky = look(tab, -30, -90)
   expect sky.b > sky.r + 100
 }
+
+fn sweep(tab: BrowserTab, from_x: F64, to_x: F64) {
+  tab.point_at(css("canvas"), 460 + from_x * 4, 368)
+  tab.pointer_down()
+  tab.point_at(css("canvas"), 460 + to_x * 4, 368)
+  tab.pointer_up()
+}
+
+fn skip(tab: BrowserTab, time: Duration) {
+  tab.set_gpu_drawing(false)
+  wait(time)
+  tab.set_gpu_drawing(true)
+  wait(200ms)
+}
+
+fn is_yellow(color: TestColor) -> Bool { color.r > 200 and color.g > 160 and color.b < 90 }
+
+test "a sweep past the pole draws white arrows in and yellow ones out" {
+  set_time_limit(120s)
+  tab = open_square()
+  expect not is_white(look(tab, -4.7, 0))
+  sweep(tab, -80, 60)
+  wait(200ms)
+  expect is_white(look(tab, -4.7, 0)) and is_yellow(look(tab, 5.3, 0))
+  expect is_white(look(tab, 67, 0))
+}
+
+test "the wheel zooms in on what's under the pointer" {
+  set_time_limit(120s)
+  tab = open_square()
+  tab.scroll_by(css("canvas"), 0, -2000)
+  wait(200ms)
+  expect not is_white(look(tab, 30, -84)) and is_grease(look(tab, -0.5, -80))
+}

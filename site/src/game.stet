@@ -1,26 +1,49 @@
 // The game as the page sees it. This module runs as Wasm, which keeps the twenty thousand people to
 // itself, and hands the page only what it needs to draw them.
+import shading { Vec2 }
 import ./figures { Cast, Figure }
 import ./rules/auntie { Auntie }
 import ./rules/day { Day, sunset_tick }
 import ./rules/grease { armful, greasy_from }
+import ./rules/lanes { Arrow }
 
-pub unique type Game { day: Day, cast: Cast, auntie: Auntie = Auntie() }
+pub type Order = sweep_to(Vec2) | end_sweep
+
+// `auntie` is none while the player is steering.
+pub unique type Game { day: Day, cast: Cast, auntie: Auntie? = Auntie() }
 
 export fn Game.new(seed: u32) -> Game {
   day = Day(seed)
   Game { cast: Cast(day), day }
 }
 
+export fn Game.obey(edit self, order: Order) {
+  match order {
+    :sweep_to(place) => {
+      // The player takes over by sweeping, and Auntie rubs out her own lanes.
+      if @auntie.take() is not none { @day.lanes.clear() }
+      @day.lanes.sweep_to(place)
+    }
+    :end_sweep => @day.lanes.end_sweep()
+  }
+}
+
 export fn Game.step(edit self) {
   @cast.remember_places(@day)
-  if @day.phase == :playing { @auntie.steer(edit @day) }
+  if edit @auntie is some(marshal) { marshal.steer(edit @day) }
   @day.step()
 }
 
 // What there is to see. `grime` is 1 for a tile that's just become greasy, `coat` is the armfuls of
 // grease on each level of the pole, and `lateness` is 1 at sunset.
-pub data Snapshot { figures: List<Figure>, grime: List<F32>, coat: List<F32>, lateness: F32 }
+pub data Snapshot {
+  figures: List<Figure>,
+  grime: List<F32>,
+  coat: List<F32>,
+  lateness: F32,
+  arrows: List<Arrow>,
+  aunties_hand: Vec2?,
+}
 
 export fn Game.snapshot(self) -> Snapshot {
   Snapshot {
@@ -28,5 +51,7 @@ export fn Game.snapshot(self) -> Snapshot {
     grime: @day.grease.on_ground.map(drops => F32(drops) / greasy_from),
     coat: @day.grease.on_pole.map(drops => F32(drops) / armful),
     lateness: min(F32(@day.tick) / sunset_tick, 1.1),
+    arrows: @day.lanes.arrows,
+    aunties_hand: @auntie?.hand,
   }
 }

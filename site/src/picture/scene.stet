@@ -2,10 +2,12 @@
 import browser
 import gpu
 import graphics { Frame, Grid, RenderPass }
-import shading { Camera2d, black, vec2 }
+import shading { Camera2d, Vec2, black }
 import ../figures { Figure }
 import ../game { Snapshot }
+import ../rules/lanes { Arrow }
 import ../rules/square
+import ./arrows
 import ./ground
 import ./people
 import ./pole
@@ -19,6 +21,8 @@ pub type Scene {
   grime: Grid<F32>,
   coat: gpu.Buffer<F32>,
   lateness: F32,
+  arrows: gpu.Buffer<Arrow>,
+  aunties_hand: Vec2?,
 }
 
 pub fn Scene.new(snapshot: Snapshot) -> Scene {
@@ -30,16 +34,29 @@ pub fn Scene.new(snapshot: Snapshot) -> Scene {
     grime,
     coat: gpu.Buffer.of(snapshot.coat),
     lateness: snapshot.lateness,
+    arrows: gpu.Buffer.of(snapshot.arrows),
+    aunties_hand: snapshot.aunties_hand,
   }
 }
 
-pub fn Scene.draw(self, canvas: HTMLCanvasElement, seconds: F32, lag: F32) {
+// `lag` is how far this frame is behind the latest tick, from 0 to 1.
+pub fn Scene.draw(
+  self,
+  canvas: HTMLCanvasElement,
+  camera: Camera2d,
+  hand: Vec2?,
+  seconds: F32,
+  lag: F32,
+) {
   frame = Frame(canvas)
-  pixel = 230 / F32(frame.width)
-  size = vec2(F32(frame.width), F32(frame.height)) * pixel
+  stage = Stage { seconds, lateness: @lateness, pixel: camera.size.x / F32(frame.width) }
   frame.render_to_screen(black, (edit pass) => {
-    pass.camera = Camera2d { top_left: vec2(0, -22) - size / 2, size }
-    @paint(edit pass, Stage { seconds, lateness: @lateness, pixel }, lag)
+    pass.camera = camera
+    @paint(edit pass, stage, lag)
+    arrows.draw(edit pass, stage, @arrows)
+    for ring in [@aunties_hand, hand] {
+      if ring is some(at) { arrows.draw_hand(edit pass, stage, at) }
+    }
   })
 }
 

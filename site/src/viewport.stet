@@ -1,0 +1,49 @@
+// Which part of the picture is in the window.
+import shading { Camera2d, Vec2, vec2 }
+import extra/gestures { Motion }
+import extra/zoomable/zoom { Extent, Zoom, point_at }
+
+pub const closest_zoom = 8.0
+
+// Everything that matters is in this rectangle, from the flag to the front of the square.
+const whole = Camera2d { top_left: vec2(-115, -92), size: vec2(230, 140) }
+
+// The window's size is in CSS pixels.
+pub type Viewport { width: F64 = 1, height: F64 = 1, pub readonly zoom: Zoom = Zoom() }
+
+pub fn Viewport.new() -> Viewport { Viewport {} }
+
+pub fn Viewport.resize(edit self, width: F64, height: F64) {
+  (@width, @height) = (max(width, 1), max(height, 1))
+}
+
+// The whole picture fits, except in a tall window. That loses the sides, to keep people visible.
+fn Viewport.extents(self) -> (Extent, Extent) {
+  size = whole.size.to_f64()
+  scale = (@width / size.x).clamp(@height / size.y * 0.62, @height / size.y)
+  (Extent(@width, size.x * scale), Extent(@height, size.y * scale))
+}
+
+pub fn Viewport.follow(edit self, motion: Motion) {
+  (across, down) = @extents()
+  @zoom.follow(motion, across, down, closest_zoom)
+}
+
+pub fn Viewport.zoom_by(edit self, scale: F64) {
+  @follow(Motion { x: @width / 2, y: @height / 2, scale })
+}
+
+// The point of the picture that's at a pixel of the window.
+pub fn Viewport.point_under(self, x: F64, y: F64) -> Vec2 {
+  (across, down) = @extents()
+  share = vec2(
+    F32(point_at(x, @zoom.x, @zoom.scale, across)),
+    F32(point_at(y, @zoom.y, @zoom.scale, down)),
+  )
+  whole.top_left + share * whole.size
+}
+
+pub fn Viewport.camera(self) -> Camera2d {
+  top_left = @point_under(0, 0)
+  Camera2d { top_left, size: @point_under(@width, @height) - top_left }
+}

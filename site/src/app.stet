@@ -6,6 +6,8 @@ import site
 import ./controls
 import ./game { Game }
 import ./picture/scene { Scene }
+import ./picture/town
+import ./rules/plan { Plan }
 import ./rules/square { ticks_per_second }
 
 const config = site.Config { wasm: ["site/src/game"] }
@@ -29,7 +31,8 @@ task find_gpu {
 task play {
   run while @has_gpu == true and @screen is some(canvas)
 
-  var game = Game(1), scene = Scene(game.snapshot())
+  scenery = town.build(1, Plan(1).fixtures)
+  var game = Game(1), scene = Scene(game.snapshot(), scenery)
   var last_frame = await Window.next_frame(), ticks_due = 0.0
   loop {
     now = await Window.next_frame()
@@ -41,7 +44,7 @@ task play {
     while ticks_due >= 1 {
       game.step()
       ticks_due -= 1
-      if ticks_due < 1 { scene = Scene(game.snapshot()) }
+      if ticks_due < 1 { scene = Scene(game.snapshot(), scenery) }
     }
 
     graphics.resize_to_display(canvas)

@@ -42,6 +42,8 @@ test "the first picture has a bright crowd around a greased pole, under a high s
   expect count_in_row(tab, -11, 2, is_vivid) == 0
   expect is_grease(look(tab, -0.5, -60)) and not is_grease(look(tab, -0.5, -8))
   expect is_white(look(tab, 30, -84))
+  stall = Plan(1).fixtures.first_where(fixture => fixture.kind == :stall) else panic("no stall")
+  expect is_white(look(tab, F64(stall.at.x) + 0.9, F64(stall.at.y) * 0.6 - 3))
   sky = look(tab, -30, -90)
   expect sky.b > sky.r + 100
 }

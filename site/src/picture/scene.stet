@@ -9,15 +9,18 @@ import ../rules/lanes { Arrow }
 import ../rules/square
 import ./arrows
 import ./ground
+import ./layers { Layer }
 import ./people
 import ./pole
+import ./props { Prop }
 import ./sky
 import ./stage { Stage, ground_under }
 
 // What the GPU needs to draw the latest tick.
 pub type Scene {
   figures: gpu.Buffer<Figure>,
-  behind_pole: Size,
+  scenery: gpu.Buffer<Prop>,
+  layers: List<Layer>,
   grime: Grid<F32>,
   coat: gpu.Buffer<F32>,
   lateness: F32,
@@ -25,12 +28,13 @@ pub type Scene {
   aunties_hand: Vec2?,
 }
 
-pub fn Scene.new(snapshot: Snapshot) -> Scene {
+pub fn Scene.new(snapshot: Snapshot, scenery: [Prop]) -> Scene {
   var grime = Grid.filled(square.columns, square.rows, F32(0))
   grime.cells = gpu.Buffer.of(snapshot.grime)
   Scene {
     figures: gpu.Buffer.of(snapshot.figures),
-    behind_pole: snapshot.figures.partition_point(figure => figure.ground_y < 0),
+    scenery: gpu.Buffer.of(scenery),
+    layers: layers.interleave(snapshot.figures, scenery),
     grime,
     coat: gpu.Buffer.of(snapshot.coat),
     lateness: snapshot.lateness,
@@ -67,7 +71,11 @@ fn Scene.paint(self, edit pass: RenderPass, stage: Stage, lag: F32) {
     ground.color_at(stage, @grime, ground_under(point))
   })
 
-  people.draw(edit pass, stage, @figures, 0, @behind_pole, lag)
-  pole.draw(edit pass, stage, @coat)
-  people.draw(edit pass, stage, @figures, @behind_pole, @figures.size, lag)
+  for layer in @layers {
+    match layer {
+      :people(first, end) => people.draw(edit pass, stage, @figures, first, end, lag)
+      :props(first, end) => props.draw(edit pass, stage, @scenery, first, end)
+      :pole => pole.draw(edit pass, stage, @coat)
+    }
+  }
 }

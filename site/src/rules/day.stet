@@ -6,6 +6,7 @@ import ./grease { Grease }
 import ./lanes { Lanes }
 import ./neighbor { Neighbor }
 import ./plan { Plan }
+import ./prizes { Prize }
 import ./square { tick_seconds, ticks_per_second }
 import ./supply
 import ./tumble { Style }
@@ -26,6 +27,7 @@ pub type Day {
   pub readonly plan: Plan,
   pub readonly people: List<Neighbor>,
   pub readonly grease: Grease,
+  pub readonly prizes: List<Prize>,
   pub lanes: Lanes = Lanes(),
   pub readonly attempt: Attempt = Attempt(),
   pub readonly falls: List<Fall> = [],
@@ -38,7 +40,14 @@ pub type Day {
 pub fn Day.new(seed: u32) -> Day {
   plan = Plan(seed)
   people = crowd.gather(plan, seed)
-  Day { seed, plan, drift: Drift(people), people, grease: supply.grease_the_pole(seed) }
+  Day {
+    seed,
+    plan,
+    drift: Drift(people),
+    people,
+    grease: supply.grease_the_pole(seed),
+    prizes: prizes.hang(seed),
+  }
 }
 
 pub fn Day.step(edit self) {
@@ -48,10 +57,15 @@ pub fn Day.step(edit self) {
   crowd.walk(edit @people, @grease, @lanes, @drift)
   tumble.step(edit @people)
   if @phase == :playing { @climb() }
+  if @phase == :won { @share_prizes() }
   crowd.jostle(edit @people, edit @grease, @plan)
   if @phase == :playing and @tick >= sunset_tick {
     @end(:lost)
     @let_go(:pancake)
+  }
+
+  if @phase != :playing and @attempt.tower.size == 0 {
+    for edit person in @people { person.is_keen = false }
   }
 }
 
@@ -76,6 +90,20 @@ fn Day.let_go(edit self, style: Style) {
 
 fn Day.end(edit self, phase: Phase) {
   (@phase, @ended_at) = (phase, @tick)
-  for edit person in @people { person.is_keen = false }
   @lanes.clear()
+
+  // The nearest people rush in to meet the prizes.
+  for edit person in @people {
+    person.is_keen = person.at.length() < square.clearing_radius * 1.6
+  }
+}
+
+// When the last prize is safely down, the winning tower slides too, for the fun of it.
+fn Day.share_prizes(edit self) {
+  if @attempt.summiteer(@people) is some(who) {
+    prizes.untie(edit @prizes, who, @tick)
+    if prizes.are_down(@prizes, @people) { @let_go(:banana) }
+  }
+
+  prizes.pass_along(edit @prizes, edit @people, @tick)
 }

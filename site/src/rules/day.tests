@@ -47,3 +47,21 @@ test "at sunset the day is lost, and the tower comes down" {
   for _ in 0..3 * ticks_per_second { day.step() }
   expect day.phase == :lost and day.people.all(person => person.height == 0)
 }
+
+test "a clean pole is climbed, and its prizes come down and go out over the crowd" {
+  set_time_limit(240s)
+  var day = Day { ..Day(1), grease: Grease(List.filled(square.level_count, 0), 20_000) }
+  for side in [vec2(-70, 0), vec2(70, 0)] {
+    day.lanes.sweep_to(side)
+    day.lanes.sweep_to(side / 10)
+    day.lanes.end_sweep()
+  }
+
+  for _ in 0..45 * ticks_per_second {
+    if day.phase == :playing { expect day.prizes.all(prize => prize.holder is none) }
+    day.step()
+  }
+
+  expect day.phase == :won and day.people.all(person => person.height == 0)
+  expect day.prizes.all(prize => prize.holder is some(who) and day.people[who].at.length() > 17)
+}

@@ -1,0 +1,80 @@
+// The prizes. Once somebody's at the top, they go down the tower and around the square, from hand
+// to hand.
+import math { tau }
+import random
+import shading { Vec2, direction, sin }
+import ./neighbor { Neighbor, arm_length }
+import ./square
+
+pub type PrizeKind = bicycle | kettle | rice | umbrella | radio | duck
+
+// A prize with no holder is still on the pole. `stop` counts its stops on a tour of the square.
+pub data Prize { kind: PrizeKind, holder: Size? = none, stop: Int = 0 }
+
+const ticks_between_passes = 4
+const ticks_to_untie = 20
+
+pub fn hang(seed: u32) -> List<Prize> {
+  var rng = random.new(seed), surprises: List<PrizeKind> = [:umbrella, :radio, :duck]
+  rng.shuffle(edit surprises)
+  var kinds = List<PrizeKind>()
+  for surprise in surprises { kinds.extend([:bicycle, :kettle, :rice, surprise]) }
+  kinds.map(kind => Prize { kind })
+}
+
+// The summiteer unties the prizes one at a time.
+pub fn untie(edit prizes: [Prize], summiteer: Size, tick: Int) {
+  if tick % ticks_to_untie != 0 { return }
+  next = prizes.find_where(prize => prize.holder is none) else return
+  prizes[next].holder = summiteer
+}
+
+pub fn are_down(prizes: [Prize], people: [Neighbor]) -> Bool {
+  prizes.all(prize => prize.holder is some(who) and people[who].height == 0)
+}
+
+// Each holder hands their prize on toward its next stop, or walks it there if nobody's in reach.
+pub fn pass_along(edit prizes: [Prize], edit people: [Neighbor], tick: Int) {
+  count = prizes.size
+  for k, edit prize in prizes {
+    if (tick + k) % ticks_between_passes != 0 { continue }
+    holder = prize.holder else continue
+    goal = stop_on_tour(F32(k) / F32(count), prize.stop)
+    to_goal = goal - people[holder].at
+    if to_goal.length() < 12 { prize.stop += 1 }
+    prize.holder = next_holder(people, holder, goal)
+    if prize.holder == holder and people[holder].stance == :standing {
+      people[holder].velocity = to_goal.normalize_or_zero() * 8
+    }
+  }
+}
+
+// The tour zigzags around the pole, and each prize starts some `turns` into it.
+fn stop_on_tour(turns: F32, stop: Int) -> Vec2 {
+  direction(turns * tau + F32(stop) * 0.6) * square.corner
+    * (0.6 + sin(F32(stop) * 2 + turns * 30) * 0.2)
+}
+
+spec fn can_join_hands(one: Neighbor, other: Neighbor) -> Bool {
+  (one.at - other.at).length() < 2 * arm_length
+    and (one.height - other.height).abs() < 2 * arm_length
+}
+
+// Of the people in reach, the one who's lowest down and nearest to the goal.
+fn next_holder(people: [Neighbor], holder: Size, goal: Vec2) -> Size {
+  claim result == holder or can_join_hands(people[result], people[holder])
+
+  giver = people[holder]
+  var best = holder
+  for who, person in people {
+    if (person.at - giver.at).length() < 2 and (person.height - giver.height).abs() < 2 {
+      if remoteness(person, goal) < remoteness(people[best], goal) { best = who }
+    }
+  }
+
+  best
+}
+
+fn remoteness(person: Neighbor, goal: Vec2) -> F32 {
+  (goal - person.at).length() + person.height * 4
+}

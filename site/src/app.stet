@@ -49,13 +49,7 @@ task play {
 
     graphics.resize_to_display(canvas)
     controls.resize(F64(canvas.client_width), F64(canvas.client_height))
-    scene.draw(
-      canvas,
-      controls.viewport.camera(),
-      controls.hand,
-      F32(now / 1000),
-      F32(1 - ticks_due),
-    )
+    scene.draw(canvas, controls.viewport.camera(), controls.hand, F32(1 - ticks_due))
   }
 }
 

@@ -20,6 +20,8 @@ fn look(tab: BrowserTab, x: F64, y: F64) -> TestColor {
 
 fn is_grease(color: TestColor) -> Bool { max(color.r, max(color.g, color.b)) < 70 }
 
+fn is_smeared(color: TestColor) -> Bool { color.r < 130 and color.g < 120 }
+
 fn is_white(color: TestColor) -> Bool { min(color.r, min(color.g, color.b)) > 230 }
 
 fn is_vivid(color: TestColor) -> Bool {
@@ -44,6 +46,8 @@ test "the first picture has a bright crowd around a greased pole, under a high s
   expect is_white(look(tab, 30, -84))
   stall = Plan(1).fixtures.first_where(fixture => fixture.kind == :stall) else panic("no stall")
   expect is_white(look(tab, F64(stall.at.x) + 0.9, F64(stall.at.y) * 0.6 - 3))
+  kettle = look(tab, 15.6, -71.3)
+  expect kettle.r > 240 and 140 < kettle.g < 170 and kettle.b < 70
   sky = look(tab, -30, -90)
   expect sky.b > sky.r + 100
 }
@@ -80,4 +84,16 @@ test "the wheel zooms in on what's under the pointer" {
   tab.scroll_by(css("canvas"), 0, -2000)
   wait(200ms)
   expect not is_white(look(tab, 30, -84)) and is_grease(look(tab, -0.5, -80))
+}
+
+test "a tower rises, and its slide wipes the pole and greases the climbers" {
+  set_time_limit(240s)
+  tab = open_square()
+  expect is_grease(look(tab, -0.5, -25))
+  sweep(tab, 80, -60)
+  skip(tab, 9s)
+  expect count_in_row(tab, -4, -6, is_vivid) >= 5
+  skip(tab, 6s)
+  expect not is_grease(look(tab, -0.5, -25))
+  expect count_in_row(tab, -22, -1, is_smeared) >= 3
 }

@@ -6,15 +6,16 @@ import ./rules/auntie { Auntie }
 import ./rules/day { Day, sunset_tick }
 import ./rules/grease { armful, greasy_from }
 import ./rules/lanes { Arrow }
+import ./trophies { Trophy }
 
 pub type Order = sweep_to(Vec2) | end_sweep
 
 // `auntie` is none while the player is steering.
-pub unique type Game { day: Day, cast: Cast, auntie: Auntie? = Auntie() }
+pub unique type Game { day: Day, cast: Cast, trophies: List<Trophy>, auntie: Auntie? = Auntie() }
 
 export fn Game.new(seed: u32) -> Game {
   day = Day(seed)
-  Game { cast: Cast(day), day }
+  Game { cast: Cast(day), trophies: trophies.hang(day), day }
 }
 
 export fn Game.obey(edit self, order: Order) {
@@ -32,6 +33,7 @@ export fn Game.step(edit self) {
   @cast.remember_places(@day)
   if edit @auntie is some(marshal) { marshal.steer(edit @day) }
   @day.step()
+  trophies.follow(edit @trophies, @day)
 }
 
 // What there is to see. `grime` is 1 for a tile that's just become greasy, `coat` is the armfuls of
@@ -40,6 +42,8 @@ pub data Snapshot {
   figures: List<Figure>,
   grime: List<F32>,
   coat: List<F32>,
+  trophies: List<Trophy>,
+  seconds: F32,
   lateness: F32,
   arrows: List<Arrow>,
   aunties_hand: Vec2?,
@@ -50,6 +54,8 @@ export fn Game.snapshot(self) -> Snapshot {
     figures: @cast.figures(@day),
     grime: @day.grease.on_ground.map(drops => F32(drops) / greasy_from),
     coat: @day.grease.on_pole.map(drops => F32(drops) / armful),
+    trophies: @trophies,
+    seconds: @day.seconds(),
     lateness: min(F32(@day.tick) / sunset_tick, 1.1),
     arrows: @day.lanes.arrows,
     aunties_hand: @auntie?.hand,

@@ -25,7 +25,7 @@ pub fn draw(edit pass: RenderPass, stage: Stage, arrows: gpu.Buffer<Arrow>) {
         * smoothstep(lifetime + 1, lifetime - 8, arrow.age)
       chevron = stroke(point, vec2(0.4, 0) * size, vec2(-0.4, 1.1) * size, 0.24 * size)
       var brush = stage.brush()
-      brush.paint(chevron - 0.2 * size, edge_color, 0.8)
+      brush.paint(chevron - 0.32 * size, edge_color)
       brush.paint(chevron, if arrow.is_exit { exit_color } else { white })
       brush.ink
     },

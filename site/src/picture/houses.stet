@@ -33,7 +33,7 @@ pub fn paint(edit brush: Brush, stage: Stage, point: Vec2, quirk: F32) {
     windows,
     shutter.mix(lamplight, smoothstep(0, 0.02, stage.lateness - 0.74 - fract(quirk * 29) * 0.2)),
   )
-  brush.paint(box(point, vec2(0, 1.1), vec2(0.7, 1.1)), dark_tile * 0.6)
+  brush.paint(box(point, vec2(0, 1.4), vec2(0.75, 1.4)), dark_tile * 0.6)
   paint_roof(
     edit brush,
     point - vec2(0, eaves),

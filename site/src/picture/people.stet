@@ -1,7 +1,7 @@
 // Draws the neighbors. Each is posed once for each corner of its quad, and painted for each pixel.
 import gpu
 import graphics { RenderPass }
-import shading { Rgb, Rgba, Vec2, direction, noise, random, rgb, saturate, srgb, vec2 }
+import shading { Quad, Rgb, Rgba, Vec2, direction, noise, random, rgb, saturate, srgb, vec2, white }
 import ../figures { Figure, shirt_count }
 import ./poses { Posture, posture_of }
 import ./shapes { box, disc, oval, stroke }
@@ -17,6 +17,9 @@ const darkest_skin: Rgb = srgb(0xa5683f)
 const hair: Rgb = srgb(0x4a3028)
 const trousers: Rgb = srgb(0x56608c)
 const shadow: Rgb = srgb(0x60384a)
+
+// Even the widest tower is all in front of this.
+pub const back_of_tower: F32 = -12
 
 // `point` is the place on the body that a pixel shows. Climbers have a `prominence` of 1, which
 // makes them larger and outlines them, so that the tower stands out from the crowd behind it.
@@ -52,11 +55,32 @@ pub fn draw(
       portrait = portray(figure, corner, stage.seconds)
       turned = portrait.point.rotate(direction(-portrait.posture.tilt))
       size = 1 + portrait.prominence * 0.3
-      feet = vec2(figure.x, figure.y) - vec2(figure.dx, figure.dy) * lag
+      feet = feet_of(figure, lag)
       (camera.project(feet + vec2(turned.x, -turned.y - portrait.posture.waist) * size), portrait)
     },
     (_, portrait, _) => portrait.paint(stage),
   )
+}
+
+// A pale edge around the whole tower, without which it would be lost among the shirts behind it.
+pub fn draw_tower_glow(edit pass: RenderPass, stage: Stage, figures: gpu.Buffer<Figure>, lag: F32) {
+  pass.draw_quads(
+    figures,
+    :premultiplied,
+    figure => {
+      glows = figure.pose is :climbing | :falling and figure.ground_y >= back_of_tower
+      Quad.square(feet_of(figure, lag) - vec2(0, 1.3), if glows { 2 } else { 0 })
+    },
+    (pixel, _) => {
+      var brush = stage.brush()
+      brush.paint(disc(pixel.uv * 4, vec2(2, 2), 1.65), white)
+      stage.lit(brush)
+    },
+  )
+}
+
+pub fn feet_of(figure: Figure, lag: F32) -> Vec2 {
+  vec2(figure.x, figure.y) - vec2(figure.dx, figure.dy) * lag
 }
 
 fn portray(figure: Figure, corner: Size, seconds: F32) -> Portrait {
@@ -98,7 +122,8 @@ fn Portrait.paint_shirt(self, edit brush: Brush) {
     stroke(@point, vec2(0.27, 0.46), @posture.right_hand, 0.11),
   )
   shirt = min(sleeves, box(@point, vec2(0, 0.18), vec2(0.16 + @quirk * 0.05, 0.27)) - 0.15)
-  brush.paint(shirt - 0.09, hair, @prominence)
+  brush.paint(shirt - 0.045, @shirt * 0.35, saturate(1.6 - brush.pixel * 8))
+  brush.paint(shirt - 0.06, hair, @prominence)
   brush.paint(shirt, @shirt * (0.8 + @point.y * 0.45 - @point.x * 0.25) * (1 - @grime * 0.4))
   if @grime > 0.01 {
     blots = (noise(@point * 3.5 + @quirk * 90) + 0.05 - @grime * 1.25) * 0.4
@@ -119,7 +144,7 @@ fn Portrait.paint_head(self, edit brush: Brush, skin: Rgb) {
   brush.paint(headscarf, @shirt.mix(@grease, saturate(@grime * 1.6)))
 
   // From far away, a face would only be a smudge.
-  clarity = saturate(1.6 - brush.pixel * 16)
+  clarity = saturate(2 - brush.pixel * 18)
   if clarity > 0 {
     brush.paint(disc(face, vec2(0.075, 0.03), 0.025), grease_color, clarity)
     grin = max(

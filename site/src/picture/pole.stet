@@ -1,29 +1,22 @@
 // The pole, with the grease that's left on it, the wheel that the prizes hang from, and a flag.
 import gpu
 import graphics { RenderPass }
-import math { tau }
-import shading { Quad, Rgb, Rgba, Vec2, direction, mix, noise, sin, srgb, vec2 }
+import shading { Quad, Rgb, Rgba, Vec2, mix, noise, sin, srgb, vec2 }
 import ../rules/square { level_height, top_level }
+import ../trophies { hook, wheel_height, wheel_radii }
 import ./shapes { box, disc, outline, oval, stripes, stroke }
 import ./stage { Brush, Stage, grease_color }
 
-const wheel_height: F32 = 76
-const wheel_radii: Vec2 = vec2(13, 2.4)
-const tip_height: F32 = 86
+const tip_height: F32 = 88
 
 const wood: Rgb = srgb(0xffe7b0)
 const red_paint: Rgb = srgb(0xe83434)
 const bamboo: Rgb = srgb(0xd99a2b)
 const gleam: Rgb = srgb(0x9a8cf0)
 
-// Where a prize is tied to the wheel, which turns slowly in the wind.
-pub fn hook(turns: F32, seconds: F32) -> Vec2 {
-  direction(turns * tau + seconds * 0.12) * wheel_radii - vec2(0, wheel_height)
-}
-
 // `coat` has the grease on each level, in armfuls.
 pub fn draw(edit pass: RenderPass, stage: Stage, coat: gpu.Buffer<F32>) {
-  outline_quad = Quad.rectangle(vec2(0, -tip_height / 2), vec2(30, tip_height + 4), 0)
+  outline_quad = Quad.rectangle(vec2(0, -tip_height / 2), vec2(40, tip_height + 4), 0)
   pass.draw_quads(
     gpu.Buffer.of([outline_quad]),
     :premultiplied,

@@ -7,7 +7,9 @@ import ../figures { Figure }
 import ../game { Snapshot }
 import ../rules/lanes { Arrow }
 import ../rules/square
+import ../trophies { Trophy }
 import ./arrows
+import ./goods
 import ./ground
 import ./layers { Layer }
 import ./people
@@ -23,6 +25,8 @@ pub type Scene {
   layers: List<Layer>,
   grime: Grid<F32>,
   coat: gpu.Buffer<F32>,
+  trophies: gpu.Buffer<Trophy>,
+  seconds: F32,
   lateness: F32,
   arrows: gpu.Buffer<Arrow>,
   aunties_hand: Vec2?,
@@ -37,6 +41,8 @@ pub fn Scene.new(snapshot: Snapshot, scenery: [Prop]) -> Scene {
     layers: layers.interleave(snapshot.figures, scenery),
     grime,
     coat: gpu.Buffer.of(snapshot.coat),
+    trophies: gpu.Buffer.of(snapshot.trophies),
+    seconds: snapshot.seconds,
     lateness: snapshot.lateness,
     arrows: gpu.Buffer.of(snapshot.arrows),
     aunties_hand: snapshot.aunties_hand,
@@ -44,15 +50,9 @@ pub fn Scene.new(snapshot: Snapshot, scenery: [Prop]) -> Scene {
 }
 
 // `lag` is how far this frame is behind the latest tick, from 0 to 1.
-pub fn Scene.draw(
-  self,
-  canvas: HTMLCanvasElement,
-  camera: Camera2d,
-  hand: Vec2?,
-  seconds: F32,
-  lag: F32,
-) {
+pub fn Scene.draw(self, canvas: HTMLCanvasElement, camera: Camera2d, hand: Vec2?, lag: F32) {
   frame = Frame(canvas)
+  seconds = @seconds - lag * square.tick_seconds
   stage = Stage { seconds, lateness: @lateness, pixel: camera.size.x / F32(frame.width) }
   frame.render_to_screen(black, (edit pass) => {
     pass.camera = camera
@@ -76,6 +76,9 @@ fn Scene.paint(self, edit pass: RenderPass, stage: Stage, lag: F32) {
       :people(first, end) => people.draw(edit pass, stage, @figures, first, end, lag)
       :props(first, end) => props.draw(edit pass, stage, @scenery, first, end)
       :pole => pole.draw(edit pass, stage, @coat)
+      :tower_glow => people.draw_tower_glow(edit pass, stage, @figures, lag)
     }
   }
+
+  goods.draw(edit pass, stage, @trophies, lag)
 }

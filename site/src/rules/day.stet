@@ -50,10 +50,12 @@ pub fn Day.new(seed: u32) -> Day {
   }
 }
 
+pub fn Day.seconds(self) -> F32 { F32(@tick) * tick_seconds }
+
 pub fn Day.step(edit self) {
   @tick += 1
   @lanes.step()
-  if @tick % 10 == 1 { @drift.update(@people, F32(@tick) * tick_seconds) }
+  if @tick % 10 == 1 { @drift.update(@people, @seconds()) }
   crowd.walk(edit @people, @grease, @lanes, @drift)
   tumble.step(edit @people)
   if @phase == :playing { @climb() }

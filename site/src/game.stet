@@ -2,13 +2,14 @@
 // itself, and hands the page only what it needs to draw them.
 import shading { Vec2 }
 import ./figures { Cast, Figure }
+import ./report { Report }
 import ./rules/auntie { Auntie }
 import ./rules/day { Day, sunset_tick }
 import ./rules/grease { armful, greasy_from }
 import ./rules/lanes { Arrow }
 import ./trophies { Trophy }
 
-pub type Order = sweep_to(Vec2) | end_sweep
+pub type Order = sweep_to(Vec2) | end_sweep | rub_out | let_auntie_steer(Bool)
 
 // `auntie` is none while the player is steering.
 pub unique type Game { day: Day, cast: Cast, trophies: List<Trophy>, auntie: Auntie? = Auntie() }
@@ -26,6 +27,11 @@ export fn Game.obey(edit self, order: Order) {
       @day.lanes.sweep_to(place)
     }
     :end_sweep => @day.lanes.end_sweep()
+    :rub_out => @day.lanes.clear()
+    :let_auntie_steer(should_steer) => {
+      @auntie = if should_steer { Auntie() } else { none }
+      @day.lanes.end_sweep()
+    }
   }
 }
 
@@ -35,6 +41,8 @@ export fn Game.step(edit self) {
   @day.step()
   trophies.follow(edit @trophies, @day)
 }
+
+export fn Game.report(self) -> Report { Report(@day, @auntie is not none) }
 
 // What there is to see. `grime` is 1 for a tile that's just become greasy, `coat` is the armfuls of
 // grease on each level of the pole, and `lateness` is 1 at sunset.

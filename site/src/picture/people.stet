@@ -1,10 +1,10 @@
 // Draws the neighbors. Each is posed once for each corner of its quad, and painted for each pixel.
 import gpu
 import graphics { RenderPass }
-import shading { Quad, Rgb, Rgba, Vec2, direction, noise, random, rgb, saturate, srgb, vec2, white }
+import shading { Rgb, Rgba, Vec2, direction, noise, random, rgb, saturate, srgb, vec2, white }
 import ../figures { Figure, shirt_count }
 import ./poses { Posture, posture_of }
-import ./shapes { box, disc, oval, stroke }
+import ./shapes { box, corner_of, disc, oval, stroke }
 import ./stage { Brush, Stage, grease_color, slick }
 
 const shirts: [Rgb; shirt_count] = [
@@ -46,13 +46,13 @@ pub fn draw(
 ) {
   camera = pass.camera
   pass.draw(
-    :triangle_strip,
-    4,
-    end - first,
+    :triangles,
+    6 * (end - first),
+    1,
     :premultiplied,
-    (corner, k) => {
-      figure = try figures.items().get(first + k)
-      portrait = portray(figure, corner, stage.seconds)
+    (vertex, _) => {
+      figure = try figures.items().get(first + vertex / 6)
+      portrait = portray(figure, corner_of(vertex), stage.seconds)
       turned = portrait.point.rotate(direction(-portrait.posture.tilt))
       size = 1 + portrait.prominence * 0.3
       feet = feet_of(figure, lag)
@@ -64,16 +64,21 @@ pub fn draw(
 
 // A pale edge around the whole tower, without which it would be lost among the shirts behind it.
 pub fn draw_tower_glow(edit pass: RenderPass, stage: Stage, figures: gpu.Buffer<Figure>, lag: F32) {
-  pass.draw_quads(
-    figures,
+  camera = pass.camera
+  pass.draw(
+    :triangles,
+    6 * figures.size,
+    1,
     :premultiplied,
-    figure => {
-      glows = figure.pose is :climbing | :falling and figure.ground_y >= back_of_tower
-      Quad.square(feet_of(figure, lag) - vec2(0, 1.3), if glows { 2 } else { 0 })
+    (vertex, _) => {
+      figure = try figures.items().get(vertex / 6)
+      if figure.pose is not :climbing | :falling or figure.ground_y < back_of_tower { return none }
+      point = corner_of(vertex) * 2
+      (camera.project(feet_of(figure, lag) - vec2(0, 1.3) + point), point)
     },
-    (pixel, _) => {
+    (_, point, _) => {
       var brush = stage.brush()
-      brush.paint(disc(pixel.uv * 4, vec2(2, 2), 1.65), white)
+      brush.paint(point.length() - 1.65, white)
       stage.lit(brush)
     },
   )
@@ -83,9 +88,9 @@ pub fn feet_of(figure: Figure, lag: F32) -> Vec2 {
   vec2(figure.x, figure.y) - vec2(figure.dx, figure.dy) * lag
 }
 
-fn portray(figure: Figure, corner: Size, seconds: F32) -> Portrait {
+fn portray(figure: Figure, corner: Vec2, seconds: F32) -> Portrait {
   Portrait {
-    point: vec2(if corner % 2 == 0 { -0.9 } else { 0.9 }, if corner < 2 { 1.25 } else { -1.1 }),
+    point: corner * vec2(0.92, 1.2),
     posture: posture_of(figure, seconds),
     shirt: shirts[figure.shirt % shirt_count] * (0.82 + random(figure.who +% 50_000) * 0.22),
     quirk: random(figure.who +% 90_000),

@@ -1,6 +1,6 @@
 // Each shape is the distance from a point to its outline, which is negative inside it. So `min`
 // joins two shapes, and `max` keeps what they share.
-import shading { Vec2, abs, fract, saturate }
+import shading { Vec2, abs, fract, saturate, vec2 }
 
 pub fn disc(point: Vec2, center: Vec2, radius: F32) -> F32 { (point - center).length() - radius }
 
@@ -35,3 +35,9 @@ pub fn stripes(along: F32, spacing: F32, width: F32) -> F32 {
 
 // The offset from the nearest multiple of `spacing`, which makes a row out of one shape.
 pub fn repeat(along: F32, spacing: F32) -> F32 { (fract(along / spacing + 0.5) - 0.5) * spacing }
+
+// In a long list of triangles, each six vertices make a square from (-1, -1) to (1, 1). For twenty
+// thousand small squares, that's quicker to draw than an instance for each.
+pub fn corner_of(vertex: Size) -> Vec2 {
+  vec2(if vertex % 2 == 0 { -1 } else { 1 }, if vertex % 6 is 0 | 1 | 3 { -1 } else { 1 })
+}

@@ -1,0 +1,94 @@
+// Runs the game: passes on the player's orders, steps it in time, and draws it on each frame.
+import browser
+import gpu
+import graphics
+import ./controls
+import ./game { Game }
+import ./picture/scene { Scene }
+import ./picture/town
+import ./report { Report }
+import ./rules/plan { Plan }
+import ./rules/square { ticks_per_second }
+
+// Auntie enjoys the party for this long before she moves on to the next square.
+const party_seconds = 60
+
+// A hidden tab gets no frames, so only this much lost time is made up.
+const most_ticks_due = 3.9
+
+pub var has_gpu: Bool? = none
+pub var latest: Report? = none
+pub var is_paused = false
+
+var screen: HTMLCanvasElement? = none
+var seed: u32 = 1
+var tries = 0
+
+pub fn draw_on(canvas: HTMLCanvasElement) { @screen = canvas }
+
+pub fn set_paused(should_pause: Bool) { @is_paused = should_pause }
+
+pub fn start_over() { (@tries, @is_paused) = (@tries + 1, false) }
+
+pub fn next_square() { (@seed, @is_paused) = (@seed +% 1, false) }
+
+// A browser may take its GPU away, as after a long sleep. The game waits until it's back.
+task find_gpu {
+  loop {
+    @has_gpu = await gpu.start()
+    if @has_gpu == true {
+      await gpu.lost()
+      @has_gpu = none
+    }
+
+    await sleep(2s)
+  }
+}
+
+task play {
+  run while @screen is some(canvas)
+  restart on @seed, @tries
+
+  scenery = town.build(@seed, Plan(@seed).fixtures)
+  var game = Game(@seed), shown: Scene? = none
+  if @latest?.is_auntie_steering == false { game.obey(:let_auntie_steer(false)) }
+  var last_frame = await Window.next_frame(), ticks_due = 0.0
+  loop {
+    now = await Window.next_frame()
+    seconds = (now - replace(edit last_frame, now)) / 1000
+    if @has_gpu != true {
+      shown = none
+      continue
+    }
+
+    if not @is_paused {
+      ticks_due = min(ticks_due + seconds * ticks_per_second, most_ticks_due)
+    }
+
+    if advance(edit game, edit ticks_due) or shown is none {
+      shown = Scene(game.snapshot(), scenery)
+      @latest = game.report()
+    }
+
+    if shown is some(scene) { draw(canvas, scene, F32(1 - ticks_due)) }
+  }
+}
+
+// Returns whether anything may have changed.
+fn advance(edit game: Game, edit ticks_due: F64) -> Bool {
+  orders = controls.take_orders()
+  has_changed = ticks_due >= 1 or not orders.is_empty()
+  for order in orders { game.obey(order) }
+  while ticks_due >= 1 {
+    game.step()
+    ticks_due -= 1
+  }
+
+  has_changed
+}
+
+fn draw(canvas: HTMLCanvasElement, scene: Scene, lag: F32) {
+  graphics.resize_to_display(canvas)
+  controls.resize(F64(canvas.client_width), F64(canvas.client_height))
+  scene.draw(canvas, controls.viewport.camera(), controls.hand, lag)
+}

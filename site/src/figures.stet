@@ -4,26 +4,60 @@ import ./picture/stage { project }
 import ./rules/day { Day }
 import ./rules/grease { soaked_from }
 import ./rules/neighbor { Neighbor }
+import ./rules/square { corner, neighbor_count }
 
 pub const shirt_count = 8
 
 pub type Pose = upright | climbing | falling | skidding | laughing
 
-// In the latest tick, their feet moved by (dx, dy) to (x, y). `seconds` is how long they've held
-// their stance, and `grime` is 1 for a shirt that's soaked through. There are no vectors here,
-// since the page would make an object for each.
+// `motion` is how far their feet moved in the latest tick, `seconds` is how long they've held their
+// stance, and `grime` is 1 for a shirt that's soaked through.
 pub data Figure {
   who: u32,
   shirt: u32,
   pose: Pose,
-  x: F32,
-  y: F32,
-  dx: F32,
-  dy: F32,
+  feet: Vec2,
+  motion: Vec2,
   ground_y: F32,
   seconds: F32,
   grime: F32,
 }
+
+// Figures go from the Wasm to the GPU as plain numbers. Otherwise the page would make an object for
+// each on the way, which takes longer than moving the whole crowd does.
+pub const numbers_per_figure = 10
+
+fn Figure.pack(self) -> [F32; numbers_per_figure] {
+  [
+    F32(@who),
+    F32(@shirt),
+    F32(Int(@pose)),
+    @feet.x,
+    @feet.y,
+    @motion.x,
+    @motion.y,
+    @ground_y,
+    @seconds,
+    @grime,
+  ]
+}
+
+pub fn unpack(numbers: [F32], k: Size) -> Figure {
+  at = k * numbers_per_figure
+  Figure {
+    who: u32(numbers[at].to_int_clamped(0, neighbor_count - 1)),
+    shirt: u32(numbers[at + 1].to_int_clamped(0, shirt_count - 1)),
+    pose: Pose.all[numbers[at + 2].to_int_clamped(0, Pose.all.size - 1)],
+    feet: vec2(numbers[at + 3], numbers[at + 4]),
+    motion: vec2(numbers[at + 5], numbers[at + 6]),
+    ground_y: numbers[at + 7],
+    seconds: numbers[at + 8],
+    grime: numbers[at + 9],
+  }
+}
+
+// Everybody's figure, packed from the back of the square to the front, and each one's `ground_y`.
+pub data Lineup { numbers: List<F32> = [], depths: List<F32> = [] }
 
 pub type Cast { shirts: List<u32>, last_places: List<Vec2> }
 
@@ -49,11 +83,16 @@ pub fn Cast.remember_places(edit self, day: Day) {
   for who, person in day.people { @last_places[who] = place_of(person) }
 }
 
-// Everybody, from the back of the square to the front.
-pub fn Cast.figures(self, day: Day) -> List<Figure> {
-  var order = List.filled_by(day.people.size, who => u32(who))
-  order.sort_by_int(who => (day.people[who].at.y * 64 + 8192).to_int_clamped())
-  order.map(who => @figure(day, who))
+pub fn Cast.line_up(self, day: Day) -> Lineup {
+  rows = day.people.map(person => ((person.at.y + corner.y) * 64).to_int_clamped())
+  var order = List.filled_by(rows.size, who => u32(who)), lineup = Lineup {}
+  order.sort_by_int(who => rows[who])
+  for who in order {
+    lineup.numbers.extend(@figure(day, who).pack())
+    lineup.depths.push(day.people[who].at.y)
+  }
+
+  lineup
 }
 
 fn Cast.figure(self, day: Day, who: u32) -> Figure {
@@ -63,10 +102,8 @@ fn Cast.figure(self, day: Day, who: u32) -> Figure {
     who,
     shirt: @shirts[who],
     pose: pose_of(person),
-    x: place.x,
-    y: place.y,
-    dx: place.x - @last_places[who].x,
-    dy: place.y - @last_places[who].y,
+    feet: place,
+    motion: place - @last_places[who],
     ground_y: person.at.y,
     seconds: person.seconds_in_stance,
     grime: F32(day.grease.on_people[who]) / soaked_from,

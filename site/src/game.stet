@@ -1,7 +1,7 @@
 // The game as the page sees it. This module runs as Wasm, which keeps the twenty thousand people to
 // itself, and hands the page only what it needs to draw them.
 import shading { Vec2 }
-import ./figures { Cast, Figure }
+import ./figures { Cast, Lineup }
 import ./report { Report }
 import ./rules/auntie { Auntie }
 import ./rules/day { Day, sunset_tick }
@@ -47,7 +47,7 @@ export fn Game.report(self) -> Report { Report(@day, @auntie is not none) }
 // What there is to see. `grime` is 1 for a tile that's just become greasy, `coat` is the armfuls of
 // grease on each level of the pole, and `lateness` is 1 at sunset.
 pub data Snapshot {
-  figures: List<Figure>,
+  lineup: Lineup,
   grime: List<F32>,
   coat: List<F32>,
   trophies: List<Trophy>,
@@ -59,7 +59,7 @@ pub data Snapshot {
 
 export fn Game.snapshot(self) -> Snapshot {
   Snapshot {
-    figures: @cast.figures(@day),
+    lineup: @cast.line_up(@day),
     grime: @day.grease.on_ground.map(drops => F32(drops) / greasy_from),
     coat: @day.grease.on_pole.map(drops => F32(drops) / armful),
     trophies: @trophies,

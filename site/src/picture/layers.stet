@@ -1,5 +1,4 @@
 // Shuffles the people, the scenery and the pole together, so that nearer things cover farther ones.
-import ../figures { Figure }
 import ../rules/square { corner }
 import ./people { back_of_tower }
 import ./props { Prop }
@@ -7,7 +6,7 @@ import ./props { Prop }
 pub type Layer = people(first: Size, end: Size) | props(first: Size, end: Size) | pole | tower_glow
 
 // Both lists have to be sorted from back to front.
-pub fn interleave(figures: [Figure], scenery: [Prop]) -> List<Layer> {
+pub fn interleave(figure_depths: [F32], scenery: [Prop]) -> List<Layer> {
   // Only the pole and what's inside the square can have people both behind it and in front.
   var depths =
     scenery.filter(prop => (prop.at / corner).max_abs_component() < 1).map(prop => prop.at.y)
@@ -17,7 +16,7 @@ pub fn interleave(figures: [Figure], scenery: [Prop]) -> List<Layer> {
   var layers = List<Layer>(), figures_done: Size = 0, props_done: Size = 0
   for depth in depths {
     props_behind = scenery.partition_point(prop => prop.at.y < depth)
-    figures_behind = figures.partition_point(figure => figure.ground_y < depth)
+    figures_behind = figure_depths.partition_point(other => other < depth)
     layers.extend([:props(props_done, props_behind), :people(figures_done, figures_behind)])
     if depth == back_of_tower { layers.push(:tower_glow) }
     if depth == 0 { layers.push(:pole) }

@@ -2,7 +2,7 @@
 import gpu
 import graphics { RenderPass }
 import shading { Rgb, Rgba, Vec2, direction, noise, random, rgb, saturate, srgb, vec2, white }
-import ../figures { Figure, shirt_count }
+import ../figures { Figure, numbers_per_figure, shirt_count, unpack }
 import ./poses { Posture, posture_of }
 import ./shapes { box, corner_of, disc, oval, stroke }
 import ./stage { Brush, Stage, grease_color, slick }
@@ -39,7 +39,7 @@ data Portrait {
 pub fn draw(
   edit pass: RenderPass,
   stage: Stage,
-  figures: gpu.Buffer<Figure>,
+  figures: gpu.Buffer<F32>,
   first: Size,
   end: Size,
   lag: F32,
@@ -51,7 +51,7 @@ pub fn draw(
     1,
     :premultiplied,
     (vertex, _) => {
-      figure = try figures.items().get(first + vertex / 6)
+      figure = unpack(figures.items(), first + vertex / 6)
       portrait = portray(figure, corner_of(vertex), stage.seconds)
       turned = portrait.point.rotate(direction(-portrait.posture.tilt))
       size = 1 + portrait.prominence * 0.3
@@ -63,15 +63,15 @@ pub fn draw(
 }
 
 // A pale edge around the whole tower, without which it would be lost among the shirts behind it.
-pub fn draw_tower_glow(edit pass: RenderPass, stage: Stage, figures: gpu.Buffer<Figure>, lag: F32) {
+pub fn draw_tower_glow(edit pass: RenderPass, stage: Stage, figures: gpu.Buffer<F32>, lag: F32) {
   camera = pass.camera
   pass.draw(
     :triangles,
-    6 * figures.size,
+    6 * figures.size / numbers_per_figure,
     1,
     :premultiplied,
     (vertex, _) => {
-      figure = try figures.items().get(vertex / 6)
+      figure = unpack(figures.items(), vertex / 6)
       if figure.pose is not :climbing | :falling or figure.ground_y < back_of_tower { return none }
       point = corner_of(vertex) * 2
       (camera.project(feet_of(figure, lag) - vec2(0, 1.3) + point), point)
@@ -84,9 +84,7 @@ pub fn draw_tower_glow(edit pass: RenderPass, stage: Stage, figures: gpu.Buffer<
   )
 }
 
-pub fn feet_of(figure: Figure, lag: F32) -> Vec2 {
-  vec2(figure.x, figure.y) - vec2(figure.dx, figure.dy) * lag
-}
+pub fn feet_of(figure: Figure, lag: F32) -> Vec2 { figure.feet - figure.motion * lag }
 
 fn portray(figure: Figure, corner: Vec2, seconds: F32) -> Portrait {
   Portrait {

@@ -21,8 +21,8 @@ pub fn posture_of(figure: Figure, seconds: F32) -> Posture {
   beat = seconds * (0.85 + quirk * 0.3) + quirk * 40
   side: F32 = if figure.who % 2 == 0 { 1 } else { -1 }
   match figure.pose {
-    :upright => walking(vec2(figure.dx, figure.dy), beat)
-    :climbing => climbing(saturate(-figure.dy * 4), beat)
+    :upright => walking(figure.motion, beat)
+    :climbing => climbing(saturate(-figure.motion.y * 4), beat)
     :falling => flailing(beat, side * figure.seconds * (0.5 + quirk * 4), 0.9)
     :skidding => flailing(beat, side * pi / 2 + sin(beat * 5) * 0.4, 0.4)
     :laughing => laughing(smoothstep(0.7, 1.4, figure.seconds), side, beat)

@@ -3,7 +3,6 @@ import browser
 import gpu
 import graphics { Frame, Grid, RenderPass }
 import shading { Camera2d, Vec2, black }
-import ../figures { Figure }
 import ../game { Snapshot }
 import ../rules/lanes { Arrow }
 import ../rules/square
@@ -20,7 +19,7 @@ import ./stage { Stage, ground_under }
 
 // What the GPU needs to draw the latest tick.
 pub type Scene {
-  figures: gpu.Buffer<Figure>,
+  figures: gpu.Buffer<F32>,
   scenery: gpu.Buffer<Prop>,
   layers: List<Layer>,
   grime: Grid<F32>,
@@ -36,9 +35,9 @@ pub fn Scene.new(snapshot: Snapshot, scenery: [Prop]) -> Scene {
   var grime = Grid.filled(square.columns, square.rows, F32(0))
   grime.cells = gpu.Buffer.of(snapshot.grime)
   Scene {
-    figures: gpu.Buffer.of(snapshot.figures),
+    figures: gpu.Buffer.of(snapshot.lineup.numbers),
     scenery: gpu.Buffer.of(scenery),
-    layers: layers.interleave(snapshot.figures, scenery),
+    layers: layers.interleave(snapshot.lineup.depths, scenery),
     grime,
     coat: gpu.Buffer.of(snapshot.coat),
     trophies: gpu.Buffer.of(snapshot.trophies),

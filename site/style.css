@@ -5,6 +5,7 @@
 :root { --paper: #fff8e8; --ink: #1b1145; --radius: 10px; }
 
 html, body { margin: 0; height: 100%; overflow: hidden; color: var(--ink); background: #3fa9ec; }
+main { position: fixed; inset: 0; }
 canvas { position: fixed; inset: 0; width: 100%; height: 100%; touch-action: none; cursor: crosshair; }
 
 .panel {
@@ -31,8 +32,15 @@ canvas { position: fixed; inset: 0; width: 100%; height: 100%; touch-action: non
 .on-people { color: #8a3fd0; }
 .on-ground { color: #0a7a94; }
 
+.tools { bottom: 10px; left: 12px; display: flex; padding: 2px; }
+.tools button { color: var(--ink); }
+.tools [aria-pressed="true"] { background: #ffd21f; }
+
 .announcer {
-  inset: auto 12px 10px;
+  inset: auto 290px 10px;
+  display: flex;
+  align-items: center;
+  gap: 12px;
   width: fit-content;
   margin: 0 auto;
   padding: 6px 18px;
@@ -41,11 +49,18 @@ canvas { position: fixed; inset: 0; width: 100%; height: 100%; touch-action: non
   pointer-events: none;
 }
 
+.announcer p { margin: 0; }
+.announcer button { flex: none; pointer-events: auto; }
+
 /* A small window has little sky to spare. */
 @media (max-width: 900px), (max-height: 500px) {
   .scoreboard { top: 8px; left: 8px; width: 310px; padding: 2px 10px 6px; }
   .scoreboard hgroup { display: none; }
   .announcer { font-size: 0.8rem; }
+}
+
+@media (max-width: 820px) {
+  .announcer { inset: auto 56px 58px 12px; flex-wrap: wrap; justify-content: center; }
 }
 
 @media (max-width: 640px) {

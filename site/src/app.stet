@@ -1,15 +1,19 @@
 // The page: a canvas that fills the window, with a few panels over its sky.
 import browser
 import site
+import extra/zoomable/buttons { Buttons }
+import widgets/tooltips
 import ./announcer
 import ./controls
 import ./scoreboard { Scoreboard }
 import ./session
+import ./toolbar { Toolbar }
+import ./viewport { closest_zoom }
 
 const config = site.Config { wasm: ["site/src/game"] }
 
 view Page() {
-  <main class="light">
+  <main class="light" on.keydown={toolbar.press_key(event)}>
     <canvas
       role="img"
       aria-label="Twenty thousand neighbors around a greased pole"
@@ -26,7 +30,24 @@ view Page() {
       <p class="announcer panel" role="alert">"This page needs WebGPU."</p>
     } else if session.latest is some(report) {
       <Scoreboard report={report}/>
-      <p class="announcer panel" role="status">{announcer.line_for(report)}</p>
+      <div class="announcer panel">
+        <p role="status">{announcer.line_for(report)}</p>
+        match report.phase {
+          :playing => {}
+          :won => <button class="primary" on.click={session.next_square()}>
+            "On to the next square"
+          </button>
+          :lost => <button class="primary" on.click={session.start_over()}>"Try again"</button>
+        }
+      </div>
+      <Toolbar/>
+      scale = controls.viewport.zoom.scale
+      <Buttons
+        can_zoom_in={scale < closest_zoom}
+        can_zoom_out={scale > 1}
+        on.zoom={controls.zoom_by(value)}
+      />
     }
+    <tooltips.Tooltips/>
   </main>
 }

@@ -136,3 +136,33 @@ test "the day waits while the GPU is away, and then goes on" {
   develop(tab, () => { expect is_grease(look(tab, -0.5, -60)) })
   expect tab.is_visible("6:57")
 }
+
+test "the buttons and keys pause the day, hand it over, start it again and move on" {
+  set_time_limit(480s)
+  tab = open_square()
+  tab.press("p")
+  wait(2s)
+  expect tab.is_visible("7:00")
+  tab.click("Pause")
+  wait(2s)
+  tab.click("How to play")
+  wait(2s)
+  tab.click("Up we go")
+  expect tab.is_visible("6:58")
+
+  tab.click("Let Auntie steer")
+  wait(100ms)
+  expect tab.attribute("Let Auntie steer", "aria-pressed") == "false"
+  expect tab.has_text(role(:status), "keep sweeping")
+  tab.click("Rub out the lanes")
+  wait(100ms)
+  expect tab.has_text(role(:status), "all the way to the pole")
+
+  tab.click("Start this square over")
+  wait(300ms)
+  expect tab.is_visible("7:00") and tab.is_visible("No. 1, Market Square")
+  tab.click("Next square")
+  wait(300ms)
+  expect tab.is_visible("No. 2, Fountain Place")
+  expect tab.attribute("Let Auntie steer", "aria-pressed") == "false"
+}

@@ -45,6 +45,14 @@ task find_gpu {
   }
 }
 
+task move_on {
+  run while @latest is some(report)
+    and report.is_auntie_steering
+    and report.seconds_since_end >= party_seconds
+
+  if report.seed == @seed { next_square() }
+}
+
 task play {
   run while @screen is some(canvas)
   restart on @seed, @tries

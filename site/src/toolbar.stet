@@ -1,0 +1,85 @@
+// The buttons, their keys, and the help.
+import icons { Icon }
+import widgets/dialog
+import widgets/shortcuts { Command }
+import ./controls
+import ./session
+
+table Tool    | label: Str               | keys: Str {
+  auntie      | "Let Auntie steer"       | "a"
+  rub_out     | "Rub out the lanes"      | "x"
+  pause       | "Pause"                  | "p"
+  start_over  | "Start this square over" | "shift+r"
+  next_square | "Next square"            | "shift+n"
+  help        | "How to play"            | "?"
+}
+
+const commands: List<Command<Tool>> =
+  Tool.all.map(tool => Command { id: tool, label: tool.label, keys: tool.keys })
+
+var listener = shortcuts.Listener()
+var shows_help = false
+
+pub fn press_key(event: KeyEvent) {
+  if @listener.press(event, commands) is some(tool) { use_tool(tool) }
+}
+
+fn use_tool(tool: Tool) {
+  match tool {
+    :auntie => controls.give(:let_auntie_steer(session.latest?.is_auntie_steering != true))
+    :rub_out => controls.give(:rub_out)
+    :pause => session.set_paused(not session.is_paused)
+    :start_over => session.start_over()
+    :next_square => session.next_square()
+    :help => show_help(true)
+  }
+}
+
+// The sun stands still while somebody's reading.
+fn show_help(should_show: Bool) {
+  @shows_help = should_show
+  session.set_paused(should_show)
+}
+
+pub view Toolbar() {
+  <div class="tools panel" role="group" aria-label="Controls">
+    <ToolButton tool={:auntie} icon={icons.megaphone} is_on={session.latest?.is_auntie_steering}/>
+    <ToolButton tool={:rub_out} icon={icons.eraser}/>
+    <ToolButton tool={:pause} icon={icons.pause} is_on={session.is_paused}/>
+    <ToolButton tool={:start_over} icon={icons.rotate_ccw}/>
+    <ToolButton tool={:next_square} icon={icons.skip_forward}/>
+    <ToolButton tool={:help} icon={icons.info}/>
+  </div>
+  if @shows_help { <Help/> }
+}
+
+view ToolButton(tool: Tool, icon: icons.Drawing, is_on: Bool? = none) {
+  <button
+    class="icon ghost"
+    aria-label={tool.label}
+    aria-pressed={is_on}
+    data-tip={tool.label}
+    on.click={use_tool(tool)}
+  >
+    <Icon name={icon}/>
+  </button>
+}
+
+view Help() {
+  <dialog.Dialog aria-label="How to play" on.close={show_help(false)}>
+    <h2>"Get somebody to the top before sunset"</h2>
+    <p>
+      <b>"Drag toward the pole"</b>
+      " to lay a white lane. People run along it and climb, until one of them touches fresh grease and they all slide off with some of it."
+    </p>
+    <p>
+      <b>"Drag away from the pole"</b>
+      " to lay a yellow exit, which only the greasy take. Without one they go back for another try, and nobody can stand on them."
+    </p>
+    <p>
+      "A tower falls away from the lane that fed it, so put the exit opposite. Scroll or pinch to zoom, and use the right button or two fingers to look around."
+    </p>
+    <shortcuts.Sheet commands={commands}/>
+    <footer><button class="primary" on.click={show_help(false)}>"Up we go"</button></footer>
+  </dialog.Dialog>
+}

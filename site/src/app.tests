@@ -99,7 +99,13 @@ test "a tower rises, and its slide wipes the pole and greases the climbers" {
   develop(tab, () => { expect is_grease(look(tab, -0.5, -25)) })
   sweep(tab, 80, -60)
   wait(9s)
-  develop(tab, () => { expect count_in_row(tab, -4, -6, is_vivid) >= 5 })
+  develop(tab, () => {
+    expect count_in_row(tab, -4, -6, is_vivid) >= 5
+
+    // The spyglass is on the top climber, who has the grease just overhead.
+    expect count_in_row(tab, 87, -86, is_grease) >= 3
+  })
+
   wait(6200ms)
   develop(tab, () => {
     expect not is_grease(look(tab, -0.5, -25))

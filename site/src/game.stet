@@ -2,6 +2,7 @@
 // itself, and hands the page only what it needs to draw them.
 import shading { Vec2 }
 import ./figures { Cast, Lineup }
+import ./lookout { Lookout }
 import ./report { Report }
 import ./rules/auntie { Auntie }
 import ./rules/day { Day, sunset_tick }
@@ -12,7 +13,13 @@ import ./trophies { Trophy }
 pub type Order = sweep_to(Vec2) | end_sweep | rub_out | let_auntie_steer(Bool)
 
 // `auntie` is none while the player is steering.
-pub unique type Game { day: Day, cast: Cast, trophies: List<Trophy>, auntie: Auntie? = Auntie() }
+pub unique type Game {
+  day: Day,
+  cast: Cast,
+  trophies: List<Trophy>,
+  lookout: Lookout = Lookout {},
+  auntie: Auntie? = Auntie(),
+}
 
 export fn Game.new(seed: u32) -> Game {
   day = Day(seed)
@@ -40,6 +47,7 @@ export fn Game.step(edit self) {
   if edit @auntie is some(marshal) { marshal.steer(edit @day) }
   @day.step()
   trophies.follow(edit @trophies, @day)
+  @lookout.follow(@day.people, @day.prizes[0].holder)
 }
 
 export fn Game.report(self) -> Report { Report(@day, @auntie is not none) }
@@ -51,6 +59,7 @@ pub data Snapshot {
   grime: List<F32>,
   coat: List<F32>,
   trophies: List<Trophy>,
+  lookout: Lookout,
   seconds: F32,
   lateness: F32,
   arrows: List<Arrow>,
@@ -63,6 +72,7 @@ export fn Game.snapshot(self) -> Snapshot {
     grime: @day.grease.on_ground.map(drops => F32(drops) / greasy_from),
     coat: @day.grease.on_pole.map(drops => F32(drops) / armful),
     trophies: @trophies,
+    lookout: @lookout,
     seconds: @day.seconds(),
     lateness: min(F32(@day.tick) / sunset_tick, 1.1),
     arrows: @day.lanes.arrows,

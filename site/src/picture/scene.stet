@@ -1,9 +1,10 @@
 // Puts the picture together, from back to front.
 import browser
 import gpu
-import graphics { Frame, Grid, RenderPass }
-import shading { Camera2d, Vec2, black }
+import graphics { Frame, Grid, RenderPass, Texture }
+import shading { Camera2d, Vec2, black, vec2 }
 import ../game { Snapshot }
+import ../lookout { Lookout }
 import ../rules/lanes { Arrow }
 import ../rules/square
 import ../trophies { Trophy }
@@ -15,6 +16,7 @@ import ./people
 import ./pole
 import ./props { Prop }
 import ./sky
+import ./spyglass { Lens, field_of_view }
 import ./stage { Stage, ground_under }
 
 // What the GPU needs to draw the latest tick.
@@ -25,6 +27,7 @@ pub type Scene {
   grime: Grid<F32>,
   coat: gpu.Buffer<F32>,
   trophies: gpu.Buffer<Trophy>,
+  lookout: Lookout,
   seconds: F32,
   lateness: F32,
   arrows: gpu.Buffer<Arrow>,
@@ -41,6 +44,7 @@ pub fn Scene.new(snapshot: Snapshot, scenery: [Prop]) -> Scene {
     grime,
     coat: gpu.Buffer.of(snapshot.coat),
     trophies: gpu.Buffer.of(snapshot.trophies),
+    lookout: snapshot.lookout,
     seconds: snapshot.seconds,
     lateness: snapshot.lateness,
     arrows: gpu.Buffer.of(snapshot.arrows),
@@ -50,9 +54,11 @@ pub fn Scene.new(snapshot: Snapshot, scenery: [Prop]) -> Scene {
 
 // `lag` is how far this frame is behind the latest tick, from 0 to 1.
 pub fn Scene.draw(self, canvas: HTMLCanvasElement, camera: Camera2d, hand: Vec2?, lag: F32) {
-  frame = Frame(canvas)
+  var frame = Frame(canvas)
   seconds = @seconds - lag * square.tick_seconds
   stage = Stage { seconds, lateness: @lateness, pixel: camera.size.x / F32(frame.width) }
+  lens = Lens(vec2(F32(frame.width), F32(frame.height)))
+  close_up = @draw_close_up(edit frame, stage, lens, lag)
   frame.render_to_screen(black, (edit pass) => {
     pass.camera = camera
     @paint(edit pass, stage, lag)
@@ -60,6 +66,17 @@ pub fn Scene.draw(self, canvas: HTMLCanvasElement, camera: Camera2d, hand: Vec2?
     for ring in [@aunties_hand, hand] {
       if ring is some(at) { arrows.draw_hand(edit pass, stage, at) }
     }
+
+    lens.draw(edit pass, close_up)
+  })
+}
+
+fn Scene.draw_close_up(self, edit frame: Frame, stage: Stage, lens: Lens, lag: F32) -> Texture {
+  pixels = (lens.radius * 2).to_int_clamped(1, 2048)
+  frame.render_to_texture(pixels, pixels, black.opaque(), (edit pass) => {
+    size = vec2(field_of_view, field_of_view)
+    pass.camera = Camera2d { top_left: @lookout.aim - @lookout.motion * lag - size / 2, size }
+    @paint(edit pass, Stage { ..stage, pixel: field_of_view / F32(pixels) }, lag)
   })
 }
 

@@ -1,0 +1,37 @@
+// A round close-up in the corner of the sky.
+import gpu
+import graphics { RenderPass, Texture }
+import shading { Camera2d, Quad, Rgb, Vec2, srgb, vec2 }
+import ./stage { Brush, grease_color }
+
+// How many meters of the picture fit across it.
+pub const field_of_view: F32 = 15
+
+const rim: Rgb = srgb(0xfff8e8)
+
+// Where it is on the canvas, in pixels.
+pub data Lens { center: Vec2, radius: F32, canvas_size: Vec2 }
+
+// In an upright window the scoreboard takes up the top, so the lens goes below that.
+pub fn Lens.new(canvas_size: Vec2) -> Lens {
+  radius = min(canvas_size.y * 0.15, canvas_size.x * 0.17)
+  top = if canvas_size.x < canvas_size.y { canvas_size.y * 0.1 } else { 0 }
+  Lens { center: vec2(canvas_size.x - radius * 1.12, top + radius * 1.12), radius, canvas_size }
+}
+
+pub fn Lens.draw(self, edit pass: RenderPass, close_up: Texture) {
+  pass.camera = Camera2d { top_left: Vec2.zero(), size: @canvas_size }
+  pass.draw_quads(
+    gpu.Buffer.of([self]),
+    :premultiplied,
+    lens => Quad.square(lens.center, lens.radius * 1.1),
+    (pixel, lens) => {
+      point = (pixel.position_2d() - lens.center) / lens.radius
+      var brush = Brush { pixel: 1 / lens.radius }
+      brush.paint((point - vec2(0, 0.025)).length() - 1.04, grease_color, 0.4)
+      brush.paint(point.length() - 1.04, rim)
+      brush.paint(point.length() - 0.99, close_up.sample(point / 2 + 0.5).rgb())
+      brush.ink
+    },
+  )
+}

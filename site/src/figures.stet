@@ -8,7 +8,7 @@ import ./rules/square { corner, neighbor_count }
 
 pub const shirt_count = 8
 
-pub type Pose = upright | climbing | falling | skidding | laughing
+pub type Pose = upright | cheering | climbing | falling | skidding | laughing
 
 // `motion` is how far their feet moved in the latest tick, `seconds` is how long they've held their
 // stance, and `grime` is 1 for a shirt that's soaked through.
@@ -101,7 +101,7 @@ fn Cast.figure(self, day: Day, who: u32) -> Figure {
   Figure {
     who,
     shirt: @shirts[who],
-    pose: pose_of(person),
+    pose: pose_of(person, day),
     feet: place,
     motion: place - @last_places[who],
     ground_y: person.at.y,
@@ -110,12 +110,20 @@ fn Cast.figure(self, day: Day, who: u32) -> Figure {
   }
 }
 
-fn pose_of(person: Neighbor) -> Pose {
+fn pose_of(person: Neighbor, day: Day) -> Pose {
   match person.stance {
+    :standing if is_cheering(person, day) => :cheering
     :standing => :upright
     :climbing => :climbing
     :sliding if person.height > 0 => :falling
     :sliding => :skidding
     :laughing => :laughing
   }
+}
+
+// A cheer ripples out from each fall at a meter a tick, and everybody joins in for a win.
+fn is_cheering(person: Neighbor, day: Day) -> Bool {
+  if person.velocity.length_squared() > 9 { return false }
+  day.phase == :won
+    or (day.falls.last() is some(fall) and 30 < F32(day.tick - fall.tick) - person.at.length() < 55)
 }

@@ -1,6 +1,6 @@
 // The game as the page sees it. This module runs as Wasm, which keeps the twenty thousand people to
 // itself, and hands the page only what it needs to draw them.
-import shading { Vec2 }
+import shading { Vec2, mix, smoothstep }
 import ./figures { Cast, Lineup }
 import ./lookout { Lookout }
 import ./report { Report }
@@ -8,6 +8,7 @@ import ./rules/auntie { Auntie }
 import ./rules/day { Day, sunset_tick }
 import ./rules/grease { armful, greasy_from }
 import ./rules/lanes { Arrow }
+import ./rules/square { tick_seconds }
 import ./trophies { Trophy }
 
 pub type Order = sweep_to(Vec2) | end_sweep | rub_out | let_auntie_steer(Bool)
@@ -62,6 +63,7 @@ pub data Snapshot {
   lookout: Lookout,
   seconds: F32,
   lateness: F32,
+  party_seconds: F32,
   arrows: List<Arrow>,
   aunties_hand: Vec2?,
 }
@@ -74,8 +76,23 @@ export fn Game.snapshot(self) -> Snapshot {
     trophies: @trophies,
     lookout: @lookout,
     seconds: @day.seconds(),
-    lateness: min(F32(@day.tick) / sunset_tick, 1.1),
+    lateness: @lateness(),
+    party_seconds: @party_seconds(),
     arrows: @day.lanes.arrows,
     aunties_hand: @auntie?.hand,
   }
+}
+
+// How long ago the day was won, or 0 if it hasn't been.
+fn Game.party_seconds(self) -> F32 {
+  if @day.phase == :won and @day.ended_at is some(tick) {
+    F32(@day.tick - tick) * tick_seconds
+  } else {
+    0
+  }
+}
+
+// After a win, the sun hurries to the rooftops and stays there to watch.
+fn Game.lateness(self) -> F32 {
+  mix(min(F32(@day.tick) / sunset_tick, 1.1), 0.91, smoothstep(0, 14, @party_seconds()))
 }

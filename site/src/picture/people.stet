@@ -7,7 +7,7 @@ import ./poses { Posture, posture_of }
 import ./shapes { box, corner_of, disc, oval, stroke }
 import ./stage { Brush, Stage, grease_color, slick }
 
-const shirts: [Rgb; shirt_count] = [
+pub const shirts: [Rgb; shirt_count] = [
   srgb(0xff3b3b), srgb(0xffd21f), srgb(0x14d2d8), srgb(0xff69b8),
   srgb(0xfffaf0), srgb(0x58a8ff), srgb(0xff8c1a), srgb(0x63dd45),
 ]
@@ -84,7 +84,7 @@ pub fn draw_tower_glow(edit pass: RenderPass, stage: Stage, figures: gpu.Buffer<
   )
 }
 
-pub fn feet_of(figure: Figure, lag: F32) -> Vec2 { figure.feet - figure.motion * lag }
+fn feet_of(figure: Figure, lag: F32) -> Vec2 { figure.feet - figure.motion * lag }
 
 fn portray(figure: Figure, corner: Vec2, seconds: F32) -> Portrait {
   Portrait {
@@ -95,7 +95,7 @@ fn portray(figure: Figure, corner: Vec2, seconds: F32) -> Portrait {
     grime: saturate(figure.grime * 1.9),
     grease: slick(figure.grime),
     prominence: if figure.pose is :climbing | :falling { 1 } else { 0 },
-    shade: if figure.pose == :upright { 0.25 } else { 0 },
+    shade: if figure.pose is :upright | :cheering { 0.25 } else { 0 },
   }
 }
 

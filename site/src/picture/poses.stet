@@ -22,6 +22,7 @@ pub fn posture_of(figure: Figure, seconds: F32) -> Posture {
   side: F32 = if figure.who % 2 == 0 { 1 } else { -1 }
   match figure.pose {
     :upright => walking(figure.motion, beat)
+    :cheering => cheering(seconds * 6 - figure.feet.length() * 0.25 + quirk)
     :climbing => climbing(saturate(-figure.motion.y * 4), beat)
     :falling => flailing(beat, side * figure.seconds * (0.5 + quirk * 4), 0.9)
     :skidding => flailing(beat, side * pi / 2 + sin(beat * 5) * 0.4, 0.4)
@@ -42,6 +43,16 @@ fn walking(motion: Vec2, beat: F32) -> Posture {
     right_foot: vec2(0.15 - stride * motion.x, -0.8 + max(stride, 0) * 0.3),
     tilt: motion.x * hurry + sin(beat * 2) * 0.04,
     mouth: hurry * 0.4,
+  }
+}
+
+fn cheering(beat: F32) -> Posture {
+  sway = sin(beat)
+  Posture {
+    left_hand: vec2(-0.5 + sway * 0.2, 1.02),
+    right_hand: vec2(0.5 + sway * 0.2, 1.02),
+    tilt: sway * 0.16,
+    mouth: 1,
   }
 }
 

@@ -12,6 +12,7 @@ import ./arrows
 import ./goods
 import ./ground
 import ./layers { Layer }
+import ./merriment
 import ./people
 import ./pole
 import ./props { Prop }
@@ -30,6 +31,7 @@ pub type Scene {
   lookout: Lookout,
   seconds: F32,
   lateness: F32,
+  party_seconds: F32,
   arrows: gpu.Buffer<Arrow>,
   aunties_hand: Vec2?,
 }
@@ -46,6 +48,7 @@ pub fn Scene.new(snapshot: Snapshot, scenery: [Prop]) -> Scene {
     trophies: gpu.Buffer.of(snapshot.trophies),
     lookout: snapshot.lookout,
     seconds: snapshot.seconds,
+    party_seconds: snapshot.party_seconds,
     lateness: snapshot.lateness,
     arrows: gpu.Buffer.of(snapshot.arrows),
     aunties_hand: snapshot.aunties_hand,
@@ -87,6 +90,8 @@ fn Scene.paint(self, edit pass: RenderPass, stage: Stage, lag: F32) {
     ground.color_at(stage, @grime, ground_under(point))
   })
 
+  party_seconds = @party_seconds - lag * square.tick_seconds
+  if @party_seconds > 0 { merriment.draw_fireworks(edit pass, party_seconds) }
   for layer in @layers {
     match layer {
       :people(first, end) => people.draw(edit pass, stage, @figures, first, end, lag)
@@ -97,4 +102,6 @@ fn Scene.paint(self, edit pass: RenderPass, stage: Stage, lag: F32) {
   }
 
   goods.draw(edit pass, stage, @trophies, lag)
+  merriment.draw_laughter(edit pass, stage, @figures)
+  if @party_seconds > 0 { merriment.draw_confetti(edit pass, party_seconds) }
 }

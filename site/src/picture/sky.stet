@@ -21,7 +21,7 @@ fn now(stage: Stage, colors: [Rgb; 3]) -> Rgb {
 
 pub fn color_at(stage: Stage, point: Vec2) -> Rgb {
   haze = now(stage, low_down)
-  sun = vec2(mix(30, 58, stage.lateness), mix(-84, horizon_y + 1, stage.lateness))
+  sun = vec2(mix(30, 58, stage.lateness), mix(-84, horizon_y - 4, stage.lateness))
   var brush = stage.brush()
   brush.paint(-99, now(stage, overhead).mix(haze, exp(min(point.y - horizon_y, 0) * 0.075)))
   brush.paint(-99, now(stage, sunlight), exp((point - sun).length() * -0.13))

@@ -57,7 +57,7 @@ test "without a GPU, the page says what it needs" {
 test "the first picture has a bright crowd around a greased pole, under a high sun" {
   set_time_limit(480s)
   tab = open_square()
-  expect tab.texts(css("dd")) == ["7:00", "20,000", "0", "firm"]
+  expect tab.texts(css("dd")) == ["6:00", "20,000", "0", "firm"]
   expect tab.texts(css(".grease-key b")) == ["pole 100%", "people 0%", "ground 0%"]
   develop(tab, () => {
     expect count_in_row(tab, -35, 0, is_vivid) >= 3
@@ -113,7 +113,7 @@ test "a tower rises, and its slide wipes the pole and greases the climbers" {
   })
 
   expect tab.has_text(role(:status), "The Peacock!")
-  expect tab.texts(css("dd"))[0] == "6:45" and tab.texts(css("dd"))[1].starts_with("19,")
+  expect tab.texts(css("dd"))[0] == "5:45" and tab.texts(css("dd"))[1].starts_with("19,")
   expect not tab.is_visible("pole 100%") and not tab.is_visible("people 0%")
 }
 
@@ -138,9 +138,9 @@ test "the day waits while the GPU is away, and then goes on" {
   wait(3s)
   tab.lose_gpu()
   expect becomes_true(10s, () => tab.is_visible("This page needs WebGPU."))
-  expect becomes_true(10s, () => tab.is_visible("6:57"))
+  expect becomes_true(10s, () => tab.is_visible("5:57"))
   develop(tab, () => { expect is_grease(look(tab, -0.5, -60)) })
-  expect tab.is_visible("6:57")
+  expect tab.is_visible("5:57")
 }
 
 test "the buttons and keys pause the day, hand it over, start it again and move on" {
@@ -148,13 +148,13 @@ test "the buttons and keys pause the day, hand it over, start it again and move 
   tab = open_square()
   tab.press("p")
   wait(2s)
-  expect tab.is_visible("7:00")
+  expect tab.is_visible("6:00")
   tab.click("Pause")
   wait(2s)
   tab.click("How to play")
   wait(2s)
   tab.click("Up we go")
-  expect tab.is_visible("6:58")
+  expect tab.is_visible("5:58")
 
   tab.click("Let Auntie steer")
   wait(100ms)
@@ -166,7 +166,7 @@ test "the buttons and keys pause the day, hand it over, start it again and move 
 
   tab.click("Start this square over")
   wait(300ms)
-  expect tab.is_visible("7:00") and tab.is_visible("No. 1, Market Square")
+  expect tab.is_visible("6:00") and tab.is_visible("No. 1, Market Square")
   tab.click("Next square")
   wait(300ms)
   expect tab.is_visible("No. 2, Fountain Place")

@@ -2,7 +2,7 @@
 import shading { Vec2, noise, random, vec2 }
 import ./picture/stage { project }
 import ./rules/day { Day }
-import ./rules/grease { soaked_from }
+import ./rules/grease { greasy_from }
 import ./rules/neighbor { Neighbor }
 import ./rules/square { corner, neighbor_count }
 
@@ -11,7 +11,7 @@ pub const shirt_count = 8
 pub type Pose = upright | cheering | climbing | falling | skidding | laughing
 
 // `motion` is how far their feet moved in the latest tick, `seconds` is how long they've held their
-// stance, and `grime` is 1 for a shirt that's soaked through.
+// stance, and `grime` is 1 for a shirt that's just become greasy.
 pub data Figure {
   who: u32,
   shirt: u32,
@@ -71,10 +71,10 @@ pub fn Cast.new(day: Day) -> Cast {
 // Most people come with their own street and wear its color, so the crowd starts as a patchwork.
 fn choose_shirt(seed: u32, who: Size, at: Vec2) -> u32 {
   ragged = vec2(random(who * 4), random(who * 4 + 1)) * 0.25
-  patch = at / 24 + vec2(noise(at * 0.04), noise(at * 0.04 + 9)) * 1.6 + ragged + 20
+  patch = at / 30 + vec2(noise(at * 0.04), noise(at * 0.04 + 9)) * 1.6 + ragged + 20
   street = patch.x.to_int_clamped() + patch.y.to_int_clamped() * 3 + seed
   whim = (random(who * 4 + 2) * shirt_count).to_int_clamped()
-  u32((if random(who * 4 + 3) < 0.8 { street } else { whim }) % shirt_count)
+  u32((if random(who * 4 + 3) < 0.92 { street } else { whim }) % shirt_count)
 }
 
 fn place_of(person: Neighbor) -> Vec2 { project(person.at, person.height) }
@@ -106,7 +106,7 @@ fn Cast.figure(self, day: Day, who: u32) -> Figure {
     motion: place - @last_places[who],
     ground_y: person.at.y,
     seconds: person.seconds_in_stance,
-    grime: F32(day.grease.on_people[who]) / soaked_from,
+    grime: F32(day.grease.on_people[who]) / greasy_from,
   }
 }
 

@@ -4,10 +4,10 @@ import shading { Vec2, vec2 }
 import ./picture/stage { project }
 import ./rules/neighbor { Neighbor }
 
-const foot_of_pole: Vec2 = vec2(0, -3)
+const front_row: Vec2 = vec2(0, -12)
 
 // `motion` is how far the aim moved in the latest tick.
-pub data Lookout { star: Size? = none, aim: Vec2 = foot_of_pole, motion: Vec2 = Vec2.zero() }
+pub data Lookout { star: Size? = none, aim: Vec2 = front_row, motion: Vec2 = Vec2.zero() }
 
 pub fn Lookout.follow(edit self, people: [Neighbor], cyclist: Size?) {
   is_mid_fall = @star is some(who) and people[who].stance is :sliding | :laughing
@@ -15,7 +15,7 @@ pub fn Lookout.follow(edit self, people: [Neighbor], cyclist: Size?) {
     @star = if cyclist is none { highest_climber(people) } else { cyclist }
   }
 
-  goal = @star.map(who => project(people[who].at, people[who].height + 0.5)) else foot_of_pole
+  goal = @star.map(who => project(people[who].at, people[who].height + 1)) else front_row
   @motion = (goal - @aim) * (if is_mid_fall { 0.3 } else { 0.1 })
   @aim += @motion
 }
@@ -38,7 +38,7 @@ test "the lookout stays with the top climber until they've had their laugh" {
   lookout.follow(people, none)
   people[1] = Neighbor { at: vec2(30, 0), stance: :laughing }
   for _ in 0..30 { lookout.follow(people, none) }
-  expect (lookout.aim - vec2(30, -0.5)).length() < 0.1
+  expect (lookout.aim - vec2(30, -1)).length() < 0.1
   people[1].take_stance(:standing)
   lookout.follow(people, none)
   expect lookout.star == 0

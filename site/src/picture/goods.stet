@@ -31,13 +31,23 @@ fn color_at(stage: Stage, trophy: Trophy, offset: Vec2) -> Rgba {
   is_hanging = trophy.string > 0
   if is_hanging {
     brush.paint(stroke(offset, vec2(0, 1), vec2(0, trophy.string), 0.06), burlap)
-  } else {
-    // A glow sets it off from the crowd.
-    brush.paint(-99, burlap, smoothstep(5.6, 2.6, offset.length()) * 0.85)
   }
 
   rocking = sin(stage.seconds * (if is_hanging { 1.5 } else { 6 }) + F32(trophy.number) * 2)
   point = offset.rotate(direction(rocking * 0.16))
+
+  // Over the crowd, it needs a white edge to be seen.
+  if not is_hanging {
+    var edge = Brush { ..brush, swell: 0.55 }
+    paint_prize(edit edge, trophy, point)
+    brush.wash(white, edge.ink.a)
+  }
+
+  paint_prize(edit brush, trophy, point)
+  brush.ink
+}
+
+fn paint_prize(edit brush: Brush, trophy: Trophy, point: Vec2) {
   enamel = enamels[trophy.number % 3]
   match trophy.kind {
     :bicycle => paint_bicycle(edit brush, point, enamel)
@@ -47,8 +57,6 @@ fn color_at(stage: Stage, trophy: Trophy, offset: Vec2) -> Rgba {
     :radio => paint_radio(edit brush, point, enamel)
     :duck => paint_duck(edit brush, point)
   }
-
-  brush.ink
 }
 
 fn paint_edged(edit brush: Brush, shape: F32, color: Rgb) {

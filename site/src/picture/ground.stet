@@ -16,7 +16,7 @@ const sheen: Rgb = srgb(0x6f66b8)
 // `grime` has a cell for each tile, which is 1 where the tile has just become greasy.
 pub fn color_at(stage: Stage, grime: Grid<F32>, at: Vec2) -> Rgb {
   var brush = stage.brush()
-  brush.paint(-99, grass * (0.8 + noise(at * 0.2) * 0.3))
+  brush.wash(grass * (0.8 + noise(at * 0.2) * 0.3))
   paving = box(at, Vec2.zero(), corner) - 3
   brush.paint(paving - 1, brick)
   brush.paint(paving, sandstone * (0.93 + noise((at / 3).map(F32.round) * 7) * 0.1))
@@ -45,10 +45,9 @@ fn paint_mosaic(edit brush: Brush, at: Vec2) {
 fn paint_grease(edit brush: Brush, at: Vec2, grime: F32) {
   if grime <= 0 { return }
   depth = grime * (0.6 + noise(at * 1.3) * 0.8)
-  brush.paint(-99, slick(depth * 0.2), smoothstep(0, 1.1, depth.sqrt()) * 0.96)
-  brush.paint(
-    -99,
-    sheen,
-    smoothstep(1, 2, depth) * smoothstep(0.6, 0.8, noise(at * vec2(0.5, 1.6))),
+  brush.wash(
+    slick(depth * 0.2),
+    smoothstep(0.05, 0.09, depth) * 0.3 + smoothstep(0.4, 0.5, depth) * 0.67,
   )
+  brush.wash(sheen, smoothstep(1, 2, depth) * smoothstep(0.6, 0.8, noise(at * vec2(0.5, 1.6))))
 }

@@ -9,7 +9,7 @@ import ./shapes { corner_of, stroke }
 import ./stage { Stage, grease_color }
 
 // Only one laugh in this many is written out, or they'd hide the people.
-const laughs_per_word = 28
+const laughs_per_word = 44
 
 const confetti_count = 1200
 const rocket_count = 7

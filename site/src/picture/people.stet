@@ -1,7 +1,9 @@
 // Draws the neighbors. Each is posed once for each corner of its quad, and painted for each pixel.
 import gpu
 import graphics { RenderPass }
-import shading { Rgb, Rgba, Vec2, direction, noise, random, rgb, saturate, srgb, vec2, white }
+import shading {
+  Rgb, Rgba, Vec2, direction, noise, random, rgb, saturate, smoothstep, srgb, vec2, white,
+}
 import ../figures { Figure, numbers_per_figure, shirt_count, unpack }
 import ./poses { Posture, posture_of }
 import ./shapes { box, corner_of, disc, oval, stroke }
@@ -92,8 +94,8 @@ fn portray(figure: Figure, corner: Vec2, seconds: F32) -> Portrait {
     posture: posture_of(figure, seconds),
     shirt: shirts[figure.shirt % shirt_count] * (0.82 + random(figure.who +% 50_000) * 0.22),
     quirk: random(figure.who +% 90_000),
-    grime: saturate(figure.grime * 1.9),
-    grease: slick(figure.grime),
+    grime: saturate(figure.grime * 12) * 0.16 + smoothstep(0.5, 1.05, figure.grime) * 0.84,
+    grease: slick(figure.grime * 0.25),
     prominence: if figure.pose is :climbing | :falling { 1 } else { 0 },
     shade: if figure.pose is :upright | :cheering { 0.25 } else { 0 },
   }
@@ -102,7 +104,12 @@ fn portray(figure: Figure, corner: Vec2, seconds: F32) -> Portrait {
 fn Portrait.paint(self, stage: Stage) -> Rgba {
   var brush = stage.brush()
   (point, posture) = (@point, @posture)
-  skin = palest_skin.mix(darkest_skin, @quirk)
+
+  // From far away, faces take on the color of the clothes. Thousands of specks of skin would turn
+  // the whole crowd beige.
+  clothes = @shirt.mix(@grease * 2.2, @grime)
+  skin =
+    palest_skin.mix(darkest_skin, @quirk).mix(clothes, stage.remoteness * (0.5 + @grime * 0.35))
   brush.paint(oval(point, vec2(0.15, -0.86), vec2(0.6, 0.2)), shadow, @shade)
 
   legs = min(
@@ -113,7 +120,7 @@ fn Portrait.paint(self, stage: Stage) -> Rgba {
   brush.paint(legs, trousers.mix(@shirt, 0.25).mix(@grease, @grime))
   hands = min(disc(point, posture.left_hand, 0.1), disc(point, posture.right_hand, 0.1))
   @paint_shirt(edit brush)
-  brush.paint(hands, skin)
+  brush.paint(hands, skin.mix(@grease, @grime * @grime))
   @paint_head(edit brush, skin)
   stage.lit(brush)
 }
@@ -125,9 +132,12 @@ fn Portrait.paint_shirt(self, edit brush: Brush) {
     stroke(@point, vec2(0.27, 0.46), @posture.right_hand, 0.11),
   )
   shirt = min(sleeves, box(@point, vec2(0, 0.18), vec2(0.16 + @quirk * 0.05, 0.27)) - 0.15)
-  brush.paint(shirt - 0.045, @shirt * 0.35, saturate(1.6 - brush.pixel * 8))
+  brush.paint(shirt - 0.045, @shirt * 0.35, 0.75)
   brush.paint(shirt - 0.06, hair, @prominence)
-  brush.paint(shirt, @shirt * (0.8 + @point.y * 0.45 - @point.x * 0.25) * (1 - @grime * 0.4))
+  brush.paint(
+    shirt,
+    @shirt * (0.8 + @point.y * 0.45 - @point.x * 0.25) * (1 - @grime * @grime * 0.6),
+  )
   if @grime > 0.01 {
     blots = (noise(@point * 3.5 + @quirk * 90) + 0.05 - @grime * 1.25) * 0.4
     brush.paint(max(shirt - 0.02, blots), @grease, saturate(@grime * 8))
@@ -144,7 +154,7 @@ fn Portrait.paint_head(self, edit brush: Brush, skin: Rgb) {
   brush.paint(disc(face, vec2(0, 0.04), 0.215), hair)
   brush.paint(disc(face, vec2(0, -0.02), 0.2), skin)
   headscarf = max(disc(face, vec2(0, 0.05), 0.23), 0.085 - face.y)
-  brush.paint(headscarf, @shirt.mix(@grease, saturate(@grime * 1.6)))
+  brush.paint(headscarf, @shirt.mix(@grease, smoothstep(0.2, 0.8, @grime)))
 
   // From far away, a face would only be a smudge.
   clarity = saturate(2 - brush.pixel * 18)

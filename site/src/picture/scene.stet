@@ -2,7 +2,7 @@
 import browser
 import gpu
 import graphics { Frame, Grid, RenderPass, Texture }
-import shading { Camera2d, Vec2, black, vec2 }
+import shading { Camera2d, Vec2, black, smoothstep, vec2 }
 import ../game { Snapshot }
 import ../lookout { Lookout }
 import ../rules/lanes { Arrow }
@@ -59,7 +59,13 @@ pub fn Scene.new(snapshot: Snapshot, scenery: [Prop]) -> Scene {
 pub fn Scene.draw(self, canvas: HTMLCanvasElement, camera: Camera2d, hand: Vec2?, lag: F32) {
   var frame = Frame(canvas)
   seconds = @seconds - lag * square.tick_seconds
-  stage = Stage { seconds, lateness: @lateness, pixel: camera.size.x / F32(frame.width) }
+  stage = Stage {
+    seconds,
+    lateness: @lateness,
+    pixel: camera.size.x / F32(frame.width),
+    remoteness: smoothstep(50, 110, camera.size.y),
+  }
+
   lens = Lens(vec2(F32(frame.width), F32(frame.height)))
   close_up = @draw_close_up(edit frame, stage, lens, lag)
   frame.render_to_screen(black, (edit pass) => {
@@ -79,7 +85,7 @@ fn Scene.draw_close_up(self, edit frame: Frame, stage: Stage, lens: Lens, lag: F
   frame.render_to_texture(pixels, pixels, black.opaque(), (edit pass) => {
     size = vec2(field_of_view, field_of_view)
     pass.camera = Camera2d { top_left: @lookout.aim - @lookout.motion * lag - size / 2, size }
-    @paint(edit pass, Stage { ..stage, pixel: field_of_view / F32(pixels) }, lag)
+    @paint(edit pass, Stage { ..stage, pixel: field_of_view / F32(pixels), remoteness: 0 }, lag)
   })
 }
 

@@ -23,8 +23,8 @@ pub fn color_at(stage: Stage, point: Vec2) -> Rgb {
   haze = now(stage, low_down)
   sun = vec2(mix(30, 58, stage.lateness), mix(-84, horizon_y - 4, stage.lateness))
   var brush = stage.brush()
-  brush.paint(-99, now(stage, overhead).mix(haze, exp(min(point.y - horizon_y, 0) * 0.075)))
-  brush.paint(-99, now(stage, sunlight), exp((point - sun).length() * -0.13))
+  brush.wash(now(stage, overhead).mix(haze, exp(min(point.y - horizon_y, 0) * 0.075)))
+  brush.wash(now(stage, sunlight), exp((point - sun).length() * -0.13))
   brush.paint(disc(point, sun, 3.8 + stage.lateness * 1.4), now(stage, sunlight) * 1.3)
   for k in 0..4 {
     brush.paint(cloud_shape(point, k, stage.seconds), now(stage, cloud), 0.8)

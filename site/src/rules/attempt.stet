@@ -22,7 +22,7 @@ const golden_angle: F32 = 2.39996
 const most_levels_wiped = 4
 
 // A tower made of nobody but soaked people falls when it's this tall.
-const greasy_tower_levels: F32 = 11
+const greasy_tower_levels: F32 = 10
 
 // The tower falls when `strain` from its footing and `slip` from the pole add up to 1. `girth` is
 // the number of levels that its base is spread for, and `shove` is the way that people were running

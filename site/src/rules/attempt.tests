@@ -27,7 +27,7 @@ test "a clean tower wipes four levels before it slides" {
 test "a greasy tower flops before it gets to the grease" {
   var trial = Trial(600, 20, are_greasy: true)
   expect trial.run() == :flop
-  expect trial.attempt.tower.top() == 11 and trial.grease.lowest_on_pole() == 20
+  expect trial.attempt.tower.top() == 10 and trial.grease.lowest_on_pole() == 20
 }
 
 test "a tower that's short of people stands and waits" {

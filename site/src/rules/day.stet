@@ -11,7 +11,7 @@ import ./square { tick_seconds, ticks_per_second }
 import ./supply
 import ./tumble { Style }
 
-pub const sunset_tick = 7 * 60 * ticks_per_second
+pub const sunset_tick = 6 * 60 * ticks_per_second
 
 // After a fall, nobody starts a new tower until the old one has finished landing.
 const landing_ticks = 4 * ticks_per_second

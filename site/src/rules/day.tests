@@ -29,7 +29,7 @@ test "one sweep builds a tower on real shoulders, whose slide takes grease off t
   expect day.falls.map(fall => fall.style) == [:fan]
   grease = day.grease
   expect grease.on_pole[supply.bare_levels] == 0 and grease.on_ground.sum() > 0
-  expect grease.on_people.count(drops => drops >= 150) > 50
+  expect grease.on_people.count(drops => drops >= 100) > 50
   expect grease.on_pole.sum() + grease.on_people.sum() + grease.on_ground.sum()
     == morning.on_pole.sum()
   for who, person in day.people {

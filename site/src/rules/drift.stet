@@ -54,7 +54,7 @@ pub fn Drift.update(edit self, people: [Neighbor], seconds: F32) {
 // This runs along the contours of some noise, so it stirs the crowd without bunching it up.
 fn eddy(at: Vec2) -> Vec2 {
   slope = vec2(noise(at + vec2(0.1, 0)), noise(at + vec2(0, 0.1))) - noise(at)
-  slope.perpendicular() * 9
+  slope.perpendicular() * 7
 }
 
 pub fn Drift.velocity_at(self, place: Vec2) -> Vec2 {

@@ -4,7 +4,11 @@ import ./neighbor { Neighbor }
 import ./square { level_count, tile_at, tile_count }
 
 // A shirt or a tile with this many drops is greasy, and smears whoever touches it.
-pub const greasy_from = 150
+pub const greasy_from = 100
+
+// Until it has this many, a shirt only leaves a handprint on others. Beyond that it shares freely.
+const runny_from = 230
+const handprint = 8
 
 // A shirt with this many is soaked through. It's no footing at all, and it drips on the ground.
 pub const soaked_from = 500
@@ -52,13 +56,26 @@ pub fn Grease.brush(edit self, people: [Neighbor], one: Size, other: Size) {
   }
 
   if not people[one].touches(people[other]) { return }
-  if not @is_greasy(one) and not @is_greasy(other) { return }
-
-  // People who slither over each other share far more than those who brush past.
   is_slithering = people[one].stance == :sliding or people[other].stance == :sliding
-  drops = (@on_people[other] - @on_people[one]) / (if is_slithering { 5 } else { 60 })
+  (mine, theirs) = (@on_people[one], @on_people[other])
+  drops = if theirs > mine {
+    smear(theirs, mine, is_slithering)
+  } else {
+    -smear(mine, theirs, is_slithering)
+  }
+
   @on_people[one] += drops
   @on_people[other] -= drops
+}
+
+// The drops that pass between two shirts in one tick. People who slither over each other share far
+// more than those who brush past.
+fn smear(greasier: Size, cleaner: Size, is_slithering: Bool) -> Int {
+  if greasier >= runny_from {
+    return (greasier - cleaner) / (if is_slithering { 5 } else { 60 })
+  }
+
+  if greasier >= greasy_from and cleaner < handprint { 1 } else { 0 }
 }
 
 // Someone who's on the ground leaves grease on the tile under them, or picks some up from it.

@@ -51,3 +51,11 @@ test "greasy feet leave a puddle, which smears the next person to tread in it" {
   grease.tread(people, 1)
   expect grease.on_people[1] == 4
 }
+
+test "a shirt that's only just greasy leaves a handprint, and one that isn't leaves nothing" {
+  (drops, passed) = each((99, 0), (229, 8))
+  var grease = Grease(List.filled(level_count, drops), 2)
+  _ = grease.wipe([person(1)], 0)
+  for _ in 0..100 { grease.brush([person(5), person(5.5)], 0, 1) }
+  expect grease.on_people == [drops - passed, passed]
+}

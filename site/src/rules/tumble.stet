@@ -76,7 +76,7 @@ pub fn bowl_over(edit people: [Neighbor], skidder: Size, bystander: Size) {
   if people[skidder].stance != :sliding or people[bystander].stance != :standing { return }
   velocity = people[skidder].velocity
   if velocity.length() < bowling_speed { return }
-  people[skidder].velocity = velocity * 0.92
+  people[skidder].velocity = velocity * 0.965
   people[bystander].velocity = velocity * 0.45
   people[bystander].take_stance(:sliding)
 }

@@ -1,0 +1,63 @@
+// Plays whole days at full size, which is too slow for an ordinary test. DAYS says how many squares
+// Auntie has to win.
+import parallel
+import shading { vec2 }
+import /site/src/rules/auntie { Auntie }
+import /site/src/rules/day { Day, Phase }
+import /site/src/rules/square { ticks_per_second }
+
+// The careless player brings people in from the left, and never leads anybody out.
+type Player = auntie | careless
+data Trial { seed: u32, player: Player, expected: Phase }
+
+fn steer_carelessly(edit day: Day) {
+  if day.tick % 450 != 0 { return }
+  day.lanes.sweep_to(vec2(-100, F32(day.tick / 450 % 5 * 25 - 50)))
+  day.lanes.sweep_to(vec2(-3, 0))
+  day.lanes.end_sweep()
+}
+
+// Returns what went wrong, if anything did.
+fn play(trial: Trial) -> Text? {
+  var day = Day(trial.seed), marshal = Auntie()
+  morning = day.grease.on_pole.sum()
+  var on_pole = morning
+  while day.phase == :playing {
+    if trial.player == :auntie { marshal.steer(edit day) } else { steer_carelessly(edit day) }
+    day.step()
+    if day.falls.last() is some(fall) and fall.tick == day.tick {
+      before = replace(edit on_pole, day.grease.on_pole.sum())
+      if fall.style != :pancake and on_pole >= before { return "a slide wiped nothing" }
+    }
+  }
+
+  if day.phase != trial.expected { return "the day was {day.phase.name}" }
+  for _ in 0..40 * ticks_per_second { day.step() }
+  check_evening(day, morning)
+}
+
+fn check_evening(day: Day, morning: Int) -> Text? {
+  evening = day.grease.on_pole.sum() + day.grease.on_people.sum() + day.grease.on_ground.sum()
+  if evening != morning { return "{morning} drops became {evening}" }
+  if day.people.any(person => person.stance != :standing) { return "somebody never got up" }
+  if day.prizes.any(prize => (prize.holder is none) == (day.phase == :won)) {
+    return "a prize is in the wrong place"
+  }
+
+  none
+}
+
+fn main() -> u8 {
+  days = Env.get("DAYS")?.to_int() else 4
+  var trials: List<Trial> = [Trial { seed: 1, player: :careless, expected: :lost }]
+  for seed in 1..=days {
+    trials.push(Trial { seed: u32(seed), player: :auntie, expected: :won })
+  }
+
+  problems = parallel.map(trials, trial => play(trial))
+  for k, trial in trials {
+    Console.print("square {trial.seed}, {trial.player.name}: {problems[k] else "ok"}")
+  }
+
+  if problems.all(problem => problem is none) { 0 } else { 1 }
+}

@@ -120,6 +120,8 @@ test "a tower rises, and its slide wipes the pole and greases the climbers" {
 test "the player takes over from Auntie, and is told what to sweep next" {
   set_time_limit(480s)
   tab = open_square()
+  sweep(tab, 80, 80)
+  wait(100ms)
   expect tab.has_text(role(:status), "Auntie is showing")
   sweep(tab, 80, 60)
   wait(100ms)

@@ -15,6 +15,9 @@ var orders: List<Order> = []
 var pointers = gestures.Pointers()
 var is_sweeping = false
 
+// Where a press began, until it has moved far enough not to be a tap or the start of a pinch.
+var unsure_start: Vec2? = none
+
 pub fn give(order: Order) { @orders.push(order) }
 
 pub fn take_orders() -> List<Order> { replace(edit @orders, []) }
@@ -27,12 +30,18 @@ pub fn press(event: PointerEvent) {
   @pointers.press(event)
   stop_sweeping()
   @is_sweeping = @pointers.count() == 1 and event.button == 0 and not event.shift
-  point(event)
+  @unsure_start = place_of(event)
 }
 
 pub fn move(event: PointerEvent) {
-  if @pointers.move(event) is some(motion) and not @is_sweeping { @viewport.follow(motion) }
-  point(event)
+  @hand = place_of(event)
+  motion = @pointers.move(event) else return
+  if @is_sweeping {
+    if @unsure_start.take() is some(start) { give(:sweep_to(start)) }
+    give(:sweep_to(place_of(event)))
+  } else {
+    @viewport.follow(motion)
+  }
 }
 
 pub fn lift(event: PointerEvent) {
@@ -47,11 +56,7 @@ pub fn turn_wheel(event: PointerEvent) {
   @viewport.follow(gestures.wheel(event, always_zooms: true))
 }
 
-fn point(event: PointerEvent) {
-  place = ground_under(@viewport.point_under(event.x, event.y))
-  @hand = place
-  if @is_sweeping { give(:sweep_to(place)) }
-}
+fn place_of(event: PointerEvent) -> Vec2 { ground_under(@viewport.point_under(event.x, event.y)) }
 
 fn stop_sweeping() {
   @is_sweeping = false

@@ -151,6 +151,8 @@ test "the buttons and keys pause the day, hand it over, start it again and move 
   tab.press("p")
   wait(2s)
   expect tab.is_visible("6:00")
+  tab.click("Sound")
+  expect tab.attribute("Sound", "aria-pressed") == "true"
   tab.click("Pause")
   wait(2s)
   tab.click("How to play")

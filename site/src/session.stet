@@ -2,6 +2,7 @@
 import browser
 import gpu
 import graphics
+import ./band
 import ./controls
 import ./game { Game }
 import ./picture/scene { Scene }
@@ -75,7 +76,7 @@ task play {
 
     if advance(edit game, edit ticks_due) or shown is none {
       shown = Scene(game.snapshot(), scenery)
-      @latest = game.report()
+      publish(game.report())
     }
 
     if shown is some(scene) { draw(canvas, scene, F32(1 - ticks_due)) }
@@ -93,6 +94,11 @@ fn advance(edit game: Game, edit ticks_due: F64) -> Bool {
   }
 
   has_changed
+}
+
+fn publish(report: Report) {
+  if @latest is some(before) { band.accompany(before, report) }
+  @latest = report
 }
 
 fn draw(canvas: HTMLCanvasElement, scene: Scene, lag: F32) {

@@ -2,6 +2,7 @@
 import icons { Icon }
 import widgets/dialog
 import widgets/shortcuts { Command }
+import ./band
 import ./controls
 import ./session
 
@@ -11,6 +12,7 @@ table Tool    | label: Str               | keys: Str {
   pause       | "Pause"                  | "p"
   start_over  | "Start this square over" | "shift+r"
   next_square | "Next square"            | "shift+n"
+  sound       | "Sound"                  | "m"
   help        | "How to play"            | "?"
 }
 
@@ -31,6 +33,7 @@ fn use_tool(tool: Tool) {
     :pause => session.set_paused(not session.is_paused)
     :start_over => session.start_over()
     :next_square => session.next_square()
+    :sound => band.toggle()
     :help => show_help(true)
   }
 }
@@ -48,6 +51,7 @@ pub view Toolbar() {
     <ToolButton tool={:pause} icon={icons.pause} is_on={session.is_paused}/>
     <ToolButton tool={:start_over} icon={icons.rotate_ccw}/>
     <ToolButton tool={:next_square} icon={icons.skip_forward}/>
+    <ToolButton tool={:sound} icon={icons.music} is_on={band.is_playing}/>
     <ToolButton tool={:help} icon={icons.info}/>
   </div>
   if @shows_help { <Help/> }

@@ -72,6 +72,7 @@ view ToolButton(tool: Tool, icon: icons.Drawing, is_on: Bool? = none) {
 view Help() {
   <dialog.Dialog aria-label="How to play" on.close={show_help(false)}>
     <h2>"Get somebody to the top before sunset"</h2>
+    <p>"Every slide wipes a little of the pole, and brings the grease down into the crowd."</p>
     <p>
       <b>"Drag toward the pole"</b>
       " to lay a white lane. People run along it and climb, until one of them touches fresh grease and they all slide off with some of it."

@@ -15,7 +15,7 @@ pub data Lens { center: Vec2, radius: F32, canvas_size: Vec2 }
 // In an upright window the scoreboard takes up the top, so the lens goes below that.
 pub fn Lens.new(canvas_size: Vec2) -> Lens {
   radius = min(canvas_size.y * 0.15, canvas_size.x * 0.17)
-  top = if canvas_size.x < canvas_size.y { canvas_size.y * 0.1 } else { 0 }
+  top = if canvas_size.x < canvas_size.y { canvas_size.y * 0.112 } else { 0 }
   Lens { center: vec2(canvas_size.x - radius * 1.12, top + radius * 1.12), radius, canvas_size }
 }
 

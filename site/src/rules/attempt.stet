@@ -44,7 +44,7 @@ pub fn Attempt.step(edit self, edit people: [Neighbor], edit grease: Grease) -> 
   // Nobody gets past a level until it's been wiped clean.
   ceiling = grease.lowest_on_pole() else top_level
   @seconds += tick_seconds
-  @girth = mix(@girth, F32(min(@tower.ladders.size, ceiling)), 0.1)
+  @girth = mix(@girth, F32(min(@tower.top() + 2, ceiling)), 0.1)
   @admit(edit people, people_in(ceiling + most_levels_wiped))
   @tower.climb(ceiling, (climber, holder) => has_a_grip(people, climber, holder))
   @move_bodies(edit people)

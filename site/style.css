@@ -52,11 +52,14 @@ canvas { position: fixed; inset: 0; width: 100%; height: 100%; touch-action: non
 .announcer p { margin: 0; }
 .announcer button { flex: none; pointer-events: auto; }
 
+@media (max-width: 1250px) {
+  .announcer { inset: auto 130px 10px 250px; font-size: 0.8rem; }
+}
+
 /* A small window has little sky to spare. */
 @media (max-width: 900px), (max-height: 500px) {
   .scoreboard { top: 8px; left: 8px; width: 310px; padding: 2px 10px 6px; }
   .scoreboard hgroup { display: none; }
-  .announcer { font-size: 0.8rem; }
 }
 
 @media (max-width: 820px) {

@@ -110,6 +110,9 @@ test "a tower rises, and its slide wipes the pole and greases the climbers" {
   develop(tab, () => {
     expect not is_grease(look(tab, -0.5, -25))
     expect count_in_row(tab, -22, -1, is_smeared) >= 3
+
+    // A "HA" floats over some red shirts. Its strokes are thin, so this tries every pixel.
+    expect [-20.0, -19.75, -19.5].sum(x => count_in_row(tab, x, -17.5, is_white)) >= 2
   })
 
   expect tab.has_text(role(:status), "The Peacock!")
@@ -175,4 +178,34 @@ test "the buttons and keys pause the day, hand it over, start it again and move 
   wait(300ms)
   expect tab.is_visible("No. 2, Fountain Place")
   expect tab.attribute("Let Auntie steer", "aria-pressed") == "false"
+}
+
+test "left to Auntie, the day is won, the prizes come down, and the next square opens" {
+  set_time_limit(20m)
+  tab = open_square()
+  wait(200s)
+  for _ in 0..160 {
+    if tab.is_visible("On to the next square") { break }
+    wait(1s)
+  }
+
+  expect tab.has_text(role(:status), "They've done it") and tab.is_visible("pole 0%")
+  wait(8s)
+  develop(tab, () => {
+    // The duck is the last prize to start down, under confetti, a firework and a dimmer sky.
+    expect is_yellow(look(tab, 2, -64.7))
+    expect [-80.0, -78.0, -76.0, -74.0].sum(y => count_in_row(tab, 22, y, is_vivid)) >= 1
+    expect count_in_row(tab, 61, -72, color => color.r > 245 and color.b > 245) >= 2
+    expect look(tab, -20, -90).b < 200
+  })
+
+  wait(35s)
+  develop(tab, () => {
+    // The clearing has emptied, and the side that the towers fell on is a puddle.
+    expect count_in_row(tab, -13, 0, is_smeared) >= 10
+    expect not is_grease(look(tab, -0.2, -60))
+  })
+
+  wait(20s)
+  expect tab.is_visible("No. 2, Fountain Place")
 }

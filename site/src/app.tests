@@ -78,9 +78,12 @@ test "a sweep past the pole draws white arrows in and yellow ones out" {
   tab = open_square()
   develop(tab, () => { expect not is_white(look(tab, -4.7, 0)) })
   sweep(tab, -80, 60)
+  tab.point_at(css("canvas"), 460 + 90 * 4, 368 - 20 * 4)
   develop(tab, () => {
     expect is_white(look(tab, -4.7, 0)) and is_yellow(look(tab, 5.3, 0))
-    expect is_white(look(tab, 67, 0))
+
+    // The ring is under the pointer, even where the ground is foreshortened.
+    expect is_white(look(tab, 97, -20)) and is_white(look(tab, 83, -20))
   })
 }
 

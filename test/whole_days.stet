@@ -1,10 +1,12 @@
-// Plays whole days at full size, which is too slow for an ordinary test. DAYS says how many squares
-// Auntie has to win.
+// Plays whole days at full size, which is too slow for an ordinary test, with a referee watching
+// every tick. DAYS says how many squares Auntie has to win.
 import parallel
 import shading { vec2 }
 import /site/src/rules/auntie { Auntie }
 import /site/src/rules/day { Day, Phase }
 import /site/src/rules/square { ticks_per_second }
+import ./referee/frame { Frame }
+import ./referee/shoulders
 
 // The careless player brings people in from the left, and never leads anybody out.
 type Player = auntie | careless
@@ -17,14 +19,22 @@ fn steer_carelessly(edit day: Day) {
   day.lanes.end_sweep()
 }
 
+// Steps the day on from the frame that was `seen` last, and returns any rule that this broke.
+fn step_with_referee(edit day: Day, edit seen: Frame) -> Text? {
+  day.step()
+  before = replace(edit seen, Frame(day))
+  foul = try shoulders.foul(before, seen)
+  "at tick {day.tick}, {foul}"
+}
+
 // Returns what went wrong, if anything did.
 fn play(trial: Trial) -> Text? {
   var day = Day(trial.seed), marshal = Auntie()
   morning = day.grease.on_pole.sum()
-  var on_pole = morning
+  var on_pole = morning, seen = Frame(day)
   while day.phase == :playing {
     if trial.player == :auntie { marshal.steer(edit day) } else { steer_carelessly(edit day) }
-    day.step()
+    if step_with_referee(edit day, edit seen) is some(foul) { return foul }
     if day.falls.last() is some(fall) and fall.tick == day.tick {
       before = replace(edit on_pole, day.grease.on_pole.sum())
       if fall.style != :pancake and on_pole >= before { return "a slide wiped nothing" }
@@ -32,7 +42,10 @@ fn play(trial: Trial) -> Text? {
   }
 
   if day.phase != trial.expected { return "the day was {day.phase.name}" }
-  for _ in 0..40 * ticks_per_second { day.step() }
+  for _ in 0..40 * ticks_per_second {
+    if step_with_referee(edit day, edit seen) is some(foul) { return foul }
+  }
+
   check_evening(day, morning)
 }
 

@@ -1,0 +1,35 @@
+// Nobody rises, or stays up, without somebody underneath.
+import shading { Vec2 }
+import /site/src/rules/neighbor { Neighbor }
+import ./frame { Frame }
+
+const shoulder_height: F32 = 1.5
+
+// A body is 0.66 meters wide, and a swaying tower stretches that by a hand.
+const farthest_lean: F32 = 0.8
+
+pub fn foul(before: Frame, after: Frame) -> Text? {
+  var tower = after.people.filter(person => person.stance == :climbing)
+  tower.sort_with((a, b) => a.height < b.height)
+  for who, person in after.people {
+    was = before.people[who]
+    if person.height == 0 { continue }
+    is_fair = if person.stance != :sliding {
+      lowest = tower.partition_point(other => other.height < person.height - shoulder_height)
+      tower[lowest..].any(other => holds_up(other, person.at, person.height))
+    } else if was.stance == :sliding {
+      0 < person.height < was.height
+    } else {
+      // The tower has only just let go, and its foot has scattered since they last climbed.
+      before.people.any(other => other != was and holds_up(other, was.at, person.height))
+    }
+
+    if not is_fair { return "neighbor {who} has nobody underneath" }
+  }
+
+  none
+}
+
+fn holds_up(holder: Neighbor, at: Vec2, height: F32) -> Bool {
+  0 < height - holder.height <= shoulder_height and (at - holder.at).length() < farthest_lean
+}

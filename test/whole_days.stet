@@ -7,6 +7,7 @@ import /site/src/rules/day { Day, Phase }
 import /site/src/rules/square { ticks_per_second }
 import ./referee/frame { Frame }
 import ./referee/shoulders
+import ./referee/smears
 
 // The careless player brings people in from the left, and never leads anybody out.
 type Player = auntie | careless
@@ -23,7 +24,7 @@ fn steer_carelessly(edit day: Day) {
 fn step_with_referee(edit day: Day, edit seen: Frame) -> Text? {
   day.step()
   before = replace(edit seen, Frame(day))
-  foul = try shoulders.foul(before, seen)
+  foul = try (shoulders.foul(before, seen) else smears.foul(before, seen))
   "at tick {day.tick}, {foul}"
 }
 

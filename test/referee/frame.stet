@@ -3,6 +3,18 @@
 import /site/src/rules/day { Day }
 import /site/src/rules/neighbor { Neighbor }
 
-pub data Frame { people: List<Neighbor> }
+pub data Frame {
+  people: List<Neighbor>,
+  on_pole: List<Size> = [],
+  on_people: List<Size> = [],
+  on_ground: List<Size> = [],
+}
 
-pub fn Frame.new(day: Day) -> Frame { Frame { people: day.people } }
+pub fn Frame.new(day: Day) -> Frame {
+  Frame {
+    people: day.people,
+    on_pole: day.grease.on_pole,
+    on_people: day.grease.on_people,
+    on_ground: day.grease.on_ground,
+  }
+}

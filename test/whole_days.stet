@@ -6,6 +6,7 @@ import /site/src/rules/auntie { Auntie }
 import /site/src/rules/day { Day, Phase }
 import /site/src/rules/square { ticks_per_second }
 import ./referee/frame { Frame }
+import ./referee/laughter
 import ./referee/shoulders
 import ./referee/smears
 
@@ -24,8 +25,9 @@ fn steer_carelessly(edit day: Day) {
 fn step_with_referee(edit day: Day, edit seen: Frame) -> Text? {
   day.step()
   before = replace(edit seen, Frame(day))
-  foul = try (shoulders.foul(before, seen) else smears.foul(before, seen))
-  "at tick {day.tick}, {foul}"
+  foul =
+    shoulders.foul(before, seen) else smears.foul(before, seen) else laughter.foul(before, seen)
+  "at tick {day.tick}, {try foul}"
 }
 
 // Returns what went wrong, if anything did.

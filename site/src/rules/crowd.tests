@@ -79,3 +79,21 @@ test "a clean shirt steps out of an exit, and doesn't follow it" {
   (walked, _) = after_walking([Neighbor { at: vec2(30, 1) }], [(vec2(10, 0), vec2(60, 0))], 4)
   expect walked[0].at.x == 30 and walked[0].at.y > 4
 }
+
+test "a bystander who's bowled over skids, laughs for a while and gets up" {
+  skidder = Neighbor { at: vec2(0, 20), velocity: vec2(30, 0), stance: :sliding }
+  var people = [skidder, Neighbor { at: vec2(3, 20.2), seconds_in_stance: 60 }]
+  var grease = Grease(List.filled(square.level_count, 0), 2)
+  var stances: List<neighbor.Stance> = [:standing], laughing_ticks = 0
+  (plan, lanes, drift) = (Plan(1), Lanes(), Drift(people))
+  for _ in 0..6 * square.ticks_per_second {
+    walk(edit people, grease, lanes, drift)
+    tumble.step(edit people)
+    jostle(edit people, edit grease, plan)
+    if stances.last() != people[1].stance { stances.push(people[1].stance) }
+    if people[1].stance == :laughing { laughing_ticks += 1 }
+  }
+
+  expect stances == [:standing, :sliding, :laughing, :standing]
+  expect laughing_ticks >= 2 * square.ticks_per_second and people[1].at.x > 8
+}

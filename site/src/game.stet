@@ -21,6 +21,7 @@ pub unique type Game {
   lookout: Lookout = Lookout {},
   auntie: Auntie? = Auntie(),
 }
+  claim every method { @day.grease.is_conserved_since(old @day.grease) }
 
 export fn Game.new(seed: u32) -> Game {
   day = Day(seed)
@@ -28,6 +29,9 @@ export fn Game.new(seed: u32) -> Game {
 }
 
 export fn Game.obey(edit self, order: Order) {
+  // An order moves nobody and nothing. It only changes the lanes, and who's laying them.
+  claim @day.differs_only_in_lanes(old @day)
+
   match order {
     :sweep_to(place) => {
       // The player takes over by sweeping, and Auntie rubs out her own lanes.
@@ -44,6 +48,11 @@ export fn Game.obey(edit self, order: Order) {
 }
 
 export fn Game.step(edit self) {
+  // Apart from the lanes, this is one step of the day, so it keeps all that `Day.step` claims.
+  claim Day.step.calls.size == 1
+  claim before Day.step(today) { today.differs_only_in_lanes(old @day) }
+  claim any Day.step(today) returned _ { identical(today, @day) }
+
   @cast.remember_places(@day)
   if edit @auntie is some(marshal) { marshal.steer(edit @day) }
   @day.step()

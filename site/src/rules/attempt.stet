@@ -41,6 +41,8 @@ pub fn Attempt.new() -> Attempt { Attempt {} }
 pub fn Attempt.wobble(self) -> F32 { min(@strain + @slip, 1) }
 
 pub fn Attempt.step(edit self, edit people: [Neighbor], edit grease: Grease) -> Outcome? {
+  claim grease.is_conserved_since(old grease)
+
   // Nobody gets past a level until it's been wiped clean.
   ceiling = grease.lowest_on_pole() else top_level
   @seconds += tick_seconds
@@ -104,6 +106,8 @@ fn Attempt.sway(self, level: Size) -> Vec2 {
 
 // Each level that's wiped shakes the tower, and from the first touch it can only hold on so long.
 fn Attempt.wipe(edit self, people: [Neighbor], edit grease: Grease, ceiling: Size) {
+  claim grease.is_conserved_since(old grease)
+
   var drops = 0
   for ladder in @tower.ladders {
     for climber in ladder.climbers {

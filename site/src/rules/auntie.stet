@@ -19,6 +19,8 @@ pub type Auntie { source: F32 = 0, bend: F32 = 0, ticks: Int = 0, pub readonly h
 pub fn Auntie.new() -> Auntie { Auntie {} }
 
 pub fn Auntie.steer(edit self, edit day: Day) {
+  claim day.differs_only_in_lanes(old day)
+
   @hand = none
   if day.phase != :playing { return }
   beat = @ticks % ticks_between_plans

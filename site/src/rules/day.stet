@@ -36,6 +36,8 @@ pub type Day {
   pub readonly ended_at: Int? = none,
   drift: Drift,
 }
+  // Whatever happens in a day, the grease adds up to the same, and the pole gets no greasier.
+  claim every method { @grease.is_conserved_since(old @grease) }
 
 pub fn Day.new(seed: u32) -> Day {
   plan = Plan(seed)
@@ -51,6 +53,10 @@ pub fn Day.new(seed: u32) -> Day {
 }
 
 pub fn Day.seconds(self) -> F32 { F32(@tick) * tick_seconds }
+
+pub spec fn Day.differs_only_in_lanes(self, other: Day) -> Bool {
+  identical(self, Day { ..other, lanes: @lanes })
+}
 
 pub fn Day.step(edit self) {
   @tick += 1

@@ -25,6 +25,13 @@ pub type Grease {
 } where on_pole.size == level_count and on_ground.size == tile_count
   claim @on_pole.sum() + @on_people.sum() + @on_ground.sum() == @total
 
+// Not a drop has been made or lost, and no level of the pole is greasier than it was.
+pub spec fn Grease.is_conserved_since(self, earlier: Grease) -> Bool {
+  @on_pole.sum() + @on_people.sum() + @on_ground.sum()
+      == earlier.on_pole.sum() + earlier.on_people.sum() + earlier.on_ground.sum()
+    and every level in 0..level_count { @on_pole[level] <= earlier.on_pole[level] }
+}
+
 // At first all of it is on the pole.
 pub fn Grease.new(coat: List<Size>, people: Size) -> Grease {
   require coat.size == level_count

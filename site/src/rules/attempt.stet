@@ -42,6 +42,8 @@ pub fn Attempt.wobble(self) -> F32 { min(@strain + @slip, 1) }
 
 pub fn Attempt.step(edit self, edit people: [Neighbor], edit grease: Grease) -> Outcome? {
   claim grease.is_conserved_since(old grease)
+  claim grease.is_wiped_only_by(people, old grease), grease.is_taken_only_by(people, old grease)
+  claim grease.on_ground == old grease.on_ground
 
   // Nobody gets past a level until it's been wiped clean.
   ceiling = grease.lowest_on_pole() else top_level
@@ -107,6 +109,8 @@ fn Attempt.sway(self, level: Size) -> Vec2 {
 // Each level that's wiped shakes the tower, and from the first touch it can only hold on so long.
 fn Attempt.wipe(edit self, people: [Neighbor], edit grease: Grease, ceiling: Size) {
   claim grease.is_conserved_since(old grease)
+  claim grease.is_wiped_only_by(people, old grease), grease.is_taken_only_by(people, old grease)
+  claim grease.on_ground == old grease.on_ground
 
   var drops = 0
   for ladder in @tower.ladders {

@@ -94,8 +94,14 @@ fn exit_in_sight(from: Vec2, exits: [Vec2]) -> Vec2? {
 
 // People elbow each other apart and out of the fixtures, and smear whatever they touch.
 pub fn jostle(edit people: [Neighbor], edit grease: Grease, plan: Plan) {
+  claim grease.total == old grease.total, grease.on_pole == old grease.on_pole
+  claim grease.is_trodden_only_by(people, old grease)
+
   for edit person in people { person.squeeze = 0 }
   Nearby(people).each_pair((one, other) => {
+    // These are the bodies as they are at this moment, and not a copy.
+    claim (old people)[one].touches((old people)[other]) or identical(grease, old grease)
+
     if (people[one].at - people[other].at).length_squared() >= elbow_room * elbow_room { return }
     grease.brush(people, one, other)
     if people[one].can_be_pushed() and people[other].can_be_pushed() {
@@ -104,6 +110,8 @@ pub fn jostle(edit people: [Neighbor], edit grease: Grease, plan: Plan) {
   })
 
   for who in 0..people.size {
+    invariant grease.is_trodden_only_by(people[..who], old grease)
+
     people[who].at = plan.nearest_open(people[who].at)
     grease.tread(people, who)
   }

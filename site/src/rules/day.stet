@@ -59,6 +59,12 @@ pub spec fn Day.differs_only_in_lanes(self, other: Day) -> Bool {
 }
 
 pub fn Day.step(edit self) {
+  // Grease moves in two parts of a step, and each says what has to be touching.
+  claim never uses Grease.wipe except [Day.climb]
+  claim never uses Grease.brush except [crowd.jostle]
+  claim never uses Grease.tread except [crowd.jostle]
+  claim @grease.is_trodden_only_by(@people, old @grease)
+
   @tick += 1
   @lanes.step()
   if @tick % 10 == 1 { @drift.update(@people, @seconds()) }
@@ -78,6 +84,10 @@ pub fn Day.step(edit self) {
 }
 
 fn Day.climb(edit self) {
+  claim @grease.is_wiped_only_by(@people, old @grease),
+    @grease.is_taken_only_by(@people, old @grease)
+  claim @grease.on_ground == old @grease.on_ground
+
   if @falls.last() is some(fall) and @tick < fall.tick + landing_ticks { return }
   match @attempt.step(edit @people, edit @grease) else return {
     :slide => @fall(slide_styles[@falls.size % slide_styles.size])

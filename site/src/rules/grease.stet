@@ -32,6 +32,30 @@ pub spec fn Grease.is_conserved_since(self, earlier: Grease) -> Bool {
     and every level in 0..level_count { @on_pole[level] <= earlier.on_pole[level] }
 }
 
+// Each level of the pole that has changed is in somebody's reach.
+pub spec fn Grease.is_wiped_only_by(self, people: [Neighbor], earlier: Grease) -> Bool {
+  every level in 0..level_count {
+    @on_pole[level] == earlier.on_pole[level]
+      or any who in 0..people.size { people[who].level_in_reach() == level }
+  }
+}
+
+// Each shirt that has changed is on somebody who can reach the pole.
+pub spec fn Grease.is_taken_only_by(self, people: [Neighbor], earlier: Grease) -> Bool {
+  @on_people.size == earlier.on_people.size and every who in 0..@on_people.size {
+    @on_people[who] == earlier.on_people[who]
+      or (who < people.size and people[who].level_in_reach() is not none)
+  }
+}
+
+// Each tile that has changed has somebody's feet on it.
+pub spec fn Grease.is_trodden_only_by(self, people: [Neighbor], earlier: Grease) -> Bool {
+  every tile in 0..tile_count {
+    @on_ground[tile] == earlier.on_ground[tile]
+      or any who in 0..people.size { people[who].stands_on(tile) }
+  }
+}
+
 // At first all of it is on the pole.
 pub fn Grease.new(coat: List<Size>, people: Size) -> Grease {
   require coat.size == level_count

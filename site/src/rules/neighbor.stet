@@ -32,6 +32,10 @@ pub fn Neighbor.level_in_reach(self) -> Level? {
   (@height / level_height).to_int_clamped(0, square.top_level)
 }
 
+pub spec fn Neighbor.stands_on(self, tile: Int) -> Bool {
+  not (@height > 0) and square.tile_at(@at) == tile
+}
+
 pub fn Neighbor.can_be_pushed(self) -> Bool { @height == 0 and @stance != :climbing }
 
 pub fn Neighbor.take_stance(edit self, stance: Stance) {

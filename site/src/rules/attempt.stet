@@ -38,9 +38,18 @@ pub type Attempt {
 
 pub fn Attempt.new() -> Attempt { Attempt {} }
 
+// The people who are climbing are just those who have a place in the tower.
+pub spec fn Attempt.has_the_climbers(self, people: [Neighbor]) -> Bool {
+  every who: Int {
+    @tower.has(who) == (0 <= who < people.size and people[who].stance == :climbing)
+  }
+}
+
 pub fn Attempt.wobble(self) -> F32 { min(@strain + @slip, 1) }
 
 pub fn Attempt.step(edit self, edit people: [Neighbor], edit grease: Grease) -> Outcome? {
+  proved require @has_the_climbers(people)
+  claim @has_the_climbers(people)
   claim grease.is_conserved_since(old grease)
   claim grease.is_wiped_only_by(people, old grease), grease.is_taken_only_by(people, old grease)
   claim grease.on_ground == old grease.on_ground
@@ -61,6 +70,9 @@ pub fn Attempt.step(edit self, edit people: [Neighbor], edit grease: Grease) -> 
 }
 
 fn Attempt.admit(edit self, edit people: [Neighbor], places: Int) {
+  proved require @has_the_climbers(people)
+  claim @has_the_climbers(people)
+
   edge = heap_radius(@girth) + 1.5
   for who, edit person in people {
     if @tower.size >= places { return }

@@ -5,7 +5,7 @@ import ./drift { Drift }
 import ./grease { Grease }
 import ./lanes { Lanes }
 import ./nearby { Nearby }
-import ./neighbor { Neighbor }
+import ./neighbor { Neighbor, have_same_poses }
 import ./plan { Plan }
 import ./square { clearing_radius, neighbor_count, tick_seconds, tile_count }
 import ./tumble
@@ -42,6 +42,8 @@ fn appeal(plan: Plan, at: Vec2) -> F32 {
 
 // Everyone who's standing takes a step.
 pub fn walk(edit people: [Neighbor], grease: Grease, lanes: Lanes, drift: Drift) {
+  claim have_same_poses(people, old people)
+
   exits = lanes.exits()
   for who, edit person in people {
     if person.stance != :standing { continue }
@@ -96,6 +98,7 @@ fn exit_in_sight(from: Vec2, exits: [Vec2]) -> Vec2? {
 pub fn jostle(edit people: [Neighbor], edit grease: Grease, plan: Plan) {
   claim grease.total == old grease.total, grease.on_pole == old grease.on_pole
   claim grease.is_trodden_only_by(people, old grease)
+  claim are_only_bowled_over(people, old people)
 
   for edit person in people { person.squeeze = 0 }
   Nearby(people).each_pair((one, other) => {
@@ -117,7 +120,19 @@ pub fn jostle(edit people: [Neighbor], edit grease: Grease, plan: Plan) {
   }
 }
 
+// Nobody has gone up or down, and only somebody who was standing has a new stance, which is a
+// slide.
+spec fn are_only_bowled_over(people: [Neighbor], before: [Neighbor]) -> Bool {
+  people.size == before.size and every who, person in people {
+    was = before[who]
+    identical(person.height, was.height)
+      and (person.stance == was.stance or (was.stance == :standing and person.stance == :sliding))
+  }
+}
+
 fn bump(edit people: [Neighbor], one: Size, other: Size) {
+  claim are_only_bowled_over(people, old people)
+
   gap = people[one].at - people[other].at
   overlap = elbow_room - gap.length()
   push = (gap.normalize() else vec2(1, 0)) * (overlap * 0.35)

@@ -36,6 +36,7 @@ pub type Day {
   pub readonly ended_at: Int? = none,
   drift: Drift,
 }
+  claim @attempt.has_the_climbers(@people)
   // Whatever happens in a day, the grease adds up to the same, and the pole gets no greasier.
   claim every method { @grease.is_conserved_since(old @grease) }
 

@@ -38,6 +38,13 @@ pub spec fn Neighbor.stands_on(self, tile: Int) -> Bool {
 
 pub fn Neighbor.can_be_pushed(self) -> Bool { @height == 0 and @stance != :climbing }
 
+// Everybody's height and stance are as they were.
+pub spec fn have_same_poses(people: [Neighbor], before: [Neighbor]) -> Bool {
+  people.size == before.size and every who, person in people {
+    identical(person.height, before[who].height) and person.stance == before[who].stance
+  }
+}
+
 pub fn Neighbor.take_stance(edit self, stance: Stance) {
   (@stance, @seconds_in_stance) = (stance, 0)
 }

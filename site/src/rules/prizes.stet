@@ -3,7 +3,7 @@
 import math { tau }
 import random
 import shading { Vec2, direction, sin }
-import ./neighbor { Neighbor, arm_length }
+import ./neighbor { Neighbor, arm_length, have_same_poses }
 import ./square
 
 pub type PrizeKind = bicycle | kettle | rice | umbrella | radio | duck
@@ -35,6 +35,8 @@ pub fn are_down(prizes: [Prize], people: [Neighbor]) -> Bool {
 
 // Each holder hands their prize on toward its next stop, or walks it there if nobody's in reach.
 pub fn pass_along(edit prizes: [Prize], edit people: [Neighbor], tick: Int) {
+  claim have_same_poses(people, old people)
+
   count = prizes.size
   for k, edit prize in prizes {
     if (tick + k) % ticks_between_passes != 0 { continue }

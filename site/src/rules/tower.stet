@@ -11,6 +11,20 @@ pub type Tower { pub readonly ladders: List<Ladder> = [], pub readonly size: Siz
   } else {
     @size == 0
   }
+  // Nobody holds two places.
+  claim every k, ladder in @ladders {
+    every m, other_ladder in @ladders {
+      every i, one in ladder.climbers {
+        every j, other in other_ladder.climbers { one.who != other.who or (k == m and i == j) }
+      }
+    }
+  }
+
+pub spec fn Tower.has(self, who: Int) -> Bool {
+  any ladder in @ladders {
+    any climber in ladder.climbers { climber.who == who }
+  }
+}
 
 // How many people it takes to build a tower with this many levels.
 pub fn people_in(levels: Size) -> Int { levels * (levels + 1) / 2 }
@@ -19,7 +33,9 @@ pub fn Tower.new() -> Tower { Tower {} }
 
 // Gives someone the next free place. They start on the ground.
 pub fn Tower.join(edit self, who: Size) {
+  proved require not @has(who)
   claim @size == old @size + 1
+  claim every anybody: Int { @has(anybody) == ((old self).has(anybody) or anybody == who) }
 
   count = @ladders.size
   if count > 0 and @ladders[count - 1].climbers.size < count {
@@ -34,11 +50,16 @@ pub fn Tower.join(edit self, who: Size) {
 // Everyone below the ceiling tries for the next level. `is_ready` is asked about each climber, and
 // the one whose shoulders they'd step on.
 pub fn Tower.climb(edit self, ceiling: Size, is_ready: fn(Climber, Climber) -> Bool) {
+  claim every who: Int { @has(who) == (old self).has(who) }
+
   for edit ladder in @ladders { climb_ladder(edit ladder, ceiling, is_ready) }
 }
 
 fn climb_ladder(edit ladder: Ladder, ceiling: Size, is_ready: fn(Climber, Climber) -> Bool) {
   claim ladder.climbers.size == old ladder.climbers.size
+  claim every position, climber in ladder.climbers {
+    climber.who == (old ladder).climbers[position].who
+  }
 
   // The last go first, so that nobody steps on shoulders that arrived in the same instant.
   for position in reverse 0..ladder.climbers.size {

@@ -22,6 +22,13 @@ const chute_height: F32 = 26
 
 // Everybody in the tower lets go, and most of them go on the way that it was shoved.
 pub fn collapse(edit people: [Neighbor], style: Style, shove: Vec2) {
+  claim every who, person in people {
+    was = (old people)[who]
+    identical(person.at, was.at)
+      and identical(person.height, was.height)
+      and person.stance == (if was.stance == :climbing { :sliding } else { was.stance })
+  }
+
   ahead = shove.normalize() else vec2(0, 1)
   for who, edit person in people {
     if person.stance != :climbing { continue }
@@ -44,6 +51,15 @@ fn veer(style: Style, who: Size, height: F32) -> F32 {
 }
 
 pub fn step(edit people: [Neighbor]) {
+  claim every who, person in people {
+    was = (old people)[who]
+    match was.stance {
+      :sliding => person.stance is :sliding | :laughing
+      :laughing => person.stance is :laughing | :standing
+      else => person.stance == was.stance
+    }
+  }
+
   for who, edit person in people {
     person.seconds_in_stance += tick_seconds
     match person.stance {

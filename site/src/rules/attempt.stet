@@ -3,8 +3,8 @@
 import math { pi }
 import shading { Vec2, direction, mix, sin, vec2 }
 import ./grease { Grease, soaked_from }
-import ./ladder { Climber }
-import ./neighbor { Neighbor }
+import ./ladder { Climber, Ladder }
+import ./neighbor { Neighbor, are_grounded, is_a_step_above, rise_only_over_others }
 import ./square { level_height, tick_seconds, top_level }
 import ./tower { Tower, people_in }
 
@@ -45,11 +45,35 @@ pub spec fn Attempt.has_the_climbers(self, people: [Neighbor]) -> Bool {
   }
 }
 
+// Each body is as high as its ladder says. So one that's off the ground is above the body that
+// holds it up, by no more than a level.
+pub spec fn Attempt.holds_up(self, people: [Neighbor]) -> Bool {
+  every ladder in @tower.ladders {
+    every climber in ladder.climbers { is_held_up(climber, ladder, people) }
+  }
+}
+
+spec fn is_held_up(climber: Climber, ladder: Ladder, people: [Neighbor]) -> Bool {
+  if climber.who >= people.size
+      or climber.level > top_level
+      or climber.level >= ladder.climbers.size {
+    return false
+  }
+
+  height = people[climber.who].height
+  if climber.level == 0 { return height == 0 }
+  holder = ladder.climbers[climber.level - 1]
+  holder.who < people.size
+    and people[holder.who].height == height_of(holder)
+    and height_of(holder) <= height <= height_of(climber)
+}
+
 pub fn Attempt.wobble(self) -> F32 { min(@strain + @slip, 1) }
 
 pub fn Attempt.step(edit self, edit people: [Neighbor], edit grease: Grease) -> Outcome? {
-  proved require @has_the_climbers(people)
-  claim @has_the_climbers(people)
+  proved require @has_the_climbers(people), @holds_up(people), are_grounded(people)
+  claim @has_the_climbers(people), @holds_up(people), are_grounded(people)
+  claim rise_only_over_others(people, old people)
   claim grease.is_conserved_since(old grease)
   claim grease.is_wiped_only_by(people, old grease), grease.is_taken_only_by(people, old grease)
   claim grease.on_ground == old grease.on_ground
@@ -59,7 +83,7 @@ pub fn Attempt.step(edit self, edit people: [Neighbor], edit grease: Grease) -> 
   @seconds += tick_seconds
   @girth = mix(@girth, F32(min(@tower.top() + 2, ceiling)), 0.1)
   @admit(edit people, people_in(ceiling + most_levels_wiped))
-  @tower.climb(ceiling, (climber, holder) => has_a_grip(people, climber, holder))
+  @step_up(people, ceiling)
   @move_bodies(edit people)
   @wipe(people, edit grease, ceiling)
   @strain = @greasiness(grease) * F32(@tower.top()) / greasy_tower_levels
@@ -70,8 +94,9 @@ pub fn Attempt.step(edit self, edit people: [Neighbor], edit grease: Grease) -> 
 }
 
 fn Attempt.admit(edit self, edit people: [Neighbor], places: Int) {
-  proved require @has_the_climbers(people)
-  claim @has_the_climbers(people)
+  proved require @has_the_climbers(people), @holds_up(people), are_grounded(people)
+  claim @has_the_climbers(people), @holds_up(people), are_grounded(people)
+  claim every who, person in people { identical(person.height, (old people)[who].height) }
 
   edge = heap_radius(@girth) + 1.5
   for who, edit person in people {
@@ -82,6 +107,23 @@ fn Attempt.admit(edit self, edit people: [Neighbor], places: Int) {
       @tower.join(who)
     }
   }
+}
+
+fn Attempt.step_up(edit self, people: [Neighbor], ceiling: Size) {
+  proved require @has_the_climbers(people), @holds_up(people), ceiling <= top_level
+  claim @has_the_climbers(people), @holds_up(people)
+
+  // Whoever starts up to a new level is touching somebody else, who's on the level below it.
+  claim every k, ladder in @tower.ladders {
+    every position, climber in ladder.climbers {
+      if climber != (old @tower.ladders)[k].climbers[position] {
+        holder = ladder.climbers[climber.level - 1]
+        holder.who != climber.who and people[climber.who].touches(people[holder.who])
+      }
+    }
+  }
+
+  @tower.climb(ceiling, (climber, holder) => has_a_grip(people, climber, holder))
 }
 
 fn height_of(climber: Climber) -> F32 { F32(climber.level) * level_height }
@@ -96,9 +138,28 @@ fn has_a_grip(people: [Neighbor], climber: Climber, holder: Climber) -> Bool {
 fn heap_radius(depth: F32) -> F32 { 0.3 + depth * 0.16 + depth * depth * 0.0012 }
 
 fn Attempt.move_bodies(self, edit people: [Neighbor]) {
+  proved require @has_the_climbers(people), @holds_up(people), are_grounded(people)
+  claim @has_the_climbers(people), @holds_up(people), are_grounded(people)
+  claim rise_only_over_others(people, old people)
+
   for k, ladder in @tower.ladders {
+    invariant @holds_up(people), are_grounded(people)
+    invariant every who, body in people { body.stance == (old people)[who].stance }
+    invariant every who, body in people {
+      body.stance == :climbing or body.height == (old people)[who].height
+    }
+
     bearing = direction(F32(k) * golden_angle)
     for position, climber in ladder.climbers {
+      invariant @holds_up(people), are_grounded(people)
+      invariant every who, body in people { body.stance == (old people)[who].stance }
+      invariant every who, body in people {
+        body.stance == :climbing or body.height == (old people)[who].height
+      }
+
+      prove @tower.has(climber.who)
+      prove people[climber.who].stance == :climbing
+
       // Those who are still on their way go up the outside.
       overhang: F32 = if climber.level < position { 0.35 } else { 0 }
       radius = heap_radius(max(@girth - F32(climber.level), 0)) + overhang
@@ -107,9 +168,33 @@ fn Attempt.move_bodies(self, edit people: [Neighbor]) {
       step = gap / max(gap.length() / sideways_step, 1)
       person.at += step
       person.velocity = step / tick_seconds
-      person.height = min(person.height + climbing_step, height_of(climber))
+      person.height = rise_toward(height_of(climber), person.height)
     }
   }
+
+  prove every level in 0..top_level {
+    F32(level) * level_height + level_height == F32(level + 1) * level_height
+  } by {
+    cases level
+  }
+
+  prove every ladder in @tower.ladders {
+    every climber in ladder.climbers {
+      if people[climber.who].height > (old people)[climber.who].height {
+        climber.level > 0
+          and is_a_step_above(
+            people[climber.who].height,
+            people[ladder.climbers[climber.level - 1].who].height,
+          )
+      }
+    }
+  }
+}
+
+fn rise_toward(goal: F32, height: F32) -> F32 {
+  claim if 0 <= height <= goal { height <= result <= goal }
+
+  min(height + climbing_step, goal)
 }
 
 // The tower is held at its foot and its tip, and snakes about in between.

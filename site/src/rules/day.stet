@@ -4,7 +4,7 @@ import ./crowd
 import ./drift { Drift }
 import ./grease { Grease }
 import ./lanes { Lanes }
-import ./neighbor { Neighbor }
+import ./neighbor { Neighbor, are_grounded, rise_only_over_others }
 import ./plan { Plan }
 import ./prizes { Prize }
 import ./square { tick_seconds, ticks_per_second }
@@ -36,7 +36,10 @@ pub type Day {
   pub readonly ended_at: Int? = none,
   drift: Drift,
 }
+  // Everybody is on the ground, on somebody else in the tower, or sliding.
   claim @attempt.has_the_climbers(@people)
+  claim @attempt.holds_up(@people)
+  claim are_grounded(@people)
   // Whatever happens in a day, the grease adds up to the same, and the pole gets no greasier.
   claim every method { @grease.is_conserved_since(old @grease) }
 
@@ -66,6 +69,8 @@ pub fn Day.step(edit self) {
   claim never uses Grease.tread except [crowd.jostle]
   claim @grease.is_trodden_only_by(@people, old @grease)
 
+  claim rise_only_over_others(@people, old @people)
+
   @tick += 1
   @lanes.step()
   if @tick % 10 == 1 { @drift.update(@people, @seconds()) }
@@ -88,6 +93,7 @@ fn Day.climb(edit self) {
   claim @grease.is_wiped_only_by(@people, old @grease),
     @grease.is_taken_only_by(@people, old @grease)
   claim @grease.on_ground == old @grease.on_ground
+  claim rise_only_over_others(@people, old @people)
 
   if @falls.last() is some(fall) and @tick < fall.tick + landing_ticks { return }
   match @attempt.step(edit @people, edit @grease) else return {

@@ -38,6 +38,26 @@ pub spec fn Neighbor.stands_on(self, tile: Int) -> Bool {
 
 pub fn Neighbor.can_be_pushed(self) -> Bool { @height == 0 and @stance != :climbing }
 
+// Only those who are climbing or sliding are off the ground, and nobody is below it.
+pub spec fn are_grounded(people: [Neighbor]) -> Bool {
+  every person in people {
+    if person.stance is :climbing | :sliding { person.height >= 0 } else { person.height == 0 }
+  }
+}
+
+// Whoever has gone up has somebody lower down, by no more than a level.
+pub spec fn rise_only_over_others(people: [Neighbor], before: [Neighbor]) -> Bool {
+  people.size == before.size and every who, person in people {
+    if person.height > before[who].height {
+      any other in 0..people.size { is_a_step_above(person.height, people[other].height) }
+    }
+  }
+}
+
+pub spec fn is_a_step_above(height: F32, lower: F32) -> Bool {
+  lower < height <= lower + level_height
+}
+
 // Everybody's height and stance are as they were.
 pub spec fn have_same_poses(people: [Neighbor], before: [Neighbor]) -> Bool {
   people.size == before.size and every who, person in people {

@@ -51,14 +51,34 @@ pub fn Tower.join(edit self, who: Size) {
 // the one whose shoulders they'd step on.
 pub fn Tower.climb(edit self, ceiling: Size, is_ready: fn(Climber, Climber) -> Bool) {
   claim every who: Int { @has(who) == (old self).has(who) }
+  claim @ladders.size == old @ladders.size
+  claim every k, ladder in @ladders {
+    before = (old @ladders)[k].climbers
+    ladder.climbers.size == before.size and every position, climber in ladder.climbers {
+      was = before[position]
+      climber == was
+        or (climber.who == was.who
+          and climber.level == was.level + 1
+          and climber.level <= ceiling
+          and before[was.level].level == was.level
+          and is_ready(was, before[was.level]))
+    }
+  }
 
   for edit ladder in @ladders { climb_ladder(edit ladder, ceiling, is_ready) }
 }
 
 fn climb_ladder(edit ladder: Ladder, ceiling: Size, is_ready: fn(Climber, Climber) -> Bool) {
   claim ladder.climbers.size == old ladder.climbers.size
+  spec before = old ladder.climbers
   claim every position, climber in ladder.climbers {
-    climber.who == (old ladder).climbers[position].who
+    was = before[position]
+    climber == was
+      or (climber.who == was.who
+        and climber.level == was.level + 1
+        and climber.level <= ceiling
+        and before[was.level].level == was.level
+        and is_ready(was, before[was.level]))
   }
 
   // The last go first, so that nobody steps on shoulders that arrived in the same instant.

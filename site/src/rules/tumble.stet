@@ -60,6 +60,16 @@ pub fn step(edit people: [Neighbor]) {
     }
   }
 
+  // A slide only goes down, and doesn't end until it has reached the ground.
+  claim every who, person in people {
+    was = (old people)[who]
+    if was.stance != :sliding {
+      identical(person.height, was.height)
+    } else if was.height >= 0 {
+      0 <= person.height <= was.height and (person.stance == :sliding or person.height == 0)
+    }
+  }
+
   for who, edit person in people {
     person.seconds_in_stance += tick_seconds
     match person.stance {

@@ -24,6 +24,8 @@ pub unique type Game {
   claim every method { @day.grease.is_conserved_since(old @day.grease) }
 
 export fn Game.new(seed: u32) -> Game {
+  claim any Day.new(asked) returned morning { asked == seed and identical(result.day, morning) }
+
   day = Day(seed)
   Game { cast: Cast(day), trophies: trophies.hang(day), day }
 }

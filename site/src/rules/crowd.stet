@@ -19,23 +19,33 @@ const exit_sight: F32 = 36
 
 // Everybody arrives, and takes one of the best tiles to watch from.
 pub fn gather(plan: Plan, seed: u32) -> List<Neighbor> {
+  claim result.size == neighbor_count
+  claim every person in result {
+    can_watch_from(plan, person.at) and person.stance == :standing and person.height == 0
+  }
+
   var rng = random.new(seed)
   patches = vec2(F32(rng.below(100)), F32(rng.below(100)))
   spots = List.filled_by(tile_count, tile => {
     (x, y) = rng.float32_pair()
     at = square.center_of(tile) + (vec2(x, y) - 0.5) * 0.7
-    (at, appeal(plan, at) + noise(at * 0.06 + patches) * 0.7 + F32(rng.float()))
+    (at, appeal(at) + noise(at * 0.06 + patches) * 0.7 + F32(rng.float()))
   })
 
-  var ranking = List.filled_by(tile_count, tile => tile)
+  var ranking =
+    List.filled_by(tile_count, tile => tile).filter(tile => can_watch_from(plan, spots[tile].0))
+  if ranking.size < neighbor_count { panic("A street plan has to leave room for everybody.") }
   ranking.sort_by_int(tile => (spots[tile].1 * -10_000).to_int_clamped())
 
   // People who stand together are kept together in the list, which makes them quicker to compare.
   ranking[..neighbor_count].sorted().map(tile => Neighbor { at: spots[tile].0 })
 }
 
-fn appeal(plan: Plan, at: Vec2) -> F32 {
-  if at.length() < clearing_radius or plan.nearest_open(at) != at { return -9 }
+fn can_watch_from(plan: Plan, at: Vec2) -> Bool {
+  at.length() >= clearing_radius and plan.is_open(at)
+}
+
+fn appeal(at: Vec2) -> F32 {
   toward_walls = at / square.corner
   smoothstep(1.15, 0.75, (toward_walls * toward_walls).length())
 }

@@ -33,6 +33,12 @@ test "twenty thousand gather, clear of the pole and the fixtures" {
   )
 }
 
+test "any square has room for everybody, each on a tile of their own" (seed: u32) {
+  set_time_limit(120s)
+  people = gather(Plan(seed), seed)
+  expect Set.of(people.map(person => square.tile_at(person.at))).size == 20_000
+}
+
 test "a lane that stops short still gets people to the pole, and leaves the others alone" {
   people = [Neighbor { at: vec2(-40, 3) }, Neighbor { at: vec2(-40, 10) }]
   (walked, _) = after_walking(people, [(vec2(-50, 0), vec2(-22, 0))], 7)

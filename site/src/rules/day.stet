@@ -36,6 +36,7 @@ pub type Day {
   pub readonly ended_at: Int? = none,
   drift: Drift,
 }
+  claim @people.size == 20_000, @grease.on_people.size == 20_000
   // Everybody is on the ground, on somebody else in the tower, or sliding.
   claim @attempt.has_the_climbers(@people)
   claim @attempt.holds_up(@people)
@@ -44,6 +45,19 @@ pub type Day {
   claim every method { @grease.is_conserved_since(old @grease) }
 
 pub fn Day.new(seed: u32) -> Day {
+  claim result.grease.on_people.all(drops => drops == 0)
+  claim supply.shirts_to_win(result.grease.on_pole) <= result.people.size
+
+  // Everybody starts on their feet, inside the walls and outside every fixture.
+  claim every person in result.people {
+    person.stance == :standing
+      and person.at.x.abs() <= square.corner.x
+      and person.at.y.abs() <= square.corner.y
+      and every fixture in result.plan.fixtures {
+        (person.at - fixture.at).length() - fixture.kind.radius >= 0
+      }
+  }
+
   plan = Plan(seed)
   people = crowd.gather(plan, seed)
   Day {

@@ -104,6 +104,12 @@ fn map_footprints(fixtures: [Fixture]) -> List<u8?> {
   nearby
 }
 
+pub fn Plan.is_open(self, place: Vec2) -> Bool {
+  place.x.abs() <= square.corner.x
+    and place.y.abs() <= square.corner.y
+    and @fixtures.all(fixture => fixture.distance_to(place) >= 0)
+}
+
 // The nearest place where a person can stand, which is inside the walls and outside the fixtures.
 pub fn Plan.nearest_open(self, place: Vec2) -> Vec2 {
   inside = place.min(square.corner).max(square.corner * -1)

@@ -7,6 +7,15 @@ test "every plan has fixtures, and leaves the pole's clearing free" (seed: u32) 
   expect plan.fixtures.all(fixture => fixture.at.length() - fixture.kind.radius > 25)
 }
 
+test "there would be room to spare even if every proposed fixture were built" (seed: u32) {
+  var rng = random.new(seed)
+  radii = sketch(Layout.all[each(0..4)], edit rng).map(fixture => fixture.kind.radius)
+
+  // This gives up a whole square of tiles to each fixture, and to the clearing.
+  taken = (radii + [square.clearing_radius]).sum(radius => (radius * 2 + 2).to_int_clamped().pow(2))
+  expect tile_count - taken >= 24_000
+}
+
 test "nobody can stand in a fixture or outside the walls" (seed: u32) {
   plan = Plan(seed)
   var rng = random.new(seed)

@@ -27,7 +27,7 @@ pub fn grease_the_pole(seed: u32) -> Grease {
 
 // The clean shirts that a wasteful crowd would need. It builds a whole tower for each armful, never
 // uses anyone twice, and then builds one more to fetch the prizes.
-spec fn shirts_to_win(coat: [Size]) -> Int {
+pub spec fn shirts_to_win(coat: [Size]) -> Int {
   shirts_to_wipe(coat, level_count) + people_in(level_count)
 }
 

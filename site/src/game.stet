@@ -21,6 +21,7 @@ pub unique type Game {
   lookout: Lookout = Lookout {},
   auntie: Auntie? = Auntie(),
 }
+  claim @day.ends_by_sunset()
   claim every method { @day.grease.is_conserved_since(old @day.grease) }
 
 export fn Game.new(seed: u32) -> Game {

@@ -77,6 +77,7 @@ pub fn Attempt.step(edit self, edit people: [Neighbor], edit grease: Grease) -> 
   claim grease.is_conserved_since(old grease)
   claim grease.is_wiped_only_by(people, old grease), grease.is_taken_only_by(people, old grease)
   claim grease.on_ground == old grease.on_ground
+  claim if result == :summit { neighbor.is_anybody_at_the_top(people) }
 
   // Nobody gets past a level until it's been wiped clean.
   ceiling = grease.lowest_on_pole() else top_level
@@ -230,6 +231,8 @@ fn Attempt.greasiness(self, grease: Grease) -> F32 {
 
 // Somebody who has got all the way up to the prizes.
 pub fn Attempt.summiteer(self, people: [Neighbor]) -> Size? {
+  claim if result is some(who) { who < people.size and people[who].is_at_the_top() }
+
   for ladder in @tower.ladders {
     for climber in ladder.climbers {
       if people[climber.who].height >= F32(top_level) * level_height { return climber.who }

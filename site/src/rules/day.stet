@@ -4,7 +4,7 @@ import ./crowd
 import ./drift { Drift }
 import ./grease { Grease }
 import ./lanes { Lanes }
-import ./neighbor { Neighbor, are_grounded, rise_only_over_others }
+import ./neighbor { Neighbor, are_grounded, is_anybody_at_the_top, rise_only_over_others }
 import ./plan { Plan }
 import ./prizes { Prize }
 import ./square { tick_seconds, ticks_per_second }
@@ -41,10 +41,13 @@ pub type Day {
   claim @attempt.has_the_climbers(@people)
   claim @attempt.holds_up(@people)
   claim are_grounded(@people)
+  // The prizes stay on the pole unless the day has been won.
+  claim @phase == :won or every prize in @prizes { prize.holder is none }
   // Whatever happens in a day, the grease adds up to the same, and the pole gets no greasier.
   claim every method { @grease.is_conserved_since(old @grease) }
 
 pub fn Day.new(seed: u32) -> Day {
+  claim result.phase == :playing, result.tick == 0
   claim result.grease.on_people.all(drops => drops == 0)
   claim supply.shirts_to_win(result.grease.on_pole) <= result.people.size
 
@@ -76,6 +79,14 @@ pub spec fn Day.differs_only_in_lanes(self, other: Day) -> Bool {
   identical(self, Day { ..other, lanes: @lanes })
 }
 
+pub spec fn Day.ends_by_sunset(self) -> Bool {
+  match @phase {
+    :playing => @tick < sunset_tick
+    :won => @ended_at is some(tick) and tick <= sunset_tick
+    :lost => @ended_at == sunset_tick
+  }
+}
+
 pub fn Day.step(edit self) {
   // Grease moves in two parts of a step, and each says what has to be touching.
   claim never uses Grease.wipe except [Day.climb]
@@ -84,6 +95,22 @@ pub fn Day.step(edit self) {
   claim @grease.is_trodden_only_by(@people, old @grease)
 
   claim rise_only_over_others(@people, old @people)
+
+  // A day ends once, by sunset, and it takes somebody at the top to win it or to untie a prize.
+  claim @tick == old @tick + 1
+  claim if (old self).ends_by_sunset() { @ends_by_sunset() }
+  claim if old @phase != :playing { @phase == old @phase }
+  claim if old @phase == :playing and @phase == :won { is_anybody_at_the_top(@people) }
+  claim @prizes.size == old @prizes.size
+  claim every k, prize in @prizes {
+    if (old @prizes)[k].holder is none {
+      prize.holder is none or is_anybody_at_the_top(@people)
+    } else {
+      prize.holder is not none
+    }
+  }
+
+  claim never uses prizes.pass_along except [Day.share_prizes]
 
   @tick += 1
   @lanes.step()
@@ -104,6 +131,10 @@ pub fn Day.step(edit self) {
 }
 
 fn Day.climb(edit self) {
+  proved require @phase == :playing
+  claim @tick == old @tick, @prizes == old @prizes
+  claim @phase == :playing
+    or (@phase == :won and @ended_at == @tick and is_anybody_at_the_top(@people))
   claim @grease.is_wiped_only_by(@people, old @grease),
     @grease.is_taken_only_by(@people, old @grease)
   claim @grease.on_ground == old @grease.on_ground
@@ -128,6 +159,8 @@ fn Day.let_go(edit self, style: Style) {
 }
 
 fn Day.end(edit self, phase: Phase) {
+  proved require @phase == :playing
+
   (@phase, @ended_at) = (phase, @tick)
   @lanes.clear()
 
@@ -139,6 +172,19 @@ fn Day.end(edit self, phase: Phase) {
 
 // When the last prize is safely down, the winning tower slides too, for the fun of it.
 fn Day.share_prizes(edit self) {
+  proved require @phase == :won
+  claim @prizes.size == old @prizes.size
+
+  // Each prize goes from hand to hand, starting with somebody at the top.
+  claim every k, prize in @prizes {
+    match (old @prizes)[k].holder {
+      some(giver) => prize.is_in_reach_of(giver, @people)
+      none => prize.holder is none or any giver in 0..@people.size {
+        @people[giver].is_at_the_top() and prize.is_in_reach_of(giver, @people)
+      }
+    }
+  }
+
   if @attempt.summiteer(@people) is some(who) {
     prizes.untie(edit @prizes, who, @tick)
     if prizes.are_down(@prizes, @people) { @let_go(:banana) }

@@ -32,11 +32,17 @@ pub fn Neighbor.level_in_reach(self) -> Level? {
   (@height / level_height).to_int_clamped(0, square.top_level)
 }
 
+pub spec fn Neighbor.is_at_the_top(self) -> Bool { @height >= F32(square.top_level) * level_height }
+
 pub spec fn Neighbor.stands_on(self, tile: Int) -> Bool {
   not (@height > 0) and square.tile_at(@at) == tile
 }
 
 pub fn Neighbor.can_be_pushed(self) -> Bool { @height == 0 and @stance != :climbing }
+
+pub spec fn is_anybody_at_the_top(people: [Neighbor]) -> Bool {
+  any who in 0..people.size { people[who].is_at_the_top() }
+}
 
 // Only those who are climbing or sliding are off the ground, and nobody is below it.
 pub spec fn are_grounded(people: [Neighbor]) -> Bool {

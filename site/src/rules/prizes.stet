@@ -15,6 +15,8 @@ const ticks_between_passes = 4
 const ticks_to_untie = 20
 
 pub fn hang(seed: u32) -> List<Prize> {
+  claim every prize in result { prize.holder is none }
+
   var rng = random.new(seed), surprises: List<PrizeKind> = [:umbrella, :radio, :duck]
   rng.shuffle(edit surprises)
   var kinds = List<PrizeKind>()
@@ -36,6 +38,14 @@ pub fn are_down(prizes: [Prize], people: [Neighbor]) -> Bool {
 // Each holder hands their prize on toward its next stop, or walks it there if nobody's in reach.
 pub fn pass_along(edit prizes: [Prize], edit people: [Neighbor], tick: Int) {
   claim have_same_poses(people, old people)
+  claim every who, person in people { identical(person.at, (old people)[who].at) }
+  claim every k, prize in prizes {
+    was = (old prizes)[k]
+    prize.kind == was.kind and match was.holder {
+      some(giver) => prize.is_in_reach_of(giver, people)
+      none => prize.holder is none
+    }
+  }
 
   count = prizes.size
   for k, edit prize in prizes {
@@ -60,6 +70,15 @@ fn stop_on_tour(turns: F32, stop: Int) -> Vec2 {
 spec fn can_join_hands(one: Neighbor, other: Neighbor) -> Bool {
   (one.at - other.at).length() < 2 * arm_length
     and (one.height - other.height).abs() < 2 * arm_length
+}
+
+// The giver still has it, or somebody does whose hand they can reach.
+pub spec fn Prize.is_in_reach_of(self, giver: Int, people: [Neighbor]) -> Bool {
+  @holder is some(holder)
+    and (holder == giver
+      or (people.get(holder) is some(one)
+        and people.get(giver) is some(other)
+        and can_join_hands(one, other)))
 }
 
 // Of the people in reach, the one who's lowest down and nearest to the goal.

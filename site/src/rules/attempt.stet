@@ -78,6 +78,7 @@ pub fn Attempt.step(edit self, edit people: [Neighbor], edit grease: Grease) -> 
   claim grease.is_wiped_only_by(people, old grease), grease.is_taken_only_by(people, old grease)
   claim grease.on_ground == old grease.on_ground
   claim if result == :summit { neighbor.is_anybody_at_the_top(people) }
+  claim only_start_to_climb(people, old people)
 
   // Nobody gets past a level until it's been wiped clean.
   ceiling = grease.lowest_on_pole() else top_level
@@ -94,10 +95,19 @@ pub fn Attempt.step(edit self, edit people: [Neighbor], edit grease: Grease) -> 
   if @slip > 0 { :slide } else { :flop }
 }
 
+// Only somebody who was standing has a new stance, which is to climb.
+spec fn only_start_to_climb(people: [Neighbor], before: [Neighbor]) -> Bool {
+  people.size == before.size and every who, person in people {
+    was = before[who].stance
+    person.stance == was or (was == :standing and person.stance == :climbing)
+  }
+}
+
 fn Attempt.admit(edit self, edit people: [Neighbor], places: Int) {
   proved require @has_the_climbers(people), @holds_up(people), are_grounded(people)
   claim @has_the_climbers(people), @holds_up(people), are_grounded(people)
   claim every who, person in people { identical(person.height, (old people)[who].height) }
+  claim only_start_to_climb(people, old people)
 
   edge = heap_radius(@girth) + 1.5
   for who, edit person in people {
@@ -142,6 +152,7 @@ fn Attempt.move_bodies(self, edit people: [Neighbor]) {
   proved require @has_the_climbers(people), @holds_up(people), are_grounded(people)
   claim @has_the_climbers(people), @holds_up(people), are_grounded(people)
   claim rise_only_over_others(people, old people)
+  claim every who, person in people { person.stance == (old people)[who].stance }
 
   for k, ladder in @tower.ladders {
     invariant @holds_up(people), are_grounded(people)

@@ -96,6 +96,13 @@ pub fn Day.step(edit self) {
 
   claim rise_only_over_others(@people, old @people)
 
+  // The only way out of a tower is to slide, and the only way out of a slide is to laugh.
+  claim every who, person in @people {
+    was = (old @people)[who].stance
+    (was != :climbing or person.stance is :climbing | :sliding)
+      and (was != :sliding or person.stance is :sliding | :laughing)
+  }
+
   // A day ends once, by sunset, and it takes somebody at the top to win it or to untie a prize.
   claim @tick == old @tick + 1
   claim if (old self).ends_by_sunset() { @ends_by_sunset() }
@@ -139,6 +146,10 @@ fn Day.climb(edit self) {
     @grease.is_taken_only_by(@people, old @grease)
   claim @grease.on_ground == old @grease.on_ground
   claim rise_only_over_others(@people, old @people)
+  claim every who, person in @people {
+    was = (old @people)[who].stance
+    person.stance == was or (was is :standing | :climbing and person.stance is :climbing | :sliding)
+  }
 
   if @falls.last() is some(fall) and @tick < fall.tick + landing_ticks { return }
   match @attempt.step(edit @people, edit @grease) else return {

@@ -5,9 +5,10 @@ with test_tabs
 
 // At this size a meter is 4 pixels, and the foot of the pole is at (460, 368). Drawing is slow on a
 // software GPU, so it's off except in `develop`.
-fn open_square() -> BrowserTab {
+fn open_square(has_touch_screen: Bool = false) -> BrowserTab {
   tab = open_blank_tab()
   tab.add_gpu()
+  if has_touch_screen { tab.add_touch_screen() }
   tab.resize(920, 560)
   tab.set_frame_rate(10)
   tab.visit("/")
@@ -34,11 +35,15 @@ fn count_in_row(tab: BrowserTab, x: F64, y: F64, matches: fn(TestColor) -> Bool)
   List.filled_by(12, k => look(tab, x + F64(k) * 0.75, y)).count(matches)
 }
 
-fn sweep(tab: BrowserTab, from_x: F64, to_x: F64) {
-  tab.point_at(css("canvas"), 460 + from_x * 4, 368)
+fn drag(tab: BrowserTab, from: (F64, F64), to: (F64, F64)) {
+  tab.point_at(css("canvas"), from.0, from.1)
   tab.pointer_down()
-  tab.point_at(css("canvas"), 460 + to_x * 4, 368)
+  tab.point_at(css("canvas"), to.0, to.1)
   tab.pointer_up()
+}
+
+fn sweep(tab: BrowserTab, from_x: F64, to_x: F64) {
+  drag(tab, (460 + from_x * 4, 368), (460 + to_x * 4, 368))
 }
 
 fn is_vivid(color: TestColor) -> Bool {
@@ -93,6 +98,64 @@ test "the wheel zooms in on what's under the pointer" {
   tab.scroll_by(css("canvas"), 0, -2000)
   develop(tab, () => {
     expect not is_white(look(tab, 30, -84)) and is_grease(look(tab, -0.5, -80))
+  })
+}
+
+// Whether the pole is 4 times as wide as at first, and its grease ends at this pixel.
+fn shows_close_up_of_tide_line(tab: BrowserTab, x: F64, y: F64) -> Bool {
+  around = [(-20.0, -30.0), (-8.0, -30.0), (10.0, -30.0), (22.0, -30.0), (0.0, 30.0)]
+  around.map(((right, down)) => is_grease(tab.color_at(css("canvas"), x + right, y + down)))
+    == [false, true, true, false, false]
+}
+
+test "two fingers pinch and pan, and don't take over from Auntie" {
+  set_time_limit(480s)
+  (tab, canvas) = (open_square(has_touch_screen: true), css("canvas"))
+
+  // They start on either side of where the grease ends, which is 24 meters up.
+  tab.finger_down(canvas, 440, 272)
+  tab.finger_down(canvas, 480, 272, finger: 2)
+  tab.finger_move(canvas, 380, 272)
+  tab.finger_move(canvas, 540, 272, finger: 2)
+  tab.finger_move(canvas, 580, 372)
+  tab.finger_move(canvas, 740, 372, finger: 2)
+  develop(tab, () => {
+    // The ring's radius is now 112 pixels, and it's around the finger that moved last.
+    expect is_white(tab.color_at(canvas, 628, 372)) and is_white(tab.color_at(canvas, 852, 372))
+  })
+
+  // The finger that stays down goes on panning.
+  tab.finger_up(finger: 2)
+  tab.finger_move(canvas, 480, 372)
+  tab.finger_up()
+  develop(tab, () => { expect shows_close_up_of_tide_line(tab, 560, 372) })
+  expect tab.attribute("Let Auntie steer", "aria-pressed") == "true"
+}
+
+test "after zooming and panning, a sweep lays its lane under the pointer" {
+  set_time_limit(480s)
+  (tab, canvas) = (open_square(), css("canvas"))
+  tab.press("p")
+  for _ in 0..2 { tab.click("Zoom in") }
+
+  // The grease ended 8 pixels above the middle of the window, and is now 32 above it.
+  tab.key_down("shift")
+  drag(tab, (400, 450), (600, 282))
+  tab.key_up("shift")
+  develop(tab, () => { expect shows_close_up_of_tide_line(tab, 660, 80) })
+  expect tab.attribute("Let Auntie steer", "aria-pressed") == "true"
+
+  // A meter is now 16 pixels, so this starts 30 meters from the pole's foot and ends 11 past it.
+  drag(tab, (180, 464), (836, 464))
+  tab.hover("Show all")
+  develop(tab, () => {
+    expect is_white(tab.color_at(canvas, 585, 464)) and is_yellow(tab.color_at(canvas, 745, 464))
+  })
+
+  tab.click("Show all")
+  develop(tab, () => {
+    expect is_white(look(tab, -4.7, 0)) and is_yellow(look(tab, 5.3, 0))
+    expect not is_yellow(look(tab, 12.8, 0))
   })
 }
 

@@ -34,8 +34,13 @@ pub fn press(event: PointerEvent) {
 }
 
 pub fn move(event: PointerEvent) {
+  if @pointers.move(event) is some(motion) { drag(event, motion) }
+
+  // This comes last, since a drag may have moved the view.
   @hand = place_of(event)
-  motion = @pointers.move(event) else return
+}
+
+fn drag(event: PointerEvent, motion: gestures.Motion) {
   if @is_sweeping {
     if @unsure_start.take() is some(start) { give(:sweep_to(start)) }
     give(:sweep_to(place_of(event)))

@@ -275,3 +275,29 @@ test "left to Auntie, the day is won, the prizes come down, and the next square 
   wait(20s)
   expect tab.is_visible("No. 2, Fountain Place")
 }
+
+test "a neglected day is lost at sunset, and \"Try again\" starts it afresh" {
+  set_time_limit(20m)
+  tab = open_square()
+
+  // One slide leaves something for the fresh start to undo.
+  sweep(tab, 80, -60)
+  wait(16s)
+  tab.click("Rub out the lanes")
+  wait(343s)
+  expect tab.is_visible("0:01") and not tab.is_visible("Try again")
+  wait(1s)
+  expect tab.has_text(role(:status), "The sun's down")
+  wait(3s)
+  expect tab.is_visible("0:00") and not tab.is_visible("On to the next square")
+  expect not tab.is_visible("20,000") and not tab.is_visible("pole 100%")
+
+  // It gets going even if the player has paused, and the player is still the one who steers.
+  tab.press("p")
+  tab.click("Try again")
+  wait(2500ms)
+  expect tab.texts(css("dd")) == ["5:58", "20,000", "0", "firm"]
+  expect tab.texts(css(".grease-key b")) == ["pole 100%", "people 0%", "ground 0%"]
+  expect tab.is_visible("No. 1, Market Square") and not tab.is_visible("Try again")
+  expect tab.has_text(role(:status), "all the way to the pole")
+}

@@ -56,6 +56,11 @@ canvas { position: fixed; inset: 0; width: 100%; height: 100%; touch-action: non
   .announcer { inset: auto 130px 10px 250px; font-size: 0.8rem; }
 }
 
+/* The buttons are larger on a touch screen. */
+@media (pointer: coarse) {
+  .announcer { left: 336px; }
+}
+
 /* A small window has little sky to spare. */
 @media (max-width: 900px), (max-height: 500px) {
   .scoreboard { top: 8px; left: 8px; width: 310px; padding: 2px 10px 6px; }

@@ -301,3 +301,15 @@ test "a neglected day is lost at sunset, and \"Try again\" starts it afresh" {
   expect tab.is_visible("No. 1, Market Square") and not tab.is_visible("Try again")
   expect tab.has_text(role(:status), "all the way to the pole")
 }
+
+test "the buttons don't cover the announcer, even where a touch screen makes them larger" {
+  set_time_limit(480s)
+  tab = open_square(has_touch_screen: each(false, true))
+  for width in [390, 830, 920, 1260] {
+    tab.resize(width, 560)
+    wait(100ms)
+    line = tab.bounding_box(css(".announcer"))
+    expect not line.overlaps(tab.bounding_box(css(".tools")))
+    expect not line.overlaps(tab.bounding_box("Zoom in"))
+  }
+}

@@ -6,6 +6,7 @@ import /site/src/rules/auntie { Auntie }
 import /site/src/rules/day { Day, Phase }
 import /site/src/rules/square { ticks_per_second }
 import ./referee/frame { Frame }
+import ./referee/handovers
 import ./referee/laughter
 import ./referee/shoulders
 import ./referee/smears
@@ -25,8 +26,10 @@ fn steer_carelessly(edit day: Day) {
 fn step_with_referee(edit day: Day, edit seen: Frame) -> Text? {
   day.step()
   before = replace(edit seen, Frame(day))
-  foul =
-    shoulders.foul(before, seen) else smears.foul(before, seen) else laughter.foul(before, seen)
+  foul = shoulders.foul(before, seen)
+    else smears.foul(before, seen)
+    else laughter.foul(before, seen)
+    else handovers.foul(before, seen)
   "at tick {day.tick}, {try foul}"
 }
 
@@ -58,6 +61,10 @@ fn check_evening(day: Day, morning: Int) -> Text? {
   if day.people.any(person => person.stance != :standing) { return "somebody never got up" }
   if day.prizes.any(prize => (prize.holder is none) == (day.phase == :won)) {
     return "a prize is in the wrong place"
+  }
+
+  if day.prizes.any(prize => prize.holder is some(who) and day.people[who].at.length() < 17) {
+    return "a prize never left the clearing"
   }
 
   none

@@ -8,6 +8,7 @@ pub data Frame {
   on_pole: List<Size> = [],
   on_people: List<Size> = [],
   on_ground: List<Size> = [],
+  holders: List<Size?> = [],
 }
 
 pub fn Frame.new(day: Day) -> Frame {
@@ -16,5 +17,6 @@ pub fn Frame.new(day: Day) -> Frame {
     on_pole: day.grease.on_pole,
     on_people: day.grease.on_people,
     on_ground: day.grease.on_ground,
+    holders: day.prizes.map(prize => prize.holder),
   }
 }

@@ -1,5 +1,6 @@
 #!/bin/sh
-# Has Auntie play the first 40 squares, which takes a few minutes. Run it from the project's top.
+# Has Auntie play the first 40 squares, and a wild player 8 of them, which takes several minutes.
+# Run it from the project's top.
 set -e
 stet build test/whole_days.stet
 DAYS=40 tmp/whole_days

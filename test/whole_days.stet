@@ -1,9 +1,11 @@
 // Plays whole days at full size, which is too slow for an ordinary test, with a referee watching
 // every tick. DAYS says how many squares Auntie has to win.
 import parallel
+import random { Rng }
 import shading { vec2 }
 import /site/src/rules/auntie { Auntie }
 import /site/src/rules/day { Day, Phase }
+import /site/src/rules/plan { anywhere }
 import /site/src/rules/square { ticks_per_second }
 import ./referee/frame { Frame }
 import ./referee/handovers
@@ -11,14 +13,24 @@ import ./referee/laughter
 import ./referee/shoulders
 import ./referee/smears
 
-// The careless player brings people in from the left, and never leads anybody out.
-type Player = auntie | careless
-data Trial { seed: u32, player: Player, expected: Phase }
+// The careless player brings people in from the left, and never leads anybody out. The wild one
+// scribbles, and may win or lose.
+type Player = auntie | careless | wild
+data Trial { seed: u32, player: Player, expected: Phase? }
 
 fn steer_carelessly(edit day: Day) {
   if day.tick % 450 != 0 { return }
   day.lanes.sweep_to(vec2(-100, F32(day.tick / 450 % 5 * 25 - 50)))
   day.lanes.sweep_to(vec2(-3, 0))
+  day.lanes.end_sweep()
+}
+
+// Half of the sweeps end at the pole, and the rest drive people into the walls and the fixtures.
+fn steer_wildly(edit day: Day, edit rng: Rng) {
+  if rng.below(40) != 0 { return }
+  if rng.below(20) == 0 { day.lanes.clear() }
+  day.lanes.sweep_to(anywhere(edit rng) * 1.2)
+  day.lanes.sweep_to(anywhere(edit rng) * (if rng.below(2) == 0 { 0 } else { 1.2 }))
   day.lanes.end_sweep()
 }
 
@@ -35,11 +47,16 @@ fn step_with_referee(edit day: Day, edit seen: Frame) -> Text? {
 
 // Returns what went wrong, if anything did.
 fn play(trial: Trial) -> Text? {
-  var day = Day(trial.seed), marshal = Auntie()
+  var day = Day(trial.seed), marshal = Auntie(), rng = random.new(trial.seed)
   morning = day.grease.on_pole.sum()
   var on_pole = morning, seen = Frame(day)
   while day.phase == :playing {
-    if trial.player == :auntie { marshal.steer(edit day) } else { steer_carelessly(edit day) }
+    match trial.player {
+      :auntie => marshal.steer(edit day)
+      :careless => steer_carelessly(edit day)
+      :wild => steer_wildly(edit day, edit rng)
+    }
+
     if step_with_referee(edit day, edit seen) is some(foul) { return foul }
     if day.falls.last() is some(fall) and fall.tick == day.tick {
       before = replace(edit on_pole, day.grease.on_pole.sum())
@@ -47,8 +64,9 @@ fn play(trial: Trial) -> Text? {
     }
   }
 
-  if day.phase != trial.expected { return "the day was {day.phase.name}" }
+  if trial.expected is some(phase) and day.phase != phase { return "the day was {day.phase.name}" }
   for _ in 0..40 * ticks_per_second {
+    if trial.player == :wild { steer_wildly(edit day, edit rng) }
     if step_with_referee(edit day, edit seen) is some(foul) { return foul }
   }
 
@@ -75,6 +93,9 @@ fn main() -> u8 {
   var trials: List<Trial> = [Trial { seed: 1, player: :careless, expected: :lost }]
   for seed in 1..=days {
     trials.push(Trial { seed: u32(seed), player: :auntie, expected: :won })
+    if seed % 5 == 2 {
+      trials.push(Trial { seed: u32(seed), player: :wild, expected: none })
+    }
   }
 
   problems = parallel.map(trials, trial => play(trial))

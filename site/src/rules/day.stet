@@ -3,6 +3,7 @@ import ./attempt { Attempt }
 import ./crowd
 import ./drift { Drift }
 import ./grease { Grease }
+import ./ladder { Ladder }
 import ./lanes { Lanes }
 import ./neighbor { Neighbor, are_grounded, is_anybody_at_the_top, rise_only_over_others }
 import ./plan { Plan }
@@ -94,7 +95,9 @@ pub fn Day.step(edit self) {
   claim never uses Grease.tread except [crowd.jostle]
   claim @grease.is_trodden_only_by(@people, old @grease)
 
+  // Nobody rises without somebody underneath, and `step_up` says that the two have to touch.
   claim rise_only_over_others(@people, old @people)
+  claim never uses Ladder.climb except [Attempt.step_up]
 
   // The only way out of a tower is to slide, and the only way out of a slide is to laugh.
   claim every who, person in @people {

@@ -148,26 +148,26 @@ fn has_a_grip(people: [Neighbor], climber: Climber, holder: Climber) -> Bool {
 // The heap flares out like a trumpet, and this is its radius some levels below its tip.
 fn heap_radius(depth: F32) -> F32 { 0.3 + depth * 0.16 + depth * depth * 0.0012 }
 
+// Everybody keeps their stance, and only those who are climbing have gone up or down.
+spec fn only_climbers_move(people: [Neighbor], before: [Neighbor]) -> Bool {
+  people.size == before.size and every who, person in people {
+    was = before[who]
+    person.stance == was.stance and (person.stance == :climbing or person.height == was.height)
+  }
+}
+
 fn Attempt.move_bodies(self, edit people: [Neighbor]) {
   proved require @has_the_climbers(people), @holds_up(people), are_grounded(people)
   claim @has_the_climbers(people), @holds_up(people), are_grounded(people)
   claim rise_only_over_others(people, old people)
-  claim every who, person in people { person.stance == (old people)[who].stance }
+  claim only_climbers_move(people, old people)
 
   for k, ladder in @tower.ladders {
-    invariant @holds_up(people), are_grounded(people)
-    invariant every who, body in people { body.stance == (old people)[who].stance }
-    invariant every who, body in people {
-      body.stance == :climbing or body.height == (old people)[who].height
-    }
+    invariant @holds_up(people), are_grounded(people), only_climbers_move(people, old people)
 
     bearing = direction(F32(k) * golden_angle)
     for position, climber in ladder.climbers {
-      invariant @holds_up(people), are_grounded(people)
-      invariant every who, body in people { body.stance == (old people)[who].stance }
-      invariant every who, body in people {
-        body.stance == :climbing or body.height == (old people)[who].height
-      }
+      invariant @holds_up(people), are_grounded(people), only_climbers_move(people, old people)
 
       prove @tower.has(climber.who)
       prove people[climber.who].stance == :climbing
@@ -184,12 +184,14 @@ fn Attempt.move_bodies(self, edit people: [Neighbor]) {
     }
   }
 
+  // The levels' heights are exact, even as F32s.
   prove every level in 0..top_level {
     F32(level) * level_height + level_height == F32(level + 1) * level_height
   } by {
     cases level
   }
 
+  // Whoever has risen is a step above their holder.
   prove every ladder in @tower.ladders {
     every climber in ladder.climbers {
       if people[climber.who].height > (old people)[climber.who].height {

@@ -53,33 +53,35 @@ pub fn Tower.climb(edit self, ceiling: Size, is_ready: fn(Climber, Climber) -> B
   claim every who: Int { @has(who) == (old self).has(who) }
   claim @ladders.size == old @ladders.size
   claim every k, ladder in @ladders {
-    before = (old @ladders)[k].climbers
-    ladder.climbers.size == before.size and every position, climber in ladder.climbers {
-      was = before[position]
-      climber == was
-        or (climber.who == was.who
-          and climber.level == was.level + 1
-          and climber.level <= ceiling
-          and before[was.level].level == was.level
-          and is_ready(was, before[was.level]))
-    }
+    is_one_step_on(ladder.climbers, (old @ladders)[k].climbers, ceiling, is_ready)
   }
 
   for edit ladder in @ladders { climb_ladder(edit ladder, ceiling, is_ready) }
 }
 
-fn climb_ladder(edit ladder: Ladder, ceiling: Size, is_ready: fn(Climber, Climber) -> Bool) {
-  claim ladder.climbers.size == old ladder.climbers.size
-  spec before = old ladder.climbers
-  claim every position, climber in ladder.climbers {
+// Each climber has stayed put, or was ready and has gone up one level, onto somebody who's in
+// place.
+spec fn is_one_step_on(
+  climbers: [Climber],
+  before: [Climber],
+  ceiling: Size,
+  is_ready: fn(Climber, Climber) -> Bool,
+) -> Bool {
+  climbers.size == before.size and every position, climber in climbers {
     was = before[position]
     climber == was
       or (climber.who == was.who
         and climber.level == was.level + 1
         and climber.level <= ceiling
+        and was.level < position
         and before[was.level].level == was.level
         and is_ready(was, before[was.level]))
   }
+}
+
+fn climb_ladder(edit ladder: Ladder, ceiling: Size, is_ready: fn(Climber, Climber) -> Bool) {
+  claim ladder.climbers.size == old ladder.climbers.size
+  claim is_one_step_on(ladder.climbers, old ladder.climbers, ceiling, is_ready)
 
   // The last go first, so that nobody steps on shoulders that arrived in the same instant.
   for position in reverse 0..ladder.climbers.size {

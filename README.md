@@ -13,25 +13,39 @@ The toolbar also pauses, starts over, rubs out the lanes and turns on the band.
 
 ## Its rules
 
-**The total grease never changes.** This is proved, in whole drops, of the pole, the people and the ground together.
+The proofs reach up to the game that the page calls. It's proved that an order changes nothing in the day but its lanes, and that apart from Auntie's lanes, a step of the game is exactly one step of the day. They say nothing about a call that panics or never ends.
 
-**Grease only moves by touch.** There are three ways to move it. It's proved that each changes only the two things involved, and only if they touch: two people, a person and the tile that they're standing on, or a person and the level of the pole that's in their reach. It's also proved that the pole never gets greasier, and that a brush with a greasy person leaves nobody spotless. What counts as touching, and finding the pairs who do, are only tested.
+Where they stop, a *referee* takes over. That's a test which watches every tick of whole days, with its own measurements and without seeing the ladders. It watches Auntie, a careless player and a wild one, for 6 days in `test/whole_days.stet` and 49 in `slow/more_days.sh`.
 
-**Nobody rises without somebody underneath.** It's proved that everybody who's above the ground in a tower's ladders has somebody on the level below, that a step up is one level and needs shoulders to be in place, and that a slide never goes upward. That the bodies follow the ladders is only tested, by looking under everybody who rises while one tower is built.
+**The total grease never changes.** This is proved of every step and every order, in whole drops, of the pole, the people and the ground together. So is that no level of the pole ever gets greasier.
 
-**Every seeded square has enough clean shirts to win.** It's proved for every seed that there are 20,000 clean shirts, and that this is enough to build a fresh tower for each armful of grease, and one more for the prizes, without using anybody twice. That's a count, and says nothing about traffic or time. Winning before sunset is only tested: Auntie wins the first 4 squares in `test/whole_days.stet`, and the first 40 in `slow/more_days.sh`.
+**Grease only moves by touch.** There are three ways to move it, and it's proved that each changes only the two things involved. These are proved of a running day's own bodies:
 
-**The prizes go from hand to hand.** It's proved that the next holder who's chosen is within two arms' length of the last. That they come down and go out over the crowd is only tested.
+- A tile only changes if somebody is on the ground there at the end of the step.
+- Wiping only changes a level that's in somebody's reach, and the shirts of those who can reach the pole.
+- When two people jostle, nothing passes unless they touch at that moment. They may be elbowed apart later in the step.
 
-These are only tested too: each slide leaves the pole cleaner, everybody gets up laughing, and a player who feeds the pole from one side with no exit loses. A *flop* is a tower whose greasy footing gives way before it reaches fresh grease, and that wipes nothing.
+It's also proved that a brush with a greasy person leaves nobody spotless. What counts as touching, and finding all the pairs who do, are only tested. The referee looks for a touch behind every shirt, tile and level that changes, with an allowance for the elbowing.
 
-Nothing about the picture is proved. The page's tests draw it on a software GPU, and look for the crowd, the tower, the grease, the lanes, the prizes, the laughter and the fireworks. It hasn't been timed on a real GPU, and the sound hasn't been listened to.
+**Nobody rises without somebody underneath.** It's proved that everybody is always on the ground, sliding, or in exactly one place in the tower. A climber who's off the ground is no more than a level above the body that holds them up, which is somebody else's, and the two have to touch before the climber starts for a new level. Whoever rises in a step has somebody lower down by no more than a level, and a slide never goes upward. Apart from that touch, these are about heights. That the two stay in line while the tower sways is only tested: the referee finds somebody below every raised climber and within 0.8 meters sideways, including in the winning tower while the prizes come down.
+
+**Every seeded square has enough clean shirts to win.** It's proved for every seed that a day starts with 20,000 bodies in clean shirts, inside the walls and outside every fixture, and that it always has that many. That the street plan leaves room for them is checked each time a day is made, which panics otherwise, and is tested on generated seeds. It's proved that 20,000 is enough to build a fresh tower for each armful of grease, and one more for the prizes, without using anybody twice. That's a count, and says nothing about traffic or time. Winning before sunset is only tested: Auntie wins the first 4 squares in `test/whole_days.stet`, and the first 40 in `slow/more_days.sh`.
+
+**It takes somebody at the top by sunset to win.** It's proved that a day is won or lost by sunset and stays so, that it's never lost any sooner, and that it's only won in a step that ends with somebody at the top. That getting there does win it is only tested.
+
+**The prizes go from hand to hand.** It's proved that a prize is only untied once the day is won and while somebody is at the top, and that it always has a holder from then on. When the prizes are passed, each stays with its holder or goes to somebody within two arms' length, both sideways and up or down, starting from the top. That they do come down and go out over the crowd is only tested, and the referee measures every pass.
+
+**Everybody gets up laughing.** It's proved that the only way out of a tower is to slide, and that the only way out of a slide is to laugh, on the ground. That includes a bystander who's bowled over. How long it takes is only tested: the referee sees every slide end within 6 seconds, and every laugh last from about 2 seconds to 4.
+
+These are only tested too: each slide before the day is decided leaves the pole cleaner, and a player who feeds the pole from one side with no exit loses. A *flop* is a tower whose greasy footing gives way before it reaches fresh grease, and that wipes nothing.
+
+Nothing about the page or the picture is proved. The page's tests draw it on a software GPU, and look for the crowd, the tower, the grease, the lanes, the prizes, the laughter and the fireworks. They win a day, lose one and try again, pinch, pan with two fingers and with Shift, and sweep while zoomed in. Panning with the right button has no test. It hasn't been timed on a real GPU, and the sound hasn't been listened to.
 
 ## The code
 
-It's all in site/src.
+It's all in site/src, and the referee is in test/referee.
 
-- `rules/` is the world, and knows nothing of the page. Start with `day.stet`. Most of the claims are in `grease.stet`, `ladder.stet`, `tower.stet` and `supply.stet`.
+- `rules/` is the world, and knows nothing of the page. Start with `day.stet`, which has the claims about a whole day.
 - `game.stet` runs a day as Wasm, 30 times a second, and hands the page a snapshot and a report.
 - `picture/` draws a snapshot. Start with `scene.stet`. There are no images, since each shape is cut out by a shader.
 - `app.stet` is the page, `session.stet` its loop, and `controls.stet` its pointer.

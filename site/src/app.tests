@@ -214,6 +214,20 @@ test "the day waits while the GPU is away, and then goes on" {
   expect tab.is_visible("5:57")
 }
 
+test "a paused day survives a sleep that takes the GPU away" {
+  set_time_limit(480s)
+  tab = open_square()
+  tab.press("p")
+  tab.hide()
+  tab.lose_gpu()
+  wait(20s)
+  tab.show()
+  wait(500ms)
+  tab.press("p")
+  wait(2s)
+  expect tab.is_visible("5:58")
+}
+
 test "the buttons and keys pause the day, hand it over, start it again and move on" {
   set_time_limit(480s)
   tab = open_square()

@@ -228,6 +228,31 @@ test "a paused day survives a sleep that takes the GPU away" {
   expect tab.is_visible("5:58")
 }
 
+test "however the GPU is lost, the same day goes on once it's back" {
+  set_time_limit(480s)
+  tab = open_square()
+  for outage in [0s, 5s] {
+    for is_hidden in [false, true] {
+      for (stop, resume) in [(none, none), (some("p"), some("p")), (some("?"), some("escape"))] {
+        clock = tab.texts(css("dd"))[0]
+        if stop is some(key) { tab.press(key) }
+        if is_hidden { tab.hide() }
+        tab.lose_gpu(missing_for: outage)
+        wait(outage + 3s)
+        if is_hidden { tab.show() }
+        wait(200ms)
+        if resume is some(key) {
+          expect tab.texts(css("dd"))[0] == clock
+          tab.press(key)
+        }
+
+        wait(1100ms)
+        expect tab.texts(css("dd"))[0] < clock
+      }
+    }
+  }
+}
+
 test "the buttons and keys pause the day, hand it over, start it again and move on" {
   set_time_limit(480s)
   tab = open_square()

@@ -25,6 +25,9 @@ var screen: HTMLCanvasElement? = none
 var seed: u32 = 1
 var tries = 0
 
+// This is on the GPU, and is lost with it.
+var shown: Scene? = none
+
 pub fn draw_on(canvas: HTMLCanvasElement) { @screen = canvas }
 
 pub fn set_paused(should_pause: Bool) { @is_paused = should_pause }
@@ -39,7 +42,7 @@ task find_gpu {
     @has_gpu = await gpu.start()
     if @has_gpu == true {
       await gpu.lost()
-      @has_gpu = none
+      (@has_gpu, @shown) = (none, none)
     }
 
     await sleep(2s)
@@ -59,27 +62,24 @@ task play {
   restart on @seed, @tries
 
   scenery = town.build(@seed, Plan(@seed).fixtures)
-  var game = Game(@seed), shown: Scene? = none
+  var game = Game(@seed)
+  @shown = none
   if @latest?.is_auntie_steering == false { game.obey(:let_auntie_steer(false)) }
   var last_frame = await Window.next_frame(), ticks_due = 0.0
   loop {
     now = await Window.next_frame()
     seconds = (now - replace(edit last_frame, now)) / 1000
-    if @has_gpu != true {
-      shown = none
-      continue
-    }
-
+    if @has_gpu != true { continue }
     if not @is_paused {
       ticks_due = min(ticks_due + seconds * ticks_per_second, most_ticks_due)
     }
 
-    if advance(edit game, edit ticks_due) or shown is none {
-      shown = Scene(game.snapshot(), scenery)
+    if advance(edit game, edit ticks_due) or @shown is none {
+      @shown = Scene(game.snapshot(), scenery)
       publish(game.report())
     }
 
-    if shown is some(scene) { draw(canvas, scene, F32(1 - ticks_due)) }
+    if @shown is some(scene) { draw(canvas, scene, F32(1 - ticks_due)) }
   }
 }
 

@@ -285,6 +285,16 @@ test "the buttons and keys pause the day, hand it over, start it again and move 
   expect tab.attribute("Let Auntie steer", "aria-pressed") == "false"
 }
 
+test "a paused day stays paused when the help is closed" {
+  set_time_limit(480s)
+  tab = open_square()
+  tab.click("Pause")
+  tab.click("How to play")
+  tab.click("Up we go")
+  wait(2s)
+  expect tab.is_visible("6:00")
+}
+
 test "left to Auntie, the day is won, the prizes come down, and the next square opens" {
   set_time_limit(20m)
   tab = open_square()

@@ -1,3 +1,4 @@
+import random
 import test_tabs { BrowserTab, TestColor, becomes_true, css, open_blank_tab, open_tab, role, wait }
 import ./rules/plan { Plan }
 
@@ -45,6 +46,8 @@ fn drag(tab: BrowserTab, from: (F64, F64), to: (F64, F64)) {
 fn sweep(tab: BrowserTab, from_x: F64, to_x: F64) {
   drag(tab, (460 + from_x * 4, 368), (460 + to_x * 4, 368))
 }
+
+fn is_on(tab: BrowserTab, tool: Str) -> Bool { tab.attribute(tool, "aria-pressed") == "true" }
 
 fn is_vivid(color: TestColor) -> Bool {
   max(color.r, max(color.g, color.b)) - min(color.r, min(color.g, color.b)) > 120
@@ -293,6 +296,35 @@ test "a paused day stays paused when the help is closed" {
   tab.click("Up we go")
   wait(2s)
   expect tab.is_visible("6:00")
+}
+
+test "in any order, each key does its own job and nothing else" {
+  set_time_limit(480s)
+  tab = open_square()
+  keys = ["a", "x", "p", "shift+r", "shift+n", "m", "?"]
+  var rng = random.new(1)
+  var is_auntie_steering = true
+  var is_paused = false
+  var has_sound = false
+  var number = 1
+  for _ in 0..60 {
+    key = keys[rng.below(keys.size)]
+    tab.press(key)
+    match key {
+      "a" => is_auntie_steering = not is_auntie_steering
+      "p" => is_paused = not is_paused
+      "shift+r" => is_paused = false
+      "shift+n" => (number, is_paused) = (number + 1, false)
+      "m" => has_sound = not has_sound
+      "?" => tab.press("escape")
+      else => {}
+    }
+
+    wait(300ms)
+    expect ["Let Auntie steer", "Pause", "Sound"].map(tool => is_on(tab, tool))
+      == [is_auntie_steering, is_paused, has_sound]
+    expect tab.has_text(css("hgroup"), "No. {number},")
+  }
 }
 
 test "left to Auntie, the day is won, the prizes come down, and the next square opens" {

@@ -21,6 +21,9 @@ pub var has_gpu: Bool? = none
 pub var latest: Report? = none
 pub var is_paused = false
 
+// The sun also stands still while somebody's reading the help.
+pub var is_reading = false
+
 var screen: HTMLCanvasElement? = none
 var seed: u32 = 1
 var tries = 0
@@ -31,6 +34,8 @@ var shown: Scene? = none
 pub fn draw_on(canvas: HTMLCanvasElement) { @screen = canvas }
 
 pub fn set_paused(should_pause: Bool) { @is_paused = should_pause }
+
+pub fn set_reading(should_read: Bool) { @is_reading = should_read }
 
 pub fn start_over() { (@tries, @is_paused) = (@tries + 1, false) }
 
@@ -70,7 +75,7 @@ task play {
     now = await Window.next_frame()
     seconds = (now - replace(edit last_frame, now)) / 1000
     if @has_gpu != true { continue }
-    if not @is_paused {
+    if not (@is_paused or @is_reading) {
       ticks_due = min(ticks_due + seconds * ticks_per_second, most_ticks_due)
     }
 

@@ -20,7 +20,6 @@ const commands: List<Command<Tool>> =
   Tool.all.map(tool => Command { id: tool, label: tool.label, keys: tool.keys })
 
 var listener = shortcuts.Listener()
-var shows_help = false
 
 pub fn press_key(event: KeyEvent) {
   if @listener.press(event, commands) is some(tool) { use_tool(tool) }
@@ -34,14 +33,8 @@ fn use_tool(tool: Tool) {
     :start_over => session.start_over()
     :next_square => session.next_square()
     :sound => band.toggle()
-    :help => show_help(true)
+    :help => session.set_reading(true)
   }
-}
-
-// The sun stands still while somebody's reading.
-fn show_help(should_show: Bool) {
-  @shows_help = should_show
-  session.set_paused(should_show)
 }
 
 pub view Toolbar() {
@@ -54,7 +47,7 @@ pub view Toolbar() {
     <ToolButton tool={:sound} icon={icons.music} is_on={band.is_playing}/>
     <ToolButton tool={:help} icon={icons.info}/>
   </div>
-  if @shows_help { <Help/> }
+  if session.is_reading { <Help/> }
 }
 
 view ToolButton(tool: Tool, icon: icons.Drawing, is_on: Bool? = none) {
@@ -70,7 +63,7 @@ view ToolButton(tool: Tool, icon: icons.Drawing, is_on: Bool? = none) {
 }
 
 view Help() {
-  <dialog.Dialog aria-label="How to play" on.close={show_help(false)}>
+  <dialog.Dialog aria-label="How to play" on.close={session.set_reading(false)}>
     <h2>"Get somebody to the top before sunset"</h2>
     <p>"Every slide wipes a little of the pole, and brings the grease down into the crowd."</p>
     <p>
@@ -85,6 +78,6 @@ view Help() {
       "A tower falls away from the lane that fed it, so put the exit opposite. Scroll or pinch to zoom, and use the right button or two fingers to look around."
     </p>
     <shortcuts.Sheet commands={commands}/>
-    <footer><button class="primary" on.click={show_help(false)}>"Up we go"</button></footer>
+    <footer><button class="primary" on.click={session.set_reading(false)}>"Up we go"</button></footer>
   </dialog.Dialog>
 }

@@ -298,6 +298,15 @@ test "a paused day stays paused when the help is closed" {
   expect tab.is_visible("6:00")
 }
 
+test "holding P down pauses the day once" {
+  set_time_limit(480s)
+  tab = open_square()
+  tab.key_down("p")
+  tab.key_repeat("p")
+  tab.key_up("p")
+  expect is_on(tab, "Pause")
+}
+
 test "in any order, each key does its own job and nothing else" {
   set_time_limit(480s)
   tab = open_square()

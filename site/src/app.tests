@@ -47,6 +47,13 @@ fn sweep(tab: BrowserTab, from_x: F64, to_x: F64) {
   drag(tab, (460 + from_x * 4, 368), (460 + to_x * 4, 368))
 }
 
+fn hold(tab: BrowserTab, chord: Str, repeats: Int) {
+  keys = chord.split('+').list()
+  for key in keys { tab.key_down(key) }
+  for _ in 0..repeats { tab.key_repeat(keys[keys.size - 1]) }
+  for key in reverse keys { tab.key_up(key) }
+}
+
 fn is_on(tab: BrowserTab, tool: Str) -> Bool { tab.attribute(tool, "aria-pressed") == "true" }
 
 fn is_vivid(color: TestColor) -> Bool {
@@ -307,7 +314,7 @@ test "holding P down pauses the day once" {
   expect is_on(tab, "Pause")
 }
 
-test "in any order, each key does its own job and nothing else" {
+test "in any order and however long it's held, each key does its own job once" {
   set_time_limit(480s)
   tab = open_square()
   keys = ["a", "x", "p", "shift+r", "shift+n", "m", "?"]
@@ -318,7 +325,7 @@ test "in any order, each key does its own job and nothing else" {
   var number = 1
   for _ in 0..60 {
     key = keys[rng.below(keys.size)]
-    tab.press(key)
+    hold(tab, key, rng.below(3))
     match key {
       "a" => is_auntie_steering = not is_auntie_steering
       "p" => is_paused = not is_paused

@@ -22,7 +22,7 @@ const commands: List<Command<Tool>> =
 var listener = shortcuts.Listener()
 
 pub fn press_key(event: KeyEvent) {
-  if @listener.press(event, commands) is some(tool) { use_tool(tool) }
+  if @listener.press(event, commands) is some(tool) and not event.repeat { use_tool(tool) }
 }
 
 fn use_tool(tool: Tool) {

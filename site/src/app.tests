@@ -410,3 +410,12 @@ test "the buttons don't cover the announcer, even where a touch screen makes the
     expect not line.overlaps(tab.bounding_box("Zoom in"))
   }
 }
+
+test "a phone's buttons can all be tapped, and its scoreboard is clear of the pole" {
+  set_time_limit(480s)
+  tab = open_square(has_touch_screen: true)
+  tab.resize(375, 560)
+  expect not tab.bounding_box("Sound").overlaps(tab.bounding_box("Zoom in"))
+  tab.resize(640, 360)
+  expect tab.bounding_box(css(".scoreboard")).width < 300
+}

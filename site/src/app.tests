@@ -1,6 +1,11 @@
 import random
-import test_tabs { BrowserTab, TestColor, becomes_true, css, open_blank_tab, open_tab, role, wait }
+import shading { Vec2, vec2 }
+import test_tabs {
+  BoundingBox, BrowserTab, TestColor, becomes_true, css, open_blank_tab, open_tab, role, wait,
+}
+import ./picture/spyglass { Lens }
 import ./rules/plan { Plan }
+import ./viewport { Viewport }
 
 with test_tabs
 
@@ -399,16 +404,49 @@ test "a neglected day is lost at sunset, and \"Try again\" starts it afresh" {
   expect tab.has_text(role(:status), "all the way to the pole")
 }
 
-test "the buttons don't cover the announcer, even where a touch screen makes them larger" {
+// The parts of the canvas that have the prizes and the spyglass.
+fn sights_in(width: F64, height: F64) -> List<BoundingBox> {
+  var viewport = Viewport()
+  viewport.resize(width, height)
+  (camera, lens) = (viewport.camera(), Lens(vec2(F32(width), F32(height))))
+  meter = F32(width) / camera.size.x
+  [
+    box_around((vec2(0, -78) - camera.top_left) * meter, vec2(20, 12) * meter),
+    box_around(lens.center, vec2(lens.radius, lens.radius)),
+  ]
+}
+
+fn box_around(center: Vec2, half_size: Vec2) -> BoundingBox {
+  (corner, size) = ((center - half_size).to_f64(), (half_size * 2).to_f64())
+  BoundingBox { x: corner.x, y: corner.y, width: size.x, height: size.y }
+}
+
+fn is_well_laid_out(tab: BrowserTab, width: F64, height: F64) -> Bool {
+  panels = tab.bounding_boxes(css(".panel"))
+    + ["Zoom in", "Zoom out", "Show all"].map(label => tab.bounding_box(label))
+  for k, panel in panels {
+    fits = 0 <= panel.x <= width - panel.width and 0 <= panel.y <= height - panel.height
+    others = sights_in(width, height) + panels[..k]
+    if not fits or others.any(other => panel.overlaps(other)) { return false }
+  }
+
+  not tab.overflows_horizontally(css(".scoreboard"))
+}
+
+test "in any window, each panel fits and covers no other, nor the prizes or the spyglass" {
   set_time_limit(480s)
   tab = open_square(has_touch_screen: each(false, true))
-  for width in [390, 830, 920, 1260] {
-    tab.resize(width, 560)
-    wait(100ms)
-    line = tab.bounding_box(css(".announcer"))
-    expect not line.overlaps(tab.bounding_box(css(".tools")))
-    expect not line.overlaps(tab.bounding_box("Zoom in"))
+  var crowded = List<(Int, Int)>()
+  for width in [320, 360, 390, 480, 568, 640, 667, 740, 830, 920, 1260] {
+    for height in [320, 360, 480, 560, 660, 800] {
+      // No phone is smaller than 320 by 480 upright, or 568 by 320 on its side.
+      if width < 568 and height < 480 { continue }
+      tab.resize(width, height)
+      if not is_well_laid_out(tab, F64(width), F64(height)) { crowded.push((width, height)) }
+    }
   }
+
+  expect crowded == []
 }
 
 test "a phone's buttons can all be tapped, and its scoreboard is clear of the pole" {

@@ -27,7 +27,7 @@ canvas { position: fixed; inset: 0; width: 100%; height: 100%; touch-action: non
 
 .grease-bar { display: flex; height: 8px; margin-bottom: 3px; overflow: hidden; border-radius: 4px; }
 .grease-bar span { background: currentColor; transition: width 0.5s; }
-.grease-key { display: flex; justify-content: space-between; white-space: nowrap; }
+.grease-key { display: flex; flex-wrap: wrap; justify-content: space-between; white-space: nowrap; }
 .on-pole { color: var(--ink); }
 .on-people { color: #8a3fd0; }
 .on-ground { color: #0a7a94; }
@@ -61,9 +61,9 @@ canvas { position: fixed; inset: 0; width: 100%; height: 100%; touch-action: non
   .announcer { left: 336px; }
 }
 
-/* A small window has little sky to spare. */
+/* A small window has little sky to spare, and the prizes take the middle fifth of it. */
 @media (max-width: 900px), (max-height: 500px) {
-  .scoreboard { top: 8px; left: 8px; width: 310px; padding: 2px 10px 6px; }
+  .scoreboard { top: 8px; left: 8px; width: min(310px, 40vw - 8px); padding: 2px 10px 6px; }
   .scoreboard hgroup { display: none; }
 }
 
@@ -71,6 +71,19 @@ canvas { position: fixed; inset: 0; width: 100%; height: 100%; touch-action: non
   .announcer { inset: auto 56px 58px 12px; flex-wrap: wrap; justify-content: center; }
 }
 
-@media (max-width: 640px) {
+@media (max-width: 740px) and (orientation: landscape) {
+  .scoreboard p, .scoreboard dt { font-size: 0.6rem; }
+  .scoreboard dd { font-size: 0.75rem; }
+}
+
+/* The spyglass goes below this. */
+@media (max-width: 740px) and (orientation: portrait) {
   .scoreboard { right: 8px; width: auto; }
+}
+
+/* The toolbar needs the whole row, so the zoom buttons stand in a column above it. */
+@media (max-width: 460px) {
+  .tools { left: min(12px, 50vw - 156px); }
+  .zoom { position: fixed; right: 0; bottom: 54px; }
+  .zoom > * { flex-direction: column; }
 }

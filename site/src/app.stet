@@ -42,11 +42,13 @@ view Page() {
       </div>
       <Toolbar/>
       scale = controls.viewport.zoom.scale
-      <Buttons
-        can_zoom_in={scale < closest_zoom}
-        can_zoom_out={scale > 1}
-        on.zoom={controls.zoom_by(value)}
-      />
+      <div class="zoom">
+        <Buttons
+          can_zoom_in={scale < closest_zoom}
+          can_zoom_out={scale > 1}
+          on.zoom={controls.zoom_by(value)}
+        />
+      </div>
     }
     <tooltips.Tooltips/>
   </main>

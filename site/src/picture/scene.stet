@@ -66,7 +66,8 @@ pub fn Scene.draw(self, canvas: HTMLCanvasElement, camera: Camera2d, hand: Vec2?
     remoteness: smoothstep(50, 110, camera.size.y),
   }
 
-  lens = Lens(vec2(F32(frame.width), F32(frame.height)))
+  size = vec2(F32(frame.width), F32(frame.height))
+  lens = Lens(size, pixel_ratio: size.x / F32(max(canvas.client_width, 1)))
   close_up = @draw_close_up(edit frame, stage, lens, lag)
   frame.render_to_screen(black, (edit pass) => {
     pass.camera = camera

@@ -9,13 +9,16 @@ pub const field_of_view: F32 = 15
 
 const rim: Rgb = srgb(0xfff8e8)
 
+// This is in CSS pixels.
+const scoreboard_bottom: F32 = 90
+
 // Where it is on the canvas, in pixels.
 pub data Lens { center: Vec2, radius: F32, canvas_size: Vec2 }
 
 // In an upright window the scoreboard takes up the top, so the lens goes below that.
-pub fn Lens.new(canvas_size: Vec2) -> Lens {
+pub fn Lens.new(canvas_size: Vec2, pixel_ratio: F32 = 1) -> Lens {
   radius = min(canvas_size.y * 0.15, canvas_size.x * 0.17)
-  top = if canvas_size.x < canvas_size.y { canvas_size.y * 0.112 } else { 0 }
+  top = if canvas_size.x <= canvas_size.y { scoreboard_bottom * pixel_ratio } else { 0 }
   Lens { center: vec2(canvas_size.x - radius * 1.12, top + radius * 1.12), radius, canvas_size }
 }
 

@@ -457,3 +457,11 @@ test "a phone's buttons can all be tapped, and its scoreboard is clear of the po
   tab.resize(640, 360)
   expect tab.bounding_box(css(".scoreboard")).width < 300
 }
+
+test "the help opens at its beginning, even in a short window" {
+  set_time_limit(480s)
+  tab = open_square()
+  tab.resize(640, 360)
+  tab.click("How to play")
+  expect tab.bounding_box(css("h2")).y > tab.bounding_box(css("dialog")).y
+}

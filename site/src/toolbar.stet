@@ -64,7 +64,7 @@ view ToolButton(tool: Tool, icon: icons.Drawing, is_on: Bool? = none) {
 
 view Help() {
   <dialog.Dialog aria-label="How to play" on.close={session.set_reading(false)}>
-    <h2>"Get somebody to the top before sunset"</h2>
+    <h2 tabindex="-1" autofocus>"Get somebody to the top before sunset"</h2>
     <p>"Every slide wipes a little of the pole, and brings the grease down into the crowd."</p>
     <p>
       <b>"Drag toward the pole"</b>

@@ -78,6 +78,8 @@ view Help() {
       "A tower falls away from the lane that fed it, so put the exit opposite. Scroll or pinch to zoom, and use the right button or two fingers to look around."
     </p>
     <shortcuts.Sheet commands={commands}/>
-    <footer><button class="primary" on.click={session.set_reading(false)}>"Up we go"</button></footer>
+    <footer>
+      <button class="primary" on.click={session.set_reading(false)}>"Up we go"</button>
+    </footer>
   </dialog.Dialog>
 }

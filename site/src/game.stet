@@ -35,6 +35,11 @@ export fn Game.obey(edit self, order: Order) {
   // An order moves nobody and nothing. It only changes the lanes, and who's laying them.
   claim @day.differs_only_in_lanes(old @day)
 
+  // Somebody who's only watching Auntie changes nothing, unless they rub out her lanes.
+  claim if old @auntie is not none and @auntie is not none and order is not :rub_out {
+    identical(self, old self)
+  }
+
   match order {
     :sweep_to(place) => {
       // The player takes over by sweeping, and Auntie rubs out her own lanes.

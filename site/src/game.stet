@@ -46,9 +46,10 @@ export fn Game.obey(edit self, order: Order) {
       if @auntie.take() is not none { @day.lanes.clear() }
       @day.lanes.sweep_to(place)
     }
-    :end_sweep => @day.lanes.end_sweep()
+    :end_sweep => if @auntie is none { @day.lanes.end_sweep() }
     :rub_out => @day.lanes.clear()
     :let_auntie_steer(should_steer) => {
+      if should_steer == (@auntie is not none) { return }
       @auntie = if should_steer { Auntie() } else { none }
       @day.lanes.end_sweep()
     }

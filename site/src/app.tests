@@ -116,6 +116,24 @@ test "the wheel zooms in on what's under the pointer" {
   })
 }
 
+// Whether the ring is drawn around a pixel, when a meter is this many pixels.
+fn shows_ring(tab: BrowserTab, x: F64, y: F64, meter: F64 = 4) -> Bool {
+  [(-7.0, 0.0), (7.0, 0.0), (0.0, -4.2), (0.0, 4.2)].all(
+    ((right, down)) => is_white(tab.color_at(css("canvas"), x + right * meter, y + down * meter))
+  )
+}
+
+test "the ring stays under the pointer when the wheel zooms out" {
+  set_time_limit(480s)
+  tab = open_square()
+  tab.click("Zoom in")
+  tab.key_down("shift")
+  drag(tab, (760, 280), (460, 280))
+  tab.key_up("shift")
+  for _ in 0..3 { tab.scroll_by(css("canvas"), 0, 2000) }
+  develop(tab, () => { expect shows_ring(tab, 460, 280) })
+}
+
 // Whether the pole is 4 times as wide as at first, and its grease ends at this pixel.
 fn shows_close_up_of_tide_line(tab: BrowserTab, x: F64, y: F64) -> Bool {
   around = [(-20.0, -30.0), (-8.0, -30.0), (10.0, -30.0), (22.0, -30.0), (0.0, 30.0)]

@@ -134,6 +134,16 @@ test "the ring stays under the pointer when the wheel zooms out" {
   develop(tab, () => { expect shows_ring(tab, 460, 280) })
 }
 
+test "the ring stays under a resting pointer, whatever else moves the view" {
+  set_time_limit(480s)
+  tab = open_square()
+  tab.point_at(css("canvas"), 300, 220)
+  tab.press_in("Zoom in", "enter")
+  develop(tab, () => { expect shows_ring(tab, 300, 220, meter: 8) })
+  tab.resize(690, 420)
+  develop(tab, () => { expect shows_ring(tab, 300, 220, meter: 6) })
+}
+
 // Whether the pole is 4 times as wide as at first, and its grease ends at this pixel.
 fn shows_close_up_of_tide_line(tab: BrowserTab, x: F64, y: F64) -> Bool {
   around = [(-20.0, -30.0), (-8.0, -30.0), (10.0, -30.0), (22.0, -30.0), (0.0, 30.0)]

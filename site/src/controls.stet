@@ -1,6 +1,6 @@
 // What the pointer does. One pointer sweeps lanes. Two fingers, the wheel or another mouse button
 // move the view.
-import shading { Vec2 }
+import shading { Vec2, vec2 }
 import extra/gestures
 import ./game { Order }
 import ./picture/stage { ground_under }
@@ -8,8 +8,9 @@ import ./viewport { Viewport }
 
 pub var viewport = Viewport()
 
-// The place on the ground that the pointer is over.
-pub var hand: Vec2? = none
+// The pixel of the window that the pointer is at, and the place on the ground that it's over.
+var cursor: Vec2? = none
+pub live hand = @cursor.map(pixel => place_under(pixel))
 
 var orders: List<Order> = []
 var pointers = gestures.Pointers()
@@ -30,20 +31,18 @@ pub fn press(event: PointerEvent) {
   @pointers.press(event)
   stop_sweeping()
   @is_sweeping = @pointers.count() == 1 and event.button == 0 and not event.shift
-  @unsure_start = place_of(event)
+  @unsure_start = place_under(pixel_of(event))
 }
 
 pub fn move(event: PointerEvent) {
+  @cursor = pixel_of(event)
   if @pointers.move(event) is some(motion) { drag(event, motion) }
-
-  // This comes last, since a drag may have moved the view.
-  @hand = place_of(event)
 }
 
 fn drag(event: PointerEvent, motion: gestures.Motion) {
   if @is_sweeping {
     if @unsure_start.take() is some(start) { give(:sweep_to(start)) }
-    give(:sweep_to(place_of(event)))
+    give(:sweep_to(place_under(pixel_of(event))))
   } else {
     @viewport.follow(motion)
   }
@@ -54,14 +53,18 @@ pub fn lift(event: PointerEvent) {
   stop_sweeping()
 }
 
-pub fn leave() { @hand = none }
+pub fn leave() { @cursor = none }
 
 pub fn turn_wheel(event: PointerEvent) {
   event.prevent_default()
   @viewport.follow(gestures.wheel(event, always_zooms: true))
 }
 
-fn place_of(event: PointerEvent) -> Vec2 { ground_under(@viewport.point_under(event.x, event.y)) }
+fn pixel_of(event: PointerEvent) -> Vec2 { vec2(F32(event.x), F32(event.y)) }
+
+fn place_under(pixel: Vec2) -> Vec2 {
+  ground_under(@viewport.point_under(F64(pixel.x), F64(pixel.y)))
+}
 
 fn stop_sweeping() {
   @is_sweeping = false

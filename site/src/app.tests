@@ -246,6 +246,29 @@ test "the player takes over from Auntie, and is told what to sweep next" {
   expect tab.has_text(role(:status), "keep sweeping")
 }
 
+test "the keyboard alone lays a lane in and a separate exit, and gets a tower to slide" {
+  set_time_limit(480s)
+  tab = open_square()
+
+  // The ring starts in the middle of the window, and each step is 5 meters of the picture.
+  hold(tab, "down", 3)
+  hold(tab, "left", 15)
+  wait(100ms)
+  expect tab.has_text(role(:status), "Auntie is showing")
+  hold(tab, "shift+right", 13)
+  wait(100ms)
+  expect tab.has_text(role(:status), "a way out")
+  hold(tab, "right", 3)
+  hold(tab, "shift+right", 9)
+  develop(tab, () => {
+    expect shows_ring(tab, 700, 360)
+    expect is_white(look(tab, -12.2, -2)) and is_yellow(look(tab, 12.8, -2))
+    expect not is_white(look(tab, -4.7, -2)) and not is_yellow(look(tab, 5.3, -2))
+  })
+
+  expect becomes_true(20s, () => tab.has_text(role(:status), "The Peacock!"))
+}
+
 test "the day waits while the GPU is away, and then goes on" {
   set_time_limit(480s)
   tab = open_square()

@@ -7,6 +7,7 @@ Twenty thousand neighbors have six minutes to get somebody up a greased pole tha
 - **Drag toward the pole** to lay a white lane, which brings people in to climb. Lanes fade after half a minute.
 - **Drag away from the pole** to lay a yellow exit, which only the greasy take. Without one they go back for another try, and the tower flops before it reaches anything to wipe.
 - **Scroll or pinch** to zoom, and use the right button or two fingers to look around. The spyglass in the corner follows the top climber all the way down.
+- **With a keyboard,** the arrows move the ring, and it lays a lane while Shift is held. Push it against the window's edge to look around.
 - **Or just watch.** Auntie steers until you do, with the same sweeps that you have, and goes on to a new square after each party. There are four kinds of street plan.
 
 The toolbar also pauses, starts over, rubs out the lanes and turns on the band.

@@ -13,7 +13,13 @@ import ./viewport { closest_zoom }
 const config = site.Config { wasm: ["site/src/game"] }
 
 view Page() {
-  <main class="light" on.keydown={toolbar.press_key(event)}>
+  <main
+    class="light"
+    on.keydown={
+      toolbar.press_key(event)
+      controls.press_key(event)
+    }
+  >
     <canvas
       role="img"
       aria-label="Twenty thousand neighbors around a greased pole"

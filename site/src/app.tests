@@ -246,6 +246,11 @@ test "the player takes over from Auntie, and is told what to sweep next" {
   expect tab.has_text(role(:status), "keep sweeping")
 }
 
+// An arrow swells and shrinks, so its tip is on one of two pixels.
+fn shows_arrow(tab: BrowserTab, x: F64, y: F64, matches: fn(TestColor) -> Bool) -> Bool {
+  matches(look(tab, x + 0.1, y)) or matches(look(tab, x + 0.3, y))
+}
+
 test "the keyboard alone lays a lane in and a separate exit, and gets a tower to slide" {
   set_time_limit(480s)
   tab = open_square()
@@ -262,8 +267,8 @@ test "the keyboard alone lays a lane in and a separate exit, and gets a tower to
   hold(tab, "shift+right", 9)
   develop(tab, () => {
     expect shows_ring(tab, 700, 360)
-    expect is_white(look(tab, -12.2, -2)) and is_yellow(look(tab, 12.8, -2))
-    expect not is_white(look(tab, -4.7, -2)) and not is_yellow(look(tab, 5.3, -2))
+    expect shows_arrow(tab, -12.5, -2, is_white) and shows_arrow(tab, 12.5, -2, is_yellow)
+    expect not shows_arrow(tab, -5, -2, is_white) and not shows_arrow(tab, 5, -2, is_yellow)
   })
 
   expect becomes_true(20s, () => tab.has_text(role(:status), "The Peacock!"))

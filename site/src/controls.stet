@@ -1,10 +1,13 @@
 // What the pointer does. One pointer sweeps lanes. Two fingers, the wheel or another mouse button
-// move the view.
+// move the view. The arrow keys can stand in for a pointer.
 import shading { Vec2, vec2 }
 import extra/gestures
 import ./game { Order }
 import ./picture/stage { ground_under }
 import ./viewport { Viewport }
+
+// How many pixels an arrow key moves the pointer.
+const key_step: F32 = 20
 
 pub var viewport = Viewport()
 
@@ -58,6 +61,28 @@ pub fn leave() { @cursor = none }
 pub fn turn_wheel(event: PointerEvent) {
   event.prevent_default()
   @viewport.follow(gestures.wheel(event, always_zooms: true))
+}
+
+// The arrows move the pointer, which pans the view at the window's edge. It sweeps while Shift is
+// held, and each press of Shift starts a new sweep.
+pub fn press_key(event: KeyEvent) {
+  if @pointers.count() > 0 or event.ctrl or event.alt or event.meta { return }
+  if event.key == "Shift" { give(:end_sweep) }
+  way = way_of(event.key) else return
+  event.prevent_default()
+  from = @cursor else @viewport.size() / 2
+  if event.shift { give(:sweep_to(place_under(from))) }
+  to = @viewport.bring_inside(from + way * key_step, key_step)
+  if event.shift { give(:sweep_to(place_under(to))) }
+  @cursor = to
+}
+
+table way_of(key: Str) -> Vec2? {
+  "ArrowLeft"  => vec2(-1, 0)
+  "ArrowRight" => vec2(1, 0)
+  "ArrowUp"    => vec2(0, -1)
+  "ArrowDown"  => vec2(0, 1)
+  else         => none
 }
 
 fn pixel_of(event: PointerEvent) -> Vec2 { vec2(F32(event.x), F32(event.y)) }

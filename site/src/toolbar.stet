@@ -77,6 +77,7 @@ view Help() {
     <p>
       "A tower falls away from the lane that fed it, so put the exit opposite. Scroll or pinch to zoom, and use the right button or two fingers to look around."
     </p>
+    <p>"With a keyboard, the arrows move the ring, and it lays a lane while you hold Shift."</p>
     <shortcuts.Sheet commands={commands}/>
     <footer>
       <button class="primary" on.click={session.set_reading(false)}>"Up we go"</button>

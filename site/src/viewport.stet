@@ -33,6 +33,16 @@ pub fn Viewport.zoom_by(edit self, scale: F64) {
   @follow(Motion { x: @width / 2, y: @height / 2, scale })
 }
 
+pub fn Viewport.size(self) -> Vec2 { vec2(F32(@width), F32(@height)) }
+
+// Returns the nearest pixel that's inside a margin, and pans to bring what was at `pixel` there.
+pub fn Viewport.bring_inside(edit self, pixel: Vec2, margin: F32) -> Vec2 {
+  inside = pixel.min(@size() - margin).max(vec2(margin, margin))
+  (to, shift) = (inside.to_f64(), (inside - pixel).to_f64())
+  @follow(Motion { x: to.x, y: to.y, dx: shift.x, dy: shift.y })
+  inside
+}
+
 // The point of the picture that's at a pixel of the window.
 pub fn Viewport.point_under(self, x: F64, y: F64) -> Vec2 {
   (across, down) = @extents()

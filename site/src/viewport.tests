@@ -12,3 +12,14 @@ test "zooming in keeps the same point under the pointer" {
   expect (viewport.point_under(500, 400) - vec2(10, 8)).length() < 0.01
   expect (viewport.camera().size.x - 57.5).abs() < 0.01
 }
+
+test "pushing past the window's edge pans as far as the square's corner, and no farther" {
+  (width, height) = each((390.0, 800.0), (920.0, 560.0))
+  var viewport = Viewport { width, height }
+  viewport.zoom_by(each(1.0, 4.0))
+  var pixel = viewport.size() / 2
+  for _ in 0..200 { pixel = viewport.bring_inside(pixel + 20, 20) }
+  expect pixel == viewport.size() - 20
+  point = viewport.point_under(F64(pixel.x), F64(pixel.y))
+  expect 108 < point.x < 115 and point.y > 39
+}

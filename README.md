@@ -32,7 +32,7 @@ It's also proved that a brush with a greasy person leaves nobody spotless. What 
 
 **Every seeded square has enough clean shirts to win.** It's proved for every seed that a day starts with 20,000 bodies in clean shirts, inside the walls and outside every fixture, and that it always has that many. That the street plan leaves room for them is checked each time a day is made, which panics otherwise, and is tested on generated seeds. It's proved that 20,000 is enough to build a fresh tower for each armful of grease, and one more for the prizes, without using anybody twice. That's a count, and says nothing about traffic or time. Winning before sunset is only tested: Auntie wins the first 4 squares in `test/whole_days.stet`, and the first 40 in `slow/more_days.sh`.
 
-**It takes somebody at the top by sunset to win.** It's proved that a day is won or lost by sunset and stays so, that it's never lost any sooner, and that it's only won in a step that ends with somebody at the top. That getting there does win it is only tested.
+**It takes somebody at the top by sunset to win.** It's proved that a day is won or lost by sunset and stays so, that it's never lost any sooner, that it's only won in a step that ends with somebody at the top, and that nobody gets there without winning it.
 
 **The prizes go from hand to hand.** It's proved that a prize is only untied once the day is won and while somebody is at the top, and that it always has a holder from then on. When the prizes are passed, each stays with its holder or goes to somebody within two arms' length, both sideways and up or down, starting from the top. That they do come down and go out over the crowd is only tested, and the referee measures every pass.
 

@@ -78,6 +78,7 @@ pub fn Attempt.step(edit self, edit people: [Neighbor], edit grease: Grease) -> 
   claim grease.is_wiped_only_by(people, old grease), grease.is_taken_only_by(people, old grease)
   claim grease.on_ground == old grease.on_ground
   claim if result == :summit { neighbor.is_anybody_at_the_top(people) }
+  claim result == :summit or neighbor.nobody_reaches_the_top(people, old people)
   claim only_start_to_climb(people, old people)
 
   // Nobody gets past a level until it's been wiped clean.
@@ -245,6 +246,9 @@ fn Attempt.greasiness(self, grease: Grease) -> F32 {
 // Somebody who has got all the way up to the prizes.
 pub fn Attempt.summiteer(self, people: [Neighbor]) -> Size? {
   claim if result is some(who) { who < people.size and people[who].is_at_the_top() }
+  claim if result is none {
+    every who, person in people { not (@tower.has(who) and person.is_at_the_top()) }
+  }
 
   for ladder in @tower.ladders {
     for climber in ladder.climbers {

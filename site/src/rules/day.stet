@@ -5,7 +5,9 @@ import ./drift { Drift }
 import ./grease { Grease }
 import ./ladder { Ladder }
 import ./lanes { Lanes }
-import ./neighbor { Neighbor, are_grounded, is_anybody_at_the_top, rise_only_over_others }
+import ./neighbor {
+  Neighbor, are_grounded, is_anybody_at_the_top, nobody_reaches_the_top, rise_only_over_others,
+}
 import ./plan { Plan }
 import ./prizes { Prize }
 import ./square { tick_seconds, ticks_per_second }
@@ -111,6 +113,7 @@ pub fn Day.step(edit self) {
   claim if (old self).ends_by_sunset() { @ends_by_sunset() }
   claim if old @phase != :playing { @phase == old @phase }
   claim if old @phase == :playing and @phase == :won { is_anybody_at_the_top(@people) }
+  claim @phase == :won or nobody_reaches_the_top(@people, old @people)
   claim @prizes.size == old @prizes.size
   claim every k, prize in @prizes {
     if (old @prizes)[k].holder is none {
@@ -145,6 +148,7 @@ fn Day.climb(edit self) {
   claim @tick == old @tick, @prizes == old @prizes
   claim @phase == :playing
     or (@phase == :won and @ended_at == @tick and is_anybody_at_the_top(@people))
+  claim @phase == :won or nobody_reaches_the_top(@people, old @people)
   claim @grease.is_wiped_only_by(@people, old @grease),
     @grease.is_taken_only_by(@people, old @grease)
   claim @grease.on_ground == old @grease.on_ground

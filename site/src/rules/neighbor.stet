@@ -44,6 +44,11 @@ pub spec fn is_anybody_at_the_top(people: [Neighbor]) -> Bool {
   any who in 0..people.size { people[who].is_at_the_top() }
 }
 
+pub spec fn nobody_reaches_the_top(people: [Neighbor], before: [Neighbor]) -> Bool {
+  people.size == before.size
+    and every who, person in people { before[who].is_at_the_top() or not person.is_at_the_top() }
+}
+
 // Only those who are climbing or sliding are off the ground, and nobody is below it.
 pub spec fn are_grounded(people: [Neighbor]) -> Bool {
   every person in people {

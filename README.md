@@ -38,7 +38,7 @@ It's also proved that a brush with a greasy person leaves nobody spotless. What 
 
 **Everybody gets up laughing.** It's proved that the only way out of a tower is to slide, and that the only way out of a slide is to laugh, on the ground. That includes a bystander who's bowled over. How long it takes is only tested: the referee sees every slide end within 6 seconds, and every laugh last from about 2 seconds to 4.
 
-These are only tested too: each slide before the day is decided leaves the pole cleaner, and a player who feeds the pole from one side with no exit loses. A *flop* is a tower whose greasy footing gives way before it reaches fresh grease, and that wipes nothing.
+These are only tested too: each slide before the day is decided leaves the pole cleaner and its climbers filthier between them, and a player who feeds the pole from one side with no exit loses. A *flop* is a tower whose greasy footing gives way before it reaches fresh grease, and that wipes nothing.
 
 Nothing about the page or the picture is proved. The page's tests draw it on a software GPU, and look for the crowd, the tower, the grease, the lanes, the prizes, the laughter and the fireworks. They win a day, lose one and try again, pinch, pan with two fingers and with Shift, and sweep while zoomed in. Panning with the right button has no test. It hasn't been timed on a real GPU, and the sound hasn't been listened to.
 

@@ -45,11 +45,20 @@ fn step_with_referee(edit day: Day, edit seen: Frame) -> Text? {
   "at tick {day.tick}, {try foul}"
 }
 
+// Keeps the drops that each climber had on joining the tower.
+fn note_climbers(day: Day, edit brought: Map<Size, Size>) {
+  for who, person in day.people {
+    if person.stance == :climbing and not brought.has(who) {
+      brought[who] = day.grease.on_people[who]
+    }
+  }
+}
+
 // Returns what went wrong, if anything did.
 fn play(trial: Trial) -> Text? {
   var day = Day(trial.seed), marshal = Auntie(), rng = random.new(trial.seed)
   morning = day.grease.on_pole.sum()
-  var on_pole = morning, seen = Frame(day)
+  var on_pole = morning, seen = Frame(day), brought = Map<Size, Size>()
   while day.phase == :playing {
     match trial.player {
       :auntie => marshal.steer(edit day)
@@ -60,8 +69,13 @@ fn play(trial: Trial) -> Text? {
     if step_with_referee(edit day, edit seen) is some(foul) { return foul }
     if day.falls.last() is some(fall) and fall.tick == day.tick {
       before = replace(edit on_pole, day.grease.on_pole.sum())
+      gain = brought.map((who, drops) => day.grease.on_people[who] - drops).sum()
+      brought.clear()
       if fall.style != :pancake and on_pole >= before { return "a slide wiped nothing" }
+      if fall.style != :pancake and gain <= 0 { return "a slide left its climbers no filthier" }
     }
+
+    note_climbers(day, edit brought)
   }
 
   if trial.expected is some(phase) and day.phase != phase { return "the day was {day.phase.name}" }

@@ -42,3 +42,21 @@ test "it takes 1,176 people to get to the top of a clean pole" {
   expect enough.run() == :summit
   expect one_short.run() is none
 }
+
+test "a tall tower that's about to slide still has everybody touching somebody below" {
+  set_time_limit(120s)
+  var trial = Trial(1176, 43)
+
+  // They arrive one at a time, so the tower has a while to sway.
+  for edit person in trial.people { person.is_keen = false }
+  for tick in 0..1300 {
+    if tick < 1176 { trial.people[tick].is_keen = true }
+    outcome = trial.attempt.step(edit trial.people, edit trial.grease)
+    if trial.attempt.wobble() < 0.7 { continue }
+    expect trial.people.all(
+      person => person.height == 0
+        or trial.people.any(other => other.height < person.height and other.touches(person))
+    )
+    if outcome is not none { return }
+  }
+}

@@ -4,7 +4,7 @@ import math { pi }
 import shading { Vec2, direction, mix, sin, vec2 }
 import ./grease { Grease, soaked_from }
 import ./ladder { Climber, Ladder }
-import ./neighbor { Neighbor, are_grounded, is_a_step_above, rise_only_over_others }
+import ./neighbor { Neighbor, are_grounded, are_in_line, is_a_step_above, rise_only_over_others }
 import ./square { level_height, tick_seconds, top_level }
 import ./tower { Tower, people_in }
 
@@ -68,11 +68,26 @@ spec fn is_held_up(climber: Climber, ladder: Ladder, people: [Neighbor]) -> Bool
     and height_of(holder) <= height <= height_of(climber)
 }
 
+// However the tower sways, each body that's off the ground is over the one that holds it up.
+pub spec fn Attempt.is_in_line(self, people: [Neighbor]) -> Bool {
+  every ladder in @tower.ladders {
+    every climber in ladder.climbers { is_over_holder(climber, ladder, people) }
+  }
+}
+
+spec fn is_over_holder(climber: Climber, ladder: Ladder, people: [Neighbor]) -> Bool {
+  if climber.level == 0 { return true }
+  if climber.who >= people.size or climber.level > ladder.climbers.size { return false }
+  holder = ladder.climbers[climber.level - 1]
+  holder.who < people.size and are_in_line(people[climber.who].at, people[holder.who].at)
+}
+
 pub fn Attempt.wobble(self) -> F32 { min(@strain + @slip, 1) }
 
 pub fn Attempt.step(edit self, edit people: [Neighbor], edit grease: Grease) -> Outcome? {
   proved require @has_the_climbers(people), @holds_up(people), are_grounded(people)
   claim @has_the_climbers(people), @holds_up(people), are_grounded(people)
+  claim @is_in_line(people)
   claim rise_only_over_others(people, old people)
   claim grease.is_conserved_since(old grease)
   claim grease.is_wiped_only_by(people, old grease), grease.is_taken_only_by(people, old grease)

@@ -43,6 +43,7 @@ pub type Day {
   // Everybody is on the ground, on somebody else in the tower, or sliding.
   claim @attempt.has_the_climbers(@people)
   claim @attempt.holds_up(@people)
+  claim @attempt.is_in_line(@people)
   claim are_grounded(@people)
   // The prizes stay on the pole unless the day has been won.
   claim @phase == :won or every prize in @prizes { prize.holder is none }

@@ -22,8 +22,12 @@ pub data Neighbor {
 }
 
 pub fn Neighbor.touches(self, other: Neighbor) -> Bool {
-  (@at - other.at).length_squared() < body_width * body_width
-    and (@height - other.height).abs() < body_height
+  are_in_line(@at, other.at) and (@height - other.height).abs() < body_height
+}
+
+// Whether bodies at these two places would overlap, seen from above.
+pub fn are_in_line(one: Vec2, other: Vec2) -> Bool {
+  (one - other).length_squared() < body_width * body_width
 }
 
 // The level of the pole that they have their arms around, if they're near enough to it.

@@ -28,7 +28,7 @@ Where they stop, a *referee* takes over. That's a test which watches every tick 
 
 It's also proved that a brush with a greasy person leaves nobody spotless. What counts as touching, and finding all the pairs who do, are only tested. The referee looks for a touch behind every shirt, tile and level that changes, with an allowance for the elbowing.
 
-**Nobody rises without somebody underneath.** It's proved that everybody is always on the ground, sliding, or in exactly one place in the tower. A climber who's off the ground is no more than a level above the body that holds them up, which is somebody else's, and the two have to touch before the climber starts for a new level. Whoever rises in a step has somebody lower down by no more than a level, and a slide never goes upward. Apart from that touch, these are about heights. That the two stay in line while the tower sways is only tested: the referee finds every rising climber touching somebody below. One who's only holding on may sway just out of touch, and has somebody below within 0.8 meters sideways, including in the winning tower while the prizes come down.
+**Nobody rises without somebody underneath.** It's proved that everybody is always on the ground, sliding, or in exactly one place in the tower. After every step, a climber who's off the ground is touching the body that holds them up, which is somebody else's: they're no more than a level above it, and less than a body's width to its side. Whoever rises in a step has somebody lower down by no more than a level, and a slide never goes upward. What counts as a body's width is only tested: the referee finds somebody below every raised climber and within 0.66 meters sideways.
 
 **Every seeded square has enough clean shirts to win.** It's proved for every seed that a day starts with 20,000 bodies in clean shirts, inside the walls and outside every fixture, and that it always has that many. That the street plan leaves room for them is checked each time a day is made, which panics otherwise, and is tested on generated seeds. It's proved that 20,000 is enough to build a fresh tower for each armful of grease, and one more for the prizes, without using anybody twice. That's a count, and says nothing about traffic or time. Winning before sunset is only tested: Auntie wins the first 4 squares in `test/whole_days.stet`, and the first 40 in `slow/more_days.sh`.
 

@@ -419,7 +419,7 @@ test "left to Auntie, the day is won, the prizes come down, and the next square 
     // The duck is the last prize to start down, under confetti, a firework and a dimmer sky.
     expect is_yellow(look(tab, 2, -64.7))
     expect [-80.0, -78.0, -76.0, -74.0].sum(y => count_in_row(tab, 22, y, is_vivid)) >= 1
-    expect count_in_row(tab, 61, -72, color => color.r > 245 and color.b > 245) >= 2
+    expect count_in_row(tab, 61, -72.25, color => color.r > 245 and color.b > 245) >= 2
     expect look(tab, -20, -90).b < 200
   })
 

@@ -15,7 +15,7 @@ test is_allowed {
   person(0.5, 1), person(0.5, 1.5, stance: :sliding) => true
   person(0.5, 1.5), person(0.5, 1.9)                 => false
   person(0.5, 1.5), person(0.9, 1.5)                 => false
-  person(0.5, 1.5), person(0.7, 1.5)                 => true
+  person(0.5, 1.5), person(0.7, 1.5)                 => false
   person(0.5, 1), person(0.7, 1.4)                   => false
   person(5, 0), person(5, 0.4, stance: :sliding)     => false
 }

@@ -103,6 +103,7 @@ pub fn Attempt.step(edit self, edit people: [Neighbor], edit grease: Grease) -> 
   @admit(edit people, people_in(ceiling + most_levels_wiped))
   @step_up(people, ceiling)
   @move_bodies(edit people)
+  @hold_on(edit people)
   @wipe(people, edit grease, ceiling)
   @strain = @greasiness(grease) * F32(@tower.top()) / greasy_tower_levels
 
@@ -219,6 +220,39 @@ fn Attempt.move_bodies(self, edit people: [Neighbor]) {
       }
     }
   }
+}
+
+// Anybody who has swayed off their holder leans back in. Holders come first in a ladder, so each
+// has settled before those on their shoulders do.
+fn Attempt.hold_on(self, edit people: [Neighbor]) {
+  proved require @has_the_climbers(people)
+  claim @is_in_line(people), neighbor.have_same_poses(people, old people)
+
+  for k, ladder in @tower.ladders {
+    invariant every done in @tower.ladders[..k] {
+      every climber in done.climbers { is_over_holder(climber, done, people) }
+    }
+
+    for position, climber in ladder.climbers {
+      invariant every done in @tower.ladders[..k] {
+        every other in done.climbers { is_over_holder(other, done, people) }
+      }
+
+      invariant every other in ladder.climbers[..position] { is_over_holder(other, ladder, people) }
+
+      if climber.level == 0 { continue }
+      shoulders = people[ladder.climbers[climber.level - 1].who].at
+      people[climber.who].at = lean_over(shoulders, people[climber.who].at)
+    }
+  }
+}
+
+fn lean_over(shoulders: Vec2, from: Vec2) -> Vec2 {
+  claim are_in_line(result, shoulders)
+
+  var at = from
+  while not are_in_line(at, shoulders) { at = at.mix(shoulders, 0.02) }
+  at
 }
 
 fn rise_toward(goal: F32, height: F32) -> F32 {

@@ -5,7 +5,7 @@ import ./drift { Drift }
 import ./grease { Grease }
 import ./lanes { Lanes }
 import ./nearby { Nearby }
-import ./neighbor { Neighbor, have_same_poses }
+import ./neighbor { Neighbor, climbers_stay_put, have_same_poses }
 import ./plan { Plan }
 import ./square { clearing_radius, neighbor_count, tick_seconds, tile_count }
 import ./tumble
@@ -52,7 +52,7 @@ fn appeal(at: Vec2) -> F32 {
 
 // Everyone who's standing takes a step.
 pub fn walk(edit people: [Neighbor], grease: Grease, lanes: Lanes, drift: Drift) {
-  claim have_same_poses(people, old people)
+  claim have_same_poses(people, old people), climbers_stay_put(people, old people)
 
   exits = lanes.exits()
   for who, edit person in people {
@@ -108,7 +108,7 @@ fn exit_in_sight(from: Vec2, exits: [Vec2]) -> Vec2? {
 pub fn jostle(edit people: [Neighbor], edit grease: Grease, plan: Plan) {
   claim grease.total == old grease.total, grease.on_pole == old grease.on_pole
   claim grease.is_trodden_only_by(people, old grease)
-  claim are_only_bowled_over(people, old people)
+  claim are_only_bowled_over(people, old people), climbers_stay_put(people, old people)
 
   for edit person in people { person.squeeze = 0 }
   Nearby(people).each_pair((one, other) => {
@@ -125,7 +125,7 @@ pub fn jostle(edit people: [Neighbor], edit grease: Grease, plan: Plan) {
   for who in 0..people.size {
     invariant grease.is_trodden_only_by(people[..who], old grease)
 
-    people[who].at = plan.nearest_open(people[who].at)
+    if people[who].stance != :climbing { people[who].at = plan.nearest_open(people[who].at) }
     grease.tread(people, who)
   }
 }
@@ -142,6 +142,9 @@ spec fn are_only_bowled_over(people: [Neighbor], before: [Neighbor]) -> Bool {
 
 fn bump(edit people: [Neighbor], one: Size, other: Size) {
   claim are_only_bowled_over(people, old people)
+  claim every who, person in people {
+    who == one or who == other or identical(person, (old people)[who])
+  }
 
   gap = people[one].at - people[other].at
   overlap = elbow_room - gap.length()

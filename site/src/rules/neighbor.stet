@@ -80,6 +80,12 @@ pub spec fn have_same_poses(people: [Neighbor], before: [Neighbor]) -> Bool {
   }
 }
 
+pub spec fn climbers_stay_put(people: [Neighbor], before: [Neighbor]) -> Bool {
+  people.size == before.size and every who, person in people {
+    before[who].stance != :climbing or identical(person.at, before[who].at)
+  }
+}
+
 pub fn Neighbor.take_stance(edit self, stance: Stance) {
   (@stance, @seconds_in_stance) = (stance, 0)
 }

@@ -51,6 +51,7 @@ fn veer(style: Style, who: Size, height: F32) -> F32 {
 }
 
 pub fn step(edit people: [Neighbor]) {
+  claim neighbor.climbers_stay_put(people, old people)
   claim every who, person in people {
     was = (old people)[who]
     match was.stance {

@@ -5,7 +5,7 @@ Twenty thousand neighbors have six minutes to get somebody up a greased pole tha
     stet run    # serves it at http://127.0.0.1:8080, for a browser that has WebGPU
 
 - **Drag toward the pole** to lay a white lane, which brings people in to climb. Lanes fade after half a minute.
-- **Drag away from the pole** to lay a yellow exit, which only the greasy take. Without one they go back for another try, and the tower flops before it reaches anything to wipe.
+- **Drag away from the pole** to lay a yellow exit, which only the greasy take. It has to start within about 40 meters of the pole's foot, or it's a white lane. Without one they go back for another try, and the tower flops before it reaches anything to wipe.
 - **Scroll or pinch** to zoom, and use the right button or two fingers to look around. The spyglass in the corner follows the top climber all the way down.
 - **With a keyboard,** the arrows move the ring, and it lays a lane while Shift is held. Push it against the window's edge to look around.
 - **Or just watch.** Auntie steers until you do, with the same sweeps that you have, and goes on to a new square after each party. There are four kinds of street plan.
@@ -40,7 +40,13 @@ It's also proved that a brush with a greasy person leaves nobody spotless. What 
 
 These are only tested too: each slide before the day is decided leaves the pole cleaner and its climbers filthier between them, and a player who feeds the pole from one side with no exit loses. A *flop* is a tower whose greasy footing gives way before it reaches fresh grease, and that wipes nothing.
 
-Nothing about the page or the picture is proved. The page's tests draw it on a software GPU, and look for the crowd, the tower, the grease, the lanes, the prizes, the laughter and the fireworks. They win a day, lose one and try again, pinch, pan with two fingers and with Shift, and sweep while zoomed in. Panning with the right button has no test. It hasn't been timed on a real GPU, and the sound hasn't been listened to.
+Nothing about the page or the picture is proved. The page's tests draw it on a software GPU, and look for the crowd, the tower, the grease, the lanes, the prizes, the laughter and the fireworks. They win a day, lose one and try again, pinch, pan with two fingers and with Shift, sweep while zoomed in, play by keyboard, and lose the GPU while hidden or paused. They check the panels for overlaps in windows as small as 320 by 480. Panning with the right button has no test. It hasn't been timed on a real GPU, and the sound hasn't been listened to.
+
+## Questions for the owner
+
+- **May a flop wipe nothing?** The spec says that each slide leaves the pole cleaner. A flop is taken to be the price of a greasy footing, and not a slide. The alternative is for every tower to hold until it reaches the grease, and for a greasy one to wipe only a dab.
+- **How hopeless should a greasy footing be?** It goes by the average grease in the whole tower, so one in which two shirts in five are greasy can still reach the top, if they aren't soaked. The alternative is that nobody can stand on a greasy person at all, which would make the game much harder.
+- **Should the page remember the square?** A reload starts again at No. 1, and "Next square" gives up the day at once, with no way back.
 
 ## The code
 

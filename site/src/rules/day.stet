@@ -117,10 +117,9 @@ pub fn Day.step(edit self) {
   claim @phase == :won or nobody_reaches_the_top(@people, old @people)
   claim @prizes.size == old @prizes.size
   claim every k, prize in @prizes {
-    if (old @prizes)[k].holder is none {
-      prize.holder is none or is_anybody_at_the_top(@people)
-    } else {
-      prize.holder is not none
+    match (old @prizes)[k].holder {
+      some(giver) => prize.is_in_reach_of(giver, @people)
+      none => prize.holder is none or is_anybody_at_the_top(@people)
     }
   }
 

@@ -34,7 +34,7 @@ It's also proved that a brush with a greasy person leaves nobody spotless. What 
 
 **It takes somebody at the top by sunset to win.** It's proved that a day is won or lost by sunset and stays so, that it's never lost any sooner, that it's only won in a step that ends with somebody at the top, and that nobody gets there without winning it.
 
-**The prizes go from hand to hand.** It's proved that a prize is only untied once the day is won and while somebody is at the top, and that it always has a holder from then on. When the prizes are passed, each stays with its holder or goes to somebody within two arms' length, both sideways and up or down, starting from the top. That they do come down and go out over the crowd is only tested, and the referee measures every pass.
+**The prizes go from hand to hand.** It's proved that a prize is only untied once the day is won and while somebody is at the top, and that it always has a holder from then on. The prizes are passed once everybody has moved, and each stays with its holder or goes to somebody within two arms' length, both sideways and up or down, starting from the top. That they do come down and go out over the crowd is only tested, and the referee measures every pass.
 
 **Everybody gets up laughing.** It's proved that the only way out of a tower is to slide, and that the only way out of a slide is to laugh, on the ground. That includes a bystander who's bowled over. How long it takes is only tested: the referee sees every slide end within 6 seconds, and every laugh last from about 2 seconds to 4.
 

@@ -131,8 +131,8 @@ pub fn Day.step(edit self) {
   crowd.walk(edit @people, @grease, @lanes, @drift)
   tumble.step(edit @people)
   if @phase == :playing { @climb() }
-  if @phase == :won { @share_prizes() }
   crowd.jostle(edit @people, edit @grease, @plan)
+  if @phase == :won { @share_prizes() }
   if @phase == :playing and @tick >= sunset_tick {
     @end(:lost)
     @let_go(:pancake)

@@ -16,7 +16,7 @@ The toolbar also pauses, starts over, rubs out the lanes and turns on the band.
 
 The proofs reach up to the game that the page calls. It's proved that an order changes nothing in the day but its lanes, and that apart from Auntie's lanes, a step of the game is exactly one step of the day. They say nothing about a call that panics or never ends.
 
-Where they stop, a *referee* takes over. That's a test which watches every tick of whole days, with its own measurements and without seeing the ladders. It watches Auntie, a careless player and a wild one, for 6 days in `test/whole_days.stet` and 49 in `slow/more_days.sh`.
+Where they stop, a *referee* takes over. That's a test which watches every tick of whole days, with its own measurements and without seeing the ladders. It watches Auntie and a careless player for a day each in `test/whole_days.stet`, and those two and a wild one for 49 days in `slow/more_days.sh`.
 
 **The total grease never changes.** This is proved of every step and every order, in whole drops, of the pole, the people and the ground together. So is that no level of the pole ever gets greasier.
 
@@ -30,7 +30,7 @@ It's also proved that a brush with a greasy person leaves nobody spotless. What 
 
 **Nobody rises without somebody underneath.** It's proved that everybody is always on the ground, sliding, or in exactly one place in the tower. After every step, a climber who's off the ground is touching the body that holds them up, which is somebody else's: they're no more than a level above it, and less than a body's width to its side. Whoever rises in a step has somebody lower down by no more than a level, and a slide never goes upward. What counts as a body's width is only tested: the referee finds somebody below every raised climber and within 0.66 meters sideways.
 
-**Every seeded square has enough clean shirts to win.** It's proved for every seed that a day starts with 20,000 bodies in clean shirts, inside the walls and outside every fixture, and that it always has that many. That the street plan leaves room for them is checked each time a day is made, which panics otherwise, and is tested on generated seeds. It's proved that 20,000 is enough to build a fresh tower for each armful of grease, and one more for the prizes, without using anybody twice. That's a count, and says nothing about traffic or time. Winning before sunset is only tested: Auntie wins the first 4 squares in `test/whole_days.stet`, and the first 40 in `slow/more_days.sh`.
+**Every seeded square has enough clean shirts to win.** It's proved for every seed that a day starts with 20,000 bodies in clean shirts, inside the walls and outside every fixture, and that it always has that many. That the street plan leaves room for them is checked each time a day is made, which panics otherwise, and is tested on generated seeds. It's proved that 20,000 is enough to build a fresh tower for each armful of grease, and one more for the prizes, without using anybody twice. That's a count, and says nothing about traffic or time. Winning before sunset is only tested: Auntie wins the first square in `test/whole_days.stet`, and the first 40 in `slow/more_days.sh`.
 
 **It takes somebody at the top by sunset to win.** It's proved that a day is won or lost by sunset and stays so, that it's never lost any sooner, that it's only won in a step that ends with somebody at the top, and that nobody gets there without winning it.
 

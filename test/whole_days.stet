@@ -103,7 +103,7 @@ fn check_evening(day: Day, morning: Int) -> Text? {
 }
 
 fn main() -> u8 {
-  days = Env.get("DAYS")?.to_int() else 4
+  days = Env.get("DAYS")?.to_int() else 1
   var trials: List<Trial> = [Trial { seed: 1, player: :careless, expected: :lost }]
   for seed in 1..=days {
     trials.push(Trial { seed: u32(seed), player: :auntie, expected: :won })

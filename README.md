@@ -12,6 +12,23 @@ Twenty thousand neighbors have six minutes to get somebody up a greased pole tha
 
 The toolbar also pauses, starts over, rubs out the lanes and turns on the band.
 
+## Walls, kettles and records
+
+**Walls.** Nos. 1 to 4 are open. From No. 5 on, a square has walls with open gateways, in one of four plans, and from No. 9 on the gateways are tighter.
+
+- Nobody gets through or over a wall, or is ever inside one. A slide that meets one ends in laughter on its own side.
+- Nobody is smeared, bowled over or handed a prize across a wall. The prizes go out by the gateways.
+- A lane moves nobody who's across a wall from it, and the greasy don't make for an exit that a wall hides.
+- A sweep across a wall is broken there, and the announcer says why.
+- Following the streets never turns a way in yellow, or a way out white.
+- Everybody has a way to walk to the pole, and Auntie wins with only a player's sweeps.
+
+**Kettles.** A win earns one kettle, or two or three if the time to spare, as displayed, reaches the square's two marks. On Nos. 1 to 4 those are 1:00 and 2:00. A day earns nothing if Auntie steered after its first ten seconds, and the page says so from that moment.
+
+**Records.** The browser keeps each square's best time to spare, and its kettles. A record never gets worse, and only the player's own win sets one. A reload starts the morning of the square that the player last chose or steered. If saved progress can't be read or written, the game still plays.
+
+**Squares** lists Nos. 1 to 12 and any other with a record, and takes any whole number from 1 to 4,294,967,295. None is locked, and the square after the last is No. 1. The sun stands still while the list is open.
+
 ## Its rules
 
 The proofs reach up to the game that the page calls. It's proved that an order changes nothing in the day but its lanes, and that apart from Auntie's lanes, a step of the game is exactly one step of the day. They say nothing about a call that panics or never ends.
@@ -38,15 +55,13 @@ It's also proved that a brush with a greasy person leaves nobody spotless. What 
 
 **Everybody gets up laughing.** It's proved that the only way out of a tower is to slide, and that the only way out of a slide is to laugh, on the ground. That includes a bystander who's bowled over. How long it takes is only tested: the referee sees every slide end within 6 seconds, and every laugh last from about 2 seconds to 4.
 
-These are only tested too: each slide before the day is decided leaves the pole cleaner and its climbers filthier between them, and a player who feeds the pole from one side with no exit loses. A *flop* is a tower whose greasy footing gives way before it reaches fresh grease, and that wipes nothing.
+These are only tested too: each slide before the day is decided leaves the pole cleaner and its climbers filthier between them, and a player who feeds the pole from one side with no exit loses.
+
+**A flop may wipe nothing.** A *flop* is a tower whose greasy footing gives way before it reaches fresh grease. It's the price of that footing, and doesn't count as a slide.
+
+**Footing goes by the tower's average.** So a tower in which two shirts in five are greasy can still reach the top, if they aren't soaked.
 
 Nothing about the page or the picture is proved. The page's tests draw it on a software GPU, and look for the crowd, the tower, the grease, the lanes, the prizes, the laughter and the fireworks. They win a day, lose one and try again, pinch, pan with two fingers and with Shift, sweep while zoomed in, play by keyboard, and lose the GPU while hidden or paused. They check the panels for overlaps in windows as small as 320 by 480. Panning with the right button has no test. It hasn't been timed on a real GPU, and the sound hasn't been listened to.
-
-## Questions for the owner
-
-- **May a flop wipe nothing?** The spec says that each slide leaves the pole cleaner. A flop is taken to be the price of a greasy footing, and not a slide. The alternative is for every tower to hold until it reaches the grease, and for a greasy one to wipe only a dab.
-- **How hopeless should a greasy footing be?** It goes by the average grease in the whole tower, so one in which two shirts in five are greasy can still reach the top, if they aren't soaked. The alternative is that nobody can stand on a greasy person at all, which would make the game much harder.
-- **Should the page remember the square?** A reload starts again at No. 1, and "Next square" gives up the day at once, with no way back.
 
 ## The code
 

@@ -55,7 +55,7 @@ pub fn Day.new(seed: u32) -> Day {
   claim result.grease.on_people.all(drops => drops == 0)
   claim supply.shirts_to_win(result.grease.on_pole) <= result.people.size
 
-  // Everybody starts on their feet, inside the walls and outside every fixture.
+  // Everybody starts on their feet, inside the square and outside every fixture.
   claim every person in result.people {
     person.stance == :standing
       and person.at.x.abs() <= square.corner.x

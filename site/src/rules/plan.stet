@@ -2,13 +2,27 @@
 import math { tau }
 import random { Rng }
 import shading { Vec2, direction, vec2 }
+import ./masonry { Mason }
 import ./square { tile_at, tile_count }
+import ./walls { Walls }
 
 pub table Layout | title: Str {
   market         | "Market Square"
   fountains      | "Fountain Place"
   palms          | "Palm Circus"
   banyans        | "Banyan Green"
+  cloisters      | "Cloister Court"
+  windmill       | "Windmill Wards"
+  zigzag         | "Zigzag Alleys"
+  terraces       | "Long Terraces"
+}
+
+const first_walled = 5
+const first_tight = 9
+
+// The four open plans come once each, and then the four walled ones take turns.
+pub fn layout_of(seed: u32) -> Layout {
+  Layout.all[(Int(seed) + 3) % 4 + (if seed >= first_walled { 4 } else { 0 })]
 }
 
 pub table FixtureKind | radius: F32 {
@@ -25,22 +39,38 @@ pub data Fixture { kind: FixtureKind, at: Vec2 }
 // that list of the one that reaches into each tile.
 pub type Plan {
   pub readonly layout: Layout,
+  pub readonly walls: Walls,
   pub readonly fixtures: List<Fixture>,
   nearby: List<u8?>,
 }
 
-// There's always this much room to walk between two fixtures, or between one and a wall.
+// There's always this much room to walk between two fixtures, or between one and the square's edge.
 const passage: F32 = 2
+
+// Fixtures keep this far from a wall, and from a gateway, which they could hide as well as block.
+const room_by_walls: F32 = 4
+const room_by_gateways: F32 = 13
 
 pub fn Plan.new(seed: u32) -> Plan {
   var rng = random.new(seed), fixtures = List<Fixture>()
-  layout = Layout.all[(Int(seed) + 3) % Layout.all.size]
+  layout = layout_of(seed)
+  walls = build_walls(layout, Mason(seed, seed >= first_tight))
   for fixture in sketch(layout, edit rng) {
-    if fixture.has_room(fixtures) { fixtures.push(fixture) }
+    if fixture.has_room(fixtures, walls) { fixtures.push(fixture) }
   }
 
   fixtures.sort_with((a, b) => a.at.y < b.at.y)
-  Plan { layout, fixtures, nearby: map_footprints(fixtures) }
+  Plan { layout, walls, fixtures, nearby: map_footprints(fixtures) }
+}
+
+fn build_walls(layout: Layout, take mason: Mason) -> Walls {
+  match layout {
+    :market | :fountains | :palms | :banyans => Walls.open()
+    :cloisters => mason.cloisters()
+    :windmill => mason.windmill()
+    :zigzag => mason.zigzag()
+    :terraces => mason.terraces()
+  }
 }
 
 // Proposes fixtures, of which some may not fit.
@@ -50,13 +80,19 @@ fn sketch(layout: Layout, edit rng: Rng) -> List<Fixture> {
     :fountains => ring(:fountain, 5, vec2(62, 42), edit rng) + scatter(:stall, 10, edit rng)
     :palms => ring(:palm, 16, vec2(50, 40), edit rng) + ring(:stall, 18, vec2(88, 58), edit rng)
     :banyans => ring(:banyan, 7, vec2(70, 46), edit rng) + scatter(:stall, 10, edit rng)
+    :cloisters => mirror(:fountain, vec2(94, 50)) + mirror(:palm, vec2(100, 14))
+    :windmill => mirror(:banyan, vec2(100, 54)) + mirror(:stall, vec2(100, 10))
+    :zigzag => mirror(:stall, vec2(12, 57)) + mirror(:palm, vec2(102, 48))
+    :terraces => mirror(:palm, vec2(100, 8)) + mirror(:stall, vec2(98, 56))
   }
 }
+
+const quarters: [Vec2; 4] = [vec2(-1, -1), vec2(1, -1), vec2(-1, 1), vec2(1, 1)]
 
 // A row of stalls in each quarter of the square.
 fn stall_rows(edit rng: Rng) -> List<Fixture> {
   var stalls = List<Fixture>()
-  for quarter in [vec2(-1, -1), vec2(1, -1), vec2(-1, 1), vec2(1, 1)] {
+  for quarter in quarters {
     start = vec2(F32(rng.between(28, 55)), F32(rng.between(16, 44)))
     for k in 0..rng.between(4, 6) {
       stalls.push(Fixture { kind: :stall, at: (start + vec2(F32(k) * 8.6, 0)) * quarter })
@@ -74,6 +110,11 @@ fn ring(kind: FixtureKind, count: Size, radii: Vec2, edit rng: Rng) -> List<Fixt
   })
 }
 
+// One in each quarter of the square.
+fn mirror(kind: FixtureKind, at: Vec2) -> List<Fixture> {
+  quarters.map(quarter => Fixture { kind, at: at * quarter })
+}
+
 fn scatter(kind: FixtureKind, count: Size, edit rng: Rng) -> List<Fixture> {
   List.filled_by(count, _ => Fixture { kind, at: anywhere(edit rng) })
 }
@@ -86,11 +127,13 @@ pub fn anywhere(edit rng: Rng) -> Vec2 {
 // How far a place is from the fixture's edge, which is negative inside it.
 pub fn Fixture.distance_to(self, place: Vec2) -> F32 { (place - @at).length() - @kind.radius }
 
-fn Fixture.has_room(self, others: [Fixture]) -> Bool {
-  to_walls = square.corner - @at.abs()
+fn Fixture.has_room(self, others: [Fixture], walls: Walls) -> Bool {
+  to_edges = square.corner - @at.abs()
   @distance_to(Vec2.zero()) > square.clearing_radius + 8
-    and min(to_walls.x, to_walls.y) > @kind.radius + passage
+    and min(to_edges.x, to_edges.y) > @kind.radius + passage
     and others.all(other => other.distance_to(@at) > @kind.radius + passage)
+    and walls.stretches.all(wall => wall.distance_to(@at) > @kind.radius + room_by_walls)
+    and walls.gateways.all(gateway => gateway.distance_to(@at) > @kind.radius + room_by_gateways)
 }
 
 fn map_footprints(fixtures: [Fixture]) -> List<u8?> {
@@ -108,9 +151,10 @@ pub fn Plan.is_open(self, place: Vec2) -> Bool {
   place.x.abs() <= square.corner.x
     and place.y.abs() <= square.corner.y
     and @fixtures.all(fixture => fixture.distance_to(place) >= 0)
+    and not @walls.stand_on(place)
 }
 
-// The nearest place where a person can stand, which is inside the walls and outside the fixtures.
+// The nearest place that's inside the square and outside the fixtures.
 pub fn Plan.nearest_open(self, place: Vec2) -> Vec2 {
   inside = place.min(square.corner).max(square.corner * -1)
   fixture = @fixtures[@nearby[tile_at(inside)] else return inside]

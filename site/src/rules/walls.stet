@@ -1,0 +1,78 @@
+// The walls of a square, and what they stop. A wall fills the tiles that it stands on.
+import shading { Vec2, vec2 }
+import ./square { columns, tile_at, tile_count }
+
+// Walls run along the lines of a grid with this many meters between them.
+pub const grid_spacing = 5
+
+// This is just short of a tile, so that a wall takes one on each side of its line.
+pub const half_thickness: F32 = 0.9
+
+// A straight stretch of wall, or the gateway between two, from one point of the grid to another.
+pub data Span { from: Vec2, to: Vec2 }
+
+pub fn Span.middle(self) -> Vec2 { (@from + @to) / 2 }
+
+pub fn Span.half_size(self) -> Vec2 { (@to - @from).abs() / 2 + half_thickness }
+
+pub fn Span.distance_to(self, place: Vec2) -> F32 {
+  ((place - @middle()).abs() - @half_size()).max(Vec2.zero()).length()
+}
+
+// Whether the straight line between two places meets it.
+fn Span.is_between(self, one: Vec2, other: Vec2) -> Bool {
+  (half, reach) = (@half_size(), (other - one) / 2)
+  offset = @middle() - one - reach
+  offset.x.abs() <= half.x + reach.x.abs()
+    and offset.y.abs() <= half.y + reach.y.abs()
+    and reach.cross(offset).abs() <= reach.x.abs() * half.y + reach.y.abs() * half.x
+}
+
+// The pole stands in a yard, and `yard` is its corner. In an open square, that's the whole square,
+// and `filled` is empty. Otherwise it has an item for each tile.
+pub type Walls {
+  pub readonly stretches: List<Span> = [],
+  pub readonly gateways: List<Span> = [],
+  pub readonly yard: Vec2 = square.corner,
+  filled: List<Bool> = [],
+}
+
+pub fn Walls.open() -> Walls { Walls {} }
+
+pub fn Walls.new(stretches: List<Span>, gateways: List<Span>, yard: Vec2) -> Walls {
+  var filled = List.filled(tile_count, false)
+  for wall in stretches {
+    square.each_tile_between(
+      wall.middle() - wall.half_size(),
+      wall.middle() + wall.half_size(),
+      tile => filled[tile] = true,
+    )
+  }
+
+  Walls { stretches, gateways, yard, filled }
+}
+
+pub fn Walls.are_absent(self) -> Bool { @filled.is_empty() }
+
+pub fn Walls.fill(self, tile: Size) -> Bool { @filled.get(tile) == true }
+
+pub fn Walls.stand_on(self, place: Vec2) -> Bool { @fill(tile_at(place)) }
+
+// Whether a wall is in the line of sight between two places.
+pub fn Walls.hide(self, one: Vec2, other: Vec2) -> Bool {
+  @stretches.any(wall => wall.is_between(one, other))
+}
+
+// Whether the smallest rectangle of tiles that holds two places is free of walls. That's stricter
+// than a line of sight, and quicker over a few meters.
+pub fn Walls.are_clear_of(self, one: Vec2, other: Vec2) -> Bool {
+  if @are_absent() { return true }
+  (a, b) = (tile_at(one), tile_at(other))
+  for row in min(a / columns, b / columns)..=max(a / columns, b / columns) {
+    for column in min(a % columns, b % columns)..=max(a % columns, b % columns) {
+      if @fill(row * columns + column) { return false }
+    }
+  }
+
+  true
+}

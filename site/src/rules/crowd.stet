@@ -1,6 +1,7 @@
 // How people on their feet get around: where they want to go, and who they bump into on the way.
 import random
 import shading { Vec2, noise, smoothstep, vec2 }
+import ./barrier
 import ./drift { Drift }
 import ./grease { Grease }
 import ./lanes { Lanes }
@@ -104,28 +105,36 @@ fn exit_in_sight(from: Vec2, exits: [Vec2]) -> Vec2? {
   nearest
 }
 
-// People elbow each other apart and out of the fixtures, and smear whatever they touch.
-pub fn jostle(edit people: [Neighbor], edit grease: Grease, plan: Plan) {
+// People elbow each other apart and out of the fixtures, and smear whatever they touch. `starts`
+// has where each was when the tick began. The walls hold them back before they can touch anybody,
+// and again before they tread.
+pub fn jostle(edit people: [Neighbor], edit grease: Grease, plan: Plan, starts: [Vec2]) {
   claim grease.total == old grease.total, grease.on_pole == old grease.on_pole
   claim grease.is_trodden_only_by(people, old grease)
   claim are_only_bowled_over(people, old people), climbers_stay_put(people, old people)
 
+  barrier.hold_back(edit people, starts, plan.walls)
   for edit person in people { person.squeeze = 0 }
   Nearby(people).each_pair((one, other) => {
     // These are the bodies as they are at this moment, and not a copy.
     claim (old people)[one].touches((old people)[other]) or identical(grease, old grease)
 
     if (people[one].at - people[other].at).length_squared() >= elbow_room * elbow_room { return }
+    if not plan.walls.are_clear_of(people[one].at, people[other].at) { return }
     grease.brush(people, one, other)
     if people[one].can_be_pushed() and people[other].can_be_pushed() {
       bump(edit people, one, other)
     }
   })
 
+  for edit person in people {
+    if person.stance != :climbing { person.at = plan.nearest_open(person.at) }
+  }
+
+  barrier.hold_back(edit people, starts, plan.walls)
   for who in 0..people.size {
     invariant grease.is_trodden_only_by(people[..who], old grease)
 
-    if people[who].stance != :climbing { people[who].at = plan.nearest_open(people[who].at) }
     grease.tread(people, who)
   }
 }

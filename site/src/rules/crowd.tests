@@ -16,8 +16,9 @@ fn after_walking(
   lanes.step()
   (plan, drift) = (Plan(1), Drift(people))
   for _ in 0..seconds * square.ticks_per_second {
+    starts = people.map(person => person.at)
     walk(edit people, grease, lanes, drift)
-    jostle(edit people, edit grease, plan)
+    jostle(edit people, edit grease, plan, starts)
   }
 
   (people, grease)
@@ -93,13 +94,31 @@ test "a bystander who's bowled over skids, laughs for a while and gets up" {
   var stances: List<neighbor.Stance> = [:standing], laughing_ticks = 0
   (plan, lanes, drift) = (Plan(1), Lanes(), Drift(people))
   for _ in 0..6 * square.ticks_per_second {
+    starts = people.map(person => person.at)
     walk(edit people, grease, lanes, drift)
     tumble.step(edit people)
-    jostle(edit people, edit grease, plan)
+    jostle(edit people, edit grease, plan, starts)
     if stances.last() != people[1].stance { stances.push(people[1].stance) }
     if people[1].stance == :laughing { laughing_ticks += 1 }
   }
 
   expect stances == [:standing, :sliding, :laughing, :standing]
   expect laughing_ticks >= 2 * square.ticks_per_second and people[1].at.x > 8
+}
+
+test "two people on either side of a gateway's corner don't smear or bowl each other over" {
+  plan = Plan(5)
+  jamb = plan.walls.gateways[0].from
+  corner = jamb + vec2(-1, (plan.walls.gateways[0].to - jamb).normalize_or_zero().y)
+  (outward, distance) = (corner - jamb, F32(each(0, 3)))
+  var people = [vec2(0.05, -0.3), vec2(-0.3, 0.05)].map(offset => Neighbor {
+    at: corner + (offset + distance) * outward,
+  })
+
+  (people[0].stance, people[0].velocity) = (:sliding, vec2(20, 0))
+  var grease = Grease(List.filled(square.level_count, 30_000), 2)
+  _ = grease.wipe([Neighbor { at: vec2(1, 0) }], 0)
+  jostle(edit people, edit grease, plan, people.map(person => person.at))
+  expect (grease.on_people[1] > 0) == (distance > 0)
+  expect (people[1].stance == :sliding) == (distance > 0)
 }

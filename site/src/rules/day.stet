@@ -125,13 +125,14 @@ pub fn Day.step(edit self) {
 
   claim never uses prizes.pass_along except [Day.share_prizes]
 
+  starts = @people.map(person => person.at)
   @tick += 1
   @lanes.step()
   if @tick % 10 == 1 { @drift.update(@people, @seconds()) }
   crowd.walk(edit @people, @grease, @lanes, @drift)
   tumble.step(edit @people)
   if @phase == :playing { @climb() }
-  crowd.jostle(edit @people, edit @grease, @plan)
+  crowd.jostle(edit @people, edit @grease, @plan, starts)
   if @phase == :won { @share_prizes() }
   if @phase == :playing and @tick >= sunset_tick {
     @end(:lost)

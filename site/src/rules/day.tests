@@ -65,3 +65,43 @@ test "a clean pole is climbed, and its prizes come down and go out over the crow
   expect day.phase == :won and day.people.all(person => person.height == 0)
   expect day.prizes.all(prize => prize.holder is some(who) and day.people[who].at.length() > 17)
 }
+
+fn is_in_the_yard(day: Day, person: Neighbor) -> Bool {
+  (person.at / day.plan.walls.yard).max_abs_component() < 1
+}
+
+test "the tallest tower slides into the nearest wall, and gets up laughing on the pole's side" {
+  set_time_limit(240s)
+  var coat = List.filled(square.level_count, Size(0))
+  coat[square.top_level - 1] = 84_000
+  var day = Day { ..Day(5), grease: Grease(coat, 20_000) }
+
+  // The whole tower is waiting behind the pole, so that it falls toward the front.
+  for k in 0..1176 {
+    day.people[k] = Neighbor { at: vec2(F32(k % 42) / 2 - 10, F32(k / 42) / -2 - 2), is_keen: true }
+  }
+
+  // It gets to the top, and slides once the prizes are down.
+  while day.tick < 60 * ticks_per_second and day.people[0].stance != :sliding { day.step() }
+  expect day.people.count(person => person.stance == :sliding) == 1176
+  was_inside = day.people.map(person => is_in_the_yard(day, person))
+  var met_the_wall = Set<Int>(), laughed = Set<Int>()
+  for _ in 0..9 * ticks_per_second {
+    day.step()
+    for who, person in day.people {
+      is_by_the_wall = person.at.x.abs() < 20 and 23.5 < person.at.y < 35
+      if is_by_the_wall { expect (person.at.y < 24.001) == was_inside[who] }
+      if is_by_the_wall and person.stance == :sliding {
+        expect was_inside[who]
+        met_the_wall.add(who)
+      }
+
+      if person.stance == :laughing and met_the_wall.has(who) { laughed.add(who) }
+    }
+  }
+
+  expect met_the_wall.size > 100 and laughed.size == met_the_wall.size
+  expect day.people.all(person => person.stance is :standing | :climbing)
+  expect day.grease.on_pole.sum() + day.grease.on_people.sum() + day.grease.on_ground.sum()
+    == 84_000
+}

@@ -11,6 +11,10 @@ pub fn line_for(report: Report) -> Text {
     return "The sun's down and the kettles are still up. Everybody had a lovely time."
   }
 
+  if report.has_fresh_break {
+    return "That lane is broken, since nobody can get through a wall. Go by a gateway."
+  }
+
   if report.fresh_fall is some(fall) { return call(fall) }
   if report.is_auntie_steering {
     return "Auntie is showing how it's done. Drag through the crowd to take over."

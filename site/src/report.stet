@@ -1,6 +1,7 @@
 // How the day is going, in the numbers that the page shows.
 import ./rules/day { Day, Fall, Phase, sunset_tick }
 import ./rules/grease { greasy_from }
+import ./rules/lanes { Arrow }
 import ./rules/plan { Layout }
 import ./rules/square { ticks_per_second }
 
@@ -25,6 +26,7 @@ pub data Report {
   fresh_fall: Fall?,
   has_way_in: Bool,
   has_exit: Bool,
+  has_fresh_break: Bool,
   is_auntie_steering: Bool,
 }
 
@@ -44,10 +46,17 @@ pub fn Report.new(day: Day, is_auntie_steering: Bool) -> Report {
     footing: footing_under(day.attempt.strain),
     falls: day.falls.size,
     fresh_fall: if is_fall_fresh { day.falls.last() } else { none },
-    has_way_in: day.lanes.arrows.any(arrow => not arrow.is_exit and arrow.at.length() < 30),
-    has_exit: day.lanes.arrows.any(arrow => arrow.is_exit),
+    has_way_in: day.lanes.arrows.any(arrow => leads_to_the_pole(arrow, day)),
+    has_exit: not day.lanes.exits().is_empty(),
+    has_fresh_break: day.lanes.arrows.any(arrow => arrow.is_broken and arrow.age < 5),
     is_auntie_steering,
   }
+}
+
+fn leads_to_the_pole(arrow: Arrow, day: Day) -> Bool {
+  not (arrow.is_exit or arrow.is_broken)
+    and arrow.at.length() < 30
+    and day.plan.walls.is_in_yard(arrow.at)
 }
 
 // The pole's share is rounded up, so that it's only 0 once the pole is clean.

@@ -10,6 +10,7 @@ import ./neighbor { Neighbor, climbers_stay_put, have_same_poses }
 import ./plan { Plan }
 import ./square { clearing_radius, neighbor_count, tick_seconds, tile_count }
 import ./tumble
+import ./walls { Walls }
 
 const running_speed: F32 = 9
 const elbow_room: F32 = 0.95
@@ -52,13 +53,13 @@ fn appeal(at: Vec2) -> F32 {
 }
 
 // Everyone who's standing takes a step.
-pub fn walk(edit people: [Neighbor], grease: Grease, lanes: Lanes, drift: Drift) {
+pub fn walk(edit people: [Neighbor], grease: Grease, lanes: Lanes, drift: Drift, walls: Walls) {
   claim have_same_poses(people, old people), climbers_stay_put(people, old people)
 
   exits = lanes.exits()
   for who, edit person in people {
     if person.stance != :standing { continue }
-    wanted = match choose_way(edit person, grease.is_greasy(who), lanes, exits) {
+    wanted = match choose_way(edit person, grease.is_greasy(who), lanes, exits, walls) {
       some(way) => way * (pace(who) * headway(person, way))
       none => drift.velocity_at(person.at)
     }
@@ -77,8 +78,15 @@ fn headway(person: Neighbor, way: Vec2) -> F32 {
 
 // The way that someone is running, or none if they're only milling around. A lane that brings them
 // near the pole makes them keen to climb, and they stay keen until another one leads them away.
-// Only the greasy take an exit, and clean shirts shrink back to let them by.
-fn choose_way(edit person: Neighbor, is_greasy: Bool, lanes: Lanes, exits: [Vec2]) -> Vec2? {
+// Only the greasy take an exit, and clean shirts shrink back to let them by. Nobody makes for an
+// exit that a wall hides, and whoever loses sight of the pole gives up on it.
+fn choose_way(
+  edit person: Neighbor,
+  is_greasy: Bool,
+  lanes: Lanes,
+  exits: [Vec2],
+  walls: Walls,
+) -> Vec2? {
   if lanes.flow_at(person.at) is some(flow) {
     distance = person.at.length()
     if flow.is_exit and not is_greasy {
@@ -90,14 +98,19 @@ fn choose_way(edit person: Neighbor, is_greasy: Bool, lanes: Lanes, exits: [Vec2
   }
 
   if not person.is_keen { return none }
-  goal = if is_greasy { exit_in_sight(person.at, exits) } else { none }
+  goal = if is_greasy { exit_in_sight(person.at, exits, walls) } else { none }
+  if goal is none and not walls.is_in_yard(person.at) and walls.hide(person.at, Vec2.zero()) {
+    person.is_keen = false
+    return none
+  }
+
   ((goal else Vec2.zero()) - person.at).normalize_or_zero()
 }
 
-fn exit_in_sight(from: Vec2, exits: [Vec2]) -> Vec2? {
+fn exit_in_sight(from: Vec2, exits: [Vec2], walls: Walls) -> Vec2? {
   var nearest: Vec2? = none, least = exit_sight * exit_sight
   for exit in exits {
-    if (exit - from).length_squared() < least {
+    if (exit - from).length_squared() < least and not walls.hide(from, exit) {
       (nearest, least) = (exit, (exit - from).length_squared())
     }
   }

@@ -4,8 +4,11 @@ fn after_walking(
   strokes: [(Vec2, Vec2)],
   seconds: Int,
   is_first_greasy: Bool = false,
+  seed: u32 = 1,
 ) -> (List<Neighbor>, Grease) {
-  var grease = Grease(List.filled(square.level_count, 30_000), people.size), lanes = Lanes()
+  plan = Plan(seed)
+  var grease = Grease(List.filled(square.level_count, 30_000), people.size)
+  var lanes = Lanes(plan.walls)
   if is_first_greasy { _ = grease.wipe([Neighbor { at: vec2(1, 0) }], 0) }
   for (from, to) in strokes {
     lanes.sweep_to(from)
@@ -14,10 +17,10 @@ fn after_walking(
   }
 
   lanes.step()
-  (plan, drift) = (Plan(1), Drift(people))
+  drift = Drift(people, plan.walls)
   for _ in 0..seconds * square.ticks_per_second {
     starts = people.map(person => person.at)
-    walk(edit people, grease, lanes, drift)
+    walk(edit people, grease, lanes, drift, plan.walls)
     jostle(edit people, edit grease, plan, starts)
   }
 
@@ -25,7 +28,7 @@ fn after_walking(
 }
 
 test "twenty thousand gather, clear of the pole and the fixtures" {
-  seed = u32(each(1..5))
+  seed = u32(each(1..9))
   plan = Plan(seed)
   people = gather(plan, seed)
   expect people.size == 20_000
@@ -95,7 +98,7 @@ test "a bystander who's bowled over skids, laughs for a while and gets up" {
   (plan, lanes, drift) = (Plan(1), Lanes(), Drift(people))
   for _ in 0..6 * square.ticks_per_second {
     starts = people.map(person => person.at)
-    walk(edit people, grease, lanes, drift)
+    walk(edit people, grease, lanes, drift, plan.walls)
     tumble.step(edit people)
     jostle(edit people, edit grease, plan, starts)
     if stances.last() != people[1].stance { stances.push(people[1].stance) }
@@ -121,4 +124,35 @@ test "two people on either side of a gateway's corner don't smear or bowl each o
   jostle(edit people, edit grease, plan, people.map(person => person.at))
   expect (grease.on_people[1] > 0) == (distance > 0)
   expect (people[1].stance == :sliding) == (distance > 0)
+}
+
+// No. 5's yard has a wall along its front, from y = 24 to 26, with no gateway.
+test "the greasy don't make for an exit behind a wall, but go back to the pole" {
+  failure = Neighbor { at: vec2(20, 22), is_keen: true }
+  var lanes = Lanes(Plan(5).walls)
+  lanes.sweep_to(vec2(-20, 5))
+  lanes.sweep_to(vec2(-20, 30))
+  lanes.sweep_to(vec2(20, 30))
+  exits = lanes.exits().filter(exit => exit.y > 26)
+  expect exit_in_sight(failure.at, exits, Walls.open()) is not none
+  var person = copy failure
+  expect choose_way(edit person, true, Lanes(), exits, Plan(5).walls)
+    == (failure.at * -1).normalize()
+}
+
+test "somebody who's keen gives up once a wall hides the pole" {
+  (walked, _) = after_walking([Neighbor { at: vec2(5, 30), is_keen: true }], [], 1, seed: 5)
+  expect walked[0].at == vec2(5, 30) and not walked[0].is_keen
+}
+
+test "a crush against a wall stirs nobody on its other side" {
+  plan = Plan(5)
+  people = gather(plan, 5)
+  var calm = Drift(people, plan.walls), crushed = Drift(people, plan.walls)
+  calm.update(people, 0)
+  crushed.update(people + List.filled(200, Neighbor { at: vec2(2, 27) }), 0)
+  expect crushed.velocity_at(vec2(2, 32)) != calm.velocity_at(vec2(2, 32))
+  for x in -10..10 {
+    expect crushed.velocity_at(vec2(F32(x), 23.9)) == calm.velocity_at(vec2(F32(x), 23.9))
+  }
 }

@@ -31,7 +31,7 @@ pub type Day {
   pub readonly people: List<Neighbor>,
   pub readonly grease: Grease,
   pub readonly prizes: List<Prize>,
-  pub lanes: Lanes = Lanes(),
+  pub lanes: Lanes,
   pub readonly attempt: Attempt = Attempt(),
   pub readonly falls: List<Fall> = [],
   pub readonly phase: Phase = :playing,
@@ -69,8 +69,9 @@ pub fn Day.new(seed: u32) -> Day {
   people = crowd.gather(plan, seed)
   Day {
     seed,
+    lanes: Lanes(plan.walls),
+    drift: Drift(people, plan.walls),
     plan,
-    drift: Drift(people),
     people,
     grease: supply.grease_the_pole(seed),
     prizes: prizes.hang(seed),
@@ -129,7 +130,7 @@ pub fn Day.step(edit self) {
   @tick += 1
   @lanes.step()
   if @tick % 10 == 1 { @drift.update(@people, @seconds()) }
-  crowd.walk(edit @people, @grease, @lanes, @drift)
+  crowd.walk(edit @people, @grease, @lanes, @drift, @plan.walls)
   tumble.step(edit @people)
   if @phase == :playing { @climb() }
   crowd.jostle(edit @people, edit @grease, @plan, starts)

@@ -2,6 +2,7 @@
 // fades.
 import shading { Vec2, smoothstep }
 import ./square { tick_seconds, tile_at, tile_count }
+import ./walls { Walls }
 
 const arrow_spacing: F32 = 2.5
 pub const lifetime: F32 = 30
@@ -16,7 +17,14 @@ const most_arrows = 400
 // A sweep that heads away from the pole from this near it makes an exit, which is for the greasy.
 const exit_radius: F32 = 45
 
-pub data Arrow { at: Vec2, heading: Vec2, is_exit: Bool = false, age: F32 = 0 }
+// A broken arrow marks where a sweep met a wall, and nobody follows it.
+pub data Arrow {
+  at: Vec2,
+  heading: Vec2,
+  is_exit: Bool = false,
+  is_broken: Bool = false,
+  age: F32 = 0,
+}
 
 // What a lane asks of someone: `way` follows it, and `aside` gets out of its way.
 pub data Flow { way: Vec2, aside: Vec2, is_exit: Bool }
@@ -24,37 +32,61 @@ pub data Flow { way: Vec2, aside: Vec2, is_exit: Bool }
 // `flow` has an item for each tile, and `pen` is the latest arrow of the sweep that's being made.
 pub type Lanes {
   pub readonly arrows: List<Arrow> = [],
+  walls: Walls,
   flow: List<Flow?>,
   pen: Arrow? = none,
   is_flow_stale: Bool = false,
 }
 
-pub fn Lanes.new() -> Lanes { Lanes { flow: List.filled(tile_count, none) } }
+pub fn Lanes.new(take walls: Walls = Walls.open()) -> Lanes {
+  Lanes { walls, flow: List.filled(tile_count, none) }
+}
 
 // Starts a sweep, or carries it on in a straight line.
 pub fn Lanes.sweep_to(edit self, place: Vec2) {
   goal = place.min(square.corner).max(square.corner * -1)
   var pen = @pen else Arrow { at: goal, heading: Vec2.zero() }
   while (goal - pen.at).length() >= arrow_spacing {
-    pen = pen.next_toward(goal)
+    pen = @next_arrow(pen, goal)
     @add(pen)
   }
 
   @pen = pen
 }
 
-// An exit goes on being one until it turns back toward the pole.
-fn Arrow.next_toward(self, goal: Vec2) -> Arrow {
-  heading = (goal - @at).normalize_or_zero()
-  at = @at + heading * arrow_spacing
+fn Lanes.next_arrow(self, pen: Arrow, goal: Vec2) -> Arrow {
+  heading = (goal - pen.at).normalize_or_zero()
+  at = pen.at + heading * arrow_spacing
+  is_broken = @walls.stand_on(at) or (not @walls.stand_on(pen.at) and @walls.hide(pen.at, at))
+  Arrow { at, heading, is_exit: @leads_out(pen, at, heading), is_broken }
+}
+
+// An exit goes on being one until it turns back toward the pole. But the streets wind, so outside
+// the pole's yard a sweep keeps its color, whichever way it turns.
+fn Lanes.leads_out(self, pen: Arrow, at: Vec2, heading: Vec2) -> Bool {
   outward = heading.dot(at.normalize_or_zero())
-  is_exit = if @is_exit { outward > -0.7 } else { outward > 0.4 and at.length() < exit_radius }
-  Arrow { at, heading, is_exit }
+  starts_exit = outward > 0.4 and at.length() < exit_radius
+  if @walls.is_in_yard(at) {
+    return if pen.is_exit { outward > -0.7 } else { starts_exit }
+  }
+
+  is_first = pen.heading == Vec2.zero()
+  if not is_first { return pen.is_exit }
+  (starts_exit and not @walls.hide(at, Vec2.zero())) or @carries_on_an_exit(pen.at, heading)
+}
+
+// Whether a sweep starts where the last one left an exit, and doesn't double back along it.
+fn Lanes.carries_on_an_exit(self, start: Vec2, heading: Vec2) -> Bool {
+  @arrows.last() is some(tip)
+    and tip.is_exit
+    and (tip.at - start).length() < reach
+    and not @walls.hide(tip.at, start)
+    and tip.heading.dot(heading) > -0.7
 }
 
 pub fn Lanes.end_sweep(edit self) { @pen = none }
 
-pub fn Lanes.clear(edit self) { self = Lanes() }
+pub fn Lanes.clear(edit self) { self = Lanes(@walls) }
 
 // A new arrow rubs out those that it's drawn over.
 fn Lanes.add(edit self, arrow: Arrow) {
@@ -71,14 +103,16 @@ pub fn Lanes.step(edit self) {
   if replace(edit @is_flow_stale, false) or @arrows.size != count { @chart_flow() }
 }
 
-// Each tile follows the arrow that's nearest to it.
+// Each tile follows the nearest arrow that's on its own side of the walls.
 fn Lanes.chart_flow(edit self) {
   var nearest = List.filled(tile_count, reach)
   @flow.fill(none)
   for arrow in @arrows {
+    if arrow.is_broken { continue }
     square.each_tile_around(arrow.at, reach, tile => {
-      offset = arrow.at - square.center_of(tile)
-      if offset.length() < nearest[tile] {
+      center = square.center_of(tile)
+      offset = arrow.at - center
+      if offset.length() < nearest[tile] and @walls.are_clear_of(center, arrow.at) {
         nearest[tile] = offset.length()
         @flow[tile] = arrow.flow_from(offset)
       }
@@ -102,5 +136,5 @@ pub fn Lanes.flow_at(self, place: Vec2) -> Flow? { @flow[tile_at(place)] }
 
 // The places where somebody could join an exit.
 pub fn Lanes.exits(self) -> List<Vec2> {
-  @arrows.filter(arrow => arrow.is_exit).map(arrow => arrow.at)
+  @arrows.filter(arrow => arrow.is_exit and not arrow.is_broken).map(arrow => arrow.at)
 }

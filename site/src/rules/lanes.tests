@@ -1,4 +1,5 @@
 import shading { vec2 }
+import ./walls { one_wall }
 
 fn swept(strokes: [(Vec2, Vec2)]) -> Lanes {
   var lanes = Lanes()
@@ -49,4 +50,54 @@ test "a wild scribble stays inside the square, and keeps only its newest arrows"
   lanes = swept(List.filled_by(9, k => (vec2(-900, F32(k) * 10), vec2(900, F32(k) * 10))))
   expect lanes.arrows.size == 400
   expect lanes.arrows.all(arrow => arrow.at.x.abs() <= 110 and 20 <= arrow.at.y <= 65)
+}
+
+// Each sweep goes from place to place, in a square with a wall at x = 30 and a gateway at y = 15.
+fn swept_by_a_wall(sweeps: [List<Vec2>]) -> Lanes {
+  var lanes = Lanes(one_wall())
+  for sweep in sweeps {
+    for place in sweep { lanes.sweep_to(place) }
+    lanes.end_sweep()
+  }
+
+  lanes.step()
+  lanes
+}
+
+test "a sweep is broken once where it crosses a wall, however its arrows fall" {
+  start = vec2(60 + F32(each(0..10)) / 4, F32(each(0, -40)))
+  breaks = swept_by_a_wall([[start, vec2(5, 0)]]).arrows.filter(arrow => arrow.is_broken)
+  expect breaks.size == 1 and (breaks[0].at.x - 30).abs() < 1.7
+}
+
+test "a sweep through a gateway isn't broken" {
+  expect not swept_by_a_wall([[vec2(60, 15), vec2(5, 15)]]).arrows.any(arrow => arrow.is_broken)
+}
+
+test "a lane that runs along a wall, or up to it, has no pull on the other side" {
+  lanes = swept_by_a_wall([each([vec2(32, -40), vec2(32, 0)], [vec2(60, -20), vec2(30, -20)])])
+  expect lanes.flow_at(vec2(31.5, -20)) is not none
+  for y in -50..10 { expect lanes.flow_at(vec2(28.9, F32(y))) is none }
+}
+
+// This turns straight toward the pole and straight away from it, all within 45 meters.
+const winding: List<Vec2> = [
+  vec2(5, 3), vec2(35, 17), vec2(42, 0), vec2(34, 0), vec2(34, -25), vec2(80, -25),
+]
+
+test "however the streets wind, a way out stays yellow and a way in stays white" {
+  expect swept_by_a_wall([winding]).arrows.all(arrow => arrow.is_exit)
+  expect swept_by_a_wall([winding.reversed()]).arrows.all(arrow => not arrow.is_exit)
+}
+
+test "a way out can be swept in two goes, and sweeping back along it makes a way in" {
+  expect swept_by_a_wall([winding[..3], winding[2..]]).exits().size > 40
+  expect swept_by_a_wall([winding[..3], winding[2..]]).arrows.all(arrow => arrow.is_exit)
+  lanes = swept_by_a_wall([winding, winding.reversed()])
+  expect lanes.flow_at(vec2(60, -25))?.is_exit == false
+}
+
+test "outside the yard, an exit only starts in sight of the pole" {
+  expect swept_by_a_wall([[vec2(32, 16), vec2(64, 32)]]).arrows.all(arrow => arrow.is_exit)
+  expect swept_by_a_wall([[vec2(32, -16), vec2(64, -32)]]).exits().is_empty()
 }

@@ -58,6 +58,15 @@ pub fn Walls.fill(self, tile: Size) -> Bool { @filled.get(tile) == true }
 
 pub fn Walls.stand_on(self, place: Vec2) -> Bool { @fill(tile_at(place)) }
 
+// Whether a place is in a wall or in a gateway.
+pub fn Walls.run_through(self, place: Vec2) -> Bool {
+  @stand_on(place) or @gateways.any(gateway => gateway.distance_to(place) == 0)
+}
+
+pub fn Walls.is_in_yard(self, place: Vec2) -> Bool {
+  @are_absent() or (place.x.abs() <= @yard.x and place.y.abs() <= @yard.y)
+}
+
 // Whether a wall is in the line of sight between two places.
 pub fn Walls.hide(self, one: Vec2, other: Vec2) -> Bool {
   @stretches.any(wall => wall.is_between(one, other))

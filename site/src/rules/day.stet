@@ -210,5 +210,5 @@ fn Day.share_prizes(edit self) {
     if prizes.are_down(@prizes, @people) { @let_go(:banana) }
   }
 
-  prizes.pass_along(edit @prizes, edit @people, @tick)
+  prizes.pass_along(edit @prizes, edit @people, @tick, @plan.walls)
 }

@@ -5,6 +5,8 @@ import random
 import shading { Vec2, direction, sin }
 import ./neighbor { Neighbor, arm_length, have_same_poses }
 import ./square
+import ./streets
+import ./walls { Walls }
 
 pub type PrizeKind = bicycle | kettle | rice | umbrella | radio | duck
 
@@ -36,7 +38,8 @@ pub fn are_down(prizes: [Prize], people: [Neighbor]) -> Bool {
 }
 
 // Each holder hands their prize on toward its next stop, or walks it there if nobody's in reach.
-pub fn pass_along(edit prizes: [Prize], edit people: [Neighbor], tick: Int) {
+// Where a wall is in the way, it goes by the gateways.
+pub fn pass_along(edit prizes: [Prize], edit people: [Neighbor], tick: Int, walls: Walls) {
   claim have_same_poses(people, old people)
   claim every who, person in people { identical(person.at, (old people)[who].at) }
   claim every k, prize in prizes {
@@ -51,10 +54,11 @@ pub fn pass_along(edit prizes: [Prize], edit people: [Neighbor], tick: Int) {
   for k, edit prize in prizes {
     if (tick + k) % ticks_between_passes != 0 { continue }
     holder = prize.holder else continue
-    goal = stop_on_tour(F32(k) / F32(count), prize.stop)
+    stop = stop_on_tour(F32(k) / F32(count), prize.stop)
+    if (stop - people[holder].at).length() < 12 { prize.stop += 1 }
+    goal = streets.next_turn(people[holder].at, stop, walls)
     to_goal = goal - people[holder].at
-    if to_goal.length() < 12 { prize.stop += 1 }
-    prize.holder = next_holder(people, holder, goal)
+    prize.holder = next_holder(people, holder, goal, walls)
     if prize.holder == holder and people[holder].stance == :standing {
       people[holder].velocity = to_goal.normalize_or_zero() * 8
     }
@@ -82,14 +86,15 @@ pub spec fn Prize.is_in_reach_of(self, giver: Int, people: [Neighbor]) -> Bool {
 }
 
 // Of the people in reach, the one who's lowest down and nearest to the goal.
-fn next_holder(people: [Neighbor], holder: Size, goal: Vec2) -> Size {
+fn next_holder(people: [Neighbor], holder: Size, goal: Vec2, walls: Walls) -> Size {
   claim result == holder or can_join_hands(people[result], people[holder])
 
   giver = people[holder]
   var best = holder
   for who, person in people {
     if (person.at - giver.at).length() < 2 and (person.height - giver.height).abs() < 2 {
-      if remoteness(person, goal) < remoteness(people[best], goal) { best = who }
+      is_nearer = remoteness(person, goal) < remoteness(people[best], goal)
+      if is_nearer and walls.are_clear_of(giver.at, person.at) { best = who }
     }
   }
 

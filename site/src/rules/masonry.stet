@@ -22,8 +22,8 @@ pub fn Mason.new(seed: u32, is_tight: Bool) -> Mason {
 
 // A street runs all the way around the yard, inside a second wall.
 pub fn Mason.cloisters(take self) -> Walls {
+  side = @pick(60, 70)
   @build(vec2(30, 25), (edit mason) => {
-    side = mason.pick(60, 70)
     mason.down(30, -25, 25, [10])
     mason.across(25, -30, 30, [])
     mason.down(side, -45, 45, [mason.pick(-25, -15)])

@@ -88,3 +88,17 @@ test "nobody can stand in a fixture or outside the square" (seed: u32) {
 }
 
 expect Plan(1).nearest_open(vec2(3, 4)) == vec2(3, 4)
+
+test "each wall ends at a gateway, another wall or the edge, but for the windmill's two baffles" (
+  seed: u32,
+) {
+  plan = Plan(seed)
+  spans = plan.walls.stretches + plan.walls.gateways
+  loose_ends = spans
+    .flat_map(span => [span.from, span.to])
+    .count(
+      end => (end / square.corner).max_abs_component() < 1
+        and spans.count(span => span.distance_to(end) == 0) < 2
+    )
+  expect loose_ends == (if plan.layout == :windmill { 2 } else { 0 })
+}

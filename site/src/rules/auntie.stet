@@ -4,6 +4,7 @@ import math { tau }
 import shading { Vec2, direction, mix, sin }
 import ./day { Day }
 import ./grease { greasy_from }
+import ./scout { Sweeps }
 import ./square { ticks_per_second }
 
 const ticks_between_plans = 16 * ticks_per_second
@@ -13,8 +14,15 @@ const ticks_per_sweep = 30
 const slice_count = 24
 const curl_per_meter: F32 = 0.008
 
-// `source` is the bearing that she's fetching people from, and `hand` is where she's pointing.
-pub type Auntie { source: F32 = 0, bend: F32 = 0, ticks: Int = 0, pub readonly hand: Vec2? = none }
+// In an open square, `source` is the bearing that she's fetching people from. In a walled one she
+// follows the `streets`. `hand` is where she's pointing.
+pub type Auntie {
+  source: F32 = 0,
+  bend: F32 = 0,
+  streets: Sweeps = Sweeps {},
+  ticks: Int = 0,
+  pub readonly hand: Vec2? = none,
+}
 
 pub fn Auntie.new() -> Auntie { Auntie {} }
 
@@ -25,10 +33,29 @@ pub fn Auntie.steer(edit self, edit day: Day) {
   if day.phase != :playing { return }
   beat = @ticks % ticks_between_plans
   @ticks += 1
+  if beat == 0 { day.lanes.clear() }
+  starts_a_sweep = if day.plan.walls.are_absent() {
+    @point_in_the_open(day, beat)
+  } else {
+    @point_along_streets(day, beat)
+  }
+
+  if starts_a_sweep { day.lanes.end_sweep() }
+  if @hand is some(hand) { day.lanes.sweep_to(hand) }
+}
+
+// Each of these moves her hand, and returns whether she lifted it to get there.
+fn Auntie.point_along_streets(edit self, day: Day, beat: Size) -> Bool {
+  if beat == 0 { @streets = scout.plan_sweeps(day) }
+  turn = @streets.way_in.size
+  @hand = if beat < turn { @streets.way_in[beat] } else { @streets.way_out.get(beat - turn) }
+  beat == turn or @hand is none
+}
+
+fn Auntie.point_in_the_open(edit self, day: Day, beat: Size) -> Bool {
   if beat == 0 {
     @source = cleanest_bearing(day)
     @bend = sin(F32(@ticks / ticks_between_plans) * 2.4) * 0.9 - 0.5
-    day.lanes.clear()
   }
 
   along = F32(beat % ticks_per_sweep) / F32(ticks_per_sweep - 1)
@@ -38,8 +65,7 @@ pub fn Auntie.steer(edit self, edit day: Day) {
     else => none
   }
 
-  if along == 0 { day.lanes.end_sweep() }
-  if @hand is some(hand) { day.lanes.sweep_to(hand) }
+  along == 0
 }
 
 // Her exit starts opposite her source, and bends a different way each time to spread the mess.
@@ -52,7 +78,7 @@ fn on_slice(bearing: F32, distance: F32) -> Vec2 {
   direction(bearing + distance * curl_per_meter) * distance
 }
 
-// How far a slice goes before it nears a wall.
+// How far a slice goes before it nears the edge.
 fn length_of(bearing: F32) -> F32 {
   var distance: F32 = 50
   while (on_slice(bearing, distance) / square.corner).max_abs_component() < 0.92 { distance += 2 }

@@ -12,3 +12,17 @@ test "a place on a slice is counted in that slice" {
   slice = each(0..slice_count)
   expect slice_at(on_slice((F32(slice) + 0.5) * tau / slice_count, each(20.0, 100.0))) == slice
 }
+
+test "in any walled square, Auntie's lanes follow the streets, white in and yellow out" (
+  seed: u32,
+) {
+  set_time_limit(240s)
+  var today = Day(max(seed, 5)), auntie = Auntie()
+  for _ in 0..5 * ticks_per_second { auntie.steer(edit today) }
+  (arrows, walls) = (today.lanes.arrows, today.plan.walls)
+  turn = arrows.find_where(arrow => arrow.is_exit) else panic("She swept no exit.")
+  expect arrows[turn..].all(arrow => arrow.is_exit) and arrows.all(arrow => not arrow.is_broken)
+  expect not walls.is_in_yard(arrows[0].at) and arrows[turn - 1].at.length() < 10
+  expect arrows[turn].at.length() < 12 and not walls.is_in_yard(arrows[arrows.size - 1].at)
+  expect auntie.hand is none
+}

@@ -521,3 +521,49 @@ test "the help opens at its beginning, even in a short window" {
   tab.click("How to play")
   expect tab.bounding_box(css("h2")).y > tab.bounding_box(css("dialog")).y
 }
+
+fn skip_squares(tab: BrowserTab, count: Int) {
+  for _ in 0..count { tab.press("shift+n") }
+  wait(300ms)
+}
+
+fn is_coping(color: TestColor) -> Bool { color.r > 200 and color.g > 150 and 100 < color.b < 180 }
+fn is_lantern(color: TestColor) -> Bool { color.r < 30 and 160 < color.g < 190 and color.b < 100 }
+fn is_red(color: TestColor) -> Bool { color.r > 225 and color.g < 35 and color.b < 35 }
+
+// The point of the picture that's on top of a wall, at a place on the ground.
+fn atop(at: Vec2) -> Vec2 { vec2(at.x, at.y * 0.6 - 2) }
+
+// Where the lanterns are in the picture.
+fn lanterns_of(seed: u32) -> List<Vec2> {
+  Plan(seed).walls.gateways.flat_map(gateway => {
+    setback = (gateway.to - gateway.from).normalize_or_zero() * 1.5
+    [atop(gateway.from - setback), atop(gateway.to + setback)]
+  })
+}
+
+test "walls and gateways show over the crowd, and a sweep across a wall is crossed out there" {
+  set_time_limit(480s)
+  tab = open_square()
+  skip_squares(tab, 4)
+  develop(tab, () => {
+    for at in [vec2(30, -10), vec2(-30, 5), vec2(-18, 25), vec2(18, -25)].map(atop) {
+      expect is_coping(look(tab, F64(at.x), F64(at.y)))
+
+      expect is_grease(look(tab, F64(at.x) - 1.1, F64(at.y) - 0.85))
+    }
+
+    for at in lanterns_of(5) { expect is_lantern(look(tab, F64(at.x), F64(at.y))) }
+    expect not is_red(look(tab, 30, 0))
+  })
+
+  sweep(tab, 50, 5)
+  develop(tab, () => {
+    expect is_red(look(tab, 30, 0)) and is_red(look(tab, 31.5, 1.5))
+  })
+
+  expect tab.has_text(role(:status), "nobody can get through a wall")
+  tab.click("Rub out the lanes")
+  wait(100ms)
+  expect tab.has_text(role(:status), "all the way to the pole")
+}

@@ -66,7 +66,7 @@ task play {
   run while @screen is some(canvas)
   restart on @seed, @tries
 
-  scenery = town.build(@seed, Plan(@seed).fixtures)
+  scenery = town.build(@seed, Plan(@seed))
   var game = Game(@seed)
   @shown = none
   if @latest?.is_auntie_steering == false { game.obey(:let_auntie_steer(false)) }

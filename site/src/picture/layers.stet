@@ -9,12 +9,13 @@ pub type Layer = people(first: Size, end: Size) | props(first: Size, end: Size) 
 pub fn interleave(figure_depths: [F32], scenery: [Prop]) -> List<Layer> {
   // Only the pole and what's inside the square can have people both behind it and in front.
   var depths =
-    scenery.filter(prop => (prop.at / corner).max_abs_component() < 1).map(prop => prop.at.y)
+    scenery.filter(prop => (prop.at / corner).max_abs_component() <= 1).map(prop => prop.at.y)
   depths.extend([back_of_tower, 0, corner.y + 1])
   depths.sort_with((a, b) => a < b)
 
   var layers = List<Layer>(), figures_done: Size = 0, props_done: Size = 0
-  for depth in depths {
+  for k, depth in depths {
+    if k > 0 and depth == depths[k - 1] { continue }
     props_behind = scenery.partition_point(prop => prop.at.y < depth)
     figures_behind = figure_depths.partition_point(other => other < depth)
     layers.extend([:props(props_done, props_behind), :people(figures_done, figures_behind)])

@@ -2,14 +2,16 @@
 import gpu
 import graphics { RenderPass }
 import shading { Rgb, Rgba, Vec2, direction, noise, sin, smoothstep, srgb, vec2, white }
+import ./brickwork
 import ./houses
 import ./shapes { box, disc, oval, repeat, stripes }
 import ./stage { Brush, Stage, project }
 
-pub type PropKind = house | stall | fountain | palm | banyan
+pub type PropKind = house | stall | fountain | palm | banyan | wall | gatepost
 
-// `quirk` is a random number that makes this one different from others of its kind.
-pub data Prop { kind: PropKind, at: Vec2, quirk: F32 }
+// `quirk` is a random number that makes this one different from others of its kind. A wall has an
+// `extent`, which reaches to both sides of `at`, or back from it. A gatepost is that far back.
+pub data Prop { kind: PropKind, at: Vec2, quirk: F32 = 0, extent: Vec2 = Vec2.zero() }
 
 const awnings: [Rgb; 3] = [srgb(0xd92b2b), srgb(0x0c9a6a), srgb(0x1f6fd6)]
 const fruit: [Rgb; 3] = [srgb(0xffc21f), srgb(0xff6a2a), srgb(0x9bd63a)]
@@ -35,7 +37,8 @@ pub fn draw(
     :premultiplied,
     (corner, k) => {
       prop = try scenery.items().get(first + k)
-      point = vec2(if corner % 2 == 0 { -8.5 } else { 8.5 }, if corner < 2 { 15 } else { -5.5 })
+      reach = vec2(8.5, 15) + project(prop.extent) * vec2(0.5, 1)
+      point = vec2(if corner % 2 == 0 { -reach.x } else { reach.x }, if corner < 2 { reach.y } else { -5.5 })
       (camera.project(project(prop.at) + point * vec2(1, -1)), point)
     },
     (_, point, k) => (try scenery.items().get(first + k)).color_at(stage, point),
@@ -51,6 +54,8 @@ fn Prop.color_at(self, stage: Stage, point: Vec2) -> Rgba {
     :fountain => paint_fountain(edit brush, point, stage.seconds)
     :palm => paint_palm(edit brush, point, (@quirk - 0.5) * 3 + wind * 0.2)
     :banyan => paint_banyan(edit brush, point, @quirk, wind)
+    :wall => brickwork.paint_wall(edit brush, point, @extent)
+    :gatepost => brickwork.paint_gatepost(edit brush, point - project(@extent))
   }
 
   stage.lit(brush)

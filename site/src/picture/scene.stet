@@ -73,6 +73,7 @@ pub fn Scene.draw(self, canvas: HTMLCanvasElement, camera: Camera2d, hand: Vec2?
     pass.camera = camera
     @paint(edit pass, stage, lag)
     arrows.draw(edit pass, stage, @arrows)
+    arrows.draw_breaks(edit pass, stage, @arrows)
     for ring in [@aunties_hand, hand] {
       if ring is some(at) { arrows.draw_hand(edit pass, stage, at) }
     }

@@ -1,14 +1,15 @@
-// Where the scenery goes: the plan's fixtures inside the square, and houses and trees around it.
+// Where the scenery goes: the plan's fixtures and walls inside the square, and houses and trees around it.
 import random { Rng }
 import shading { Vec2, vec2 }
-import ../rules/plan { Fixture }
+import ../rules/plan { Fixture, Plan }
 import ../rules/square { corner }
+import ../rules/walls { Walls }
 import ./props { Prop, PropKind }
 
 // All the scenery, from back to front.
-pub fn build(seed: u32, fixtures: [Fixture]) -> List<Prop> {
-  var rng = random.new(seed), scenery = List<Prop>()
-  for fixture in fixtures {
+pub fn build(seed: u32, plan: Plan) -> List<Prop> {
+  var rng = random.new(seed), scenery = brickwork_of(plan.walls)
+  for fixture in plan.fixtures {
     scenery.push(Prop { kind: kind_of(fixture), at: fixture.at, quirk: F32(rng.float()) })
   }
 
@@ -23,6 +24,26 @@ pub fn build(seed: u32, fixtures: [Fixture]) -> List<Prop> {
 
   scenery.sort_with((a, b) => a.at.y < b.at.y)
   scenery
+}
+
+// Where two meet, the wall that runs from back to front is drawn first, and a gatepost last.
+fn brickwork_of(walls: Walls) -> List<Prop> {
+  var stretches = List<Prop>(), posts = List<Prop>()
+  for wall in walls.stretches {
+    front = max(wall.from.y, wall.to.y)
+    stretches.push(Prop { kind: :wall, at: vec2(wall.middle().x, front), extent: (wall.to - wall.from).abs() })
+    for gateway in walls.gateways {
+      end = [wall.from, wall.to].first_where(it => it == gateway.from or it == gateway.to) else continue
+
+      // A post is set back from its gateway, and is sorted in front of its wall and of whoever
+      // leans on that.
+      at = end + (end - gateway.middle()).normalize_or_zero() * 1.5
+      depth = front + 5
+      posts.push(Prop { kind: :gatepost, at: vec2(at.x, depth), extent: vec2(0, depth - at.y) })
+    }
+  }
+
+  stretches.sorted_by(prop => prop.extent.y == 0) + posts
 }
 
 fn kind_of(fixture: Fixture) -> PropKind {

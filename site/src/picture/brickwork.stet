@@ -1,0 +1,42 @@
+// Paints the walls and their gateposts. They're pale on top with a dark edge, so that they stand out
+// from bright shirts and greasy ones alike.
+import shading { Rgb, Vec2, srgb, vec2, white }
+import ../rules/walls { half_thickness }
+import ./shapes { box, disc, stripes }
+import ./stage { Brush, foreshortening }
+
+// A taller wall would hide the gateway behind its end.
+const wall_height: F32 = 2
+
+const brick: Rgb = srgb(0x9c3f2a)
+const mortar: Rgb = srgb(0x33140f)
+const coping: Rgb = srgb(0xf6d9a4)
+const lantern: Rgb = srgb(0x00b050)
+
+// The point is measured from the middle of the wall's front end. `extent` is its length from side
+// to side and from back to front, of which one is 0.
+pub fn paint_wall(edit brush: Brush, point: Vec2, extent: Vec2) {
+  half_top = (extent / 2 + half_thickness) * vec2(1, foreshortening)
+  middle = vec2(0, extent.y / 2 * foreshortening)
+  whole = box(point, middle + vec2(0, wall_height / 2), half_top + vec2(0, wall_height / 2))
+  top = box(point, middle + vec2(0, wall_height), half_top)
+  brush.paint(whole - edge_width(brush), mortar)
+  brush.paint(whole, brick)
+  stagger: F32 = if stripes(point.y - 0.35, 1.4, 0.7) < 0 { 0.8 } else { 0 }
+  joints = min(stripes(point.y, 0.7, 0.1), stripes(point.x + stagger, 1.6, 0.1))
+  brush.paint(max(whole, joints), mortar, 0.4)
+  brush.paint(top, coping)
+  along = if extent.y > 0 { point.y } else { point.x }
+  brush.paint(max(top, stripes(along + 0.75, 1.5, 0.15)), brick, 0.4)
+}
+
+// A green lantern stands on each side of a gateway.
+pub fn paint_gatepost(edit brush: Brush, point: Vec2) {
+  globe = disc(point, vec2(0, wall_height), 1.1 + brush.pixel * 0.8)
+  brush.paint(globe - 0.3 - edge_width(brush), mortar)
+  brush.paint(globe - 0.3, white)
+  brush.paint(globe, lantern)
+}
+
+// The edge is never less than a pixel wide, even on a phone.
+fn edge_width(brush: Brush) -> F32 { max(0.5, brush.pixel) }

@@ -16,9 +16,15 @@ pub fn hold_back(edit people: [Neighbor], starts: [Vec2], walls: Walls) {
   }
 }
 
-// Keeps whichever part of a move doesn't run into the wall.
+// Makes the move in small steps, and leaves out whichever part of each would run into the wall.
 fn along_the_wall(from: Vec2, to: Vec2, walls: Walls) -> Vec2 {
-  (sideways, forward) = (vec2(to.x, from.y), vec2(from.x, to.y))
-  if walls.are_clear_of(from, sideways) { return sideways }
-  if walls.are_clear_of(from, forward) { forward } else { from }
+  var at = from
+  step = (to - from) / 8
+  for _ in 0..8 {
+    for part in [vec2(step.x, 0), vec2(0, step.y)] {
+      if walls.are_clear_of(from, at + part) { at += part }
+    }
+  }
+
+  at
 }

@@ -1,6 +1,6 @@
 #!/bin/sh
-# Has Auntie play the first 40 squares, and a wild player 8 of them, which takes several minutes.
-# Run it from the project's top.
+# Plays 91 days, which takes about 25 minutes on four cores. Auntie has 42 of them, and the rest go
+# to players who don't read the streets. Run it from the project's top.
 set -e
 stet build test/whole_days.stet
-DAYS=40 tmp/whole_days
+ALL_DAYS=1 tmp/whole_days

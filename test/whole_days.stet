@@ -1,12 +1,14 @@
 // Plays whole days at full size, which is too slow for an ordinary test, with a referee watching
-// every tick. DAYS says how many squares Auntie has to win.
+// every tick. It plays only a few, unless ALL_DAYS is set.
+import math { tau }
 import parallel
 import random { Rng }
-import shading { vec2 }
+import shading { Vec2, direction, vec2 }
 import /site/src/rules/auntie { Auntie }
 import /site/src/rules/day { Day, Phase }
 import /site/src/rules/plan { anywhere }
-import /site/src/rules/square { ticks_per_second }
+import /site/src/rules/square { corner, ticks_per_second }
+import ./referee/crossings { Survey }
 import ./referee/frame { Frame }
 import ./referee/handovers
 import ./referee/laughter
@@ -14,9 +16,22 @@ import ./referee/shoulders
 import ./referee/smears
 
 // The careless player brings people in from the left, and never leads anybody out. The wild one
-// scribbles, and may win or lose.
-type Player = auntie | careless | wild
-data Trial { seed: u32, player: Player, expected: Phase? }
+// scribbles, and may win or lose. The straight one repeats a line through the pole, and the aimless
+// one sweeps toward the middle without looking at the streets.
+type Player = auntie | careless | wild | straight(way: Vec2) | aimless
+data Trial { seed: u32, player: Player, expected: Phase? = none }
+
+// `problem` is what went wrong, if anything did.
+data Verdict { problem: Text?, phase: Phase, ended_at: Int? }
+
+// Auntie's wins from before there were walls, which nothing about walls may move.
+table winning_tick(seed: u32) -> Int? {
+  1    => 7728
+  2    => 7074
+  3    => 7648
+  4    => 7630
+  else => none
+}
 
 fn steer_carelessly(edit day: Day) {
   if day.tick % 450 != 0 { return }
@@ -34,14 +49,30 @@ fn steer_wildly(edit day: Day, edit rng: Rng) {
   day.lanes.end_sweep()
 }
 
+fn steer_straight(edit day: Day, way: Vec2) {
+  if day.tick % (20 * ticks_per_second) != 0 { return }
+  day.lanes.sweep_to(corner * way * -1)
+  day.lanes.sweep_to(corner * way)
+  day.lanes.end_sweep()
+}
+
+fn steer_aimlessly(edit day: Day, edit rng: Rng) {
+  if day.tick % (2 * ticks_per_second) != 0 { return }
+  (turns, area) = rng.float32_pair()
+  day.lanes.sweep_to(anywhere(edit rng))
+  day.lanes.sweep_to(direction(turns * tau) * (area.sqrt() * 30))
+  day.lanes.end_sweep()
+}
+
 // Steps the day on from the frame that was `seen` last, and returns any rule that this broke.
-fn step_with_referee(edit day: Day, edit seen: Frame) -> Text? {
+fn step_with_referee(edit day: Day, edit seen: Frame, survey: Survey) -> Text? {
   day.step()
   before = replace(edit seen, Frame(day))
   foul = shoulders.foul(before, seen)
     else smears.foul(before, seen)
     else laughter.foul(before, seen)
     else handovers.foul(before, seen)
+    else survey.foul(before, seen)
   "at tick {day.tick}, {try foul}"
 }
 
@@ -54,19 +85,31 @@ fn note_climbers(day: Day, edit brought: Map<Size, Size>) {
   }
 }
 
+fn judge(trial: Trial) -> Verdict {
+  var day = Day(trial.seed)
+  problem = play(trial, edit day)
+  Verdict { problem, phase: day.phase, ended_at: day.ended_at }
+}
+
 // Returns what went wrong, if anything did.
-fn play(trial: Trial) -> Text? {
-  var day = Day(trial.seed), marshal = Auntie(), rng = random.new(trial.seed)
-  morning = day.grease.on_pole.sum()
+fn play(trial: Trial, edit day: Day) -> Text? {
+  var marshal = Auntie(), rng = random.new(trial.seed)
+  (morning, survey) = (day.grease.on_pole.sum(), Survey(day.plan.walls.stretches))
   var on_pole = morning, seen = Frame(day), brought = Map<Size, Size>()
   while day.phase == :playing {
     match trial.player {
       :auntie => marshal.steer(edit day)
       :careless => steer_carelessly(edit day)
       :wild => steer_wildly(edit day, edit rng)
+      :straight(way) => steer_straight(edit day, way)
+      :aimless => steer_aimlessly(edit day, edit rng)
     }
 
-    if step_with_referee(edit day, edit seen) is some(foul) { return foul }
+    if step_with_referee(edit day, edit seen, survey) is some(foul) { return foul }
+    if trial.player == :auntie and day.lanes.arrows.any(arrow => arrow.is_broken) {
+      return "Auntie swept across a wall"
+    }
+
     if day.falls.last() is some(fall) and fall.tick == day.tick {
       before = replace(edit on_pole, day.grease.on_pole.sum())
       gain = brought.map((who, drops) => day.grease.on_people[who] - drops).sum()
@@ -79,11 +122,21 @@ fn play(trial: Trial) -> Text? {
   }
 
   if trial.expected is some(phase) and day.phase != phase { return "the day was {day.phase.name}" }
-  for _ in 0..40 * ticks_per_second {
-    if trial.player == :wild { steer_wildly(edit day, edit rng) }
-    if step_with_referee(edit day, edit seen) is some(foul) { return foul }
+  if trial.player == :auntie and winning_tick(trial.seed) is some(tick) and day.tick != tick {
+    return "Auntie used to win at tick {tick}"
   }
 
+  var has_gone_out = List.filled(day.prizes.size, day.phase != :won or trial.seed < 5)
+  for _ in 0..40 * ticks_per_second {
+    if trial.player == :wild { steer_wildly(edit day, edit rng) }
+    if step_with_referee(edit day, edit seen, survey) is some(foul) { return foul }
+    for k, prize in day.prizes {
+      at = day.people[prize.holder else continue].at
+      if (at / day.plan.walls.yard).max_abs_component() > 1.1 { has_gone_out[k] = true }
+    }
+  }
+
+  if has_gone_out.has(false) { return "a prize never left the yard" }
   check_evening(day, morning)
 }
 
@@ -95,6 +148,8 @@ fn check_evening(day: Day, morning: Int) -> Text? {
     return "a prize is in the wrong place"
   }
 
+  // In a walled square they've been seen to go out, and the streets may lead back past the pole.
+  if day.seed >= 5 { return none }
   if day.prizes.any(prize => prize.holder is some(who) and day.people[who].at.length() < 17) {
     return "a prize never left the clearing"
   }
@@ -102,20 +157,53 @@ fn check_evening(day: Day, morning: Int) -> Text? {
   none
 }
 
-fn main() -> u8 {
-  days = Env.get("DAYS")?.to_int() else 1
+const few_trials: List<Trial> = [
+  Trial { seed: 9, player: :wild },
+  Trial { seed: 1, player: :auntie, expected: :won },
+  Trial { seed: 10, player: :auntie, expected: :won },
+]
+
+fn all_trials() -> List<Trial> {
   var trials: List<Trial> = [Trial { seed: 1, player: :careless, expected: :lost }]
-  for seed in 1..=days {
-    trials.push(Trial { seed: u32(seed), player: :auntie, expected: :won })
-    if seed % 5 == 2 {
-      trials.push(Trial { seed: u32(seed), player: :wild, expected: none })
+  for seed in List.filled_by(40, k => u32(k + 1)) + [1000, u32.max_value()] {
+    trials.push(Trial { seed, player: :auntie, expected: :won })
+    if seed % 5 == 2 { trials.push(Trial { seed, player: :wild }) }
+    if seed is not 5..=12 { continue }
+    trials.push(Trial { seed, player: :aimless })
+    for way in [vec2(-1, 0), vec2(1, 0), vec2(0, -1), vec2(0, 1)] {
+      trials.push(Trial { seed, player: :straight(way), expected: :lost })
     }
   }
 
-  problems = parallel.map(trials, trial => play(trial))
+  trials
+}
+
+fn describe(player: Player) -> Text {
+  match player {
+    :auntie => "Auntie"
+    :careless => "careless"
+    :wild => "wild"
+    :straight(way) => "straight toward ({way.x}, {way.y})"
+    :aimless => "aimless"
+  }
+}
+
+fn main() -> u8 {
+  trials = if Env.get("ALL_DAYS") is none { few_trials } else { all_trials() }
+  verdicts = parallel.map(trials, trial => judge(trial))
+  var aimless_wins = 0
   for k, trial in trials {
-    Console.print("square {trial.seed}, {trial.player.name}: {problems[k] else "ok"}")
+    verdict = verdicts[k]
+    ending = "{verdict.phase.name} at tick {verdict.ended_at else 0}"
+    Console.print(
+      "square {trial.seed}, {describe(trial.player)}, {ending}: {verdict.problem else "ok"}"
+    )
+    if trial.player == :aimless and verdict.phase == :won { aimless_wins += 1 }
   }
 
-  if problems.all(problem => problem is none) { 0 } else { 1 }
+  if aimless_wins > 2 {
+    Console.print("The aimless player won {aimless_wins} squares.")
+  }
+
+  if aimless_wins <= 2 and verdicts.all(verdict => verdict.problem is none) { 0 } else { 1 }
 }

@@ -5,7 +5,8 @@ import parallel
 import random { Rng }
 import shading { Vec2, direction, vec2 }
 import /site/src/rules/auntie { Auntie }
-import /site/src/rules/day { Day, Phase }
+import /site/src/rules/day { Day, Phase, sunset_tick }
+import /site/src/rules/kettles
 import /site/src/rules/plan { anywhere }
 import /site/src/rules/square { corner, ticks_per_second }
 import ./referee/crossings { Survey }
@@ -124,6 +125,12 @@ fn play(trial: Trial, edit day: Day) -> Text? {
   if trial.expected is some(phase) and day.phase != phase { return "the day was {day.phase.name}" }
   if trial.player == :auntie and winning_tick(trial.seed) is some(tick) and day.tick != tick {
     return "Auntie used to win at tick {tick}"
+  }
+
+  // A player could make the same sweeps.
+  spare = (sunset_tick - day.tick).ceil_div(ticks_per_second)
+  if trial.player == :auntie and trial.seed >= 5 and kettles.earned(trial.seed, spare) < 3 {
+    return "Auntie's sweeps don't reach the higher mark"
   }
 
   var has_gone_out = List.filled(day.prizes.size, day.phase != :won or trial.seed < 5)

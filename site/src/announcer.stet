@@ -4,7 +4,7 @@ import ./rules/day { Fall }
 
 pub fn line_for(report: Report) -> Text {
   if report.phase == :won {
-    return "They've done it, after {report.falls.with_noun("fall", "falls")} and with {report.time_left()} to spare! Pass the kettle along."
+    return "They've done it, after {report.falls.with_noun("fall", "falls")} and with {report.time_left()} to spare! {reward(report)}"
   }
 
   if report.phase == :lost {
@@ -30,6 +30,11 @@ pub fn line_for(report: Report) -> Text {
 
   if report.footing != :firm { return "It's getting slippery in there. Hold on, everybody!" }
   "Lanes fade and run dry, so keep sweeping in fresh shirts."
+}
+
+fn reward(report: Report) -> Text {
+  if not report.is_players_win() { return "Auntie steered, so the kettles are hers." }
+  "You've earned {report.kettles_earned().with_noun("kettle", "kettles")}."
 }
 
 fn call(fall: Fall) -> Text {

@@ -5,6 +5,7 @@ import extra/zoomable/buttons { Buttons }
 import widgets/tooltips
 import ./announcer
 import ./controls
+import ./kettle_row { KettleRow }
 import ./scoreboard { Scoreboard }
 import ./session
 import ./toolbar { Toolbar }
@@ -38,6 +39,7 @@ view Page() {
       <Scoreboard report={report}/>
       <div class="announcer panel">
         <p role="status">{announcer.line_for(report)}</p>
+        if report.is_players_win() { <KettleRow count={report.kettles_earned()}/> }
         match report.phase {
           :playing => {}
           :won => <button class="primary" on.click={session.next_square()}>

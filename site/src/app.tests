@@ -414,6 +414,8 @@ test "left to Auntie, the day is won, the prizes come down, and the next square 
   }
 
   expect tab.has_text(role(:status), "They've done it") and tab.is_visible("pole 0%")
+  expect tab.has_text(role(:status), "with 1:43 to spare! Auntie steered, so the kettles are hers.")
+  expect tab.count(css(".announcer .kettles")) == 0
   wait(8s)
   develop(tab, () => {
     // The duck is the last prize to start down, under confetti, a firework and a dimmer sky.
@@ -566,4 +568,31 @@ test "walls and gateways show over the crowd, and a sweep across a wall is cross
   tab.click("Rub out the lanes")
   wait(100ms)
   expect tab.has_text(role(:status), "all the way to the pole")
+}
+
+const no_kettles = "Auntie steered: no kettles today"
+
+test "the marks show, and so does the moment when Auntie has cost the day its kettles" {
+  set_time_limit(480s)
+  tab = open_square()
+  expect tab.texts(css(".marks b")) == ["1:00", "2:00"]
+  wait(9500ms)
+  expect not tab.is_visible(no_kettles)
+  wait(1s)
+  expect tab.is_visible(no_kettles)
+  sweep(tab, 80, 60)
+  wait(200ms)
+  expect tab.is_visible(no_kettles)
+
+  tab.click("Start this square over")
+  wait(11s)
+  expect not tab.is_visible(no_kettles)
+  tab.press("a")
+  wait(200ms)
+  tab.press("a")
+  wait(200ms)
+  expect tab.is_visible(no_kettles) and not is_on(tab, "Let Auntie steer")
+
+  skip_squares(tab, 4)
+  expect tab.texts(css(".marks b")) == ["0:45", "1:30"] and not tab.is_visible(no_kettles)
 }

@@ -7,19 +7,21 @@ import ./report { Report }
 import ./rules/auntie { Auntie }
 import ./rules/day { Day, sunset_tick }
 import ./rules/grease { armful, greasy_from }
+import ./rules/kettles { grace_ticks }
 import ./rules/lanes { Arrow }
 import ./rules/square { tick_seconds }
 import ./trophies { Trophy }
 
 pub type Order = sweep_to(Vec2) | end_sweep | rub_out | let_auntie_steer(Bool)
 
-// `auntie` is none while the player is steering.
+// `auntie` is none while the player is steering. Once she has helped, the day earns nothing.
 pub unique type Game {
   day: Day,
   cast: Cast,
   trophies: List<Trophy>,
   lookout: Lookout = Lookout {},
   auntie: Auntie? = Auntie(),
+  has_auntie_helped: Bool = false,
 }
   claim @day.ends_by_sunset()
   claim every method { @day.grease.is_conserved_since(old @day.grease) }
@@ -63,13 +65,19 @@ export fn Game.step(edit self) {
   claim any Day.step(today) returned _ { identical(today, @day) }
 
   @cast.remember_places(@day)
-  if edit @auntie is some(marshal) { marshal.steer(edit @day) }
+  if edit @auntie is some(marshal) {
+    if @day.phase == :playing and @day.tick >= grace_ticks { @has_auntie_helped = true }
+    marshal.steer(edit @day)
+  }
+
   @day.step()
   trophies.follow(edit @trophies, @day)
   @lookout.follow(@day.people, @day.prizes[0].holder)
 }
 
-export fn Game.report(self) -> Report { Report(@day, @auntie is not none) }
+export fn Game.report(self) -> Report {
+  Report(@day, @auntie is not none, has_auntie_helped: @has_auntie_helped)
+}
 
 // What there is to see. `grime` is 1 for a tile that's just become greasy, `coat` is the armfuls of
 // grease on each level of the pole, and `lateness` is 1 at sunset.

@@ -1,6 +1,7 @@
 // How the day is going, in the numbers that the page shows.
 import ./rules/day { Day, Fall, Phase, sunset_tick }
 import ./rules/grease { greasy_from }
+import ./rules/kettles
 import ./rules/lanes { Arrow }
 import ./rules/plan { Layout }
 import ./rules/square { ticks_per_second }
@@ -28,9 +29,10 @@ pub data Report {
   has_exit: Bool,
   has_fresh_break: Bool,
   is_auntie_steering: Bool,
+  has_auntie_helped: Bool,
 }
 
-pub fn Report.new(day: Day, is_auntie_steering: Bool) -> Report {
+pub fn Report.new(day: Day, is_auntie_steering: Bool, has_auntie_helped: Bool = false) -> Report {
   clock = day.ended_at else day.tick
   is_fall_fresh = day.falls.last() is some(fall) and day.tick < fall.tick + 6 * ticks_per_second
   Report {
@@ -50,6 +52,7 @@ pub fn Report.new(day: Day, is_auntie_steering: Bool) -> Report {
     has_exit: not day.lanes.exits().is_empty(),
     has_fresh_break: day.lanes.arrows.any(arrow => arrow.is_broken and arrow.age < 5),
     is_auntie_steering,
+    has_auntie_helped,
   }
 }
 
@@ -69,7 +72,15 @@ fn footing_under(strain: F32) -> Footing {
   if strain < 0.35 { :firm } else if strain < 0.7 { :slippery } else { :hopeless }
 }
 
-pub fn Report.time_left(self) -> Text { "{@seconds_left / 60}:{(@seconds_left % 60).zero_pad(2)}" }
+pub fn on_the_clock(seconds: Int) -> Text { "{seconds / 60}:{(seconds % 60).zero_pad(2)}" }
+
+pub fn Report.time_left(self) -> Text { on_the_clock(@seconds_left) }
+
+pub fn Report.is_players_win(self) -> Bool { @phase == :won and not @has_auntie_helped }
+
+pub fn Report.kettles_earned(self) -> Int {
+  if @is_players_win() { kettles.earned(@seed, @seconds_left) } else { 0 }
+}
 
 expect shares_of(1, 250, 1000) == Shares { pole: 1, people: 74, ground: 25 }
 expect [0.1, 0.5, 0.9].map(strain => footing_under(F32(strain))) == [:firm, :slippery, :hopeless]

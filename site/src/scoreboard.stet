@@ -1,10 +1,14 @@
-import ./report { Report, Shares }
+import ./kettle_row { KettleRow }
+import ./report { Report, Shares, on_the_clock }
+import ./rules/kettles
 
 pub view Scoreboard(report: Report) {
   <section class="scoreboard panel" aria-label="Scoreboard">
     <hgroup>
       <h1>"Everybody Wipes the Pole"</h1>
       <p>"No. {report.seed}, {report.layout.title}"</p>
+      <Marks marks={kettles.marks_of(report.seed)}/>
+      if report.has_auntie_helped { <p class="no-kettles">"Auntie steered: no kettles today"</p> }
     </hgroup>
     <dl>
       <div><dt>"Sunset in"</dt><dd>{report.time_left()}</dd></div>
@@ -16,6 +20,15 @@ pub view Scoreboard(report: Report) {
     </dl>
     <GreaseBar shares={report.grease}/>
   </section>
+}
+
+view Marks(marks: kettles.Marks) {
+  <p class="marks">
+    <KettleRow count={2}/>
+    <b>{on_the_clock(marks.two)}</b>
+    <KettleRow count={3}/>
+    <b>{on_the_clock(marks.three)}</b>
+  </p>
 }
 
 // The bar is always full, since the grease only ever moves.

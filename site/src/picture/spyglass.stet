@@ -10,7 +10,7 @@ pub const field_of_view: F32 = 15
 const rim: Rgb = srgb(0xfff8e8)
 
 // This is in CSS pixels.
-const scoreboard_bottom: F32 = 90
+const scoreboard_bottom: F32 = 106
 
 // Where it is on the canvas, in pixels.
 pub data Lens { center: Vec2, radius: F32, canvas_size: Vec2 }

@@ -1,5 +1,10 @@
 import shading { vec2 }
 
+// These let other modules' tests skip to the part of a day that they're about.
+pub fn moved_to(day: Day, tick: Int) -> Day { Day { ..day, tick } }
+
+pub fn won_at(day: Day, tick: Int) -> Day { Day { ..day, tick, phase: :won, ended_at: tick } }
+
 // Somebody's feet are on or above somebody else who's near enough to hold them.
 fn is_held_up(people: [Neighbor], who: Size) -> Bool {
   people.any(

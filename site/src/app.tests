@@ -434,6 +434,9 @@ test "left to Auntie, the day is won, the prizes come down, and the next square 
 
   wait(20s)
   expect tab.is_visible("No. 2, Fountain Place")
+
+  // The player neither won the last square nor chose this one.
+  expect tab.stored(:local, "records") is none and tab.stored(:local, "square") is none
 }
 
 test "a neglected day is lost at sunset, and \"Try again\" starts it afresh" {
@@ -595,4 +598,81 @@ test "the marks show, and so does the moment when Auntie has cost the day its ke
 
   skip_squares(tab, 4)
   expect tab.texts(css(".marks b")) == ["0:45", "1:30"] and not tab.is_visible(no_kettles)
+}
+
+fn shows_square(tab: BrowserTab, number: Int) -> Bool {
+  tab.has_text(css("hgroup"), "No. {number},")
+}
+
+fn reload(tab: BrowserTab) {
+  tab.reload()
+  tab.set_gpu_drawing(false)
+  wait(200ms)
+}
+
+test "a reload starts the morning of the square that was last chosen or steered" {
+  set_time_limit(480s)
+  tab = open_square()
+  skip_squares(tab, 2)
+  wait(2s)
+  reload(tab)
+  expect shows_square(tab, 3) and tab.is_visible("6:00")
+
+  // Another tab chooses a square, which leaves this one playing its own.
+  tab.store(:local, "square", "7")
+  wait(2s)
+  expect shows_square(tab, 3) and tab.stored(:local, "square") == "7"
+  sweep(tab, 80, 60)
+  wait(200ms)
+  reload(tab)
+  expect shows_square(tab, 3)
+}
+
+test "with nonsense for saved progress, or no room to save any, the game still plays" {
+  set_time_limit(480s)
+  tab = open_square()
+  for nonsense in ["\{]", "0", "-3", "4294967296", `{"best":[[2,"soon"]]}`] {
+    for key in ["square", "records"] { tab.store(:local, key, nonsense) }
+    reload(tab)
+    wait(1s)
+    expect shows_square(tab, 1) and tab.is_visible("5:59")
+  }
+
+  tab.set_storage_full(true)
+  skip_squares(tab, 1)
+  sweep(tab, 80, 60)
+  wait(1s)
+  expect shows_square(tab, 2) and tab.is_visible("5:59")
+}
+
+// One line through the pole, over and over, is enough in an open square.
+fn win_by_hand(tab: BrowserTab) {
+  for second in 0..360 {
+    if tab.is_visible("On to the next square") { return }
+    if second % 20 == 0 { sweep(tab, 110, -110) }
+    wait(1s)
+  }
+}
+
+test "the player's win earns kettles, and its record outlasts a reload" {
+  set_time_limit(20m)
+  tab = open_square()
+  skip_squares(tab, 1)
+  tab.store(:local, "records", `{"best":[[2,5],[7,3]]}`)
+  win_by_hand(tab)
+  expect tab.has_text(role(:status), "with 1:57 to spare! You've earned 2 kettles.")
+  expect tab.count(css(".announcer .kettles svg")) == 2
+  reload(tab)
+  expect shows_square(tab, 2) and tab.is_visible("6:00")
+  expect tab.stored(:local, "records") == `{"best":[[2,117],[7,3]]}`
+}
+
+test "a win doesn't replace a better record that another tab has set meanwhile" {
+  set_time_limit(20m)
+  tab = open_square()
+  skip_squares(tab, 1)
+  tab.store(:local, "records", `{"best":[[2,125]]}`)
+  win_by_hand(tab)
+  expect tab.has_text(role(:status), "You've earned 2 kettles.")
+  expect tab.stored(:local, "records") == `{"best":[[2,125]]}`
 }

@@ -7,6 +7,8 @@ import ./controls
 import ./game { Game }
 import ./picture/scene { Scene }
 import ./picture/town
+import ./progress
+import ./records { SquareNumber, square_after }
 import ./report { Report }
 import ./rules/plan { Plan }
 import ./rules/square { ticks_per_second }
@@ -25,7 +27,7 @@ pub var is_paused = false
 pub var is_reading = false
 
 var screen: HTMLCanvasElement? = none
-var seed: u32 = 1
+var seed: SquareNumber = progress.last_square()
 var tries = 0
 
 // This is on the GPU, and is lost with it.
@@ -37,9 +39,17 @@ pub fn set_paused(should_pause: Bool) { @is_paused = should_pause }
 
 pub fn set_reading(should_read: Bool) { @is_reading = should_read }
 
-pub fn start_over() { (@tries, @is_paused) = (@tries + 1, false) }
+// The player has chosen a square. Those that Auntie goes on to by herself aren't remembered.
+pub fn choose(number: SquareNumber) {
+  progress.remember_square(number)
+  start_morning(number)
+}
 
-pub fn next_square() { (@seed, @is_paused) = (@seed +% 1, false) }
+pub fn start_over() { choose(@seed) }
+
+pub fn next_square() { choose(square_after(@seed)) }
+
+fn start_morning(number: SquareNumber) { (@seed, @tries, @is_paused) = (number, @tries + 1, false) }
 
 // A browser may take its GPU away, as after a long sleep. The game waits until it's back.
 task find_gpu {
@@ -59,12 +69,12 @@ task move_on {
     and report.is_auntie_steering
     and report.seconds_since_end >= party_seconds
 
-  if report.seed == @seed { next_square() }
+  if report.seed == @seed { start_morning(square_after(@seed)) }
 }
 
 task play {
   run while @screen is some(canvas)
-  restart on @seed, @tries
+  restart on @tries
 
   scenery = town.build(@seed, Plan(@seed))
   var game = Game(@seed)
@@ -93,6 +103,7 @@ fn advance(edit game: Game, edit ticks_due: F64) -> Bool {
   orders = controls.take_orders()
   has_changed = ticks_due >= 1 or not orders.is_empty()
   for order in orders { game.obey(order) }
+  if orders.any(order => order is :sweep_to(_) | :let_auntie_steer(false)) { progress.remember_square(@seed) }
   while ticks_due >= 1 {
     game.step()
     ticks_due -= 1
@@ -103,6 +114,7 @@ fn advance(edit game: Game, edit ticks_due: F64) -> Bool {
 
 fn publish(report: Report) {
   if @latest is some(before) { band.accompany(before, report) }
+  if report.is_players_win() and @latest?.phase != :won { progress.note_win(report) }
   @latest = report
 }
 

@@ -1,0 +1,26 @@
+// The squares' numbers, and the player's best win on each.
+import json { Json }
+import ./report { Report }
+import ./rules/day { sunset_tick }
+import ./rules/square { ticks_per_second }
+
+pub type SquareNumber = u32 where it >= 1
+
+pub type Spare = Int where 0 <= it <= sunset_tick / ticks_per_second
+
+pub fn square_after(number: SquareNumber) -> SquareNumber {
+  if number == u32.max_value() { 1 } else { number + 1 }
+}
+
+// The most seconds that each square has been won with. Its kettles follow from that.
+pub type Records { pub readonly best: Map<SquareNumber, Spare> = Map() }
+
+pub Records is Json
+
+pub fn Records.new() -> Records { Records {} }
+
+pub fn Records.note(edit self, report: Report) {
+  if not report.is_players_win() { return }
+  if @best.get(report.seed) is some(record) and record >= report.seconds_left { return }
+  @best[report.seed] = report.seconds_left
+}

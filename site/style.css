@@ -44,7 +44,7 @@ canvas { position: fixed; inset: 0; width: 100%; height: 100%; touch-action: non
 .tools [aria-pressed="true"] { background: #ffd21f; }
 
 .announcer {
-  inset: auto 290px 10px;
+  inset: auto 310px 10px;
   display: flex;
   align-items: center;
   gap: 12px;
@@ -59,13 +59,20 @@ canvas { position: fixed; inset: 0; width: 100%; height: 100%; touch-action: non
 .announcer p { margin: 0; }
 .announcer button { flex: none; pointer-events: auto; }
 
+.squares > header, .squares form { display: flex; flex-direction: row; justify-content: space-between; align-items: end; gap: 8px; }
+.squares label { flex: 1; min-width: 0; }
+.squares form button { align-self: end; }
+.squares :is(th, td) { padding-inline: 4px; white-space: normal; }
+.squares :is(th, td):first-child { text-align: start; }
+.squares td button { font-weight: 700; white-space: nowrap; }
+
 @media (max-width: 1250px) {
-  .announcer { inset: auto 130px 10px 250px; font-size: 0.8rem; }
+  .announcer { inset: auto 130px 10px 282px; font-size: 0.8rem; }
 }
 
 /* The buttons are larger on a touch screen. */
 @media (pointer: coarse) {
-  .announcer { left: 336px; }
+  .announcer { left: 380px; }
 }
 
 /* A small window has little sky to spare, and the prizes take the middle fifth of it. */
@@ -92,7 +99,10 @@ canvas { position: fixed; inset: 0; width: 100%; height: 100%; touch-action: non
 
 /* The toolbar needs the whole row, so the zoom buttons stand in a column above it. */
 @media (max-width: 460px) {
-  .tools { left: min(12px, 50vw - 156px); }
+  .squares { padding: 14px 10px; }
+  .squares table { font-size: 0.75rem; }
+  .tools { left: 6px; max-width: calc(100vw - 12px); }
+  .tools button { flex: 0 1 auto; min-width: 0; }
   .zoom { position: fixed; right: 0; bottom: 54px; }
   .zoom > * { flex-direction: column; }
 }

@@ -12,6 +12,14 @@ pub fn square_after(number: SquareNumber) -> SquareNumber {
   if number == u32.max_value() { 1 } else { number + 1 }
 }
 
+// Reads a number as it's typed: only digits, or with commas between the thousands.
+pub fn read_number(typed: Str) -> SquareNumber? {
+  text = typed.trim()
+  number = try text.replace(",", "").parse_digits(10)
+  if text.has(',') and text != number.with_commas() { return none }
+  SquareNumber.of(try u32.of(number))
+}
+
 // The most seconds that each square has been won with. Its kettles follow from that.
 pub type Records { pub readonly best: Map<SquareNumber, Spare> = Map() }
 
@@ -23,4 +31,9 @@ pub fn Records.note(edit self, report: Report) {
   if not report.is_players_win() { return }
   if @best.get(report.seed) is some(record) and record >= report.seconds_left { return }
   @best[report.seed] = report.seconds_left
+}
+
+// Nos. 1 to 12 and any other that has a record, in order.
+pub fn Records.listed(self) -> List<SquareNumber> {
+  List.filled_by(12, k => SquareNumber(k + 1)) + @best.keys().filter(number => number > 12).sorted()
 }

@@ -24,3 +24,29 @@ test "saved records that can't be true aren't read" {
   text = each(`{"best":[[2,-1]]}`, `{"best":[[2,361]]}`, `{"best":[[0,5]]}`, `{"best":7}`, "[")
   expect json.try_decode<Records>(text) is none
 }
+
+test read_number {
+  "1"             => 1
+  " 12 "          => 12
+  "4294967295"    => 4_294_967_295
+  "4,294,967,295" => 4_294_967_295
+}
+
+test "anything but a whole number in range is refused" {
+  typed = each(
+    "0",
+    "-1",
+    "2.5",
+    "abc",
+    "4294967296",
+    "",
+    " ",
+    "+5",
+    "2,5",
+    "1e3",
+    "1 2",
+    ",",
+    "9".repeat(30),
+  )
+  expect read_number(typed) is none
+}

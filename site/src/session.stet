@@ -23,8 +23,9 @@ pub var has_gpu: Bool? = none
 pub var latest: Report? = none
 pub var is_paused = false
 
-// The sun also stands still while somebody's reading the help.
+// The sun also stands still while somebody's reading the help, or choosing a square.
 pub var is_reading = false
+pub var is_choosing = false
 
 var screen: HTMLCanvasElement? = none
 var seed: SquareNumber = progress.last_square()
@@ -38,6 +39,8 @@ pub fn draw_on(canvas: HTMLCanvasElement) { @screen = canvas }
 pub fn set_paused(should_pause: Bool) { @is_paused = should_pause }
 
 pub fn set_reading(should_read: Bool) { @is_reading = should_read }
+
+pub fn set_choosing(should_choose: Bool) { @is_choosing = should_choose }
 
 // The player has chosen a square. Those that Auntie goes on to by herself aren't remembered.
 pub fn choose(number: SquareNumber) {
@@ -85,7 +88,7 @@ task play {
     now = await Window.next_frame()
     seconds = (now - replace(edit last_frame, now)) / 1000
     if @has_gpu != true { continue }
-    if not (@is_paused or @is_reading) {
+    if not (@is_paused or @is_reading or @is_choosing) {
       ticks_due = min(ticks_due + seconds * ticks_per_second, most_ticks_due)
     }
 

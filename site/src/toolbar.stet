@@ -5,6 +5,7 @@ import widgets/shortcuts { Command }
 import ./band
 import ./controls
 import ./session
+import ./squares { Squares }
 
 table Tool    | label: Str               | keys: Str {
   auntie      | "Let Auntie steer"       | "a"
@@ -12,6 +13,7 @@ table Tool    | label: Str               | keys: Str {
   pause       | "Pause"                  | "p"
   start_over  | "Start this square over" | "shift+r"
   next_square | "Next square"            | "shift+n"
+  squares     | "Squares"                | "s"
   sound       | "Sound"                  | "m"
   help        | "How to play"            | "?"
 }
@@ -32,6 +34,7 @@ fn use_tool(tool: Tool) {
     :pause => session.set_paused(not session.is_paused)
     :start_over => session.start_over()
     :next_square => session.next_square()
+    :squares => session.set_choosing(true)
     :sound => band.toggle()
     :help => session.set_reading(true)
   }
@@ -44,10 +47,12 @@ pub view Toolbar() {
     <ToolButton tool={:pause} icon={icons.pause} is_on={session.is_paused}/>
     <ToolButton tool={:start_over} icon={icons.rotate_ccw}/>
     <ToolButton tool={:next_square} icon={icons.skip_forward}/>
+    <ToolButton tool={:squares} icon={icons.map}/>
     <ToolButton tool={:sound} icon={icons.music} is_on={band.is_playing}/>
     <ToolButton tool={:help} icon={icons.info}/>
   </div>
   if session.is_reading { <Help/> }
+  if session.is_choosing { <Squares/> }
 }
 
 view ToolButton(tool: Tool, icon: icons.Drawing, is_on: Bool? = none) {

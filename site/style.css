@@ -17,7 +17,7 @@ canvas { position: fixed; inset: 0; width: 100%; height: 100%; touch-action: non
 }
 
 .scoreboard { top: 12px; left: 12px; width: 330px; padding: 10px 14px; pointer-events: none; }
-.scoreboard hgroup { display: flex; flex-flow: row wrap; justify-content: space-between; gap: 0 8px; }
+.scoreboard hgroup { display: flex; flex-flow: row wrap; justify-content: space-between; gap: 0 4px; }
 .scoreboard h1 { width: 100%; font: italic 800 1.25rem/1.15 Georgia, serif; color: #d92b2b; white-space: nowrap; }
 .scoreboard p, .scoreboard dt { margin: 0; font-size: 0.7rem; }
 .scoreboard dl { display: grid; grid-template-columns: 1fr 1.25fr 1fr 1.2fr; gap: 0; margin: 6px 0; }
@@ -77,7 +77,7 @@ canvas { position: fixed; inset: 0; width: 100%; height: 100%; touch-action: non
 
 /* A small window has little sky to spare, and the prizes take the middle fifth of it. */
 @media (max-width: 900px), (max-height: 500px) {
-  .scoreboard { top: 8px; left: 8px; width: min(310px, 40vw - 8px); padding: 2px 10px 6px; }
+  .scoreboard { top: 8px; left: 8px; width: min(310px, 40vw - 8px); padding: 2px 8px 5px; }
   .scoreboard h1 { display: none; }
   .scoreboard p, .scoreboard dt { line-height: 1.2; }
   .scoreboard dl { margin: 2px 0; }

@@ -9,7 +9,6 @@ import ./kettle_row { KettleRow }
 import ./scoreboard { Scoreboard }
 import ./session
 import ./toolbar { Toolbar }
-import ./viewport { closest_zoom }
 
 const config = site.Config { wasm: ["site/src/game"] }
 
@@ -52,7 +51,7 @@ view Page() {
       scale = controls.viewport.zoom.scale
       <div class="zoom">
         <Buttons
-          can_zoom_in={scale < closest_zoom}
+          can_zoom_in={scale < controls.viewport.closest_zoom()}
           can_zoom_out={scale > 1}
           on.zoom={controls.zoom_by(value)}
         />

@@ -497,6 +497,13 @@ fn is_well_laid_out(tab: BrowserTab, width: F64, height: F64) -> Bool {
 test "in any window, each panel fits and covers no other, nor the prizes or the spyglass" {
   set_time_limit(480s)
   tab = open_square(has_touch_screen: each(false, true))
+
+  // The scoreboard is at its fullest with the longest name, once Auntie has cost the day its
+  // kettles.
+  tab.click("Squares")
+  type_square(tab, "4294967294")
+  wait(11s)
+  expect tab.is_visible(no_kettles)
   var crowded = List<(Int, Int)>()
   for width in [320, 360, 390, 480, 568, 640, 667, 740, 830, 920, 1260] {
     for height in [320, 360, 480, 560, 660, 800] {
@@ -532,7 +539,7 @@ fn skip_squares(tab: BrowserTab, count: Int) {
   wait(300ms)
 }
 
-fn is_coping(color: TestColor) -> Bool { color.r > 200 and color.g > 150 and 100 < color.b < 180 }
+fn is_sandy(color: TestColor) -> Bool { color.r > 200 and color.g > 150 and 100 < color.b < 180 }
 fn is_lantern(color: TestColor) -> Bool { color.r < 30 and 160 < color.g < 190 and color.b < 100 }
 fn is_red(color: TestColor) -> Bool { color.r > 225 and color.g < 35 and color.b < 35 }
 
@@ -553,7 +560,7 @@ test "walls and gateways show over the crowd, and a sweep across a wall is cross
   skip_squares(tab, 4)
   develop(tab, () => {
     for at in [vec2(30, -10), vec2(-30, 5), vec2(-18, 25), vec2(18, -25)].map(atop) {
-      expect is_coping(look(tab, F64(at.x), F64(at.y)))
+      expect is_sandy(look(tab, F64(at.x), F64(at.y)))
 
       expect is_grease(look(tab, F64(at.x) - 1.1, F64(at.y) - 0.85))
     }
@@ -573,7 +580,7 @@ test "walls and gateways show over the crowd, and a sweep across a wall is cross
   expect tab.has_text(role(:status), "all the way to the pole")
 }
 
-const no_kettles = "Auntie steered: no kettles today"
+const no_kettles = "Auntie steered: no kettles"
 
 test "the marks show, and so does the moment when Auntie has cost the day its kettles" {
   set_time_limit(480s)
@@ -664,6 +671,11 @@ test "the player's win earns kettles, and its record outlasts a reload" {
   win_by_hand(tab)
   expect tab.has_text(role(:status), "with 1:57 to spare! You've earned 2 kettles.")
   expect tab.count(css(".announcer .kettles svg")) == 2
+  for (width, height) in [(320, 480), (390, 780), (568, 320)] {
+    tab.resize(width, height)
+    expect is_well_laid_out(tab, F64(width), F64(height))
+  }
+
   reload(tab)
   expect shows_square(tab, 2) and tab.is_visible("6:00")
   expect tab.stored(:local, "records") == `{"best":[[2,117],[7,3]]}`
@@ -760,4 +772,35 @@ test "a square can be picked by keyboard or by touch, even the one that's being 
   tab.tap("No. 12")
   wait(300ms)
   expect shows_square(tab, 12) and tab.stored(:local, "square") == "12"
+}
+
+test "on a phone, \"Show all\" shows every corner and gateway, with the number and the marks" {
+  set_time_limit(480s)
+  (tab, canvas) = (open_square(has_touch_screen: true), css("canvas"))
+  (width, height) = each((390, 780), (320, 480))
+  tab.resize(width, height)
+  skip_squares(tab, 8)
+  tab.press("a")
+  tab.press("x")
+  tab.tap("Zoom in")
+  tab.tap("Show all")
+  expect tab.is_visible("No. 9, Cloister Court") and tab.texts(css(".marks b")) == ["0:45", "1:30"]
+  expect tab.is_visible("0:45") and is_well_laid_out(tab, F64(width), F64(height))
+
+  // The picture is 230 meters wide, and its middle is 22 meters above the pole's foot.
+  (meter, middle) = (F32(width) / 230, vec2(F32(width), F32(height)) / 2)
+  paving = box_around(middle + vec2(0, 22) * meter, vec2(110, 39) * meter)
+  covers = tab.bounding_boxes(css(".panel")) + sights_in(F64(width), F64(height))
+  expect not covers.any(cover => cover.overlaps(paving))
+  develop(tab, () => {
+    for corner in [vec2(-110, -39), vec2(110, -39), vec2(-110, 39), vec2(110, 39)] {
+      pixel = (middle + (corner + vec2(0, 22)) * meter).to_f64()
+      expect is_sandy(tab.color_at(canvas, pixel.x, pixel.y))
+    }
+
+    for lantern in lanterns_of(9) {
+      pixel = (middle + (lantern + vec2(0, 22)) * meter).to_f64()
+      expect is_lantern(tab.color_at(canvas, pixel.x, pixel.y))
+    }
+  })
 }

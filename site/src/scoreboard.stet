@@ -8,7 +8,7 @@ pub view Scoreboard(report: Report) {
       <h1>"Everybody Wipes the Pole"</h1>
       <p>"No. {report.seed}, {report.layout.title}"</p>
       <Marks marks={kettles.marks_of(report.seed)}/>
-      if report.has_auntie_helped { <p class="no-kettles">"Auntie steered: no kettles today"</p> }
+      if report.has_auntie_helped { <p class="no-kettles">"Auntie steered: no kettles"</p> }
     </hgroup>
     <dl>
       <div><dt>"Sunset in"</dt><dd>{report.time_left()}</dd></div>

@@ -3,8 +3,6 @@ import shading { Camera2d, Vec2, vec2 }
 import extra/gestures { Motion }
 import extra/zoomable/zoom { Extent, Zoom, point_at }
 
-pub const closest_zoom = 8.0
-
 // Everything that matters is in this rectangle, from the flag to the front of the square.
 const whole = Camera2d { top_left: vec2(-115, -92), size: vec2(230, 140) }
 
@@ -17,16 +15,22 @@ pub fn Viewport.resize(edit self, width: F64, height: F64) {
   (@width, @height) = (max(width, 1), max(height, 1))
 }
 
-// The whole picture fits, except in a tall window. That loses the sides, to keep people visible.
+// The pixels to a meter at which the whole picture just fits.
+fn Viewport.fit(self) -> F64 { min(@width / F64(whole.size.x), @height / F64(whole.size.y)) }
+
 fn Viewport.extents(self) -> (Extent, Extent) {
-  size = whole.size.to_f64()
-  scale = (@width / size.x).clamp(@height / size.y * 0.62, @height / size.y)
-  (Extent(@width, size.x * scale), Extent(@height, size.y * scale))
+  size = whole.size.to_f64() * @fit()
+  (Extent(@width, size.x), Extent(@height, size.y))
+}
+
+// A tall window starts from farther away, so it can zoom in farther.
+pub fn Viewport.closest_zoom(self) -> F64 {
+  8 * max(@height / F64(whole.size.y) * 0.62 / @fit(), 1)
 }
 
 pub fn Viewport.follow(edit self, motion: Motion) {
   (across, down) = @extents()
-  @zoom.follow(motion, across, down, closest_zoom)
+  @zoom.follow(motion, across, down, @closest_zoom())
 }
 
 pub fn Viewport.zoom_by(edit self, scale: F64) {

@@ -15,10 +15,15 @@ const scoreboard_bottom: F32 = 106
 // Where it is on the canvas, in pixels.
 pub data Lens { center: Vec2, radius: F32, canvas_size: Vec2 }
 
-// In an upright window the scoreboard takes up the top, so the lens goes below that.
+// In an upright window the scoreboard takes up the top, so the lens goes below that. It stays
+// above the square too, whose back is a little above the middle of the window.
 pub fn Lens.new(canvas_size: Vec2, pixel_ratio: F32 = 1) -> Lens {
-  radius = min(canvas_size.y * 0.15, canvas_size.x * 0.17)
-  top = if canvas_size.x <= canvas_size.y { scoreboard_bottom * pixel_ratio } else { 0 }
+  var radius = min(canvas_size.y * 0.15, canvas_size.x * 0.17), top: F32 = 0
+  if canvas_size.x <= canvas_size.y {
+    top = scoreboard_bottom * pixel_ratio
+    radius = min(radius, max(canvas_size.y / 2 - canvas_size.x * 0.08 - top, top / 2) / 2.2)
+  }
+
   Lens { center: vec2(canvas_size.x - radius * 1.12, top + radius * 1.12), radius, canvas_size }
 }
 

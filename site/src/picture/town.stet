@@ -59,7 +59,7 @@ fn kind_of(fixture: Fixture) -> PropKind {
 // back, so that their roofs don't hide the crowd.
 fn plots() -> List<Vec2> {
   var found = List<Vec2>()
-  for street in 0..26 {
+  for street in 0..56 {
     for number in -20..=20 {
       at = vec2(F32(number) * 11 + F32(street % 2) * 5.5, F32(street) * 10 - 81)
       is_in_view = street < 19 or at.x.abs() < 130

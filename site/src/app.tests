@@ -804,3 +804,14 @@ test "on a phone, \"Show all\" shows every corner and gateway, with the number a
     }
   })
 }
+
+test "in the spyglass, the tower's white outline is a thin line" {
+  set_time_limit(480s)
+  tab = open_square()
+  wait(10s)
+  develop(tab, () => {
+    // This goes across the spyglass a pixel at a time, below the top climber.
+    row = List.filled_by(70, k => is_white(tab.color_at(css("canvas"), 791 + F64(k), 130)))
+    expect 1 <= row.count(it => it) <= 6
+  })
+}

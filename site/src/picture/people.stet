@@ -55,12 +55,42 @@ pub fn draw(
     (vertex, _) => {
       figure = unpack(figures.items(), first + vertex / 6)
       portrait = portray(figure, corner_of(vertex), stage.seconds)
-      turned = portrait.point.rotate(direction(-portrait.posture.tilt))
-      size = 1 + portrait.prominence * 0.3
-      feet = feet_of(figure, lag)
-      (camera.project(feet + vec2(turned.x, -turned.y - portrait.posture.waist) * size), portrait)
+      (camera.project(portrait.place(feet_of(figure, lag))), portrait)
     },
     (_, portrait, _) => portrait.paint(stage),
+  )
+}
+
+// Where the portrait's point is in the picture.
+fn Portrait.place(self, feet: Vec2) -> Vec2 {
+  turned = @point.rotate(direction(-@posture.tilt))
+  feet + vec2(turned.x, -turned.y - @posture.waist) * (1 + @prominence * 0.3)
+}
+
+fn is_in_the_tower(figure: Figure) -> Bool {
+  figure.pose is :climbing | :falling and figure.ground_y >= back_of_tower
+}
+
+// In the spyglass, the tower's edge is a thin line that follows the climbers' own shapes.
+pub fn draw_tower_outline(edit pass: RenderPass, stage: Stage, figures: gpu.Buffer<F32>, lag: F32) {
+  camera = pass.camera
+  pass.draw(
+    :triangles,
+    6 * figures.size / numbers_per_figure,
+    1,
+    :premultiplied,
+    (vertex, _) => {
+      figure = unpack(figures.items(), vertex / 6)
+      if not is_in_the_tower(figure) { return none }
+      portrait = portray(figure, corner_of(vertex) * 1.2, stage.seconds)
+      (camera.project(portrait.place(feet_of(figure, lag))), portrait)
+    },
+    (_, portrait, _) => {
+      var brush = stage.brush()
+      head = disc(portrait.point, vec2(0, 0.82), 0.17)
+      brush.paint(min(head, min(portrait.legs(), portrait.shirt_shape())) - 0.16, white)
+      stage.lit(brush)
+    },
   )
 }
 
@@ -74,7 +104,7 @@ pub fn draw_tower_glow(edit pass: RenderPass, stage: Stage, figures: gpu.Buffer<
     :premultiplied,
     (vertex, _) => {
       figure = unpack(figures.items(), vertex / 6)
-      if figure.pose is not :climbing | :falling or figure.ground_y < back_of_tower { return none }
+      if not is_in_the_tower(figure) { return none }
       point = corner_of(vertex) * 2
       (camera.project(feet_of(figure, lag) - vec2(0, 1.3) + point), point)
     },
@@ -112,10 +142,7 @@ fn Portrait.paint(self, stage: Stage) -> Rgba {
     palest_skin.mix(darkest_skin, @quirk).mix(clothes, stage.remoteness * (0.5 + @grime * 0.35))
   brush.paint(oval(point, vec2(0.15, -0.86), vec2(0.6, 0.2)), shadow, @shade)
 
-  legs = min(
-    stroke(point, vec2(-0.13, -0.1), posture.left_foot, 0.11),
-    stroke(point, vec2(0.13, -0.1), posture.right_foot, 0.11),
-  )
+  legs = @legs()
   brush.paint(legs - 0.07, hair, @prominence)
   brush.paint(legs, trousers.mix(@shirt, 0.25).mix(@grease, @grime))
   hands = min(disc(point, posture.left_hand, 0.1), disc(point, posture.right_hand, 0.1))
@@ -125,13 +152,24 @@ fn Portrait.paint(self, stage: Stage) -> Rgba {
   stage.lit(brush)
 }
 
-// Grease spreads over a shirt in blots, until they join up and it shines.
-fn Portrait.paint_shirt(self, edit brush: Brush) {
+fn Portrait.legs(self) -> F32 {
+  min(
+    stroke(@point, vec2(-0.13, -0.1), @posture.left_foot, 0.11),
+    stroke(@point, vec2(0.13, -0.1), @posture.right_foot, 0.11),
+  )
+}
+
+fn Portrait.shirt_shape(self) -> F32 {
   sleeves = min(
     stroke(@point, vec2(-0.27, 0.46), @posture.left_hand, 0.11),
     stroke(@point, vec2(0.27, 0.46), @posture.right_hand, 0.11),
   )
-  shirt = min(sleeves, box(@point, vec2(0, 0.18), vec2(0.16 + @quirk * 0.05, 0.27)) - 0.15)
+  min(sleeves, box(@point, vec2(0, 0.18), vec2(0.16 + @quirk * 0.05, 0.27)) - 0.15)
+}
+
+// Grease spreads over a shirt in blots, until they join up and it shines.
+fn Portrait.paint_shirt(self, edit brush: Brush) {
+  shirt = @shirt_shape()
   brush.paint(shirt - 0.045, @shirt * 0.35, 0.75)
   brush.paint(shirt - 0.06, hair, @prominence)
   brush.paint(

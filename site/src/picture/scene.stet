@@ -87,11 +87,11 @@ fn Scene.draw_close_up(self, edit frame: Frame, stage: Stage, lens: Lens, lag: F
   frame.render_to_texture(pixels, pixels, black.opaque(), (edit pass) => {
     size = vec2(field_of_view, field_of_view)
     pass.camera = Camera2d { top_left: @lookout.aim - @lookout.motion * lag - size / 2, size }
-    @paint(edit pass, Stage { ..stage, pixel: field_of_view / F32(pixels), remoteness: 0 }, lag)
+    @paint(edit pass, Stage { ..stage, pixel: field_of_view / F32(pixels), remoteness: 0 }, lag, is_spyglass: true)
   })
 }
 
-fn Scene.paint(self, edit pass: RenderPass, stage: Stage, lag: F32) {
+fn Scene.paint(self, edit pass: RenderPass, stage: Stage, lag: F32, is_spyglass: Bool = false) {
   pass.fill(pixel => {
     point = pixel.position_2d()
     if point.y < sky.horizon_y { return sky.color_at(stage, point) }
@@ -105,6 +105,7 @@ fn Scene.paint(self, edit pass: RenderPass, stage: Stage, lag: F32) {
       :people(first, end) => people.draw(edit pass, stage, @figures, first, end, lag)
       :props(first, end) => props.draw(edit pass, stage, @scenery, first, end)
       :pole => pole.draw(edit pass, stage, @coat)
+      :tower_glow if is_spyglass => people.draw_tower_outline(edit pass, stage, @figures, lag)
       :tower_glow => people.draw_tower_glow(edit pass, stage, @figures, lag)
     }
   }

@@ -815,3 +815,11 @@ test "in the spyglass, the tower's white outline is a thin line" {
     expect 1 <= row.count(it => it) <= 6
   })
 }
+
+test "the help explains walls and kettles" {
+  set_time_limit(480s)
+  tab = open_square()
+  tab.click("How to play")
+  expect tab.has_text(css("dialog"), "Walls start at No. 5")
+  expect tab.has_text(css("dialog"), "Kettles are for winning")
+}

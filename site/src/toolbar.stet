@@ -82,6 +82,14 @@ view Help() {
     <p>
       "A tower falls away from the lane that fed it, so put the exit opposite. Scroll or pinch to zoom, and use the right button or two fingers to look around."
     </p>
+    <p>
+      <b>"Walls"</b>
+      " start at No. 5, and stop people, grease and lanes alike. Follow the streets, through the gateways between green lanterns. A red cross shows where a wall has broken your lane. Start your exit in the pole's own yard."
+    </p>
+    <p>
+      <b>"Kettles"</b>
+      " are for winning: one, or two or three if your time to spare reaches the marks on the scoreboard. You earn none if Auntie steers after the first ten seconds. Your best times are in Squares."
+    </p>
     <p>"With a keyboard, the arrows move the ring, and it lays a lane while you hold Shift."</p>
     <shortcuts.Sheet commands={commands}/>
     <footer>

@@ -23,11 +23,12 @@ pub unique type Game {
   auntie: Auntie? = Auntie(),
   has_auntie_helped: Bool = false,
 }
-  claim @day.ends_by_sunset()
+  claim @day.ends_by_sunset(), @day.has_nobody_in_a_wall()
   claim every method { @day.grease.is_conserved_since(old @day.grease) }
 
 export fn Game.new(seed: u32) -> Game {
   claim any Day.new(asked) returned morning { asked == seed and identical(result.day, morning) }
+  claim not result.has_auntie_helped
 
   day = Day(seed)
   Game { cast: Cast(day), trophies: trophies.hang(day), day }
@@ -36,6 +37,7 @@ export fn Game.new(seed: u32) -> Game {
 export fn Game.obey(edit self, order: Order) {
   // An order moves nobody and nothing. It only changes the lanes, and who's laying them.
   claim @day.differs_only_in_lanes(old @day)
+  claim @has_auntie_helped == old @has_auntie_helped
 
   // Somebody who's only watching Auntie changes nothing, unless they rub out her lanes.
   claim if old @auntie is not none and @auntie is not none and order is not :rub_out {
@@ -64,6 +66,11 @@ export fn Game.step(edit self) {
   claim before Day.step(today) { today.differs_only_in_lanes(old @day) }
   claim any Day.step(today) returned _ { identical(today, @day) }
 
+  // The day stops counting just when Auntie steers it after its first ten seconds, and for good.
+  spec is_late = old @day.phase == :playing and old @day.tick >= 10 * 30
+  claim @has_auntie_helped == (old @has_auntie_helped or (is_late and old @auntie is not none))
+  claim if old @auntie is none { Auntie.steer never called }
+
   @cast.remember_places(@day)
   if edit @auntie is some(marshal) {
     if @day.phase == :playing and @day.tick >= grace_ticks { @has_auntie_helped = true }
@@ -76,6 +83,9 @@ export fn Game.step(edit self) {
 }
 
 export fn Game.report(self) -> Report {
+  claim result.is_players_win() == (@day.phase == :won and not @has_auntie_helped)
+  claim result.seed == @day.seed
+
   Report(@day, @auntie is not none, has_auntie_helped: @has_auntie_helped)
 }
 

@@ -9,6 +9,8 @@ pub type SquareNumber = u32 where it >= 1
 pub type Spare = Int where 0 <= it <= sunset_tick / ticks_per_second
 
 pub fn square_after(number: SquareNumber) -> SquareNumber {
+  claim result == Int(number) % 4_294_967_295 + 1
+
   if number == u32.max_value() { 1 } else { number + 1 }
 }
 
@@ -22,12 +24,27 @@ pub fn read_number(typed: Str) -> SquareNumber? {
 
 // The most seconds that each square has been won with. Its kettles follow from that.
 pub type Records { pub readonly best: Map<SquareNumber, Spare> = Map() }
+  // No record is ever lost, or gets worse.
+  claim every method {
+    every number, spare in old @best { @best.get(number) is some(now) and now >= spare }
+  }
 
 pub Records is Json
 
 pub fn Records.new() -> Records { Records {} }
 
 pub fn Records.note(edit self, report: Report) {
+  // Only the player's own win sets a record, on its own square, and a better one always does.
+  spec is_own_win = report.phase == :won and not report.has_auntie_helped
+  claim every number, spare in @best {
+    (old @best).get(number) == spare
+      or (is_own_win and number == report.seed and spare == report.seconds_left)
+  }
+
+  claim if is_own_win {
+    @best.get(report.seed) is some(spare) and spare >= report.seconds_left
+  }
+
   if not report.is_players_win() { return }
   if @best.get(report.seed) is some(record) and record >= report.seconds_left { return }
   @best[report.seed] = report.seconds_left

@@ -79,6 +79,8 @@ pub fn Report.time_left(self) -> Text { on_the_clock(@seconds_left) }
 pub fn Report.is_players_win(self) -> Bool { @phase == :won and not @has_auntie_helped }
 
 pub fn Report.kettles_earned(self) -> Int {
+  claim (result > 0) == (@phase == :won and not @has_auntie_helped)
+
   if @is_players_win() { kettles.earned(@seed, @seconds_left) } else { 0 }
 }
 

@@ -1,10 +1,27 @@
 // How the walls stop people. Whatever has moved somebody in a tick, they're held back afterward to
 // a place that they could have got to from where they started it.
 import shading { Vec2, vec2 }
-import ./neighbor { Neighbor }
+import ./neighbor { Neighbor, climbers_stay_put, have_same_poses }
 import ./walls { Walls }
 
+// Whoever started outside the walls is still outside them, and hasn't crossed one.
+pub spec fn cross_no_wall(people: [Neighbor], starts: [Vec2], walls: Walls) -> Bool {
+  starts.size == people.size and every who, person in people {
+    walls.stand_on(starts[who])
+      or (walls.let_through(starts[who], person.at) and not walls.stand_on(person.at))
+  }
+}
+
 pub fn hold_back(edit people: [Neighbor], starts: [Vec2], walls: Walls) {
+  require starts.size == people.size
+  claim cross_no_wall(people, starts, walls)
+  claim have_same_poses(people, old people), climbers_stay_put(people, old people)
+
+  // It stops nobody who has met no wall.
+  claim every who, was in old people {
+    identical(people[who], was) or not walls.let_through(starts[who], was.at)
+  }
+
   if walls.are_absent() { return }
   for who, edit person in people {
     if walls.are_clear_of(starts[who], person.at) { continue }
@@ -18,6 +35,8 @@ pub fn hold_back(edit people: [Neighbor], starts: [Vec2], walls: Walls) {
 
 // Makes the move in small steps, and leaves out whichever part of each would run into the wall.
 fn along_the_wall(from: Vec2, to: Vec2, walls: Walls) -> Vec2 {
+  claim walls.stand_on(from) or (walls.let_through(from, result) and not walls.stand_on(result))
+
   var at = from
   step = (to - from) / 8
   for _ in 0..8 {

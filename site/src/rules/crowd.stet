@@ -108,6 +108,8 @@ fn choose_way(
 }
 
 fn exit_in_sight(from: Vec2, exits: [Vec2], walls: Walls) -> Vec2? {
+  claim if result is some(exit) { not walls.hide(from, exit) }
+
   var nearest: Vec2? = none, least = exit_sight * exit_sight
   for exit in exits {
     if (exit - from).length_squared() < least and not walls.hide(from, exit) {
@@ -125,12 +127,20 @@ pub fn jostle(edit people: [Neighbor], edit grease: Grease, plan: Plan, starts: 
   claim grease.total == old grease.total, grease.on_pole == old grease.on_pole
   claim grease.is_trodden_only_by(people, old grease)
   claim are_only_bowled_over(people, old people), climbers_stay_put(people, old people)
+  claim barrier.cross_no_wall(people, starts, plan.walls)
+
+  // Even a slide that would have cleared a wall is back on its own side before it meets anybody.
+  claim before Nearby.new(bodies) { barrier.cross_no_wall(bodies, starts, plan.walls) }
 
   barrier.hold_back(edit people, starts, plan.walls)
   for edit person in people { person.squeeze = 0 }
   Nearby(people).each_pair((one, other) => {
     // These are the bodies as they are at this moment, and not a copy.
     claim (old people)[one].touches((old people)[other]) or identical(grease, old grease)
+
+    // Nobody is smeared, elbowed or bowled over across a wall.
+    claim plan.walls.let_through((old people)[one].at, (old people)[other].at)
+      or (identical(grease, old grease) and identical(people, old people))
 
     if (people[one].at - people[other].at).length_squared() >= elbow_room * elbow_room { return }
     if not plan.walls.are_clear_of(people[one].at, people[other].at) { return }

@@ -49,9 +49,11 @@ pub type Day {
   claim @phase == :won or every prize in @prizes { prize.holder is none }
   // Whatever happens in a day, the grease adds up to the same, and the pole gets no greasier.
   claim every method { @grease.is_conserved_since(old @grease) }
+  claim every method { identical(@plan, old @plan) }
 
 pub fn Day.new(seed: u32) -> Day {
-  claim result.phase == :playing, result.tick == 0
+  claim result.phase == :playing, result.tick == 0, result.seed == seed
+  claim result.has_nobody_in_a_wall()
   claim result.grease.on_people.all(drops => drops == 0)
   claim supply.shirts_to_win(result.grease.on_pole) <= result.people.size
 
@@ -92,7 +94,18 @@ pub spec fn Day.ends_by_sunset(self) -> Bool {
   }
 }
 
+pub spec fn Day.has_nobody_in_a_wall(self) -> Bool {
+  every person in @people { not @plan.walls.stand_on(person.at) }
+}
+
 pub fn Day.step(edit self) {
+  // Nobody gets into a wall or across one, on the ground or in the air.
+  claim if (old self).has_nobody_in_a_wall() {
+    @has_nobody_in_a_wall() and every who, person in @people {
+      @plan.walls.let_through((old @people)[who].at, person.at)
+    }
+  }
+
   // Grease moves in two parts of a step, and each says what has to be touching.
   claim never uses Grease.wipe except [Day.climb]
   claim never uses Grease.brush except [crowd.jostle]
@@ -119,7 +132,7 @@ pub fn Day.step(edit self) {
   claim @prizes.size == old @prizes.size
   claim every k, prize in @prizes {
     match (old @prizes)[k].holder {
-      some(giver) => prize.is_in_reach_of(giver, @people)
+      some(giver) => prize.is_in_reach_of(giver, @people, @plan.walls)
       none => prize.holder is none or is_anybody_at_the_top(@people)
     }
   }
@@ -194,13 +207,14 @@ fn Day.end(edit self, phase: Phase) {
 fn Day.share_prizes(edit self) {
   proved require @phase == :won
   claim @prizes.size == old @prizes.size
+  claim every who, person in @people { identical(person.at, (old @people)[who].at) }
 
   // Each prize goes from hand to hand, starting with somebody at the top.
   claim every k, prize in @prizes {
     match (old @prizes)[k].holder {
-      some(giver) => prize.is_in_reach_of(giver, @people)
+      some(giver) => prize.is_in_reach_of(giver, @people, @plan.walls)
       none => prize.holder is none or any giver in 0..@people.size {
-        @people[giver].is_at_the_top() and prize.is_in_reach_of(giver, @people)
+        @people[giver].is_at_the_top() and prize.is_in_reach_of(giver, @people, @plan.walls)
       }
     }
   }

@@ -12,6 +12,10 @@ pub fn marks_of(seed: u32) -> Marks {
 }
 
 pub fn earned(seed: u32, seconds_to_spare: Int) -> Int {
+  claim 1 <= result <= 3
+  claim (result >= 2) == (seconds_to_spare >= marks_of(seed).two)
+  claim (result == 3) == (seconds_to_spare >= marks_of(seed).three)
+
   marks = marks_of(seed)
   if seconds_to_spare >= marks.three { 3 } else if seconds_to_spare >= marks.two { 2 } else { 1 }
 }

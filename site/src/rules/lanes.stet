@@ -37,6 +37,7 @@ pub type Lanes {
   pen: Arrow? = none,
   is_flow_stale: Bool = false,
 }
+  claim @flow.size == tile_count
 
 pub fn Lanes.new(take walls: Walls = Walls.open()) -> Lanes {
   Lanes { walls, flow: List.filled(tile_count, none) }
@@ -105,6 +106,12 @@ pub fn Lanes.step(edit self) {
 
 // Each tile follows the nearest arrow that's on its own side of the walls.
 fn Lanes.chart_flow(edit self) {
+  claim every tile in 0..tile_count {
+    @flow[tile] is none or any arrow in @arrows {
+      not arrow.is_broken and @walls.let_through(square.center_of(tile), arrow.at)
+    }
+  }
+
   var nearest = List.filled(tile_count, reach)
   @flow.fill(none)
   for arrow in @arrows {

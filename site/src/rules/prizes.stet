@@ -45,13 +45,24 @@ pub fn pass_along(edit prizes: [Prize], edit people: [Neighbor], tick: Int, wall
   claim every k, prize in prizes {
     was = (old prizes)[k]
     prize.kind == was.kind and match was.holder {
-      some(giver) => prize.is_in_reach_of(giver, people)
+      some(giver) => prize.is_in_reach_of(giver, people, walls)
       none => prize.holder is none
     }
   }
 
   count = prizes.size
   for k, edit prize in prizes {
+    invariant have_same_poses(people, old people)
+    invariant every who, person in people { identical(person.at, (old people)[who].at) }
+    invariant every later in k..count { prizes[later] == (old prizes)[later] }
+    invariant every done in 0..k {
+      was = (old prizes)[done]
+      prizes[done].kind == was.kind and match was.holder {
+        some(giver) => prizes[done].is_in_reach_of(giver, old people, walls)
+        none => prizes[done].holder is none
+      }
+    }
+
     if (tick + k) % ticks_between_passes != 0 { continue }
     holder = prize.holder else continue
     stop = stop_on_tour(F32(k) / F32(count), prize.stop)
@@ -59,6 +70,8 @@ pub fn pass_along(edit prizes: [Prize], edit people: [Neighbor], tick: Int, wall
     goal = streets.next_turn(people[holder].at, stop, walls)
     to_goal = goal - people[holder].at
     prize.holder = next_holder(people, holder, goal, walls)
+    prove prize.is_in_reach_of(holder, people, walls)
+    prove prize.is_in_reach_of(holder, old people, walls)
     if prize.holder == holder and people[holder].stance == :standing {
       people[holder].velocity = to_goal.normalize_or_zero() * 8
     }
@@ -76,18 +89,20 @@ spec fn can_join_hands(one: Neighbor, other: Neighbor) -> Bool {
     and (one.height - other.height).abs() < 2 * arm_length
 }
 
-// The giver still has it, or somebody does whose hand they can reach.
-pub spec fn Prize.is_in_reach_of(self, giver: Int, people: [Neighbor]) -> Bool {
+// The giver still has it, or somebody does whose hand they can reach, with no wall between.
+pub spec fn Prize.is_in_reach_of(self, giver: Int, people: [Neighbor], walls: Walls) -> Bool {
   @holder is some(holder)
     and (holder == giver
       or (people.get(holder) is some(one)
         and people.get(giver) is some(other)
-        and can_join_hands(one, other)))
+        and can_join_hands(one, other)
+        and walls.let_through(other.at, one.at)))
 }
 
 // Of the people in reach, the one who's lowest down and nearest to the goal.
 fn next_holder(people: [Neighbor], holder: Size, goal: Vec2, walls: Walls) -> Size {
   claim result == holder or can_join_hands(people[result], people[holder])
+  claim result == holder or walls.let_through(people[holder].at, people[result].at)
 
   giver = people[holder]
   var best = holder

@@ -37,11 +37,7 @@ pub fn center_of(tile: Tile) -> Vec2 {
 
 // Visits the tiles of the smallest rectangle that holds a circle.
 pub fn each_tile_around(center: Vec2, radius: F32, visit: fn(Tile)) {
-  each_tile_between(center - radius, center + radius, visit)
-}
-
-pub fn each_tile_between(top_left: Vec2, bottom_right: Vec2, visit: fn(Tile)) {
-  (first, last) = (tile_at(top_left), tile_at(bottom_right))
+  (first, last) = (tile_at(center - radius), tile_at(center + radius))
   for row in first / columns..=last / columns {
     for column in first % columns..=last % columns { visit(row * columns + column) }
   }

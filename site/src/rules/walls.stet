@@ -36,25 +36,50 @@ pub type Walls {
   pub readonly yard: Vec2 = square.corner,
   filled: List<Bool> = [],
 }
+  claim every wall in @stretches { fills_footprint(@filled, wall) }
+
+spec fn fills_footprint(filled: [Bool], wall: Span) -> Bool {
+  (first, last) =
+    (tile_at(wall.middle() - wall.half_size()), tile_at(wall.middle() + wall.half_size()))
+  every row in first / columns..=last / columns {
+    every column in first % columns..=last % columns { filled.get(row * columns + column) == true }
+  }
+}
 
 pub fn Walls.open() -> Walls { Walls {} }
 
 pub fn Walls.new(stretches: List<Span>, gateways: List<Span>, yard: Vec2) -> Walls {
   var filled = List.filled(tile_count, false)
-  for wall in stretches {
-    square.each_tile_between(
-      wall.middle() - wall.half_size(),
-      wall.middle() + wall.half_size(),
-      tile => filled[tile] = true,
-    )
-  }
-
+  for wall in stretches { fill_footprint(edit filled, wall) }
   Walls { stretches, gateways, yard, filled }
+}
+
+fn fill_footprint(edit filled: [Bool], wall: Span) {
+  require filled.size == tile_count
+  claim fills_footprint(filled, wall)
+  claim every tile, was_filled in old filled { filled[tile] or not was_filled }
+
+  (first, last) =
+    (tile_at(wall.middle() - wall.half_size()), tile_at(wall.middle() + wall.half_size()))
+  for row in first / columns..=last / columns {
+    invariant every tile, was_filled in old filled { filled[tile] or not was_filled }
+    invariant every done in first / columns..row {
+      every column in first % columns..=last % columns { filled[done * columns + column] }
+    }
+
+    spec before = filled
+    for column in first % columns..=last % columns {
+      invariant every tile, was_filled in before { filled[tile] or not was_filled }
+      invariant every done in first % columns..column { filled[row * columns + done] }
+
+      filled[row * columns + column] = true
+    }
+  }
 }
 
 pub fn Walls.are_absent(self) -> Bool { @filled.is_empty() }
 
-pub fn Walls.fill(self, tile: Size) -> Bool { @filled.get(tile) == true }
+pub fn Walls.fill(self, tile: Int) -> Bool { @filled.get(tile) == true }
 
 pub fn Walls.stand_on(self, place: Vec2) -> Bool { @fill(tile_at(place)) }
 
@@ -72,13 +97,36 @@ pub fn Walls.hide(self, one: Vec2, other: Vec2) -> Bool {
   @stretches.any(wall => wall.is_between(one, other))
 }
 
-// Whether the smallest rectangle of tiles that holds two places is free of walls. That's stricter
-// than a line of sight, and quicker over a few meters.
+// The smallest rectangle of tiles that holds two places has no wall in it. So neither place is in a
+// wall, and nor is any part of the line between them.
+pub spec fn Walls.let_through(self, one: Vec2, other: Vec2) -> Bool {
+  opaque
+
+  (a, b) = (tile_at(one), tile_at(other))
+  every row in min(a / columns, b / columns)..=max(a / columns, b / columns) {
+    every column in min(a % columns, b % columns)..=max(a % columns, b % columns) {
+      not @fill(row * columns + column)
+    }
+  }
+}
+
+// This is stricter than a line of sight, and quicker over a few meters.
 pub fn Walls.are_clear_of(self, one: Vec2, other: Vec2) -> Bool {
+  claim result == @let_through(one, other)
+  claim if result { not @stand_on(one) and not @stand_on(other) }
+
   if @are_absent() { return true }
   (a, b) = (tile_at(one), tile_at(other))
-  for row in min(a / columns, b / columns)..=max(a / columns, b / columns) {
-    for column in min(a % columns, b % columns)..=max(a % columns, b % columns) {
+  (top, bottom) = (min(a / columns, b / columns), max(a / columns, b / columns))
+  (left, right) = (min(a % columns, b % columns), max(a % columns, b % columns))
+  for row in top..=bottom {
+    invariant every done in top..row {
+      every column in left..=right { not @fill(done * columns + column) }
+    }
+
+    for column in left..=right {
+      invariant every done in left..column { not @fill(row * columns + done) }
+
       if @fill(row * columns + column) { return false }
     }
   }

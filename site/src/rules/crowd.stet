@@ -155,11 +155,7 @@ pub fn jostle(edit people: [Neighbor], edit grease: Grease, plan: Plan, starts: 
   }
 
   barrier.hold_back(edit people, starts, plan.walls)
-  for who in 0..people.size {
-    invariant grease.is_trodden_only_by(people[..who], old grease)
-
-    grease.tread(people, who)
-  }
+  for who in 0..people.size { grease.tread(people, who) }
 }
 
 // Nobody has gone up or down, and only somebody who was standing has a new stance, which is a

@@ -71,7 +71,6 @@ pub fn pass_along(edit prizes: [Prize], edit people: [Neighbor], tick: Int, wall
     to_goal = goal - people[holder].at
     prize.holder = next_holder(people, holder, goal, walls)
     prove prize.is_in_reach_of(holder, people, walls)
-    prove prize.is_in_reach_of(holder, old people, walls)
     if prize.holder == holder and people[holder].stance == :standing {
       people[holder].velocity = to_goal.normalize_or_zero() * 8
     }

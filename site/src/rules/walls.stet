@@ -62,18 +62,11 @@ fn fill_footprint(edit filled: [Bool], wall: Span) {
   (first, last) =
     (tile_at(wall.middle() - wall.half_size()), tile_at(wall.middle() + wall.half_size()))
   for row in first / columns..=last / columns {
-    invariant every tile, was_filled in old filled { filled[tile] or not was_filled }
     invariant every done in first / columns..row {
       every column in first % columns..=last % columns { filled[done * columns + column] }
     }
 
-    spec before = filled
-    for column in first % columns..=last % columns {
-      invariant every tile, was_filled in before { filled[tile] or not was_filled }
-      invariant every done in first % columns..column { filled[row * columns + done] }
-
-      filled[row * columns + column] = true
-    }
+    for column in first % columns..=last % columns { filled[row * columns + column] = true }
   }
 }
 

@@ -63,12 +63,17 @@ fn Lanes.next_arrow(self, pen: Arrow, goal: Vec2) -> Arrow {
 }
 
 // An exit goes on being one until it turns back toward the pole. But the streets wind, so outside
-// the pole's yard a sweep keeps its color, whichever way it turns.
+// the pole's yard a sweep keeps its color, whichever way it turns, and so does one that's coming
+// in.
 fn Lanes.leads_out(self, pen: Arrow, at: Vec2, heading: Vec2) -> Bool {
   outward = heading.dot(at.normalize_or_zero())
   starts_exit = outward > 0.4 and at.length() < exit_radius
   if @walls.is_in_yard(at) {
-    return if pen.is_exit { outward > -0.7 } else { starts_exit }
+    return if pen.is_exit {
+      outward > -0.7
+    } else {
+      starts_exit and not @walls.is_entering_yard(pen.at, at)
+    }
   }
 
   is_first = pen.heading == Vec2.zero()

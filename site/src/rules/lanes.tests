@@ -1,4 +1,6 @@
 import shading { vec2 }
+import ./plan
+import ./streets
 import ./walls { one_wall }
 
 fn swept(strokes: [(Vec2, Vec2)]) -> Lanes {
@@ -100,4 +102,26 @@ test "a way out can be swept in two goes, and sweeping back along it makes a way
 test "outside the yard, an exit only starts in sight of the pole" {
   expect swept_by_a_wall([[vec2(32, 16), vec2(64, 32)]]).arrows.all(arrow => arrow.is_exit)
   expect swept_by_a_wall([[vec2(32, -16), vec2(64, -32)]]).exits().is_empty()
+}
+
+test "a way in stays white when it slants through a gateway, away from the pole" {
+  // No. 6's yard has a gateway at x = 30, from y = 10 to 25.
+  var lanes = Lanes(plan.Plan(6).walls)
+  lanes.sweep_to(vec2(33, F32(each(0..10)) / 4))
+  for place in [vec2(31.5, 11), vec2(29.2, 23.5), vec2(5, 3)] { lanes.sweep_to(place) }
+  expect lanes.arrows.all(arrow => not arrow.is_exit and not arrow.is_broken)
+}
+
+test "from anywhere in any walled square, the streets lead in white and out yellow" (seed: u32) {
+  set_time_limit(120s)
+  walls = plan.Plan(max(seed, 5)).walls
+  routes = streets.Routes(streets.junction_at(Vec2.zero()), walls, _ => 1)
+  for junction in routes.reached.filter(it => it % 23 == Int(seed) % 23) {
+    way_in = routes.back_from(junction)
+    for is_exit in [false, true] {
+      var lanes = Lanes(walls)
+      for place in (if is_exit { way_in.reversed() } else { way_in }) { lanes.sweep_to(place) }
+      expect lanes.arrows.all(arrow => arrow.is_exit == is_exit and not arrow.is_broken)
+    }
+  }
 }

@@ -85,6 +85,11 @@ pub fn Walls.is_in_yard(self, place: Vec2) -> Bool {
   @are_absent() or (place.x.abs() <= @yard.x and place.y.abs() <= @yard.y)
 }
 
+// Whether a step is within a few meters of the yard's wall, and goes farther in from it.
+pub fn Walls.is_entering_yard(self, from: Vec2, to: Vec2) -> Bool {
+  not @are_absent() and 0.8 < (to / @yard).max_abs_component() < (from / @yard).max_abs_component()
+}
+
 // Whether a wall is in the line of sight between two places.
 pub fn Walls.hide(self, one: Vec2, other: Vec2) -> Bool {
   @stretches.any(wall => wall.is_between(one, other))

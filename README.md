@@ -8,32 +8,40 @@ Twenty thousand neighbors have six minutes to get somebody up a greased pole tha
 - **Drag away from the pole** to lay a yellow exit, which only the greasy take. It has to start within about 40 meters of the pole's foot, or it's a white lane. Without one they go back for another try, and the tower flops before it reaches anything to wipe.
 - **Scroll or pinch** to zoom, and use the right button or two fingers to look around. The spyglass in the corner follows the top climber all the way down.
 - **With a keyboard,** the arrows move the ring, and it lays a lane while Shift is held. Push it against the window's edge to look around.
-- **Or just watch.** Auntie steers until you do, with the same sweeps that you have, and goes on to a new square after each party. There are four kinds of street plan.
+- **Or just watch.** Auntie steers until you do, with the same sweeps that you have, and goes on to a new square after each party.
 
-The toolbar also pauses, starts over, rubs out the lanes and turns on the band.
+The toolbar also pauses, starts over, rubs out the lanes, lists the squares and turns on the band. "Show all" fits the whole square in the window, even on a phone.
 
 ## Walls, kettles and records
 
-**Walls.** Nos. 1 to 4 are open. From No. 5 on, a square has walls with open gateways, in one of four plans, and from No. 9 on the gateways are tighter.
+**Walls.** Nos. 1 to 4 are open. From No. 5 on, four walled plans take turns: Cloister Court, Windmill Wards, Zigzag Alleys and Long Terraces. The square's number mirrors its plan, and moves its gateways. Those are 13 meters wide, between green lanterns, and from No. 9 on they're 8 meters wide and there are fewer.
 
 - Nobody gets through or over a wall, or is ever inside one. A slide that meets one ends in laughter on its own side.
 - Nobody is smeared, bowled over or handed a prize across a wall. The prizes go out by the gateways.
-- A lane moves nobody who's across a wall from it, and the greasy don't make for an exit that a wall hides.
-- A sweep across a wall is broken there, and the announcer says why.
-- Following the streets never turns a way in yellow, or a way out white.
-- Everybody has a way to walk to the pole, and Auntie wins with only a player's sweeps.
+- A lane moves nobody who's across a wall from it, and the greasy don't make for an exit that a wall hides. Somebody who's keen to climb gives up once a wall hides the pole.
+- Onlookers don't notice how full the next street is, so it takes a lane to refill the pole's yard.
+- A sweep across a wall is broken there by a red cross, and the announcer says why. Each piece is still a lane on its own side.
+- Following the streets never turns a way in yellow, or a way out white, since a sweep only changes color inside the pole's yard. An exit has to start in that yard, or in sight of the pole, or where the last sweep left an exit.
 
-**Kettles.** A win earns one kettle, or two or three if the time to spare, as displayed, reaches the square's two marks. On Nos. 1 to 4 those are 1:00 and 2:00. A day earns nothing if Auntie steered after its first ten seconds, and the page says so from that moment.
+**Kettles.** A win earns one kettle, or two or three if the time to spare, as displayed, reaches the square's two marks. On Nos. 1 to 4 those are 1:00 and 2:00, and in a walled square they're 0:45 and 1:30. A day earns nothing if Auntie steered after its first ten seconds, and the scoreboard says so from that moment. Handing over to her after the win costs nothing.
 
-**Records.** The browser keeps each square's best time to spare, and its kettles. A record never gets worse, and only the player's own win sets one. A reload starts the morning of the square that the player last chose or steered. If saved progress can't be read or written, the game still plays.
+**Records.** The browser keeps each square's best time to spare, from which its kettles follow. A record never gets worse, and only the player's own win sets one. A reload starts the morning of the square that the player last chose or steered. Starting over counts as choosing, and Auntie's moving on doesn't. If saved progress can't be read or written, the game still plays, and "Squares" says when it isn't being saved.
 
-**Squares** lists Nos. 1 to 12 and any other with a record, and takes any whole number from 1 to 4,294,967,295. None is locked, and the square after the last is No. 1. The sun stands still while the list is open.
+**Squares** lists Nos. 1 to 12 and any other with a record, and takes any whole number from 1 to 4,294,967,295, with or without those commas. None is locked, and the square after the last is No. 1. The sun stands still while the list is open.
 
 ## Its rules
 
 The proofs reach up to the game that the page calls. It's proved that an order changes nothing in the day but its lanes, and that apart from Auntie's lanes, a step of the game is exactly one step of the day. They say nothing about a call that panics or never ends.
 
-Where they stop, a *referee* takes over. That's a test which watches every tick of whole days, with its own measurements and without seeing the ladders. It watches Auntie and a careless player for a day each in `test/whole_days.stet`, and those two and a wild one for 49 days in `slow/more_days.sh`.
+Where they stop, a *referee* takes over. That's a test which watches every tick of whole days, with its own measurements and without seeing the ladders. In `test/whole_days.stet` it watches Auntie on Nos. 1 and 10, and a wild player on No. 9. In `slow/more_days.sh` it watches 91 days, of those two and of players who don't read the streets.
+
+**Nothing crosses a wall.** It's proved that nobody starts a day on a tile that a wall stands on, and that in each step, the rectangle of tiles from where somebody was to where they end up has no such tile. That holds in the air too. For climbers it's checked on every step, which panics otherwise, and it's tested that no plan has a wall within 24 meters of the pole. The same is proved of the tiles between two people who smear, elbow or bowl each other over, and between a prize's giver and taker. Grease only reaches a tile that somebody is on, so none gets under a wall. The referee measures moves, first smears, tumbles and passes against the walls as they're drawn.
+
+It's also proved that when the lanes are charted, a tile only gets a flow if it has an unbroken arrow with no wall between, and that nobody picks an exit which the test of sight calls hidden. That test itself is only tested, and so are the lanes' colors and breaks, and the way that the prizes find the gateways.
+
+**Everybody has a way to walk to the pole.** This is only tested, from every open tile of the first 40 squares and of generated ones.
+
+**Only the player's own win sets a record, and no record gets worse.** It's proved that a day stops counting just when Auntie steers it after ten seconds, and for good, and that only a win which counts earns kettles. It's proved that noting a day never loses or lowers a record, and only changes that square's, to the time of such a win. Saving and loading them is only tested, with another tab's record, with nonsense and with full storage. A browser has no lock on its storage, so if two tabs save wins within a few milliseconds, one may be lost.
 
 **The total grease never changes.** This is proved of every step and every order, in whole drops, of the pole, the people and the ground together. So is that no level of the pole ever gets greasier.
 
@@ -47,7 +55,7 @@ It's also proved that a brush with a greasy person leaves nobody spotless. What 
 
 **Nobody rises without somebody underneath.** It's proved that everybody is always on the ground, sliding, or in exactly one place in the tower. After every step, a climber who's off the ground is touching the body that holds them up, which is somebody else's: they're no more than a level above it, and less than a body's width to its side. Whoever rises in a step has somebody lower down by no more than a level, and a slide never goes upward. What counts as a body's width is only tested: the referee finds somebody below every raised climber and within 0.66 meters sideways.
 
-**Every seeded square has enough clean shirts to win.** It's proved for every seed that a day starts with 20,000 bodies in clean shirts, inside the walls and outside every fixture, and that it always has that many. That the street plan leaves room for them is checked each time a day is made, which panics otherwise, and is tested on generated seeds. It's proved that 20,000 is enough to build a fresh tower for each armful of grease, and one more for the prizes, without using anybody twice. That's a count, and says nothing about traffic or time. Winning before sunset is only tested: Auntie wins the first square in `test/whole_days.stet`, and the first 40 in `slow/more_days.sh`.
+**Every seeded square has enough clean shirts to win.** It's proved for every seed that a day starts with 20,000 bodies in clean shirts, inside the square and outside every fixture and wall, and that it always has that many. That the street plan leaves room for them is checked each time a day is made, which panics otherwise, and is tested on generated seeds. It's proved that 20,000 is enough to build a fresh tower for each armful of grease, and one more for the prizes, without using anybody twice. That's a count, and says nothing about traffic or time. Winning before sunset is only tested: in `slow/more_days.sh` Auntie wins the first 40 squares, No. 1000 and No. 4,294,967,295. She wins Nos. 1 to 4 at the same ticks as before there were walls, and the walled ones in time for the higher mark. On Nos. 5 to 12, one straight sweep through the pole loses in all four directions, and random sweeps toward it win two at most.
 
 **It takes somebody at the top by sunset to win.** It's proved that a day is won or lost by sunset and stays so, that it's never lost any sooner, that it's only won in a step that ends with somebody at the top, and that nobody gets there without winning it.
 
@@ -61,15 +69,16 @@ These are only tested too: each slide before the day is decided leaves the pole 
 
 **Footing goes by the tower's average.** So a tower in which two shirts in five are greasy can still reach the top, if they aren't soaked.
 
-Nothing about the page or the picture is proved. The page's tests draw it on a software GPU, and look for the crowd, the tower, the grease, the lanes, the prizes, the laughter and the fireworks. They win a day, lose one and try again, pinch, pan with two fingers and with Shift, sweep while zoomed in, play by keyboard, and lose the GPU while hidden or paused. They check the panels for overlaps in windows as small as 320 by 480. Panning with the right button has no test. It hasn't been timed on a real GPU, and the sound hasn't been listened to.
+Nothing about the page or the picture is proved. The page's tests draw it on a software GPU, and look for the crowd, the tower, the grease, the lanes, the prizes, the laughter and the fireworks. They look for the walls, the gateways and a broken lane too. They watch Auntie win a day, win one by hand and reload, lose one and try again, pick squares, pinch, pan with two fingers and with Shift, sweep while zoomed in, play by keyboard, and lose the GPU while hidden or paused. They check the panels for overlaps in windows as small as 320 by 480. Panning with the right button has no test. It hasn't been timed on a real GPU, and the sound hasn't been listened to.
 
 ## The code
 
 It's all in site/src, and the referee is in test/referee.
 
-- `rules/` is the world, and knows nothing of the page. Start with `day.stet`, which has the claims about a whole day.
+- `rules/` is the world, and knows nothing of the page. Start with `day.stet`, which has the claims about a whole day. `masonry.stet` has the plans of the walls, and `barrier.stet` stops people at them.
 - `game.stet` runs a day as Wasm, 30 times a second, and hands the page a snapshot and a report.
+- `records.stet` has the rules of the records, and `progress.stet` keeps them in the browser.
 - `picture/` draws a snapshot. Start with `scene.stet`. There are no images, since each shape is cut out by a shader.
 - `app.stet` is the page, `session.stet` its loop, and `controls.stet` its pointer.
 
-The page uses Stet's look, icons, dialog, tooltips and shortcuts, along with extra/gestures and the rules and buttons of extra/zoomable. It leaves out the `Zoomable` view, because a drag has to steer and the canvas has to be drawn again at each scale. It leaves out toasts, because the announcer is one line that's always there.
+The page uses Stet's look, icons, dialog, tooltips and shortcuts, along with extra/data_table, extra/gestures and the rules and buttons of extra/zoomable. It leaves out the `Zoomable` view, because a drag has to steer and the canvas has to be drawn again at each scale. It leaves out toasts, because the announcer is one line that's always there. It leaves out the combobox, because a square's number is typed in full and isn't picked from suggestions.

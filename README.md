@@ -37,7 +37,7 @@ Where they stop, a *referee* takes over. That's a test which watches every tick 
 
 **Nothing crosses a wall.** It's proved that nobody starts a day on a tile that a wall stands on, and that in each step, the rectangle of tiles from where somebody was to where they end up has no such tile. That holds in the air too. For climbers it's checked on every step, which panics otherwise, and it's tested that no plan has a wall within 24 meters of the pole. The same is proved of the tiles between two people who smear, elbow or bowl each other over, and between a prize's giver and taker. Grease only reaches a tile that somebody is on, so none gets under a wall. The referee measures moves, first smears, tumbles and passes against the walls as they're drawn.
 
-It's also proved that when the lanes are charted, a tile only gets a flow if it has an unbroken arrow with no wall between, and that nobody picks an exit which the test of sight calls hidden. That test itself is only tested, and so are the lanes' colors and breaks, and the way that the prizes find the gateways.
+It's also proved that when the lanes are charted, each tile that follows an arrow follows an unbroken one, with no wall between, and that nobody picks an exit which the test of sight calls hidden. That test itself is only tested, and so are the lanes' colors and breaks, and the way that the prizes find the gateways.
 
 **Everybody has a way to walk to the pole.** This is only tested, from every open tile of the first 40 squares and of generated ones.
 

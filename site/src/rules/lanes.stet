@@ -113,7 +113,9 @@ pub fn Lanes.step(edit self) {
 fn Lanes.chart_flow(edit self) {
   claim every tile in 0..tile_count {
     @flow[tile] is none or any arrow in @arrows {
-      not arrow.is_broken and @walls.let_through(square.center_of(tile), arrow.at)
+      not arrow.is_broken
+        and @walls.let_through(square.center_of(tile), arrow.at)
+        and identical(@flow[tile], some(arrow.flow_from(arrow.at - square.center_of(tile))))
     }
   }
 

@@ -500,7 +500,7 @@ test "in any window, each panel fits and covers no other, nor the prizes or the 
 
   // The scoreboard is at its fullest with the longest name, once Auntie has cost the day its
   // kettles.
-  tab.click("Squares")
+  tab.press("s")
   type_square(tab, "4294967294")
   wait(11s)
   expect tab.is_visible(no_kettles)

@@ -106,7 +106,10 @@ fn advance(edit game: Game, edit ticks_due: F64) -> Bool {
   orders = controls.take_orders()
   has_changed = ticks_due >= 1 or not orders.is_empty()
   for order in orders { game.obey(order) }
-  if orders.any(order => order is :sweep_to(_) | :let_auntie_steer(false)) { progress.remember_square(@seed) }
+  if orders.any(order => order is :sweep_to(_) | :let_auntie_steer(false)) {
+    progress.remember_square(@seed)
+  }
+
   while ticks_due >= 1 {
     game.step()
     ticks_due -= 1

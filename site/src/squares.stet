@@ -1,6 +1,6 @@
 // The list of squares, where the player picks one or types its number.
-import extra/data_table
 import fields
+import extra/data_table
 import widgets/dialog
 import ./kettle_row { KettleRow }
 import ./progress
@@ -26,9 +26,11 @@ fn listing_of(number: SquareNumber, best: Int?) -> Listing {
 pub view Squares() {
   var typed = ""
   var is_refused = false
-  live listings = progress.records.listed().map(number => listing_of(number, progress.records.best.get(number)))
-  live columns = [("number", "Square"), ("plan", "Plan"), ("kettles", "Kettles"), ("best", "Best")]
-    .map(((field, label)) => data_table.column(field, label, sortable: false))
+  live listings =
+    progress.records.listed().map(number => listing_of(number, progress.records.best.get(number)))
+  live columns = [
+    ("number", "Square"), ("plan", "Plan"), ("kettles", "Kettles"), ("best", "Best"),
+  ].map(((field, label)) => data_table.column(field, label, sortable: false))
   live table = data_table.table(@listings, listing => "{listing.number}", @columns)
 
   fn play_typed() {
@@ -43,18 +45,28 @@ pub view Squares() {
     <form on.submit={play_typed()}>
       <label>
         "Any square's number"
-        <input inputmode="numeric" autocomplete="off" aria-invalid={@is_refused} value={edit @typed} on.input={@is_refused = false}/>
+        <input
+          inputmode="numeric"
+          autocomplete="off"
+          aria-invalid={@is_refused}
+          value={edit @typed}
+          on.input={@is_refused = false}
+        />
       </label>
       <button class="primary">"Play"</button>
     </form>
     if @is_refused {
       <p class="danger" role="alert">"Type a whole number from 1 to 4,294,967,295."</p>
     }
-    if progress.has_failed { <p class="danger">"This browser isn't saving your progress."</p> }
+    if progress.has_failed {
+      <p class="danger">"This browser isn't saving your progress."</p>
+    }
     <data_table.Table table={@table} label="Squares and their records" cards={false}>
       view cell(listing, field) {
         match field {
-          "number" => <button class="link row-link" on.click={play(listing.number)}>"No. {listing.number}"</button>
+          "number" => <button class="link row-link" on.click={play(listing.number)}>
+            "No. {listing.number}"
+          </button>
           "plan" => "{listing.plan}"
           "kettles" => <KettleRow count={listing.kettles}/>
           else => "{listing.best.map(on_the_clock) else "–"}"

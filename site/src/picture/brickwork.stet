@@ -1,5 +1,5 @@
-// Paints the walls and their gateposts. They're pale on top with a dark edge, so that they stand out
-// from bright shirts and greasy ones alike.
+// Paints the walls and their gateposts. They're pale on top with a dark edge, so that they stand
+// out from bright shirts and greasy ones alike.
 import shading { Rgb, Vec2, srgb, vec2, white }
 import ../rules/walls { half_thickness }
 import ./shapes { box, disc, stripes }

@@ -38,7 +38,10 @@ pub fn draw(
     (corner, k) => {
       prop = try scenery.items().get(first + k)
       reach = vec2(8.5, 15) + project(prop.extent) * vec2(0.5, 1)
-      point = vec2(if corner % 2 == 0 { -reach.x } else { reach.x }, if corner < 2 { reach.y } else { -5.5 })
+      point = vec2(
+        if corner % 2 == 0 { -reach.x } else { reach.x },
+        if corner < 2 { reach.y } else { -5.5 },
+      )
       (camera.project(project(prop.at) + point * vec2(1, -1)), point)
     },
     (_, point, k) => (try scenery.items().get(first + k)).color_at(stage, point),

@@ -87,7 +87,12 @@ fn Scene.draw_close_up(self, edit frame: Frame, stage: Stage, lens: Lens, lag: F
   frame.render_to_texture(pixels, pixels, black.opaque(), (edit pass) => {
     size = vec2(field_of_view, field_of_view)
     pass.camera = Camera2d { top_left: @lookout.aim - @lookout.motion * lag - size / 2, size }
-    @paint(edit pass, Stage { ..stage, pixel: field_of_view / F32(pixels), remoteness: 0 }, lag, is_spyglass: true)
+    @paint(
+      edit pass,
+      Stage { ..stage, pixel: field_of_view / F32(pixels), remoteness: 0 },
+      lag,
+      is_spyglass: true,
+    )
   })
 }
 

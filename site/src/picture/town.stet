@@ -1,4 +1,5 @@
-// Where the scenery goes: the plan's fixtures and walls inside the square, and houses and trees around it.
+// Where the scenery goes: the plan's fixtures and walls inside the square, and houses and trees
+// around it.
 import random { Rng }
 import shading { Vec2, vec2 }
 import ../rules/plan { Fixture, Plan }
@@ -31,9 +32,15 @@ fn brickwork_of(walls: Walls) -> List<Prop> {
   var stretches = List<Prop>(), posts = List<Prop>()
   for wall in walls.stretches {
     front = max(wall.from.y, wall.to.y)
-    stretches.push(Prop { kind: :wall, at: vec2(wall.middle().x, front), extent: (wall.to - wall.from).abs() })
+    stretches.push(Prop {
+      kind: :wall,
+      at: vec2(wall.middle().x, front),
+      extent: (wall.to - wall.from).abs(),
+    })
+
     for gateway in walls.gateways {
-      end = [wall.from, wall.to].first_where(it => it == gateway.from or it == gateway.to) else continue
+      end = [wall.from, wall.to].first_where(it => it == gateway.from or it == gateway.to)
+        else continue
 
       // A post is set back from its gateway, and is sorted in front of its wall and of whoever
       // leans on that.

@@ -101,9 +101,8 @@ pub spec fn Day.has_nobody_in_a_wall(self) -> Bool {
 pub fn Day.step(edit self) {
   // Nobody gets into a wall or across one, on the ground or in the air.
   claim if (old self).has_nobody_in_a_wall() {
-    @has_nobody_in_a_wall() and every who, person in @people {
-      @plan.walls.let_through((old @people)[who].at, person.at)
-    }
+    @has_nobody_in_a_wall()
+      and every who, person in @people { @plan.walls.let_through((old @people)[who].at, person.at) }
   }
 
   // Grease moves in two parts of a step, and each says what has to be touching.

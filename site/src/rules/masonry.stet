@@ -1,6 +1,6 @@
-// The four plans of walls. Each has a yard around the pole, with no gateway straight across from it.
-// They're built a half at a time, and the second half is the first turned around, with its gateways
-// drawn afresh.
+// The four plans of walls. Each has a yard around the pole, with no gateway straight across from
+// it. They're built a half at a time, and the second half is the first turned around, with its
+// gateways drawn afresh.
 import random { Rng }
 import shading { Vec2, vec2 }
 import ./walls { Span, Walls, grid_spacing }
@@ -72,7 +72,9 @@ fn Mason.pick(edit self, low: Int, high: Int) -> Int {
 }
 
 // A gateway that a tight plan does without.
-fn Mason.if_roomy(self, gateway: Int) -> List<Int> { if @is_tight { [] } else { [gateway] } }
+fn Mason.if_roomy(self, gateway: Int) -> List<Int> {
+  if @is_tight { [] } else { [gateway] }
+}
 
 fn Mason.across(edit self, y: Int, from: Int, to: Int, gateways: [Int]) {
   @lay(vec2(0, F32(y)), vec2(1, 0), from, to, gateways)

@@ -81,7 +81,9 @@ fn best_way_out(sights: [Sight], walls: Walls, way_in: [Vec2]) -> List<Vec2> {
   })
 
   routes = Routes(junction_at(Vec2.zero()), walls, junction => {
-    toll_of(sights[junction]) + sights[junction].clean * 0.05 + (if is_taken[junction] { 50 } else { 0 })
+    toll_of(sights[junction])
+      + sights[junction].clean * 0.05
+      + (if is_taken[junction] { 50 } else { 0 })
   })
 
   best_of(routes, (junction, meters) => {
@@ -91,7 +93,9 @@ fn best_way_out(sights: [Sight], walls: Walls, way_in: [Vec2]) -> List<Vec2> {
   })
 }
 
-fn toll_of(sight: Sight) -> F32 { if sight.is_blocked { 10 } else { 1 } }
+fn toll_of(sight: Sight) -> F32 {
+  if sight.is_blocked { 10 } else { 1 }
+}
 
 // The route whose meters are worth the most, back from its far end. `worth` is asked about each
 // junction, and how far it is along its route.
@@ -105,8 +109,9 @@ fn best_of(routes: Routes, worth: fn(Size, F32) -> F32) -> List<Vec2> {
     totals[junction] = totals[previous] + worth(junction, meters[junction]) * step
   }
 
-  best = routes.reached.filter(junction => meters[junction] > 60)
-    .max_by(junction => totals[junction].to_int_clamped())
+  best = routes.reached
+      .filter(junction => meters[junction] > 60)
+      .max_by(junction => totals[junction].to_int_clamped())
     else panic("The streets go on for more than 60 meters.")
   routes.back_from(best)
 }

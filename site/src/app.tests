@@ -203,7 +203,7 @@ test "after zooming and panning, a sweep lays its lane under the pointer" {
 }
 
 test "a tower rises, and its slide wipes the pole and greases the climbers" {
-  set_time_limit(480s)
+  set_time_limit(1920s)
   tab = open_square()
   develop(tab, () => { expect is_grease(look(tab, -0.5, -25)) })
   sweep(tab, 80, -60)

@@ -8,13 +8,24 @@ Twenty thousand neighbors have six minutes to get somebody up a greased pole tha
 - **Drag away from the pole** to lay a yellow exit, which only the greasy take. It has to start within about 40 meters of the pole's foot, or it's a white lane. Without one they go back for another try, and the tower flops before it reaches anything to wipe.
 - **Scroll or pinch** to zoom, and use the right button or two fingers to look around. The spyglass in the corner follows the top climber all the way down.
 - **With a keyboard,** the arrows move the ring, and it lays a lane while Shift is held. Push it against the window's edge to look around.
+- **Ask Auntie,** or press H, and she lays one way in and one exit for you.
 - **Or just watch.** Auntie steers until you do, with the same sweeps that you have, and goes on to a new square after each party.
 
 The toolbar also pauses, starts over, rubs out the lanes, lists the squares and turns on the band. "Show all" fits the whole square in the window, even on a phone.
 
-## Walls, kettles and records
+## A question for the owner
 
-**Walls.** Nos. 1 to 4 are open. From No. 5 on, four walled plans take turns: Cloister Court, Windmill Wards, Zigzag Alleys and Long Terraces. The square's number mirrors its plan, and moves its gateways. Those are 13 meters wide, between green lanterns, and from No. 9 on they're 8 meters wide and there are fewer.
+**Should a hint cost the day its kettles?** The ticket for "Ask Auntie" doesn't say. Only the player's own win may set a record, and somebody who does nothing but ask would win with her lanes alone. So for now, asking after the first ten seconds counts as her steering. A record that was set wrongly could never be taken back.
+
+## Hints, walls, kettles and records
+
+**Hints.** "Ask Auntie" lays one whole way in and one whole exit at once, as she would plan them for the square as it stands. The way in is white, the exit is yellow, and no wall breaks either. It works on every square, as often as the player likes, and while paused. It does nothing while she's steering, or once the day is won or lost.
+
+- They're ordinary lanes, which fade or can be rubbed out, and the player's next sweep doesn't clear them. The player's own lanes stay, except where hers are drawn over them.
+- "Let Auntie steer" stays off, and she lays nothing more until she's asked again.
+- If the player is in the middle of a sweep, the rest of it is a new sweep from the same place, whose color is decided afresh.
+
+**Walls.** Nos. 1 to 4 are open. From No. 5 on, four walled plans take turns: Cloister Court, Windmill Wards, Zigzag Alleys and Long Terraces. The square's number mirrors its plan, and moves its gateways. Those are 13 meters wide, between green lanterns, and from No. 9 on they're 8 meters wide and there are fewer. A green mat marks each real opening on the ground. It shows through the crowd, and lanes are drawn over it.
 
 - Nobody gets through or over a wall, or is ever inside one. A slide that meets one ends in laughter on its own side.
 - Nobody is smeared, bowled over or handed a prize across a wall. The prizes go out by the gateways.
@@ -23,9 +34,9 @@ The toolbar also pauses, starts over, rubs out the lanes, lists the squares and 
 - A sweep across a wall is broken there by a red cross, and the announcer says why. Each piece is still a lane on its own side.
 - Following the streets never turns a way in yellow, or a way out white, since a sweep only changes color inside the pole's yard. An exit has to start in that yard, or in sight of the pole, or where the last sweep left an exit.
 
-**Kettles.** A win earns one kettle, or two or three if the time to spare, as displayed, reaches the square's two marks. On Nos. 1 to 4 those are 1:00 and 2:00, and in a walled square they're 0:45 and 1:30. A day earns nothing if Auntie steered after its first ten seconds, and the scoreboard says so from that moment. Handing over to her after the win costs nothing.
+**Kettles.** A win earns one kettle, or two or three if the time to spare, as displayed, reaches the square's two marks. On Nos. 1 to 4 those are 1:00 and 2:00, and in a walled square they're 0:45 and 1:30. A day earns nothing if Auntie steered or gave a hint after its first ten seconds, and the scoreboard says so from that moment. Handing over to her after the win costs nothing.
 
-**Records.** The browser keeps each square's best time to spare, from which its kettles follow. A record never gets worse, and only the player's own win sets one. A reload starts the morning of the square that the player last chose or steered. Starting over counts as choosing, and Auntie's moving on doesn't. If saved progress can't be read or written, the game still plays, and "Squares" says when it isn't being saved.
+**Records.** The browser keeps each square's best time to spare, from which its kettles follow. A record never gets worse, and only the player's own win sets one. A reload starts the morning of the square that the player last chose or steered. Starting over counts as choosing, and Auntie's moving on doesn't. Getting a hint counts as steering. If saved progress can't be read or written, the game still plays, and "Squares" says when it isn't being saved.
 
 **Squares** lists Nos. 1 to 12 and any other with a record, and takes any whole number from 1 to 4,294,967,295, with or without those commas. None is locked, and the square after the last is No. 1. The sun stands still while the list is open.
 

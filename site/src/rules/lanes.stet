@@ -11,7 +11,8 @@ pub const lifetime: F32 = 30
 pub const reach: F32 = 7
 const half_width: F32 = 3.2
 
-// Past this many, the oldest arrows go early, so that scribbling can't slow the game.
+// A sweep leaves no more than this many, and the oldest go early, so that scribbling can't slow the
+// game.
 const most_arrows = 400
 
 // A sweep that heads away from the pole from this near it makes an exit, which is for the greasy.
@@ -95,11 +96,23 @@ pub fn Lanes.end_sweep(edit self) { @pen = none }
 pub fn Lanes.clear(edit self) { self = Lanes(@walls) }
 
 // A new arrow rubs out those that it's drawn over.
+pub fn Arrow.is_drawn_over(self, other: Arrow) -> Bool {
+  (other.at - @at).length() <= arrow_spacing * 0.95
+}
+
 fn Lanes.add(edit self, arrow: Arrow) {
-  @arrows.retain(other => (other.at - arrow.at).length() > arrow_spacing * 0.95)
-  if @arrows.size == most_arrows { _ = @arrows.remove(0) }
+  @arrows.retain(other => not arrow.is_drawn_over(other))
+  while @arrows.size >= most_arrows { _ = @arrows.remove(0) }
   @arrows.push(arrow)
   @is_flow_stale = true
+}
+
+// Adds lanes that somebody else has swept. The rest of a sweep that's being made is a new one.
+pub fn Lanes.lay_over(edit self, laid: [Arrow]) {
+  @arrows.retain(other => not laid.any(arrow => arrow.is_drawn_over(other)))
+  @arrows.extend(laid)
+  @is_flow_stale = true
+  @pen = @pen.map(pen => Arrow { at: pen.at, heading: Vec2.zero() })
 }
 
 pub fn Lanes.step(edit self) {

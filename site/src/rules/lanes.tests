@@ -54,6 +54,37 @@ test "a wild scribble stays inside the square, and keeps only its newest arrows"
   expect lanes.arrows.all(arrow => arrow.at.x.abs() <= 110 and 20 <= arrow.at.y <= 65)
 }
 
+test "a lane that's laid over another is followed, and only rubs out what's under it" {
+  var lanes = swept([inward])
+  lanes.lay_over(swept([(vec2(-30, -40), vec2(-30, 5))]).arrows)
+  expect lanes.arrows[..19] == swept([inward]).arrows.filter(arrow => arrow.at.x != -30)
+  lanes.step()
+  expect lanes.flow_at(vec2(-50, 0))?.way == vec2(1, 0)
+  expect lanes.flow_at(vec2(-30, -30))?.way == vec2(0, 1)
+}
+
+test "a lane that's laid beside the most arrows takes none away, until the next sweep" {
+  var lanes =
+    swept(List.filled_by(5, k => (vec2(-110, F32(k + 1) * 10), vec2(110, F32(k + 1) * 10))))
+  (scribble, laid) = (copy lanes.arrows, swept([inward]).arrows)
+  lanes.lay_over(laid)
+  expect scribble.size == 400 and lanes.arrows == scribble + laid
+  lanes.sweep_to(vec2(0, -50))
+  lanes.sweep_to(vec2(0, -47))
+  expect lanes.arrows[..399] == scribble[21..].list() + laid and lanes.arrows.size == 400
+}
+
+test "once a lane is laid, the rest of a sweep is a new one from the same place" {
+  var lanes = Lanes()
+  for x in [10, 60] { lanes.sweep_to(vec2(F32(x), 0)) }
+  lanes.lay_over(swept([inward]).arrows)
+  lanes.sweep_to(vec2(70, 0))
+
+  // That's too far out for an exit to start.
+  expect lanes.arrows[40..].map(arrow => (arrow.at.x, arrow.is_exit))
+    == [(62.5, false), (65, false), (67.5, false), (70, false)]
+}
+
 // Each sweep goes from place to place, in a square with a wall at x = 30 and a gateway at y = 15.
 fn swept_by_a_wall(sweeps: [List<Vec2>]) -> Lanes {
   var lanes = Lanes(one_wall())

@@ -4,6 +4,7 @@ import math { tau }
 import shading { Vec2, direction, mix, sin }
 import ./day { Day }
 import ./grease { greasy_from }
+import ./hint { Hint }
 import ./scout { Sweeps }
 import ./square { ticks_per_second }
 
@@ -42,6 +43,22 @@ pub fn Auntie.steer(edit self, edit day: Day) {
 
   if starts_a_sweep { day.lanes.end_sweep() }
   if @hand is some(hand) { day.lanes.sweep_to(hand) }
+}
+
+// The first two lanes that she'd sweep, if she took over now.
+pub fn give_hint(day: Day) -> Hint {
+  walls = day.plan.walls
+  Hint(if walls.are_absent() { plan_in_the_open(day) } else { scout.plan_sweeps(day) }, walls)
+}
+
+fn plan_in_the_open(day: Day) -> Sweeps {
+  var auntie = Auntie(), places = List<Vec2>()
+  for beat in 0..2 * ticks_per_sweep {
+    _ = auntie.point_in_the_open(day, beat)
+    places.push(auntie.hand else panic("She makes two sweeps."))
+  }
+
+  Sweeps { way_in: places[..ticks_per_sweep].list(), way_out: places[ticks_per_sweep..].list() }
 }
 
 // Each of these moves her hand, and returns whether she lifted it to get there.

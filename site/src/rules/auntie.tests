@@ -1,3 +1,5 @@
+import ./hint { is_whole_pair }
+
 test "Auntie sweeps one lane in, and another out on the far side" {
   var today = Day(1), auntie = Auntie()
   for _ in 0..3 * ticks_per_second { auntie.steer(edit today) }
@@ -25,4 +27,23 @@ test "in any walled square, Auntie's lanes follow the streets, white in and yell
   expect not walls.is_in_yard(arrows[0].at) and arrows[turn - 1].at.length() < 10
   expect arrows[turn].at.length() < 12 and not walls.is_in_yard(arrows[arrows.size - 1].at)
   expect auntie.hand is none
+}
+
+test "in any square, a hint is the pair of lanes that Auntie would sweep" (seed: u32) {
+  set_time_limit(240s)
+  var today = Day(max(seed, 1)), auntie = Auntie()
+  hinted = give_hint(today).arrows()
+  for _ in 0..5 * ticks_per_second { auntie.steer(edit today) }
+  expect hinted == today.lanes.arrows and is_whole_pair(hinted, today.plan.walls)
+}
+
+test "in an open square, a hint comes from whichever slice has the clean shirts" {
+  set_time_limit(120s)
+  morning = Day(1)
+  for slice in 0..slice_count {
+    place = on_slice((F32(slice) + 0.5) * tau / slice_count, 40)
+    hint = give_hint(day.gathered_at(morning, place))
+    expect is_whole_pair(hint.arrows(), morning.plan.walls)
+    expect hint.way_in.any(arrow => (arrow.at - place).length() < 2)
+  }
 }

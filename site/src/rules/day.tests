@@ -1,9 +1,13 @@
-import shading { vec2 }
+import shading { Vec2, vec2 }
 
 // These let other modules' tests skip to the part of a day that they're about.
 pub fn moved_to(day: Day, tick: Int) -> Day { Day { ..day, tick } }
 
 pub fn won_at(day: Day, tick: Int) -> Day { Day { ..day, tick, phase: :won, ended_at: tick } }
+
+pub fn gathered_at(day: Day, at: Vec2) -> Day {
+  Day { ..day, people: List.filled(day.people.size, Neighbor { at }) }
+}
 
 // Somebody's feet are on or above somebody else who's near enough to hold them.
 fn is_held_up(people: [Neighbor], who: Size) -> Bool {

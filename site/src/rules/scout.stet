@@ -13,8 +13,13 @@ data Sight { clean: F32 = 0, greasy: F32 = 0, mess: F32 = 0, is_blocked: Bool = 
 // The places that her hand passes through, in order.
 pub data Sweeps { way_in: List<Vec2> = [], way_out: List<Vec2> = [] }
 
-pub fn plan_sweeps(day: Day) -> Sweeps {
-  (sights, walls) = (survey(day), day.plan.walls)
+pub fn plan_sweeps(day: Day) -> Sweeps { plan_by(survey(day), day.plan.walls) }
+
+pub fn plan_for_empty_streets(walls: Walls) -> Sweeps {
+  plan_by(List.filled(junction_count, Sight {}), walls)
+}
+
+fn plan_by(sights: [Sight], walls: Walls) -> Sweeps {
   street_in = up_to_the_yard(best_way_in(sights, walls), walls)
   toward_gateway = street_in[street_in.size - 1].normalize_or_zero()
   street_out = up_to_the_yard(best_way_out(sights, walls, street_in), walls)

@@ -12,9 +12,10 @@ import ./rules/lanes { Arrow }
 import ./rules/square { tick_seconds }
 import ./trophies { Trophy }
 
-pub type Order = sweep_to(Vec2) | end_sweep | rub_out | let_auntie_steer(Bool)
+pub type Order = sweep_to(Vec2) | end_sweep | rub_out | let_auntie_steer(Bool) | ask_auntie
 
-// `auntie` is none while the player is steering. Once she has helped, the day earns nothing.
+// `auntie` is none while the player is steering. Once she has helped after the first ten seconds,
+// by steering or with a hint, the day earns nothing.
 pub unique type Game {
   day: Day,
   cast: Cast,
@@ -37,7 +38,13 @@ export fn Game.new(seed: u32) -> Game {
 export fn Game.obey(edit self, order: Order) {
   // An order moves nobody and nothing. It only changes the lanes, and who's laying them.
   claim @day.differs_only_in_lanes(old @day)
-  claim @has_auntie_helped == old @has_auntie_helped
+
+  // A hint is only for a player who's steering a day that's still undecided. It leaves them
+  // steering, and after the first ten seconds the day stops counting. No other order costs that.
+  spec gets_hint = order == :ask_auntie and old @auntie is none and old @day.phase == :playing
+  claim if order == :ask_auntie and not gets_hint { identical(self, old self) }
+  claim if gets_hint { @auntie is none }
+  claim @has_auntie_helped == (old @has_auntie_helped or (gets_hint and old @day.tick >= 10 * 30))
 
   // Somebody who's only watching Auntie changes nothing, unless they rub out her lanes.
   claim if old @auntie is not none and @auntie is not none and order is not :rub_out {
@@ -57,6 +64,11 @@ export fn Game.obey(edit self, order: Order) {
       @auntie = if should_steer { Auntie() } else { none }
       @day.lanes.end_sweep()
     }
+    :ask_auntie => {
+      if @auntie is not none or @day.phase != :playing { return }
+      if @day.tick >= grace_ticks { @has_auntie_helped = true }
+      @day.lanes.lay_over(auntie.give_hint(@day).arrows())
+    }
   }
 }
 
@@ -66,7 +78,7 @@ export fn Game.step(edit self) {
   claim before Day.step(today) { today.differs_only_in_lanes(old @day) }
   claim any Day.step(today) returned _ { identical(today, @day) }
 
-  // The day stops counting just when Auntie steers it after its first ten seconds, and for good.
+  // A step stops the day counting just when Auntie steers it after ten seconds, and for good.
   spec is_late = old @day.phase == :playing and old @day.tick >= 10 * 30
   claim @has_auntie_helped == (old @has_auntie_helped or (is_late and old @auntie is not none))
   claim if old @auntie is none { Auntie.steer never called }

@@ -44,7 +44,7 @@ canvas { position: fixed; inset: 0; width: 100%; height: 100%; touch-action: non
 .tools [aria-pressed="true"] { background: #ffd21f; }
 
 .announcer {
-  inset: auto 310px 10px;
+  inset: auto 342px 10px;
   display: flex;
   align-items: center;
   gap: 12px;
@@ -67,12 +67,12 @@ canvas { position: fixed; inset: 0; width: 100%; height: 100%; touch-action: non
 .squares td button { font-weight: 700; white-space: nowrap; }
 
 @media (max-width: 1250px) {
-  .announcer { inset: auto 130px 10px 282px; font-size: 0.8rem; }
+  .announcer { inset: auto 130px 10px 314px; font-size: 0.8rem; }
 }
 
 /* The buttons are larger on a touch screen. */
 @media (pointer: coarse) {
-  .announcer { left: 380px; }
+  .announcer { left: 424px; }
 }
 
 /* A small window has little sky to spare, and the prizes take the middle fifth of it. */
@@ -97,10 +97,13 @@ canvas { position: fixed; inset: 0; width: 100%; height: 100%; touch-action: non
   .scoreboard { right: 8px; width: auto; }
 }
 
-/* The toolbar needs the whole row, so the zoom buttons stand in a column above it. */
 @media (max-width: 460px) {
   .squares { padding: 14px 10px; }
   .squares table { font-size: 0.75rem; }
+}
+
+/* The toolbar needs the whole row, so the zoom buttons stand in a column above it. */
+@media (max-width: 530px) {
   .tools { left: 6px; max-width: calc(100vw - 12px); }
   .tools button { flex: 0 1 auto; min-width: 0; }
   .zoom { position: fixed; right: 0; bottom: 54px; }

@@ -4,6 +4,10 @@ import test_tabs {
   BoundingBox, BrowserTab, TestColor, becomes_true, css, open_blank_tab, open_tab, role, wait,
 }
 import ./picture/spyglass { Lens }
+import ./picture/stage { project }
+import ./rules/auntie
+import ./rules/day { Day }
+import ./rules/lanes { Arrow }
 import ./rules/plan { Plan }
 import ./viewport { Viewport }
 
@@ -455,6 +459,12 @@ test "a neglected day is lost at sunset, and \"Try again\" starts it afresh" {
   expect tab.is_visible("0:00") and not tab.is_visible("On to the next square")
   expect not tab.is_visible("20,000") and not tab.is_visible("pole 100%")
 
+  // It's too late to ask Auntie, which would have shown on the scoreboard.
+  tab.press("h")
+  wait(200ms)
+  expect tab.is_disabled("Ask Auntie") and not is_on(tab, "Let Auntie steer")
+  expect not tab.is_visible(no_kettles)
+
   // It gets going even if the player has paused, and the player is still the one who steers.
   tab.press("p")
   tab.click("Try again")
@@ -463,6 +473,7 @@ test "a neglected day is lost at sunset, and \"Try again\" starts it afresh" {
   expect tab.texts(css(".grease-key b")) == ["pole 100%", "people 0%", "ground 0%"]
   expect tab.is_visible("No. 1, Market Square") and not tab.is_visible("Try again")
   expect tab.has_text(role(:status), "all the way to the pole")
+  expect not tab.is_disabled("Ask Auntie")
 }
 
 // The parts of the canvas that have the prizes and the spyglass.
@@ -505,7 +516,7 @@ test "in any window, each panel fits and covers no other, nor the prizes or the 
   wait(11s)
   expect tab.is_visible(no_kettles)
   var crowded = List<(Int, Int)>()
-  for width in [320, 360, 390, 480, 568, 640, 667, 740, 830, 920, 1260] {
+  for width in [320, 360, 390, 480, 531, 568, 640, 667, 740, 830, 920, 1260] {
     for height in [320, 360, 480, 560, 660, 800] {
       // No phone is smaller than 320 by 480 upright, or 568 by 320 on its side.
       if width < 568 and height < 480 { continue }
@@ -670,7 +681,7 @@ test "the player's win earns kettles, and its record outlasts a reload" {
   tab.store(:local, "records", `{"best":[[2,5],[7,3]]}`)
   win_by_hand(tab)
   expect tab.has_text(role(:status), "with 1:57 to spare! You've earned 2 kettles.")
-  expect tab.count(css(".announcer .kettles svg")) == 2
+  expect tab.count(css(".announcer .kettles svg")) == 2 and tab.is_disabled("Ask Auntie")
   for (width, height) in [(320, 480), (390, 780), (568, 320)] {
     tab.resize(width, height)
     expect is_well_laid_out(tab, F64(width), F64(height))
@@ -816,10 +827,123 @@ test "in the spyglass, the tower's white outline is a thin line" {
   })
 }
 
-test "the help explains walls and kettles" {
+test "the help explains walls, hints and kettles" {
   set_time_limit(480s)
   tab = open_square()
   tab.click("How to play")
   expect tab.has_text(css("dialog"), "Walls start at No. 5")
   expect tab.has_text(css("dialog"), "Kettles are for winning")
+  expect tab.has_text(css("dialog"), "Ask Auntie with the light bulb or H")
+  expect tab.has_text(css("dialog"), "or you ask her, after the first ten seconds")
+}
+
+// The announcer only says this when there's a way in and an exit, and neither is broken.
+fn has_both_lanes(tab: BrowserTab) -> Bool { tab.has_text(role(:status), "keep sweeping") }
+
+fn take_over(tab: BrowserTab) {
+  tab.press("a")
+  tab.press("x")
+  wait(200ms)
+}
+
+// Whether an arrow of this color is drawn at a place on the ground.
+fn shows_tip(tab: BrowserTab, arrow: Arrow, matches: fn(TestColor) -> Bool) -> Bool {
+  forward = project(arrow.heading).normalize_or_zero()
+  [0.1, 0.3, 0.5].any(ahead => {
+    tip = (project(arrow.at) + forward * F32(ahead)).to_f64()
+    matches(look(tab, tip.x, tip.y))
+  })
+}
+
+test "while paused, asking Auntie shows both lanes at once, and the day stays as it was" {
+  set_time_limit(480s)
+  tab = open_square()
+  skip_squares(tab, 8)
+  take_over(tab)
+  tab.press("shift+r")
+  tab.press("p")
+  wait(300ms)
+  hint = auntie.give_hint(Day(9))
+  (inward, outward) = (hint.way_in[hint.way_in.size - 2], hint.way_out[1])
+  develop(tab, () => {
+    expect not shows_tip(tab, inward, is_white) and not shows_tip(tab, outward, is_yellow)
+  })
+
+  for _ in 0..2 {
+    tab.click("Ask Auntie")
+    develop(tab, () => {
+      expect shows_tip(tab, inward, is_white) and shows_tip(tab, outward, is_yellow)
+    })
+  }
+
+  wait(2s)
+  expect has_both_lanes(tab) and not is_on(tab, "Let Auntie steer") and is_on(tab, "Pause")
+  expect tab.texts(css("dd")) == ["6:00", "20,000", "0", "firm"]
+}
+
+test "a drag goes on under the pointer after H" {
+  set_time_limit(480s)
+  (tab, canvas) = (open_square(), css("canvas"))
+  skip_squares(tab, 4)
+  tab.point_at(canvas, 460 - 20 * 4, 368 + 9 * 4)
+  tab.pointer_down()
+  tab.point_at(canvas, 460 - 14 * 4, 368 + 9 * 4)
+  wait(4s)
+  tab.press("p")
+  tab.press("h")
+  wait(100ms)
+  tab.point_at(canvas, 460 + 20 * 4, 368 + 9 * 4)
+  develop(tab, () => {
+    expect [-12.5, -10.0, -7.5, -5.0, -2.5].all(x => shows_arrow(tab, x, 9, is_white))
+  })
+
+  expect has_both_lanes(tab)
+}
+
+test "Auntie can't be asked while she's steering, and a late hint costs the day its kettles" {
+  set_time_limit(480s)
+  tab = open_square()
+  tab.press("h")
+  wait(200ms)
+  expect tab.is_disabled("Ask Auntie") and is_on(tab, "Let Auntie steer")
+  expect tab.stored(:local, "square") is none
+  take_over(tab)
+  expect not has_both_lanes(tab)
+
+  // A hint is steering, so this square is the one that a reload starts.
+  tab.store(:local, "square", "7")
+  tab.click("Ask Auntie")
+  wait(200ms)
+  expect has_both_lanes(tab) and tab.stored(:local, "square") == "1"
+  wait(10s)
+  expect not tab.is_visible(no_kettles)
+  tab.press("h")
+  wait(200ms)
+  expect tab.is_visible(no_kettles) and not is_on(tab, "Let Auntie steer")
+
+  // The keys still work once the button that has the focus is disabled.
+  for is_steering in [true, false] {
+    tab.press("a")
+    wait(200ms)
+    expect tab.is_disabled("Ask Auntie") == is_steering
+  }
+}
+
+test "on a phone, every tool is in the window, and Auntie can be asked by touch" {
+  set_time_limit(480s)
+  tab = open_square(has_touch_screen: true)
+  (width, height) = each((390, 780), (320, 480))
+  tab.resize(width, height)
+  tools = tab.bounding_boxes(css(".tools button"))
+  expect tools.size == 9
+  for k, tool in tools {
+    expect 0 <= tool.x <= F64(width) - tool.width and 0 <= tool.y <= F64(height) - tool.height
+    expect tool.width >= 32 and (k == 0 or tool.x >= tools[k - 1].x + tools[k - 1].width - 0.1)
+  }
+
+  take_over(tab)
+  expect not has_both_lanes(tab)
+  tab.tap("Ask Auntie")
+  wait(200ms)
+  expect has_both_lanes(tab) and is_well_laid_out(tab, F64(width), F64(height))
 }

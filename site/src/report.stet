@@ -76,6 +76,8 @@ pub fn on_the_clock(seconds: Int) -> Text { "{seconds / 60}:{(seconds % 60).zero
 
 pub fn Report.time_left(self) -> Text { on_the_clock(@seconds_left) }
 
+pub fn Report.can_ask_auntie(self) -> Bool { @phase == :playing and not @is_auntie_steering }
+
 pub fn Report.is_players_win(self) -> Bool { @phase == :won and not @has_auntie_helped }
 
 pub fn Report.kettles_earned(self) -> Int {

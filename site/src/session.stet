@@ -106,7 +106,8 @@ fn advance(edit game: Game, edit ticks_due: F64) -> Bool {
   orders = controls.take_orders()
   has_changed = ticks_due >= 1 or not orders.is_empty()
   for order in orders { game.obey(order) }
-  if orders.any(order => order is :sweep_to(_) | :let_auntie_steer(false)) {
+  got_hint = orders.has(:ask_auntie) and game.report().can_ask_auntie()
+  if got_hint or orders.any(order => order is :sweep_to(_) | :let_auntie_steer(false)) {
     progress.remember_square(@seed)
   }
 

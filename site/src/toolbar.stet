@@ -9,6 +9,7 @@ import ./squares { Squares }
 
 table Tool    | label: Str               | keys: Str {
   auntie      | "Let Auntie steer"       | "a"
+  ask_auntie  | "Ask Auntie"             | "h"
   rub_out     | "Rub out the lanes"      | "x"
   pause       | "Pause"                  | "p"
   start_over  | "Start this square over" | "shift+r"
@@ -30,6 +31,7 @@ pub fn press_key(event: KeyEvent) {
 fn use_tool(tool: Tool) {
   match tool {
     :auntie => controls.give(:let_auntie_steer(session.latest?.is_auntie_steering != true))
+    :ask_auntie => controls.give(:ask_auntie)
     :rub_out => controls.give(:rub_out)
     :pause => session.set_paused(not session.is_paused)
     :start_over => session.start_over()
@@ -43,6 +45,11 @@ fn use_tool(tool: Tool) {
 pub view Toolbar() {
   <div class="tools panel" role="group" aria-label="Controls">
     <ToolButton tool={:auntie} icon={icons.megaphone} is_on={session.latest?.is_auntie_steering}/>
+    <ToolButton
+      tool={:ask_auntie}
+      icon={icons.lightbulb}
+      is_disabled={session.latest?.can_ask_auntie() != true}
+    />
     <ToolButton tool={:rub_out} icon={icons.eraser}/>
     <ToolButton tool={:pause} icon={icons.pause} is_on={session.is_paused}/>
     <ToolButton tool={:start_over} icon={icons.rotate_ccw}/>
@@ -55,11 +62,12 @@ pub view Toolbar() {
   if session.is_choosing { <Squares/> }
 }
 
-view ToolButton(tool: Tool, icon: icons.Drawing, is_on: Bool? = none) {
+view ToolButton(tool: Tool, icon: icons.Drawing, is_on: Bool? = none, is_disabled: Bool = false) {
   <button
     class="icon ghost"
     aria-label={tool.label}
     aria-pressed={is_on}
+    disabled={is_disabled}
     data-tip={tool.label}
     on.click={use_tool(tool)}
   >
@@ -87,8 +95,12 @@ view Help() {
       " start at No. 5, and stop people, grease and lanes alike. Follow the streets, through the gateways between green lanterns. A red cross shows where a wall has broken your lane. Start your exit in the pole's own yard."
     </p>
     <p>
+      <b>"Ask Auntie"</b>
+      " with the light bulb or H, if you're steering and don't know where to sweep. She lays one way in and one exit, which fade like your own, and leaves the rest to you. It works while paused too."
+    </p>
+    <p>
       <b>"Kettles"</b>
-      " are for winning: one, or two or three if your time to spare reaches the marks on the scoreboard. You earn none if Auntie steers after the first ten seconds. Your best times are in Squares."
+      " are for winning: one, or two or three if your time to spare reaches the marks on the scoreboard. You earn none if Auntie steers, or you ask her, after the first ten seconds. Your best times are in Squares."
     </p>
     <p>"With a keyboard, the arrows move the ring, and it lays a lane while you hold Shift."</p>
     <shortcuts.Sheet commands={commands}/>

@@ -9,6 +9,7 @@ import ./rules/auntie
 import ./rules/day { Day }
 import ./rules/lanes { Arrow }
 import ./rules/plan { Plan }
+import ./rules/walls { Span }
 import ./viewport { Viewport }
 
 with test_tabs
@@ -589,6 +590,73 @@ test "walls and gateways show over the crowd, and a sweep across a wall is cross
   tab.click("Rub out the lanes")
   wait(100ms)
   expect tab.has_text(role(:status), "all the way to the pole")
+}
+
+// The pixel that a place on the ground is at, in a window of 1280 by 760.
+fn wide_pixel(place: Vec2) -> (F64, F64) {
+  (640 + F64(place.x) * 760 / 140, (92 + F64(place.y) * 0.6) * 760 / 140)
+}
+
+fn look_wide(tab: BrowserTab, place: Vec2) -> TestColor {
+  (x, y) = wide_pixel(place)
+  tab.color_at(css("canvas"), x, y)
+}
+
+fn is_mat(color: TestColor) -> Bool { color.r < 95 and 100 < color.g < 145 and color.b < 110 }
+
+fn is_hem(color: TestColor) -> Bool {
+  130 < color.r < 165 and color.g > 215 and 145 < color.b < 185
+}
+
+// A gateway's middle, and a meter along its wall and through it.
+fn bearings_of(gateway: Span) -> (Vec2, Vec2, Vec2) {
+  along = (gateway.to - gateway.from).normalize_or_zero().abs()
+  (gateway.middle(), along, vec2(along.y, along.x))
+}
+
+fn sweep_through(tab: BrowserTab, place: Vec2, way: Vec2) {
+  drag(tab, wide_pixel(place - way * 4), wide_pixel(place + way * 4))
+}
+
+test "a mat shows each gateway's real opening over the crowd, and a sweep over it gets through" {
+  set_time_limit(20m)
+  number = each(9, 10, 11, 12)
+  tab = open_square()
+  tab.resize(1280, 760)
+  skip_squares(tab, number - 1)
+  tab.press("p")
+  take_over(tab)
+  gateways = Plan(u32(number)).walls.gateways.map(bearings_of)
+  for (middle, _, through) in gateways { sweep_through(tab, middle, through) }
+  tab.hover("Pause")
+  develop(tab, () => {
+    for (middle, along, through) in gateways {
+      expect is_mat(look_wide(tab, middle - through * 4.5))
+
+      // The opening is 8 meters wide, and the hems are just inside that.
+      to_hem = along * vec2(3.65, 3.42)
+      for place in [middle - through * 4, middle + through * 4] {
+        expect is_hem(look_wide(tab, place - to_hem)) and is_hem(look_wide(tab, place + to_hem))
+      }
+
+      // The sweep's last arrow is drawn over the mat.
+      expect [3.7, 4.0, 4.3].any(meters => {
+        color = look_wide(tab, middle + through * F32(meters))
+        is_white(color) or is_yellow(color)
+      })
+    }
+  })
+
+  for (middle, along, through) in gateways {
+    for place in [middle - along * 3, middle + along * 3] { sweep_through(tab, place, through) }
+  }
+
+  wait(100ms)
+  expect not tab.has_text(role(:status), "nobody can get through a wall")
+  (center, sideways, forward) = gateways[0]
+  sweep_through(tab, center - sideways * 4.6, forward)
+  wait(100ms)
+  expect tab.has_text(role(:status), "nobody can get through a wall")
 }
 
 const no_kettles = "Auntie steered: no kettles"

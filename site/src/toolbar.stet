@@ -92,7 +92,7 @@ view Help() {
     </p>
     <p>
       <b>"Walls"</b>
-      " start at No. 5, and stop people, grease and lanes alike. Follow the streets, through the gateways between green lanterns. A red cross shows where a wall has broken your lane. Start your exit in the pole's own yard."
+      " start at No. 5, and stop people, grease and lanes alike. Follow the streets, and sweep over the green mat in each gateway, which marks its opening. A red cross shows where a wall has broken your lane. Start your exit in the pole's own yard."
     </p>
     <p>
       <b>"Ask Auntie"</b>

@@ -7,10 +7,11 @@ import ./houses
 import ./shapes { box, disc, oval, repeat, stripes }
 import ./stage { Brush, Stage, project }
 
-pub type PropKind = house | stall | fountain | palm | banyan | wall | gatepost
+pub type PropKind = house | stall | fountain | palm | banyan | wall | gatepost | mat
 
 // `quirk` is a random number that makes this one different from others of its kind. A wall has an
-// `extent`, which reaches to both sides of `at`, or back from it. A gatepost is that far back.
+// `extent`, which reaches to both sides of `at`, or back from it. A gatepost is that far back, and
+// a mat's gateway is that long.
 pub data Prop { kind: PropKind, at: Vec2, quirk: F32 = 0, extent: Vec2 = Vec2.zero() }
 
 const awnings: [Rgb; 3] = [srgb(0xd92b2b), srgb(0x0c9a6a), srgb(0x1f6fd6)]
@@ -59,6 +60,7 @@ fn Prop.color_at(self, stage: Stage, point: Vec2) -> Rgba {
     :banyan => paint_banyan(edit brush, point, @quirk, wind)
     :wall => brickwork.paint_wall(edit brush, point, @extent)
     :gatepost => brickwork.paint_gatepost(edit brush, point - project(@extent))
+    :mat => brickwork.paint_mat(edit brush, point, @extent)
   }
 
   stage.lit(brush)

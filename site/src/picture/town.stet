@@ -5,6 +5,7 @@ import shading { Vec2, vec2 }
 import ../rules/plan { Fixture, Plan }
 import ../rules/square { corner }
 import ../rules/walls { Walls }
+import ./brickwork { mat_lead }
 import ./props { Prop, PropKind }
 
 // All the scenery, from back to front.
@@ -50,7 +51,13 @@ fn brickwork_of(walls: Walls) -> List<Prop> {
     }
   }
 
-  stretches.sorted_by(prop => prop.extent.y == 0) + posts
+  mats = walls.gateways.map(gateway => Prop {
+    kind: :mat,
+    at: gateway.middle() + vec2(0, mat_lead),
+    extent: (gateway.to - gateway.from).abs(),
+  })
+
+  stretches.sorted_by(prop => prop.extent.y == 0) + mats + posts
 }
 
 fn kind_of(fixture: Fixture) -> PropKind {

@@ -46,6 +46,14 @@ export fn Game.obey(edit self, order: Order) {
   claim if gets_hint { @auntie is none }
   claim @has_auntie_helped == (old @has_auntie_helped or (gets_hint and old @day.tick >= 10 * 30))
 
+  // It's her hint for the day as it stands, laid over the lanes that were there.
+  claim if gets_hint {
+    any auntie.give_hint(today) returned hint {
+      identical(today, old @day)
+        and @day.lanes.are_laid_over(old @day.lanes, hint.way_in + hint.way_out)
+    }
+  }
+
   // Somebody who's only watching Auntie changes nothing, unless they rub out her lanes.
   claim if old @auntie is not none and @auntie is not none and order is not :rub_out {
     identical(self, old self)

@@ -109,10 +109,26 @@ fn Lanes.add(edit self, arrow: Arrow) {
 
 // Adds lanes that somebody else has swept. The rest of a sweep that's being made is a new one.
 pub fn Lanes.lay_over(edit self, laid: [Arrow]) {
+  claim @are_laid_over(old self, laid)
+
   @arrows.retain(other => not laid.any(arrow => arrow.is_drawn_over(other)))
   @arrows.extend(laid)
   @is_flow_stale = true
   @pen = @pen.map(pen => Arrow { at: pen.at, heading: Vec2.zero() })
+}
+
+// All the laid arrows are there, and nothing else is new. No other arrow has gone, unless it was
+// within 3 meters of one of them.
+pub spec fn Lanes.are_laid_over(self, before: Lanes, laid: [Arrow]) -> Bool {
+  (every arrow in laid { is_among(arrow, @arrows) })
+    and (every arrow in @arrows { is_among(arrow, laid) or is_among(arrow, before.arrows) })
+    and every own in before.arrows {
+      is_among(own, @arrows) or any arrow in laid { (own.at - arrow.at).length() <= 3 }
+    }
+}
+
+spec fn is_among(arrow: Arrow, arrows: [Arrow]) -> Bool {
+  any other in arrows { identical(other, arrow) }
 }
 
 pub fn Lanes.step(edit self) {

@@ -6,6 +6,7 @@ import random { Rng }
 import shading { Vec2, direction, vec2 }
 import /site/src/rules/auntie { Auntie }
 import /site/src/rules/day { Day, Phase, sunset_tick }
+import /site/src/rules/hint { Hint }
 import /site/src/rules/kettles
 import /site/src/rules/plan { anywhere }
 import /site/src/rules/square { corner, ticks_per_second }
@@ -18,8 +19,8 @@ import ./referee/smears
 
 // The careless player brings people in from the left, and never leads anybody out. The wild one
 // scribbles, and may win or lose. The straight one repeats a line through the pole, and the aimless
-// one sweeps toward the middle without looking at the streets.
-type Player = auntie | careless | wild | straight(way: Vec2) | aimless
+// one sweeps toward the middle without looking at the streets. The asking one only asks for hints.
+type Player = auntie | careless | wild | straight(way: Vec2) | aimless | asking
 data Trial { seed: u32, player: Player, expected: Phase? = none }
 
 // `problem` is what went wrong, if anything did.
@@ -65,6 +66,19 @@ fn steer_aimlessly(edit day: Day, edit rng: Rng) {
   day.lanes.end_sweep()
 }
 
+fn steer_by_asking(edit day: Day) {
+  if day.tick % (16 * ticks_per_second) != 0 { return }
+  day.lanes.lay_over(auntie.give_hint(day).arrows())
+}
+
+// However messy the square is, each of a hint's lanes reaches the pole with no gap.
+fn is_whole(hint: Hint) -> Bool {
+  [hint.way_in.reversed(), hint.way_out].all(lane => {
+    steps = List.filled_by(lane.size - 1, k => (lane[k + 1].at - lane[k].at).length())
+    lane[0].at.length() < 12 and steps.all(step => step < 2.6)
+  })
+}
+
 // Steps the day on from the frame that was `seen` last, and returns any rule that this broke.
 fn step_with_referee(edit day: Day, edit seen: Frame, survey: Survey) -> Text? {
   day.step()
@@ -104,6 +118,11 @@ fn play(trial: Trial, edit day: Day) -> Text? {
       :wild => steer_wildly(edit day, edit rng)
       :straight(way) => steer_straight(edit day, way)
       :aimless => steer_aimlessly(edit day, edit rng)
+      :asking => steer_by_asking(edit day)
+    }
+
+    if day.tick % (2 * ticks_per_second) == 0 and not is_whole(auntie.give_hint(day)) {
+      return "at tick {day.tick}, a hint wouldn't be whole"
     }
 
     if step_with_referee(edit day, edit seen, survey) is some(foul) { return foul }
@@ -175,6 +194,7 @@ fn all_trials() -> List<Trial> {
   for seed in List.filled_by(40, k => u32(k + 1)) + [1000, u32.max_value()] {
     trials.push(Trial { seed, player: :auntie, expected: :won })
     if seed % 5 == 2 { trials.push(Trial { seed, player: :wild }) }
+    if seed is 1 | 9..=12 { trials.push(Trial { seed, player: :asking, expected: :won }) }
     if seed is not 5..=12 { continue }
     trials.push(Trial { seed, player: :aimless })
     for way in [vec2(-1, 0), vec2(1, 0), vec2(0, -1), vec2(0, 1)] {
@@ -192,6 +212,7 @@ fn describe(player: Player) -> Text {
     :wild => "wild"
     :straight(way) => "straight toward ({way.x}, {way.y})"
     :aimless => "aimless"
+    :asking => "asking"
   }
 }
 

@@ -15,17 +15,18 @@ The toolbar also pauses, starts over, rubs out the lanes, lists the squares and 
 
 ## A question for the owner
 
-**Should a hint cost the day its kettles?** The ticket for "Ask Auntie" doesn't say. Only the player's own win may set a record, and somebody who does nothing but ask would win with her lanes alone. So for now, asking after the first ten seconds counts as her steering. A record that was set wrongly could never be taken back.
+**Should a hint cost the day its kettles?** The ticket for "Ask Auntie" doesn't say. Only the player's own win may set a record, and somebody who does nothing but ask wins with her lanes alone. So for now, asking after the first ten seconds counts as her steering. A record that was set wrongly could never be taken back.
 
 ## Hints, walls, kettles and records
 
 **Hints.** "Ask Auntie" lays one whole way in and one whole exit at once, as she would plan them for the square as it stands. The way in is white, the exit is yellow, and no wall breaks either. It works on every square, as often as the player likes, and while paused. It does nothing while she's steering, or once the day is won or lost.
 
-- They're ordinary lanes, which fade or can be rubbed out, and the player's next sweep doesn't clear them. The player's own lanes stay, except where hers are drawn over them.
+- They're ordinary lanes, which fade or can be rubbed out, and the player's next sweep doesn't clear them. The player's own lanes stay, except where hers are drawn over them. As ever, a sweep leaves at most a kilometer of lanes, and the oldest go first. A hint takes none away on that account.
 - "Let Auntie steer" stays off, and she lays nothing more until she's asked again.
 - If the player is in the middle of a sweep, the rest of it is a new sweep from the same place, whose color is decided afresh.
+- In a very messy square, her plan's way in could start off yellow, or be cut by its exit. Then the hint goes by the streets alone, as if they were empty.
 
-**Walls.** Nos. 1 to 4 are open. From No. 5 on, four walled plans take turns: Cloister Court, Windmill Wards, Zigzag Alleys and Long Terraces. The square's number mirrors its plan, and moves its gateways. Those are 13 meters wide, between green lanterns, and from No. 9 on they're 8 meters wide and there are fewer. A green mat marks each real opening on the ground. It shows through the crowd, and lanes are drawn over it.
+**Walls.** Nos. 1 to 4 are open. From No. 5 on, four walled plans take turns: Cloister Court, Windmill Wards, Zigzag Alleys and Long Terraces. The square's number mirrors its plan, and moves its gateways. Those are 13 meters wide, between green lanterns, and from No. 9 on they're 8 meters wide and there are fewer. A green mat marks each real opening on the ground. It's drawn over the crowd, who show through faintly, and under the lanes.
 
 - Nobody gets through or over a wall, or is ever inside one. A slide that meets one ends in laughter on its own side.
 - Nobody is smeared, bowled over or handed a prize across a wall. The prizes go out by the gateways.
@@ -42,17 +43,19 @@ The toolbar also pauses, starts over, rubs out the lanes, lists the squares and 
 
 ## Its rules
 
-The proofs reach up to the game that the page calls. It's proved that an order changes nothing in the day but its lanes, and that apart from Auntie's lanes, a step of the game is exactly one step of the day. They say nothing about a call that panics or never ends.
+The proofs reach up to the game that the page calls. It's proved that an order, such as asking for a hint, changes nothing in the day but its lanes, and that apart from Auntie's lanes, a step of the game is exactly one step of the day. They say nothing about a call that panics or never ends.
 
-Where they stop, a *referee* takes over. That's a test which watches every tick of whole days, with its own measurements and without seeing the ladders. In `test/whole_days.stet` it watches Auntie on Nos. 1 and 10, and a wild player on No. 9. In `slow/more_days.sh` it watches 91 days, of those two and of players who don't read the streets.
+Where they stop, a *referee* takes over. That's a test which watches every tick of whole days, with its own measurements and without seeing the ladders. In `test/whole_days.stet` it watches Auntie on Nos. 1 and 10, and a wild player on No. 9. In `slow/more_days.sh` it watches 96 days, of those two, of a player who only asks for hints, and of players who don't read the streets.
 
 **Nothing crosses a wall.** It's proved that nobody starts a day on a tile that a wall stands on, and that in each step, the rectangle of tiles from where somebody was to where they end up has no such tile. That holds in the air too. For climbers it's checked on every step, which panics otherwise, and it's tested that no plan has a wall within 24 meters of the pole. The same is proved of the tiles between two people who smear, elbow or bowl each other over, and between a prize's giver and taker. Grease only reaches a tile that somebody is on, so none gets under a wall. The referee measures moves, first smears, tumbles and passes against the walls as they're drawn.
 
 It's also proved that when the lanes are charted, each tile that follows an arrow follows an unbroken one, with no wall between, and that nobody picks an exit which the test of sight calls hidden. That test itself is only tested, and so are the lanes' colors and breaks, and the way that the prizes find the gateways.
 
+**A hint lays only lanes that a player could have swept.** Its arrows come from the same code as a player's sweep, run on a square with no other lanes. That its way in is white, its exit is yellow and neither is broken is checked on every call, which panics if even the plan for empty streets fails. It's proved that no hint gets past that check, and tested on generated squares that the plan for empty streets passes. It's proved that asking lays all of the hint's arrows and no others, takes away none that's more than 3 meters from them, and leaves the player steering, and that it changes nothing while Auntie steers or once the day is decided. These are only tested: that the hint is the pair she'd sweep, that each lane reaches the pole with no gap, which the referee tries every 2 seconds, that a tower slides, and that a drag goes on afterward.
+
 **Everybody has a way to walk to the pole.** This is only tested, from every open tile of the first 40 squares and of generated ones.
 
-**Only the player's own win sets a record, and no record gets worse.** It's proved that a day stops counting just when Auntie steers it after ten seconds, and for good, and that only a win which counts earns kettles. It's proved that noting a day never loses or lowers a record, and only changes that square's, to the time of such a win. Saving and loading them is only tested, with another tab's record, with nonsense and with full storage. A browser has no lock on its storage, so if two tabs save wins within a few milliseconds, one may be lost.
+**Only the player's own win sets a record, and no record gets worse.** It's proved that a day stops counting just when Auntie steers it or gives a hint after ten seconds, and for good, and that only a win which counts earns kettles. It's proved that noting a day never loses or lowers a record, and only changes that square's, to the time of such a win. Saving and loading them is only tested, with another tab's record, with nonsense and with full storage. A browser has no lock on its storage, so if two tabs save wins within a few milliseconds, one may be lost.
 
 **The total grease never changes.** This is proved of every step and every order, in whole drops, of the pole, the people and the ground together. So is that no level of the pole ever gets greasier.
 
@@ -80,13 +83,13 @@ These are only tested too: each slide before the day is decided leaves the pole 
 
 **Footing goes by the tower's average.** So a tower in which two shirts in five are greasy can still reach the top, if they aren't soaked.
 
-Nothing about the page or the picture is proved. The page's tests draw it on a software GPU, and look for the crowd, the tower, the grease, the lanes, the prizes, the laughter and the fireworks. They look for the walls, the gateways and a broken lane too. They watch Auntie win a day, win one by hand and reload, lose one and try again, pick squares, pinch, pan with two fingers and with Shift, sweep while zoomed in, play by keyboard, and lose the GPU while hidden or paused. They check the panels for overlaps in windows as small as 320 by 480. Panning with the right button has no test. It hasn't been timed on a real GPU, and the sound hasn't been listened to.
+Nothing about the page or the picture is proved. The page's tests draw it on a software GPU, and look for the crowd, the tower, the grease, the lanes, the prizes, the laughter and the fireworks. They look for the walls, the gateways, their mats and a broken lane too. They watch Auntie win a day, win one by hand and reload, lose one and try again, pick squares, ask Auntie, pinch, pan with two fingers and with Shift, sweep while zoomed in, play by keyboard, and lose the GPU while hidden or paused. They check the panels for overlaps in windows as small as 320 by 480. Panning with the right button has no test. It hasn't been timed on a real GPU, and the sound hasn't been listened to.
 
 ## The code
 
 It's all in site/src, and the referee is in test/referee.
 
-- `rules/` is the world, and knows nothing of the page. Start with `day.stet`, which has the claims about a whole day. `masonry.stet` has the plans of the walls, and `barrier.stet` stops people at them.
+- `rules/` is the world, and knows nothing of the page. Start with `day.stet`, which has the claims about a whole day. `masonry.stet` has the plans of the walls, and `barrier.stet` stops people at them. `hint.stet` turns Auntie's plan into a hint.
 - `game.stet` runs a day as Wasm, 30 times a second, and hands the page a snapshot and a report.
 - `records.stet` has the rules of the records, and `progress.stet` keeps them in the browser.
 - `picture/` draws a snapshot. Start with `scene.stet`. There are no images, since each shape is cut out by a shader.

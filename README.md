@@ -43,47 +43,81 @@ The toolbar also pauses, starts over, rubs out the lanes, lists the squares and 
 
 ## Its rules
 
-The proofs reach up to the game that the page calls. It's proved that an order, such as asking for a hint, changes nothing in the day but its lanes, and that apart from Auntie's lanes, a step of the game is exactly one step of the day. They say nothing about a call that panics or never ends.
+Each rule below says what's *proved*, which holds for every square and every way of playing, and what's *only tested*. A few things are *checked* as the game runs, which panics if the check fails.
 
-Where they stop, a *referee* takes over. That's a test which watches every tick of whole days, with its own measurements and without seeing the ladders. In `test/whole_days.stet` it watches Auntie on Nos. 1 and 10, and a wild player on No. 9. In `slow/more_days.sh` it watches 96 days, of those two, of a player who only asks for hints, and of players who don't read the streets.
+These gaps are shared by all the rules:
 
-**Nothing crosses a wall.** It's proved that nobody starts a day on a tile that a wall stands on, and that in each step, the rectangle of tiles from where somebody was to where they end up has no such tile. That holds in the air too. For climbers it's checked on every step, which panics otherwise, and it's tested that no plan has a wall within 24 meters of the pole. The same is proved of the tiles between two people who smear, elbow or bowl each other over, and between a prize's giver and taker. Grease only reaches a tile that somebody is on, so none gets under a wall. The referee measures moves, first smears, tumbles and passes against the walls as they're drawn.
+- The proofs cover the game that the page calls. Nothing about the page or the picture is proved, nor are the numbers on the scoreboard.
+- They don't rule out a panic, or a step that never ends.
+- They take the game's own measures on trust. What counts as touching, what's in reach, and whether a wall is in the line of sight are only tested.
+- Where a sweep's arrows go, what color they are and where a wall breaks them are only tested, and so is how people follow them.
 
-It's also proved that when the lanes are charted, each tile that follows an arrow follows an unbroken one, with no wall between, and that nobody picks an exit which the test of sight calls hidden. That test itself is only tested, and so are the lanes' colors and breaks, and the way that the prizes find the gateways.
+It's proved that steering, whether by the player, by Auntie or with a hint, changes nothing in the square but its lanes.
 
-**A hint lays only lanes that a player could have swept.** Its arrows come from the same code as a player's sweep, run on a square with no other lanes. That its way in is white, its exit is yellow and neither is broken is checked on every call, which panics if even the plan for empty streets fails. It's proved that no hint gets past that check, and tested on generated squares that the plan for empty streets passes. It's proved that asking lays all of the hint's arrows and no others, takes away none that's more than 3 meters from them, and leaves the player steering, and that it changes nothing while Auntie steers or once the day is decided. These are only tested: that the hint is the pair she'd sweep, that each lane reaches the pole with no gap, which the referee tries every 2 seconds, that a tower slides, and that a drag goes on afterward.
+Many of the tests use a *referee*, which watches every tick of whole days and takes its own measurements. `test/whole_days.stet` has it watch three days: Auntie on Nos. 1 and 10, and a player who scribbles on No. 9. `slow/more_days.sh` has it watch 96, with several kinds of player.
 
-**Everybody has a way to walk to the pole.** This is only tested, from every open tile of the first 40 squares and of generated ones.
+**The total grease never changes.**
 
-**Only the player's own win sets a record, and no record gets worse.** It's proved that a day stops counting just when Auntie steers it or gives a hint after ten seconds, and for good, and that only a win which counts earns kettles. It's proved that noting a day never loses or lowers a record, and only changes that square's, to the time of such a win. Saving and loading them is only tested, with another tab's record, with nonsense and with full storage. A browser has no lock on its storage, so if two tabs save wins within a few milliseconds, one may be lost.
+- Proved: the drops on the pole, the people and the ground always add up to the same, and no level of the pole ever gets greasier.
 
-**The total grease never changes.** This is proved of every step and every order, in whole drops, of the pole, the people and the ground together. So is that no level of the pole ever gets greasier.
+**Grease only moves by touch.**
 
-**Grease only moves by touch.** There are three ways to move it, and it's proved that each changes only the two things involved. These are proved of a running day's own bodies:
+- Proved: it moves in just three ways, and each changes only the two things involved. Somebody wipes a level of the pole that they can reach, or treads on the tile under them, or brushes against somebody whom they're touching at that moment. A brush with a greasy person leaves neither spotless.
+- Only tested: that every two people who touch are found, and so do smear each other.
 
-- A tile only changes if somebody is on the ground there at the end of the step.
-- Wiping only changes a level that's in somebody's reach, and the shirts of those who can reach the pole.
-- When two people jostle, nothing passes unless they touch at that moment. They may be elbowed apart later in the step.
+**Each slide leaves the pole cleaner, and its climbers filthier between them.**
 
-It's also proved that a brush with a greasy person leaves nobody spotless. What counts as touching, and finding all the pairs who do, are only tested. The referee looks for a touch behind every shirt, tile and level that changes, with an allowance for the elbowing.
+- This is only tested, of slides before the day is won or lost. So is that a player who feeds the pole from one side, with no exit, loses No. 1.
+- A *flop* doesn't count as a slide, and may wipe nothing. That's a tower whose greasy footing gives way before it reaches fresh grease.
+- Footing goes by the tower's average. So a tower in which two shirts in five are greasy can still reach the top, if they aren't soaked.
 
-**Nobody rises without somebody underneath.** It's proved that everybody is always on the ground, sliding, or in exactly one place in the tower. After every step, a climber who's off the ground is touching the body that holds them up, which is somebody else's: they're no more than a level above it, and less than a body's width to its side. Whoever rises in a step has somebody lower down by no more than a level, and a slide never goes upward. What counts as a body's width is only tested: the referee finds somebody below every raised climber and within 0.66 meters sideways.
+**Nobody rises without somebody underneath.**
 
-**Every seeded square has enough clean shirts to win.** It's proved for every seed that a day starts with 20,000 bodies in clean shirts, inside the square and outside every fixture and wall, and that it always has that many. That the street plan leaves room for them is checked each time a day is made, which panics otherwise, and is tested on generated seeds. It's proved that 20,000 is enough to build a fresh tower for each armful of grease, and one more for the prizes, without using anybody twice. That's a count, and says nothing about traffic or time. Winning before sunset is only tested: in `slow/more_days.sh` Auntie wins the first 40 squares, No. 1000 and No. 4,294,967,295. She wins Nos. 1 to 4 at the same ticks as before there were walls, and the walled ones in time for the higher mark. On Nos. 5 to 12, one straight sweep through the pole loses in all four directions, and random sweeps toward it win two at most.
+- Proved: everybody is on the ground, sliding, or in exactly one place in the tower. After every step, each climber who's off the ground has somebody else beneath them, no more than a level lower and less than a body's width to the side. A slide never goes upward.
 
-**It takes somebody at the top by sunset to win.** It's proved that a day is won or lost by sunset and stays so, that it's never lost any sooner, that it's only won in a step that ends with somebody at the top, and that nobody gets there without winning it.
+**Everybody gets up laughing.**
 
-**The prizes go from hand to hand.** It's proved that a prize is only untied once the day is won and while somebody is at the top, and that it always has a holder from then on. The prizes are passed once everybody has moved, and each stays with its holder or goes to somebody within two arms' length, both sideways and up or down, starting from the top. That they do come down and go out over the crowd is only tested, and the referee measures every pass.
+- Proved: the only way out of a tower is to slide, and the only way out of a slide is to laugh, on the ground. That includes a bystander who's bowled over.
+- Only tested: that they do get up. The referee sees every slide end within 6 seconds, and every laugh last from about 2 seconds to 4.
 
-**Everybody gets up laughing.** It's proved that the only way out of a tower is to slide, and that the only way out of a slide is to laugh, on the ground. That includes a bystander who's bowled over. How long it takes is only tested: the referee sees every slide end within 6 seconds, and every laugh last from about 2 seconds to 4.
+**Every seeded square has enough clean shirts to win.**
 
-These are only tested too: each slide before the day is decided leaves the pole cleaner and its climbers filthier between them, and a player who feeds the pole from one side with no exit loses.
+- Proved: every day starts with 20,000 people in clean shirts, inside the square and outside every wall, stall, tree and fountain. Nobody is ever added or lost. That's enough to build a fresh tower for each armful of grease, and one more for the prizes, without using anybody twice. This is only a count, and says nothing about traffic or time.
+- Checked: that the street plan has room for them all.
+- Only tested: that everybody has a way to walk to the pole, on the first 40 squares and on random ones.
+- Only tested: that a square can be won before sunset. Auntie wins the first 40, No. 1000 and No. 4,294,967,295. She wins the walled ones among those in time for the higher mark, and Nos. 1 to 4 at the same ticks as before there were walls.
+- Only tested: that Nos. 5 to 12 take some skill. Repeating one straight sweep through the pole loses in all four directions, and random sweeps toward it win two of them at most.
 
-**A flop may wipe nothing.** A *flop* is a tower whose greasy footing gives way before it reaches fresh grease. It's the price of that footing, and doesn't count as a slide.
+**It takes somebody at the top by sunset to win.**
 
-**Footing goes by the tower's average.** So a tower in which two shirts in five are greasy can still reach the top, if they aren't soaked.
+- Proved: a day is won just when somebody first gets to the top. By sunset it's either won or lost, and it stays so.
+- Only tested: that a day is never lost before sunset.
 
-Nothing about the page or the picture is proved. The page's tests draw it on a software GPU, and look for the crowd, the tower, the grease, the lanes, the prizes, the laughter and the fireworks. They look for the walls, the gateways, their mats and a broken lane too. They watch Auntie win a day, win one by hand and reload, lose one and try again, pick squares, ask Auntie, pinch, pan with two fingers and with Shift, sweep while zoomed in, play by keyboard, and lose the GPU while hidden or paused. They check the panels for overlaps in windows as small as 320 by 480. Panning with the right button has no test. It hasn't been timed on a real GPU, and the sound hasn't been listened to.
+**The prizes go from hand to hand.**
+
+- Proved: a prize is only untied once the day is won, and starts within reach of somebody at the top. From then on somebody always holds it, and it only passes to somebody within two arms' length, both sideways and up or down.
+- Only tested: that the prizes do come down, find the gateways and go out over the crowd.
+
+**Nothing crosses a wall.**
+
+- Proved: nobody is ever inside a wall, or gets across one, even in the air. Nobody is smeared, elbowed, bowled over or handed a prize across one, and no grease gets under one.
+- Proved: when the lanes' pull is worked out, none reaches across a wall or comes from a broken arrow. The greasy never pick an exit that's out of sight.
+- Only tested: that the lanes go by this square's own walls, and that their pull is kept up to date.
+- Checked: that no climber meets a wall. It's tested that no plan has one within 24 meters of the pole.
+
+**A hint lays only lanes that a player could have swept.**
+
+- Proved: asking lays all of the hint's arrows and no others, takes away no arrow that's more than 3 meters from them, and leaves the player steering. It changes nothing while Auntie steers, or once the day is won or lost.
+- Checked, for every hint: its way in is white, its exit is yellow, and neither is broken. If her plan fails, she plans for empty streets instead, and the game only panics if that fails too. It's tested on random squares that it doesn't.
+- Only tested: that the hint is the pair she'd sweep, that each lane reaches the pole with no gap, that a tower then slides, and that a drag goes on afterward. Its arrows come from the same code as a player's sweep.
+
+**Only the player's own win sets a record, and no record gets worse.**
+
+- Proved: an undecided day stops being the player's own just when Auntie steers it or gives a hint after its first ten seconds, and then for good. Only the player's own win earns kettles or sets a record, and only on its own square. A better win always replaces a record, and no win lowers or removes one.
+- Only tested: that the time to spare is worked out rightly, and that records are saved and loaded. The tests try another tab's record, nonsense and full storage.
+- A browser has no lock on its storage, so if two tabs save wins within a few milliseconds, one may be lost.
+
+**The page's tests** draw it on a software GPU, and look for the crowd, the tower, the grease, the lanes, the prizes, the laughter and the fireworks. They look for the walls, the gateways, their mats and a broken lane too. They watch Auntie win a day, win one by hand and reload, lose one and try again, pick squares, ask Auntie, pinch, pan with two fingers and with Shift, sweep while zoomed in, play by keyboard, and lose the GPU while hidden or paused. They check the panels for overlaps during play, in many windows down to 320 by 480, but after a win in only three. Panning with the right button has no test. The page hasn't been timed on a real GPU, and the sound hasn't been listened to.
 
 ## The code
 

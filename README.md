@@ -54,7 +54,7 @@ These gaps are shared by all the rules:
 
 It's proved that steering, whether by the player, by Auntie or with a hint, changes nothing in the square but its lanes.
 
-Many of the tests use a *referee*, which watches every tick of whole days and takes its own measurements. `test/whole_days.stet` has it watch three days: Auntie on Nos. 1 and 10, and a player who scribbles on No. 9. `slow/more_days.sh` has it watch 96, with several kinds of player.
+Many of the tests use a *referee*, which watches every tick of whole days and takes its own measurements. `test/whole_days.stet` has it watch three days: Auntie on Nos. 1 and 10, and a player who scribbles on No. 9. `slow/more_days.sh` has it watch 97, with several kinds of player.
 
 **The total grease never changes.**
 

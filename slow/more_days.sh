@@ -1,5 +1,5 @@
 #!/bin/sh
-# Plays 96 days, which takes about 25 minutes on four cores. Auntie has 42 of them, a player who
+# Plays 97 days, which takes about 25 minutes on four cores. Auntie has 42 of them, a player who
 # only asks her has 5, and the rest go to players who don't read the streets. Run it from the
 # project's top.
 set -e

@@ -24,3 +24,15 @@ test "somebody who's sliding has to keep coming down" {
   (height, is_fair) = each((F32(8.9), true), (F32(9), false), (F32(-1), false))
   expect is_allowed(person(5, 9, stance: :sliding), person(5, height, stance: :sliding)) == is_fair
 }
+
+// Somebody runs up to a climber, and joins the tower just as it lets go.
+fn may_rise_at_sunset(ends_at: F32) -> Bool {
+  before = Frame { people: [person(0, 0), person(0.9, 0, stance: :standing)] }
+  after = [person(0, 0, stance: :sliding), person(ends_at, 0.375, stance: :sliding)]
+  foul(before, Frame { people: after }) is none
+}
+
+test may_rise_at_sunset {
+  0.61 => true
+  0.7  => false
+}

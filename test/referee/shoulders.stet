@@ -18,8 +18,9 @@ pub fn foul(before: Frame, after: Frame) -> Text? {
     } else if was.stance == :sliding {
       0 < person.height < was.height
     } else {
-      // The tower has only just let go, and its foot has scattered since they last climbed.
-      before.people.any(other => other != was and holds_up(other, was.at, person.height))
+      // The tower has only just let go. Somebody who ran up to it in this tick wasn't there before.
+      was_held = before.people.any(other => other != was and holds_up(other, was.at, person.height))
+      (was_held or was.stance != :climbing) and is_over_the_tower(person, before, after)
     }
 
     if not is_fair { return "neighbor {who} has nobody underneath" }
@@ -28,6 +29,16 @@ pub fn foul(before: Frame, after: Frame) -> Text? {
   none
 }
 
-fn holds_up(holder: Neighbor, at: Vec2, height: F32) -> Bool {
-  0 < height - holder.height <= shoulder_height and (at - holder.at).length() < body_width
+// The foot of a tower that has only just let go may have been elbowed since it held them up.
+fn is_over_the_tower(person: Neighbor, before: Frame, after: Frame) -> Bool {
+  for who, other in after.people {
+    if other.stance is :standing | :laughing or before.people[who].stance == :sliding { continue }
+    if holds_up(other, person.at, person.height, elbowed: other.squeeze * 0.35) { return true }
+  }
+
+  false
+}
+
+fn holds_up(holder: Neighbor, at: Vec2, height: F32, elbowed: F32 = 0) -> Bool {
+  0 < height - holder.height <= shoulder_height and (at - holder.at).length() < body_width + elbowed
 }

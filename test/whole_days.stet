@@ -193,7 +193,10 @@ fn all_trials() -> List<Trial> {
   var trials = List<Trial>()
   for seed in List.filled_by(40, k => u32(k + 1)) + [1000, u32.max_value()] {
     trials.push(Trial { seed, player: :auntie, expected: :won })
-    if seed <= 2 { trials.push(Trial { seed, player: :careless, expected: :lost }) }
+    if seed <= 2 {
+      trials.push(Trial { seed, player: :careless, expected: :lost })
+    }
+
     if seed % 5 == 2 { trials.push(Trial { seed, player: :wild }) }
     if seed is 1 | 9..=12 { trials.push(Trial { seed, player: :asking, expected: :won }) }
     if seed is not 5..=12 { continue }

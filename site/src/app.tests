@@ -1015,3 +1015,22 @@ test "on a phone, every tool is in the window, and Auntie can be asked by touch"
   wait(200ms)
   expect has_both_lanes(tab) and is_well_laid_out(tab, F64(width), F64(height))
 }
+
+test "changing one's mind about Auntie keeps the lanes, unless the day has moved on with her" {
+  set_time_limit(480s)
+  is_paused = each(true, false)
+  tab = open_square()
+  take_over(tab)
+  if is_paused { tab.press("p") }
+  sweep(tab, 90, 5)
+  tab.click("Let Auntie steer")
+  wait(3s)
+  expect is_on(tab, "Let Auntie steer")
+  sweep(tab, -10, -90)
+  tab.hover("Pause")
+  develop(tab, () => {
+    expect shows_arrow(tab, 9.6, 0, is_white) == is_paused and shows_arrow(tab, -12.9, 0, is_yellow)
+  })
+
+  expect has_both_lanes(tab) == is_paused and not is_on(tab, "Let Auntie steer")
+}

@@ -205,3 +205,16 @@ test "a hint is free for the first ten seconds, and after that the day earns not
   game.obey(:rub_out)
   expect kettles_at(game, 7000) == kettles
 }
+
+test "a way in stays if the player takes over again before Auntie has had a tick" {
+  set_time_limit(120s)
+  ticks = each(0, 1, 90)
+  var game = left_alone(1, 1)
+  sweep(edit game, [vec2(90, 0), vec2(5, 0)])
+  game.obey(:let_auntie_steer(true))
+  for _ in 0..ticks { game.step() }
+  sweep(edit game, [vec2(-10, 0), vec2(-90, 0)])
+  arrows = game.day.lanes.arrows
+  expect arrows.count(arrow => not arrow.is_exit) == (if ticks == 0 { 34 } else { 0 })
+  expect arrows.count(arrow => arrow.is_exit) == 32 and not game.report().is_auntie_steering
+}

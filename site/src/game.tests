@@ -1,5 +1,6 @@
 import shading { vec2 }
 import ./rules/hint { is_whole_pair }
+import ./rules/lanes { Lanes }
 
 test "a tap in the middle of Auntie's sweep leaves her exit whole" {
   set_time_limit(120s)
@@ -217,4 +218,34 @@ test "a way in stays if the player takes over again before Auntie has had a tick
   arrows = game.day.lanes.arrows
   expect arrows.count(arrow => not arrow.is_exit) == (if ticks == 0 { 34 } else { 0 })
   expect arrows.count(arrow => arrow.is_exit) == 32 and not game.report().is_auntie_steering
+}
+
+type Move = sweep(from: i8, to: i8) | rub_out | let_auntie_steer(Bool) | step
+
+test "unless she gets a tick to steer, Auntie makes no difference to the lanes" (
+  moves: List<Move>,
+) {
+  set_time_limit(240s)
+  var game = Game(1), own = Lanes()
+  for move in moves {
+    match move {
+      :sweep(from, to) => {
+        places = [vec2(F32(from), 20), vec2(F32(to), -20)]
+        sweep(edit game, places)
+        for place in places { own.sweep_to(place) }
+        own.end_sweep()
+      }
+      :rub_out => {
+        game.obey(:rub_out)
+        own.clear()
+      }
+      :let_auntie_steer(should_steer) => game.obey(:let_auntie_steer(should_steer))
+      :step => if game.auntie is none {
+        game.step()
+        own.step()
+      }
+    }
+
+    expect game.day.lanes.arrows == own.arrows
+  }
 }

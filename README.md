@@ -19,6 +19,8 @@ The toolbar also pauses, starts over, rubs out the lanes, lists the squares and 
 
 ## Hints, walls, kettles and records
 
+**Taking over.** A sweep takes over from Auntie, and rubs out the lanes if the day has moved on with her steering. If it hasn't, as when it's paused, they stay. They always stay when she's turned off by her button.
+
 **Hints.** "Ask Auntie" lays one whole way in and one whole exit at once, as she would plan them for the square as it stands. The way in is white, the exit is yellow, and no wall breaks either. It works on every square, as often as the player likes, and while paused. It does nothing while she's steering, or once the day is won or lost.
 
 - They're ordinary lanes, which fade or can be rubbed out, and the player's next sweep doesn't clear them. The player's own lanes stay, except where hers are drawn over them. As ever, a sweep leaves at most a kilometer of lanes, and the oldest go first. A hint takes none away on that account.

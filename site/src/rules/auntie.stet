@@ -27,13 +27,15 @@ pub type Auntie {
 
 pub fn Auntie.new() -> Auntie { Auntie {} }
 
+pub fn Auntie.has_steered(self) -> Bool { @ticks > 0 }
+
 pub fn Auntie.steer(edit self, edit day: Day) {
   claim day.differs_only_in_lanes(old day)
 
   @hand = none
-  if day.phase != :playing { return }
   beat = @ticks % ticks_between_plans
   @ticks += 1
+  if day.phase != :playing { return }
   if beat == 0 { day.lanes.clear() }
   starts_a_sweep = if day.plan.walls.are_absent() {
     @point_in_the_open(day, beat)

@@ -1034,3 +1034,48 @@ test "changing one's mind about Auntie keeps the lanes, unless the day has moved
 
   expect has_both_lanes(tab) == is_paused and not is_on(tab, "Let Auntie steer")
 }
+
+const unreadable = "Some of your saved records can't be read."
+
+// Each time that "Squares" shows, after its square.
+fn records_shown(tab: BrowserTab) -> List<Text> {
+  rows = tab.texts(css("td")).chunks(4)
+  rows.filter(row => row[3] != "–").map(row => "{row[0]}, {row[3]}")
+}
+
+test "the list has every record that can be read, and says when anything can't" {
+  set_time_limit(480s)
+  tab = open_square()
+  cases: List<(Text?, List<Text>, Bool)> = [
+    (`{"best":[[1,100],[7,95],[3,361]]}`, ["No. 1, 1:40", "No. 7, 1:35"], true),
+    (`{"best":[[2,"soon"],[0,50],[5,90]]}`, ["No. 5, 1:30"], true),
+    (`{"best":[[5,90]]}`, ["No. 5, 1:30"], false),
+    (`{]`, [], true),
+    (none, [], false),
+  ]
+  for is_reloaded in [true, false] {
+    for (saved, shown, is_warned) in cases {
+      tab.store(:local, "records", saved)
+      if is_reloaded { reload(tab) }
+      tab.click("Squares")
+      expect records_shown(tab) == shown and tab.is_visible(unreadable) == is_warned
+      expect tab.stored(:local, "records") == saved
+      tab.click("Close")
+    }
+  }
+}
+
+test "the next win keeps the good records, and drops the bad" {
+  set_time_limit(20m)
+  tab = open_square()
+  skip_squares(tab, 1)
+  tab.store(:local, "records", `{"best":[[1,100],[7,95],[3,361]]}`)
+  win_by_hand(tab)
+  expect tab.stored(:local, "records") == `{"best":[[1,100],[7,95],[2,117]]}`
+  for _ in 0..2 {
+    tab.click("Squares")
+    expect records_shown(tab) == ["No. 1, 1:40", "No. 2, 1:57", "No. 7, 1:35"]
+    expect not tab.is_visible(unreadable)
+    reload(tab)
+  }
+}

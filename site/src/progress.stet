@@ -1,10 +1,10 @@
 // What the browser keeps from one visit to the next. The two are kept apart, so that a tab which
 // only changes its square can't save over another tab's record.
 import storage
-import ./records { Records, SquareNumber }
+import ./records { Records, SquareNumber, read_saved }
 import ./report { Report }
 
-live saved_records = storage.slot("records", Records(), shows_notice: false)
+live saved_records = storage.slot("records", Records(), from_text: read_saved, shows_notice: false)
 live saved_square = storage.slot<u32>("square", 1, shows_notice: false)
 
 pub live records = @saved_records.value

@@ -33,6 +33,8 @@ pub Records is Json
 
 pub fn Records.new() -> Records { Records {} }
 
+pub fn read_saved(text: Str) -> Records? { json.try_decode<Records>(text) }
+
 pub fn Records.note(edit self, report: Report) {
   // Only the player's own win sets a record, on its own square, and a better one always does.
   spec is_own_win = report.phase == :won and not report.has_auntie_helped

@@ -25,6 +25,35 @@ test "saved records that can't be true aren't read" {
   expect json.try_decode<Records>(text) is none
 }
 
+const odd_entries: List<Text> = [
+  "null", "7", "[]", "[2]", "[2,5,5]", `[2,"soon"]`, "[2,1.5]", "[2,1e999]", "[[2,5]]",
+  `"[2,5]"`, `{"a":1,"a":2}`, `"\ud800"`,
+]
+
+type Entry = pair(number: Int, spare: Int) | odd(u8) | any(json.Sample)
+
+fn write_entry(entry: Entry) -> Text {
+  match entry {
+    :pair(number, spare) => "[{number}, {spare}]"
+    :odd(k) => odd_entries[Int(k) % odd_entries.size]
+    :any(sample) => "[{json.encode(sample.tree())}]"
+  }
+}
+
+test "whatever else is saved, each square keeps its best good entry" (entries: List<Entry>) {
+  var expected = Map<Int, Int>()
+  for entry in entries {
+    if entry is :pair(number, spare) and 1 <= number <= 4_294_967_295 and 0 <= spare <= 360 {
+      expected[number] = max(spare, expected.get(number) else 0)
+    }
+  }
+
+  records = read_saved("\{\"best\":[{entries.map(write_entry).join(",")}]}") else Records()
+  expect records.best.size == expected.size
+  for number, spare in expected { expect records.best.get(u32(number)) == spare }
+  expect json.try_decode<Records>(json.encode(records)) == records
+}
+
 test read_number {
   "1"             => 1
   " 12 "          => 12

@@ -41,6 +41,9 @@ The toolbar also pauses, starts over, rubs out the lanes, lists the squares and 
 
 **Records.** The browser keeps each square's best time to spare, from which its kettles follow. A record never gets worse, and only the player's own win sets one. A reload starts the morning of the square that the player last chose or steered. Starting over counts as choosing, and Auntie's moving on doesn't. Getting a hint counts as steering. If saved progress can't be read or written, the game still plays, and "Squares" says when it isn't being saved.
 
+- A saved entry that can't be read, or can't be true, is left out, and the others are kept. Of two entries for one square, the better is kept. Saved text that isn't a JSON list of records at all has no entries to keep.
+- "Squares" says so while anything in the saved records is unreadable. The next saved win keeps the good entries and drops the bad. A win that sets no record isn't saved.
+
 **Squares** lists Nos. 1 to 12 and any other with a record, and takes any whole number from 1 to 4,294,967,295, with or without those commas. None is locked, and the square after the last is No. 1. The sun stands still while the list is open.
 
 ## Its rules

@@ -1050,8 +1050,8 @@ test "the list has every record that can be read, and says when anything can't" 
     (`{"best":[[1,100],[7,95],[3,361]]}`, ["No. 1, 1:40", "No. 7, 1:35"], true),
     (`{"best":[[2,"soon"],[0,50],[5,90]]}`, ["No. 5, 1:30"], true),
     (`{"best":[[5,90]]}`, ["No. 5, 1:30"], false),
-    (`{]`, [], true),
     (none, [], false),
+    (`{]`, [], true),
   ]
   for is_reloaded in [true, false] {
     for (saved, shown, is_warned) in cases {

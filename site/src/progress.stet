@@ -7,7 +7,11 @@ import ./report { Report }
 live saved_records = storage.slot("records", Records(), from_text: read_saved, shows_notice: false)
 live saved_square = storage.slot<u32>("square", 1, shows_notice: false)
 
+// This reads the same text, but all or nothing, and never saves.
+live whole_records = storage.slot("records", Records(), shows_notice: false)
+
 pub live records = @saved_records.value
+pub live has_unreadable_records = @whole_records.is_unreadable
 pub live has_failed = @saved_records.has_failed or @saved_square.has_failed
 
 pub fn last_square() -> SquareNumber { SquareNumber.of(@saved_square.value) else 1 }

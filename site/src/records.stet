@@ -33,7 +33,20 @@ pub Records is Json
 
 pub fn Records.new() -> Records { Records {} }
 
-pub fn read_saved(text: Str) -> Records? { json.try_decode<Records>(text) }
+// Saved records whose entries haven't been looked into yet.
+data Entries is Json { best: List<json.RawJson> = [] }
+
+// Reads each entry by itself, and leaves out the bad ones. Of two for one square, the better stays.
+pub fn read_saved(text: Str) -> Records? {
+  entries = try json.try_decode<Entries>(text)
+  var best = Map<SquareNumber, Spare>()
+  for entry in entries.best {
+    (number, spare) = json.try_decode<(SquareNumber, Spare)>(entry.text()) else continue
+    best[number] = max(spare, best.get(number) else spare)
+  }
+
+  Records { best }
+}
 
 pub fn Records.note(edit self, report: Report) {
   // Only the player's own win sets a record, on its own square, and a better one always does.

@@ -61,6 +61,9 @@ pub view Squares() {
     if progress.has_failed {
       <p class="danger">"This browser isn't saving your progress."</p>
     }
+    if progress.has_unreadable_records {
+      <p class="danger">"Some of your saved records can't be read."</p>
+    }
     <data_table.Table table={@table} label="Squares and their records" cards={false}>
       view cell(listing, field) {
         match field {

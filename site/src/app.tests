@@ -1079,3 +1079,31 @@ test "the next win keeps the good records, and drops the bad" {
     reload(tab)
   }
 }
+
+// The windows in which the announcer is too tall, or something is covered.
+fn cramped_windows(tab: BrowserTab, windows: [(Int, Int)]) -> List<(Int, Int)> {
+  var cramped = List<(Int, Int)>()
+  for (width, height) in windows {
+    tab.resize(width, height)
+    is_short = tab.bounding_box(css(".announcer")).height <= F64(height) / 3
+    if not (is_short and is_well_laid_out(tab, F64(width), F64(height))) {
+      cramped.push((width, height))
+    }
+  }
+
+  tab.resize(920, 560)
+  cramped
+}
+
+const handhelds: List<(Int, Int)> = [
+  (844, 390), (844, 340), (852, 393), (896, 414), (915, 412), (834, 1112), (568, 320), (320, 480),
+]
+
+test "on a touch screen, the win's panel leaves room for the finale" {
+  set_time_limit(20m)
+  tab = open_square(has_touch_screen: true)
+  skip_squares(tab, 1)
+  win_by_hand(tab)
+  expect tab.has_text(role(:status), "with 1:57 to spare! You've earned 2 kettles.")
+  expect cramped_windows(tab, handhelds) == []
+}

@@ -411,7 +411,7 @@ test "in any order and however long it's held, each key does its own job once" {
 
 test "left to Auntie, the day is won, the prizes come down, and the next square opens" {
   set_time_limit(20m)
-  tab = open_square()
+  tab = open_square(has_touch_screen: each(false, true))
   wait(200s)
   for _ in 0..160 {
     if tab.is_visible("On to the next square") { break }
@@ -437,6 +437,7 @@ test "left to Auntie, the day is won, the prizes come down, and the next square 
     expect not is_grease(look(tab, -0.2, -60))
   })
 
+  expect cramped_windows(tab) == []
   wait(20s)
   expect tab.is_visible("No. 2, Fountain Place")
 
@@ -446,7 +447,7 @@ test "left to Auntie, the day is won, the prizes come down, and the next square 
 
 test "a neglected day is lost at sunset, and \"Try again\" starts it afresh" {
   set_time_limit(20m)
-  tab = open_square()
+  tab = open_square(has_touch_screen: each(false, true))
 
   // One slide leaves something for the fresh start to undo.
   sweep(tab, 80, -60)
@@ -459,6 +460,7 @@ test "a neglected day is lost at sunset, and \"Try again\" starts it afresh" {
   wait(3s)
   expect tab.is_visible("0:00") and not tab.is_visible("On to the next square")
   expect not tab.is_visible("20,000") and not tab.is_visible("pole 100%")
+  expect cramped_windows(tab) == []
 
   // It's too late to ask Auntie, which would have shown on the scoreboard.
   tab.press("h")
@@ -506,6 +508,43 @@ fn is_well_laid_out(tab: BrowserTab, width: F64, height: F64) -> Bool {
   not tab.overflows_horizontally(css(".scoreboard"))
 }
 
+const handhelds: List<(Int, Int)> = [
+  (844, 390), (844, 340), (852, 393), (896, 414), (915, 412), (834, 1112), (568, 320), (320, 480),
+  (390, 780),
+]
+
+// These have the widths and heights on both sides of each change in the style sheet.
+fn all_windows() -> List<(Int, Int)> {
+  var windows = copy handhelds
+  widths = [
+    320, 360, 390, 480, 530, 531, 568, 640, 667, 740, 741, 820, 821, 830, 900, 901, 920, 1024, 1250,
+    1251, 1260, 1920,
+  ]
+  for width in widths {
+    for height in [320, 360, 480, 501, 560, 660, 800] {
+      // No phone is smaller than 320 by 480 upright, or 568 by 320 on its side.
+      if width >= 568 or height >= 480 { windows.push((width, height)) }
+    }
+  }
+
+  windows
+}
+
+// The windows in which the announcer is too tall, or something is covered.
+fn cramped_windows(tab: BrowserTab) -> List<(Int, Int)> {
+  var cramped = List<(Int, Int)>()
+  for (width, height) in all_windows() {
+    tab.resize(width, height)
+    is_short = tab.bounding_box(css(".announcer")).height <= F64(height) / 3
+    if not (is_short and is_well_laid_out(tab, F64(width), F64(height))) {
+      cramped.push((width, height))
+    }
+  }
+
+  tab.resize(920, 560)
+  cramped
+}
+
 test "in any window, each panel fits and covers no other, nor the prizes or the spyglass" {
   set_time_limit(480s)
   tab = open_square(has_touch_screen: each(false, true))
@@ -516,17 +555,7 @@ test "in any window, each panel fits and covers no other, nor the prizes or the 
   type_square(tab, "4294967294")
   wait(11s)
   expect tab.is_visible(no_kettles)
-  var crowded = List<(Int, Int)>()
-  for width in [320, 360, 390, 480, 531, 568, 640, 667, 740, 830, 920, 1260] {
-    for height in [320, 360, 480, 560, 660, 800] {
-      // No phone is smaller than 320 by 480 upright, or 568 by 320 on its side.
-      if width < 568 and height < 480 { continue }
-      tab.resize(width, height)
-      if not is_well_laid_out(tab, F64(width), F64(height)) { crowded.push((width, height)) }
-    }
-  }
-
-  expect crowded == []
+  expect cramped_windows(tab) == []
 }
 
 test "a phone's buttons can all be tapped, and its scoreboard is clear of the pole" {
@@ -750,10 +779,7 @@ test "the player's win earns kettles, and its record outlasts a reload" {
   win_by_hand(tab)
   expect tab.has_text(role(:status), "with 1:57 to spare! You've earned 2 kettles.")
   expect tab.count(css(".announcer .kettles svg")) == 2 and tab.is_disabled("Ask Auntie")
-  for (width, height) in [(320, 480), (390, 780), (568, 320)] {
-    tab.resize(width, height)
-    expect is_well_laid_out(tab, F64(width), F64(height))
-  }
+  expect cramped_windows(tab) == []
 
   reload(tab)
   expect shows_square(tab, 2) and tab.is_visible("6:00")
@@ -1080,30 +1106,11 @@ test "the next win keeps the good records, and drops the bad" {
   }
 }
 
-// The windows in which the announcer is too tall, or something is covered.
-fn cramped_windows(tab: BrowserTab, windows: [(Int, Int)]) -> List<(Int, Int)> {
-  var cramped = List<(Int, Int)>()
-  for (width, height) in windows {
-    tab.resize(width, height)
-    is_short = tab.bounding_box(css(".announcer")).height <= F64(height) / 3
-    if not (is_short and is_well_laid_out(tab, F64(width), F64(height))) {
-      cramped.push((width, height))
-    }
-  }
-
-  tab.resize(920, 560)
-  cramped
-}
-
-const handhelds: List<(Int, Int)> = [
-  (844, 390), (844, 340), (852, 393), (896, 414), (915, 412), (834, 1112), (568, 320), (320, 480),
-]
-
 test "on a touch screen, the win's panel leaves room for the finale" {
   set_time_limit(20m)
   tab = open_square(has_touch_screen: true)
   skip_squares(tab, 1)
   win_by_hand(tab)
   expect tab.has_text(role(:status), "with 1:57 to spare! You've earned 2 kettles.")
-  expect cramped_windows(tab, handhelds) == []
+  expect cramped_windows(tab) == []
 }

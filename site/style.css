@@ -27,7 +27,7 @@ canvas { position: fixed; inset: 0; width: 100%; height: 100%; touch-action: non
 .marks b + .kettles { margin-left: 5px; }
 .kettles { display: inline-flex; flex: none; vertical-align: middle; }
 .kettles svg { width: 1.2em; fill: #ff9a30; stroke: var(--ink); stroke-width: 1.8; stroke-linejoin: round; }
-.announcer .kettles { font-size: 1.5rem; }
+.announcer .kettles { margin-left: 6px; font-size: 1.25em; }
 .footing-firm { color: #0b7a4b; }
 .footing-slippery { color: #a85a00; }
 .footing-hopeless { color: #d92b2b; }
@@ -56,8 +56,12 @@ canvas { position: fixed; inset: 0; width: 100%; height: 100%; touch-action: non
   pointer-events: none;
 }
 
-.announcer p { margin: 0; }
+.announcer p { display: inline; }
 .announcer button { flex: none; pointer-events: auto; }
+
+/* The words go above the buttons, rather than be squeezed beside them. */
+.announcer.is-over { flex-wrap: wrap; justify-content: center; gap: 4px 8px; padding-inline: 10px; line-height: 1.25; }
+.is-over .words { flex: 1 1 14em; }
 
 .squares > header, .squares form { display: flex; flex-direction: row; justify-content: space-between; align-items: end; gap: 8px; }
 .squares label { flex: 1; min-width: 0; }
@@ -75,6 +79,11 @@ canvas { position: fixed; inset: 0; width: 100%; height: 100%; touch-action: non
   .announcer { left: 424px; }
 }
 
+/* There's no room for the end of the day between the toolbar and the zoom buttons. */
+@media (max-width: 1000px) {
+  .announcer.is-over { inset: auto 56px 62px 12px; }
+}
+
 /* A small window has little sky to spare, and the prizes take the middle fifth of it. */
 @media (max-width: 900px), (max-height: 500px) {
   .scoreboard { top: 8px; left: 8px; width: min(310px, 40vw - 8px); padding: 2px 8px 5px; }
@@ -84,7 +93,7 @@ canvas { position: fixed; inset: 0; width: 100%; height: 100%; touch-action: non
 }
 
 @media (max-width: 820px) {
-  .announcer { inset: auto 56px 58px 12px; flex-wrap: wrap; justify-content: center; }
+  .announcer { inset: auto 56px 58px 12px; }
 }
 
 @media (max-width: 740px) and (orientation: landscape) {

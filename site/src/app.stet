@@ -6,6 +6,7 @@ import widgets/tooltips
 import ./announcer
 import ./controls
 import ./kettle_row { KettleRow }
+import ./report { Report }
 import ./scoreboard { Scoreboard }
 import ./session
 import ./toolbar { Toolbar }
@@ -36,17 +37,7 @@ view Page() {
       <p class="announcer panel" role="alert">"This page needs WebGPU."</p>
     } else if session.latest is some(report) {
       <Scoreboard report={report}/>
-      <div class="announcer panel">
-        <p role="status">{announcer.line_for(report)}</p>
-        if report.is_players_win() { <KettleRow count={report.kettles_earned()}/> }
-        match report.phase {
-          :playing => {}
-          :won => <button class="primary" on.click={session.next_square()}>
-            "On to the next square"
-          </button>
-          :lost => <button class="primary" on.click={session.start_over()}>"Try again"</button>
-        }
-      </div>
+      <Announcement report={report}/>
       <Toolbar/>
       scale = controls.viewport.zoom.scale
       <div class="zoom">
@@ -59,4 +50,20 @@ view Page() {
     }
     <tooltips.Tooltips/>
   </main>
+}
+
+view Announcement(report: Report) {
+  <div class="announcer panel" class.is-over={report.phase != :playing}>
+    <div class="words">
+      <p role="status">{announcer.line_for(report)}</p>
+      if report.is_players_win() { <KettleRow count={report.kettles_earned()}/> }
+    </div>
+    match report.phase {
+      :playing => {}
+      :won => <button class="primary" on.click={session.next_square()}>
+        "On to the next square"
+      </button>
+      :lost => <button class="primary" on.click={session.start_over()}>"Try again"</button>
+    }
+  </div>
 }

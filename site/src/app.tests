@@ -517,8 +517,8 @@ const handhelds: List<(Int, Int)> = [
 fn all_windows() -> List<(Int, Int)> {
   var windows = copy handhelds
   widths = [
-    320, 360, 390, 480, 530, 531, 568, 640, 667, 740, 741, 820, 821, 830, 900, 901, 920, 1024, 1250,
-    1251, 1260, 1920,
+    320, 360, 390, 480, 530, 531, 568, 640, 667, 740, 741, 820, 821, 830, 900, 901, 920, 1000, 1001,
+    1250, 1251, 1260, 1920,
   ]
   for width in widths {
     for height in [320, 360, 480, 501, 560, 660, 800] {

@@ -39,6 +39,8 @@ The toolbar also pauses, starts over, rubs out the lanes, lists the squares and 
 
 **Kettles.** A win earns one kettle, or two or three if the time to spare, as displayed, reaches the square's two marks. On Nos. 1 to 4 those are 1:00 and 2:00, and in a walled square they're 0:45 and 1:30. A day earns nothing if Auntie steered or gave a hint after its first ten seconds, and the scoreboard says so from that moment. Handing over to her after the win costs nothing.
 
+**The end of a day.** In any window from 320 by 480 upright or 568 by 320 on its side, the panel for a win or a loss covers no other control, and takes at most a third of the window's height. A win's panel, even Auntie's, has a button that puts it away for the rest of that day. The party goes on, and the toolbar still has "Next square".
+
 **Records.** The browser keeps each square's best time to spare, from which its kettles follow. A record never gets worse, and only the player's own win sets one. A reload starts the morning of the square that the player last chose or steered. Starting over counts as choosing, and Auntie's moving on doesn't. Getting a hint counts as steering. If saved progress can't be read or written, the game still plays, and "Squares" says when it isn't being saved.
 
 - A saved entry that can't be read, or can't be true, is left out, and the others are kept. Of two entries for one square, the better is kept. Saved text that isn't a JSON list of records at all has no entries to keep.

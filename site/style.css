@@ -62,6 +62,7 @@ canvas { position: fixed; inset: 0; width: 100%; height: 100%; touch-action: non
 /* The words go above the buttons, rather than be squeezed beside them. */
 .announcer.is-over { flex-wrap: wrap; justify-content: center; gap: 4px 8px; padding-inline: 10px; line-height: 1.25; }
 .is-over .words { flex: 1 1 14em; }
+.is-over .choices { display: flex; gap: 4px; }
 
 .squares > header, .squares form { display: flex; flex-direction: row; justify-content: space-between; align-items: end; gap: 8px; }
 .squares label { flex: 1; min-width: 0; }

@@ -1,5 +1,6 @@
 // The page: a canvas that fills the window, with a few panels over its sky.
 import browser
+import icons { Icon }
 import site
 import extra/zoomable/buttons { Buttons }
 import widgets/tooltips
@@ -37,7 +38,7 @@ view Page() {
       <p class="announcer panel" role="alert">"This page needs WebGPU."</p>
     } else if session.latest is some(report) {
       <Scoreboard report={report}/>
-      <Announcement report={report}/>
+      if not session.is_win_put_away { <Announcement report={report}/> }
       <Toolbar/>
       scale = controls.viewport.zoom.scale
       <div class="zoom">
@@ -60,9 +61,17 @@ view Announcement(report: Report) {
     </div>
     match report.phase {
       :playing => {}
-      :won => <button class="primary" on.click={session.next_square()}>
-        "On to the next square"
-      </button>
+      :won => <div class="choices">
+        <button class="primary" on.click={session.next_square()}>"On to the next square"</button>
+        <button
+          class="icon ghost"
+          aria-label="Put this away"
+          data-tip="Put this away"
+          on.click={session.put_win_away()}
+        >
+          <Icon name={icons.x}/>
+        </button>
+      </div>
       :lost => <button class="primary" on.click={session.start_over()}>"Try again"</button>
     }
   </div>

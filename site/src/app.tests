@@ -438,8 +438,14 @@ test "left to Auntie, the day is won, the prizes come down, and the next square 
   })
 
   expect cramped_windows(tab) == []
+
+  // The keyboard puts the panel away, and its shortcuts still work afterward.
+  tab.focus("On to the next square")
+  for key in ["tab", "enter", "m"] { tab.press(key) }
+  expect tab.count(css(".announcer")) == 0 and is_on(tab, "Sound")
+  tab.press("m")
   wait(20s)
-  expect tab.is_visible("No. 2, Fountain Place")
+  expect tab.is_visible("No. 2, Fountain Place") and tab.is_visible(css(".announcer"))
 
   // The player neither won the last square nor chose this one.
   expect tab.stored(:local, "records") is none and tab.stored(:local, "square") is none
@@ -532,6 +538,8 @@ fn all_windows() -> List<(Int, Int)> {
 
 // The windows in which the announcer is too tall, or something is covered.
 fn cramped_windows(tab: BrowserTab) -> List<(Int, Int)> {
+  // Every window has this pixel, so the pointer is never left outside.
+  tab.point_at(css("canvas"), 1, 1)
   var cramped = List<(Int, Int)>()
   for (width, height) in all_windows() {
     tab.resize(width, height)
@@ -1106,11 +1114,24 @@ test "the next win keeps the good records, and drops the bad" {
   }
 }
 
-test "on a touch screen, the win's panel leaves room for the finale" {
+test "on a touch screen, the win's panel leaves room for the finale, and can be put away" {
   set_time_limit(20m)
   tab = open_square(has_touch_screen: true)
   skip_squares(tab, 1)
   win_by_hand(tab)
   expect tab.has_text(role(:status), "with 1:57 to spare! You've earned 2 kettles.")
   expect cramped_windows(tab) == []
+
+  // The party goes on, so the winning tower comes down.
+  tab.resize(568, 320)
+  tab.tap("Put this away")
+  expect tab.count(css(".announcer")) == 0 and tab.texts(css("dd"))[2] != "0"
+  expect becomes_true(40s, () => tab.texts(css("dd"))[2] == "0")
+  expect tab.count(css(".announcer")) == 0 and shows_square(tab, 2)
+  expect tab.stored(:local, "records") == `{"best":[[2,117]]}`
+
+  tab.tap("Next square")
+  wait(300ms)
+  expect shows_square(tab, 3) and tab.has_text(role(:status), "all the way to the pole")
+  expect not tab.is_visible("Put this away")
 }

@@ -27,6 +27,9 @@ pub var is_paused = false
 pub var is_reading = false
 pub var is_choosing = false
 
+// The player has put the win's panel away, to watch the party.
+pub var is_win_put_away = false
+
 var screen: HTMLCanvasElement? = none
 var seed: SquareNumber = progress.last_square()
 var tries = 0
@@ -41,6 +44,8 @@ pub fn set_paused(should_pause: Bool) { @is_paused = should_pause }
 pub fn set_reading(should_read: Bool) { @is_reading = should_read }
 
 pub fn set_choosing(should_choose: Bool) { @is_choosing = should_choose }
+
+pub fn put_win_away() { @is_win_put_away = true }
 
 // The player has chosen a square. Those that Auntie goes on to by herself aren't remembered.
 pub fn choose(number: SquareNumber) {
@@ -122,6 +127,7 @@ fn advance(edit game: Game, edit ticks_due: F64) -> Bool {
 fn publish(report: Report) {
   if @latest is some(before) { band.accompany(before, report) }
   if report.is_players_win() and @latest?.phase != :won { progress.note_win(report) }
+  if report.phase != :won { @is_win_put_away = false }
   @latest = report
 }
 

@@ -1,0 +1,98 @@
+// Drives the crowd into walls and corners at full size, and then rubs out the lanes.
+import parallel
+import shading { Vec2, vec2 }
+import /site/src/rules/day { Day }
+import /site/src/rules/square { tile_at, tile_count, ticks_per_second }
+import ./referee/crush
+
+// The sweeps are made every 20 seconds. By the end, `jammed_tiles` have four people or more.
+data Jam { seed: u32, sweeps: List<List<Vec2>>, seconds: Int, jammed_tiles: Int }
+
+const two_lanes = Jam {
+  seed: 5,
+  sweeps: [
+    [vec2(-55, -35), vec2(-50, 35), vec2(50, 35), vec2(62, 42)],
+    [vec2(-50, -35), vec2(50, -35), vec2(50, 30), vec2(62, 42)],
+  ],
+  seconds: 160,
+  jammed_tiles: 300,
+}
+
+const jams: List<Jam> = [
+  two_lanes,
+  Jam {
+    seed: 5,
+    sweeps: [[vec2(-60, 35), vec2(50, 35), vec2(62, 42)]],
+    seconds: 100,
+    jammed_tiles: 100,
+  },
+  Jam { seed: 5, sweeps: [[vec2(-60, 35), vec2(64, 35)]], seconds: 100, jammed_tiles: 50 },
+  Jam { seed: 6, sweeps: [[vec2(-55, -26), vec2(55, 26)]], seconds: 100, jammed_tiles: 50 },
+]
+
+// Returns the day at the height of the jam, and the most people that a square meter has held.
+fn build_up(jam: Jam) -> (Day, Int) {
+  var day = Day(jam.seed), most = 0
+  while day.tick < jam.seconds * ticks_per_second {
+    if day.tick % (20 * ticks_per_second) == 0 {
+      for places in jam.sweeps {
+        for place in places { day.lanes.sweep_to(place) }
+        day.lanes.end_sweep()
+      }
+    }
+
+    day.step()
+    most = max(most, crush.fullest(day.people))
+  }
+
+  (day, most)
+}
+
+fn count_jammed_tiles(day: Day) -> Int {
+  var heads = List.filled(tile_count, 0)
+  for person in day.people {
+    if person.stance == :standing { heads[tile_at(person.at)] += 1 }
+  }
+
+  heads.count(count => count >= 4)
+}
+
+// Returns whether all went well, and what was seen.
+fn judge(jam: Jam) -> (Bool, Text) {
+  var (day, most) = build_up(jam)
+  jammed = count_jammed_tiles(day)
+  day.lanes.clear()
+  for _ in 0..60 * ticks_per_second { day.step() }
+  left = crush.fullest(day.people)
+  (
+    most <= 40 and jammed >= jam.jammed_tiles and left <= 10,
+    "square {jam.seed}: {most} on a square meter, {jammed} tiles jammed, {left} a minute later",
+  )
+}
+
+fn time_a_tick(edit day: Day) -> Duration {
+  start = Clock.monotonic()
+  day.step()
+  Clock.monotonic() - start
+}
+
+// The two days take turns, and each one's quickest tick counts, so that a busy machine is fair.
+fn keeps_its_pace(jam: Jam) -> Bool {
+  var morning = Day(jam.seed), jammed = build_up(jam).0, at_first = 1s, at_last = 1s
+  for _ in 0..ticks_per_second {
+    at_first = min(at_first, time_a_tick(edit morning))
+    at_last = min(at_last, time_a_tick(edit jammed))
+  }
+
+  Console.print("A tick took {at_first} at the start, and {at_last} in the jam.")
+  at_last <= at_first * 4
+}
+
+fn main() -> u8 {
+  verdicts = parallel.map(jams, jam => judge(jam))
+  for (is_ok, seen) in verdicts {
+    Console.print("{seen}: {if is_ok { "ok" } else { "wrong" }}")
+  }
+
+  if keeps_its_pace(two_lanes) and verdicts.all(verdict => verdict.0) { 0 } else { 1 }
+}

@@ -5,3 +5,7 @@
 set -e
 stet build test/whole_days.stet
 ALL_DAYS=1 tmp/whole_days
+
+# Then it jams the crowd into a corner of each of the first 60 squares, which takes a few more.
+stet build test/jams.stet
+ALL_DAYS=1 tmp/jams

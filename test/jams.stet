@@ -1,12 +1,16 @@
-// Drives the crowd into walls and corners at full size, and then rubs out the lanes.
+// Drives the crowd into walls and corners at full size, and then rubs out the lanes. It draws
+// only a few jams besides those that are written out, unless ALL_DAYS is set.
+import math { tau }
 import parallel
-import shading { Vec2, vec2 }
+import random
+import shading { Vec2, direction, vec2 }
 import /site/src/rules/day { Day }
-import /site/src/rules/square { tile_at, tile_count, ticks_per_second }
+import /site/src/rules/plan { Plan }
+import /site/src/rules/square { corner, tile_at, tile_count, ticks_per_second }
 import ./referee/crush
 
 // The sweeps are made every 20 seconds. By the end, `jammed_tiles` have four people or more.
-data Jam { seed: u32, sweeps: List<List<Vec2>>, seconds: Int, jammed_tiles: Int }
+data Jam { seed: u32, sweeps: List<List<Vec2>>, seconds: Int, jammed_tiles: Int = 0 }
 
 const two_lanes = Jam {
   seed: 5,
@@ -29,6 +33,22 @@ const jams: List<Jam> = [
   Jam { seed: 5, sweeps: [[vec2(-60, 35), vec2(64, 35)]], seconds: 100, jammed_tiles: 50 },
   Jam { seed: 6, sweeps: [[vec2(-55, -26), vec2(55, 26)]], seconds: 100, jammed_tiles: 50 },
 ]
+
+// Lanes from all around close in on a corner of the square, a fixture, or the end of a wall.
+fn draw_jam(seed: u32) -> Jam {
+  var rng = random.new(seed)
+  plan = Plan(seed)
+  traps = match rng.below(3) {
+    0 => [plan.fixtures[rng.below(plan.fixtures.size)].at]
+    1 if seed >= 5 => plan.walls.stretches.flat_map(wall => [wall.from, wall.to])
+    else => [corner, corner * -1, corner * vec2(1, -1), corner * vec2(-1, 1)]
+  }
+
+  (trap, count) = (traps[rng.below(traps.size)], rng.between(8, 32))
+  sweeps: List<List<Vec2>> =
+    List.filled_by(count, k => [trap + direction(F32(k) * tau / F32(count)) * 70, trap])
+  Jam { seed, sweeps, seconds: 100 }
+}
 
 // Returns the day at the height of the jam, and the most people that a square meter has held.
 fn build_up(jam: Jam) -> (Day, Int) {
@@ -89,7 +109,9 @@ fn keeps_its_pace(jam: Jam) -> Bool {
 }
 
 fn main() -> u8 {
-  verdicts = parallel.map(jams, jam => judge(jam))
+  count = if Env.get("ALL_DAYS") is none { 8 } else { 60 }
+  drawn = List.filled_by(count, k => draw_jam(u32(k + 1)))
+  verdicts = parallel.map(jams + drawn, jam => judge(jam))
   for (is_ok, seen) in verdicts {
     Console.print("{seen}: {if is_ok { "ok" } else { "wrong" }}")
   }

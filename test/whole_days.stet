@@ -11,6 +11,7 @@ import /site/src/rules/kettles
 import /site/src/rules/plan { anywhere }
 import /site/src/rules/square { corner, ticks_per_second }
 import ./referee/crossings { Survey }
+import ./referee/crush
 import ./referee/frame { Frame }
 import ./referee/handovers
 import ./referee/laughter
@@ -88,6 +89,7 @@ fn step_with_referee(edit day: Day, edit seen: Frame, survey: Survey) -> Text? {
     else laughter.foul(before, seen)
     else handovers.foul(before, seen)
     else survey.foul(before, seen)
+    else crush.foul(seen)
   "at tick {day.tick}, {try foul}"
 }
 

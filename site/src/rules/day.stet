@@ -10,6 +10,7 @@ import ./neighbor {
 }
 import ./plan { Plan }
 import ./prizes { Prize }
+import ./room
 import ./square { tick_seconds, ticks_per_second }
 import ./supply
 import ./tumble { Style }
@@ -104,6 +105,9 @@ pub fn Day.step(edit self) {
     @has_nobody_in_a_wall()
       and every who, person in @people { @plan.walls.let_through((old @people)[who].at, person.at) }
   }
+
+  // However anybody sweeps, a crowd takes up room.
+  claim room.overfill_no_patch(@people, (old @people).map(person => person.at))
 
   // Grease moves in two parts of a step, and each says what has to be touching.
   claim never uses Grease.wipe except [Day.climb]

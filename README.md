@@ -28,6 +28,8 @@ The toolbar also pauses, starts over, rubs out the lanes, lists the squares and 
 - If the player is in the middle of a sweep, the rest of it is a new sweep from the same place, whose color is decided afresh.
 - In a very messy square, her plan's way in could start off yellow, or be cut by its exit. Then the hint goes by the streets alone, as if they were empty.
 
+**Jams.** A crowd takes up room, in open squares as well as walled ones. No square meter holds more than 40 people, not counting the tower and its slides. Somebody who would step or be elbowed into a full spot stays where they were, so a jam backs up along the street. It clears once its lanes are gone.
+
 **Walls.** Nos. 1 to 4 are open. From No. 5 on, four walled plans take turns: Cloister Court, Windmill Wards, Zigzag Alleys and Long Terraces. The square's number mirrors its plan, and moves its gateways. Those are 13 meters wide, between green lanterns, and from No. 9 on they're 8 meters wide and there are fewer. A green mat marks each real opening on the ground. It's drawn over the crowd, who show through faintly, and under the lanes.
 
 - Nobody gets through or over a wall, or is ever inside one. A slide that meets one ends in laughter on its own side.
@@ -112,6 +114,12 @@ Many of the tests use a *referee*, which watches every tick of whole days and ta
 - Only tested: that the lanes go by this square's own walls, and that their pull is kept up to date.
 - Checked: that no climber meets a wall. It's tested that no plan has one within 24 meters of the pole.
 
+**A crowd takes up room.**
+
+- Proved: nobody who's standing or laughing ever moves into a patch of two tiles by two that then has more than 40 such people. Any square meter that's square to the paving lies inside one of those patches. That leaves out somebody whose slide ends in the patch that they were already in.
+- Only tested: that no square meter holds more than 40 even so. The referee counts them on every tick, including those who lie laughing.
+- Only tested: that people do move where there's room, that a jam shows in the street, and that no square meter holds more than 10 a minute after its lanes are rubbed out. So is that a tick in a jam of two lanes takes at most four times as long as in the morning, which is timed natively. `test/jams.stet` tries 12 jams, and `slow/more_days.sh` tries 64.
+
 **A hint lays only lanes that a player could have swept.**
 
 - Proved: asking lays all of the hint's arrows and no others, takes away no arrow that's more than 3 meters from them, and leaves the player steering. It changes nothing while Auntie steers, or once the day is won or lost.
@@ -130,7 +138,7 @@ Many of the tests use a *referee*, which watches every tick of whole days and ta
 
 It's all in site/src, and the referee is in test/referee.
 
-- `rules/` is the world, and knows nothing of the page. Start with `day.stet`, which has the claims about a whole day. `masonry.stet` has the plans of the walls, and `barrier.stet` stops people at them. `hint.stet` turns Auntie's plan into a hint.
+- `rules/` is the world, and knows nothing of the page. Start with `day.stet`, which has the claims about a whole day. `masonry.stet` has the plans of the walls, and `barrier.stet` stops people at them. `room.stet` stops them at a full spot. `hint.stet` turns Auntie's plan into a hint.
 - `game.stet` runs a day as Wasm, 30 times a second, and hands the page a snapshot and a report.
 - `records.stet` has the rules of the records, and `progress.stet` keeps them in the browser.
 - `picture/` draws a snapshot. Start with `scene.stet`. There are no images, since each shape is cut out by a shader.

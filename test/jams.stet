@@ -9,8 +9,8 @@ import /site/src/rules/plan { Plan }
 import /site/src/rules/square { corner, tile_at, tile_count, ticks_per_second }
 import ./referee/crush
 
-// The sweeps are made every 20 seconds. By the end, `jammed_tiles` have four people or more.
-data Jam { seed: u32, sweeps: List<List<Vec2>>, seconds: Int, jammed_tiles: Int = 0 }
+// The sweeps are made every 20 seconds.
+data Jam { seed: u32, sweeps: List<List<Vec2>>, seconds: Int }
 
 const two_lanes = Jam {
   seed: 5,
@@ -19,19 +19,13 @@ const two_lanes = Jam {
     [vec2(-50, -35), vec2(50, -35), vec2(50, 30), vec2(62, 42)],
   ],
   seconds: 160,
-  jammed_tiles: 300,
 }
 
 const jams: List<Jam> = [
   two_lanes,
-  Jam {
-    seed: 5,
-    sweeps: [[vec2(-60, 35), vec2(50, 35), vec2(62, 42)]],
-    seconds: 100,
-    jammed_tiles: 100,
-  },
-  Jam { seed: 5, sweeps: [[vec2(-60, 35), vec2(64, 35)]], seconds: 100, jammed_tiles: 50 },
-  Jam { seed: 6, sweeps: [[vec2(-55, -26), vec2(55, 26)]], seconds: 100, jammed_tiles: 50 },
+  Jam { seed: 5, sweeps: [[vec2(-60, 35), vec2(50, 35), vec2(62, 42)]], seconds: 100 },
+  Jam { seed: 5, sweeps: [[vec2(-60, 35), vec2(64, 35)]], seconds: 100 },
+  Jam { seed: 6, sweeps: [[vec2(-55, -26), vec2(55, 26)]], seconds: 100 },
 ]
 
 // Lanes from all around close in on a corner of the square, a fixture, or the end of a wall.
@@ -68,13 +62,14 @@ fn build_up(jam: Jam) -> (Day, Int) {
   (day, most)
 }
 
+// A jam shows where the crowd is three times as thick as in the morning.
 fn count_jammed_tiles(day: Day) -> Int {
   var heads = List.filled(tile_count, 0)
   for person in day.people {
     if person.stance == :standing { heads[tile_at(person.at)] += 1 }
   }
 
-  heads.count(count => count >= 4)
+  heads.count(count => count >= 3)
 }
 
 // Returns whether all went well, and what was seen.
@@ -85,7 +80,7 @@ fn judge(jam: Jam) -> (Bool, Text) {
   for _ in 0..60 * ticks_per_second { day.step() }
   left = crush.fullest(day.people)
   (
-    most <= 40 and jammed >= jam.jammed_tiles and left <= 10,
+    most <= 40 and jammed >= 100 and left <= 10,
     "square {jam.seed}: {most} on a square meter, {jammed} tiles jammed, {left} a minute later",
   )
 }

@@ -33,6 +33,13 @@ pub fn hold_back(edit people: [Neighbor], starts: [Vec2], walls: Walls) {
   }
 }
 
+// Where an elbow puts somebody. Nobody can touch them inside a wall, so if they were left there
+// until they're held back, any number could share a corner.
+pub fn nudge(from: Vec2, push: Vec2, walls: Walls) -> Vec2 {
+  to = from + push
+  if walls.are_absent() or not walls.stand_on(to) { to } else { along_the_wall(from, to, walls) }
+}
+
 // Makes the move in small steps, and leaves out whichever part of each would run into the wall.
 fn along_the_wall(from: Vec2, to: Vec2, walls: Walls) -> Vec2 {
   claim walls.stand_on(from) or (walls.let_through(from, result) and not walls.stand_on(result))

@@ -21,3 +21,8 @@ test "a slide that would clear the wall in one tick stops against it, however hi
   stopped = after_moving(vec2(27.5, 0), vec2(31.5, 0), stance: :sliding, height: each(0.0, 20.0))
   expect stopped.at == vec2(28.5, 0) and stopped.velocity == Vec2.zero()
 }
+
+test "an elbow moves somebody along a wall, and never into it" {
+  expect nudge(vec2(28.875, 0), vec2(0.25, 0.25), one_wall()) == vec2(28.96875, 0.25)
+  expect nudge(vec2(28.875, 0), vec2(-0.25, 0.25), one_wall()) == vec2(28.625, 0.25)
+}

@@ -8,6 +8,7 @@ import ./lanes { Lanes }
 import ./nearby { Nearby }
 import ./neighbor { Neighbor, climbers_stay_put, have_same_poses }
 import ./plan { Plan }
+import ./room
 import ./square { clearing_radius, neighbor_count, tick_seconds, tile_count }
 import ./tumble
 import ./walls { Walls }
@@ -122,12 +123,13 @@ fn exit_in_sight(from: Vec2, exits: [Vec2], walls: Walls) -> Vec2? {
 
 // People elbow each other apart and out of the fixtures, and smear whatever they touch. `starts`
 // has where each was when the tick began. The walls hold them back before they can touch anybody,
-// and again before they tread.
+// and again before they tread, and so does a crush that has no room for them.
 pub fn jostle(edit people: [Neighbor], edit grease: Grease, plan: Plan, starts: [Vec2]) {
   claim grease.total == old grease.total, grease.on_pole == old grease.on_pole
   claim grease.is_trodden_only_by(people, old grease)
   claim are_only_bowled_over(people, old people), climbers_stay_put(people, old people)
   claim barrier.cross_no_wall(people, starts, plan.walls)
+  claim room.overfill_no_patch(people.map(room.tile_taken_by), starts)
 
   // Even a slide that would have cleared a wall is back on its own side before it meets anybody.
   claim before Nearby.new(bodies) { barrier.cross_no_wall(bodies, starts, plan.walls) }
@@ -146,7 +148,7 @@ pub fn jostle(edit people: [Neighbor], edit grease: Grease, plan: Plan, starts: 
     if not plan.walls.are_clear_of(people[one].at, people[other].at) { return }
     grease.brush(people, one, other)
     if people[one].can_be_pushed() and people[other].can_be_pushed() {
-      bump(edit people, one, other)
+      bump(edit people, one, other, plan.walls)
     }
   })
 
@@ -155,6 +157,7 @@ pub fn jostle(edit people: [Neighbor], edit grease: Grease, plan: Plan, starts: 
   }
 
   barrier.hold_back(edit people, starts, plan.walls)
+  room.turn_back(edit people, starts)
   for who in 0..people.size { grease.tread(people, who) }
 }
 
@@ -168,7 +171,7 @@ spec fn are_only_bowled_over(people: [Neighbor], before: [Neighbor]) -> Bool {
   }
 }
 
-fn bump(edit people: [Neighbor], one: Size, other: Size) {
+fn bump(edit people: [Neighbor], one: Size, other: Size, walls: Walls) {
   claim are_only_bowled_over(people, old people)
   claim every who, person in people {
     who == one or who == other or identical(person, (old people)[who])
@@ -177,8 +180,8 @@ fn bump(edit people: [Neighbor], one: Size, other: Size) {
   gap = people[one].at - people[other].at
   overlap = elbow_room - gap.length()
   push = (gap.normalize() else vec2(1, 0)) * (overlap * 0.35)
-  people[one].at += push
-  people[other].at -= push
+  people[one].at = barrier.nudge(people[one].at, push, walls)
+  people[other].at = barrier.nudge(people[other].at, push * -1, walls)
   people[one].squeeze += overlap
   people[other].squeeze += overlap
   tumble.bowl_over(edit people, one, other)

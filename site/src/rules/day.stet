@@ -107,7 +107,10 @@ pub fn Day.step(edit self) {
   }
 
   // However anybody sweeps, a crowd takes up room.
-  claim room.overfill_no_patch(@people, (old @people).map(person => person.at))
+  claim room.overfill_no_patch(
+    @people.map(room.tile_taken_by),
+    (old @people).map(person => person.at),
+  )
 
   // Grease moves in two parts of a step, and each says what has to be touching.
   claim never uses Grease.wipe except [Day.climb]
@@ -150,6 +153,7 @@ pub fn Day.step(edit self) {
   tumble.step(edit @people)
   if @phase == :playing { @climb() }
   crowd.jostle(edit @people, edit @grease, @plan, starts)
+  spec taken = @people.map(room.tile_taken_by)
   if @phase == :won { @share_prizes() }
   if @phase == :playing and @tick >= sunset_tick {
     @end(:lost)
@@ -159,6 +163,9 @@ pub fn Day.step(edit self) {
   if @phase != :playing and @attempt.tower.size == 0 {
     for edit person in @people { person.is_keen = false }
   }
+
+  prove every who, person in @people { room.tile_taken_by(person) == taken[who] }
+  prove @people.map(room.tile_taken_by) == taken
 }
 
 fn Day.climb(edit self) {
@@ -211,6 +218,10 @@ fn Day.share_prizes(edit self) {
   proved require @phase == :won
   claim @prizes.size == old @prizes.size
   claim every who, person in @people { identical(person.at, (old @people)[who].at) }
+  claim every who, person in @people {
+    was = (old @people)[who].stance
+    person.stance == was or (was == :climbing and person.stance == :sliding)
+  }
 
   // Each prize goes from hand to hand, starting with somebody at the top.
   claim every k, prize in @prizes {

@@ -1,5 +1,11 @@
-import shading { Vec2, vec2 }
+import shading { Vec2, direction, vec2 }
+import /site/src/rules/crowd
+import /site/src/rules/drift { Drift }
+import /site/src/rules/grease { Grease }
+import /site/src/rules/lanes { Lanes }
 import /site/src/rules/neighbor { Stance }
+import /site/src/rules/plan { Plan }
+import /site/src/rules/tumble { Style }
 
 // Twenty people are standing at a place, and some more are a little way from them.
 fn is_allowed(at: Vec2, apart: Vec2, count: Size, stance: Stance) -> Bool {
@@ -17,4 +23,37 @@ test is_allowed {
   vec2(5.1, 5.1), vec2(1.1, 0), 21, :standing    => true
   vec2(5.1, 5.1), vec2(0, 0), 99, :sliding       => true
   vec2(5.1, 5.1), vec2(0, 0), 99, :climbing      => true
+}
+
+// Only the end of a slide can overfill a patch, so this aims the biggest ones at the thickest jam.
+test "the tallest tower slides into a corner of the yard, and its people have room to get up" {
+  set_time_limit(240s)
+  (style, waiting) = (each(Style.banana, Style.noodle), each(0, 1000))
+  (plan, corner) = (Plan(5), vec2(28.99, 23.99))
+  var people =
+    List.filled_by(waiting, k => Neighbor { at: corner - vec2(F32(k % 32), F32(k / 32)) / 3.1 })
+
+  for ladder in 0..48 {
+    for level in 0..=ladder {
+      at = direction(F32(ladder) * 2.4) * (F32(48 - level) * 0.2)
+      people.push(Neighbor { at, height: F32(level) * 1.5, stance: :climbing })
+    }
+  }
+
+  var grease = Grease(List.filled(48, 0), people.size), lanes = Lanes(plan.walls)
+  for place in [vec2(-28, 22), vec2(29, 22)] { lanes.sweep_to(place) }
+  lanes.step()
+  drift = Drift(people, plan.walls)
+  tumble.collapse(edit people, style, corner)
+  var most = 0
+  for _ in 0..300 {
+    starts = people.map(person => person.at)
+    crowd.walk(edit people, grease, lanes, drift, plan.walls)
+    tumble.step(edit people)
+    crowd.jostle(edit people, edit grease, plan, starts)
+    most = max(most, fullest(people))
+  }
+
+  expect most <= 40
+  expect people.all(person => person.stance == :standing)
 }

@@ -13,17 +13,17 @@ Twenty thousand neighbors have six minutes to get somebody up a greased pole tha
 
 The toolbar also pauses, starts over, rubs out the lanes, lists the squares and turns on the band. "Show all" fits the whole square in the window, even on a phone.
 
-## A question for the owner
-
-**Should a hint cost the day its kettles?** The ticket for "Ask Auntie" doesn't say. Only the player's own win may set a record, and somebody who does nothing but ask wins with her lanes alone. So for now, asking after the first ten seconds counts as her steering. A record that was set wrongly could never be taken back.
-
-## Hints, walls, kettles and records
+## Lanes, walls, kettles and records
 
 **Taking over.** A sweep takes over from Auntie, and rubs out the lanes if the day has moved on with her steering. If it hasn't, as when it's paused, they stay. They always stay when she's turned off by her button.
+
+**Rubbing out** the lanes in mid-sweep makes the rest a new sweep, whoever is sweeping. So its color is decided afresh, and the rest of an exit may be white.
 
 **Hints.** "Ask Auntie" lays one whole way in and one whole exit at once, as she would plan them for the square as it stands. The way in is white, the exit is yellow, and no wall breaks either. It works on every square, as often as the player likes, and while paused. It does nothing while she's steering, or once the day is won or lost.
 
 - They're ordinary lanes, which fade or can be rubbed out, and the player's next sweep doesn't clear them. The player's own lanes stay, except where hers are drawn over them. As ever, a sweep leaves at most a kilometer of lanes, and the oldest go first. A hint takes none away on that account.
+- A hint after the first ten seconds costs the day its kettles.
+- A hint counts as the last sweep, so a sweep from the tip of its exit carries that exit on.
 - "Let Auntie steer" stays off, and she lays nothing more until she's asked again.
 - If the player is in the middle of a sweep, the rest of it is a new sweep from the same place, whose color is decided afresh.
 - In a very messy square, her plan's way in could start off yellow, or be cut by its exit. Then the hint goes by the streets alone, as if they were empty.
@@ -61,7 +61,7 @@ These gaps are shared by all the rules:
 - They take the game's own measures on trust. What counts as touching, what's in reach, and whether a wall is in the line of sight are only tested.
 - Where a sweep's arrows go, what color they are and where a wall breaks them are only tested, and so is how people follow them.
 
-It's proved that steering, whether by the player, by Auntie or with a hint, changes nothing in the square but its lanes.
+It's proved that steering, whether by the player, by Auntie or with a hint, changes nothing in the square but its lanes. It's only tested that taking over keeps them until Auntie has had a tick.
 
 Many of the tests use a *referee*, which watches every tick of whole days and takes its own measurements. `test/whole_days.stet` has it watch three days: Auntie on Nos. 1 and 10, and a player who scribbles on No. 9. `slow/more_days.sh` has it watch 97, with several kinds of player.
 
@@ -76,7 +76,7 @@ Many of the tests use a *referee*, which watches every tick of whole days and ta
 
 **Each slide leaves the pole cleaner, and its climbers filthier between them.**
 
-- This is only tested, of slides before the day is won or lost. So is that a player who feeds the pole from one side, with no exit, loses No. 1.
+- This is only tested, of slides before the day is won or lost. So is that a player who feeds the pole from one side, with no exit, loses Nos. 1 and 2.
 - A *flop* doesn't count as a slide, and may wipe nothing. That's a tower whose greasy footing gives way before it reaches fresh grease.
 - Footing goes by the tower's average. So a tower in which two shirts in five are greasy can still reach the top, if they aren't soaked.
 
@@ -130,9 +130,10 @@ Many of the tests use a *referee*, which watches every tick of whole days and ta
 
 - Proved: an undecided day stops being the player's own just when Auntie steers it or gives a hint after its first ten seconds, and then for good. Only the player's own win earns kettles or sets a record, and only on its own square. A better win always replaces a record, and no win lowers or removes one.
 - Only tested: that the time to spare is worked out rightly, and that records are saved and loaded. The tests try another tab's record, nonsense and full storage.
+- Only tested: that a bad entry never costs good records, on drawn mixes of good and bad ones, and that "Squares" warns of it.
 - A browser has no lock on its storage, so if two tabs save wins within a few milliseconds, one may be lost.
 
-**The page's tests** draw it on a software GPU, and look for the crowd, the tower, the grease, the lanes, the prizes, the laughter and the fireworks. They look for the walls, the gateways, their mats and a broken lane too. They watch Auntie win a day, win one by hand and reload, lose one and try again, pick squares, ask Auntie, pinch, pan with two fingers and with Shift, sweep while zoomed in, play by keyboard, and lose the GPU while hidden or paused. They check the panels for overlaps during play, in many windows down to 320 by 480, but after a win in only three. Panning with the right button has no test. The page hasn't been timed on a real GPU, and the sound hasn't been listened to.
+**The page's tests** draw it on a software GPU, and look for the crowd, the tower, the grease, the lanes, the prizes, the laughter and the fireworks. They look for the walls, the gateways, their mats and a broken lane too. They watch Auntie win a day, win one by hand and reload, lose one and try again, pick squares, ask Auntie, pinch, pan with two fingers and with Shift, sweep while zoomed in, play by keyboard, and lose the GPU while hidden or paused. They check the panels for overlaps, and the announcer's height, in about 160 windows down to 320 by 480. That's during play and after each kind of ending, with a mouse and with touch. They put the win's panel away by touch and by keyboard. Panning with the right button has no test. The page hasn't been timed on a real GPU, and the sound hasn't been listened to.
 
 ## The code
 

@@ -249,3 +249,29 @@ test "unless she gets a tick to steer, Auntie makes no difference to the lanes" 
     expect game.day.lanes.arrows == own.arrows
   }
 }
+
+test "a sweep from the tip of a hint's exit carries that exit on" {
+  set_time_limit(120s)
+  var game = left_alone(5, 0)
+  tip = auntie.give_hint(game.day).way_out.last() else panic("no exit")
+  has_asked = each(true, false)
+  if has_asked { game.obey(:ask_auntie) }
+  sweep(edit game, [tip.at, tip.at + tip.heading * 3])
+  expect game.day.lanes.arrows.last() is some(arrow) and arrow.is_exit == has_asked
+}
+
+test "rubbing out the lanes makes the rest of an exit a new sweep, whoever is sweeping" {
+  set_time_limit(120s)
+  var hers = Game(1), own = left_alone(1, 0)
+  for tick in 0..60 {
+    if tick == 48 { hers.obey(:rub_out) }
+    hers.step()
+  }
+
+  for x in [10, 60] { own.obey(:sweep_to(vec2(F32(x), 0))) }
+  own.obey(:rub_out)
+  sweep(edit own, [vec2(60, 0), vec2(90, 0)])
+  for lanes in [hers.day.lanes, own.day.lanes] {
+    expect not lanes.arrows.is_empty() and lanes.exits().is_empty()
+  }
+}

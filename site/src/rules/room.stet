@@ -61,9 +61,7 @@ pub fn turn_back(edit people: [Neighbor], starts: [Vec2]) {
     invariant overfill_no_patch(floor.taken, starts)
 
     tile = tile_taken_by(person) else continue
-    if floor.taken[who] != tile and not floor.try_step(who, tile, starts) {
-      person.at = starts[who]
-    }
+    if floor.taken[who] != tile and not floor.try_step(who, tile) { person.at = starts[who] }
   }
 
   prove floor.taken == people.map(tile_taken_by)
@@ -95,9 +93,12 @@ fn Floor.new(people: [Neighbor], starts: [Vec2]) -> Floor {
 }
 
 // Moves somebody to another tile, and returns false if there's no room.
-fn Floor.try_step(edit self, who: Size, to: Tile, starts: [Vec2]) -> Bool {
-  proved require overfill_no_patch(@taken, starts)
-  claim overfill_no_patch(@taken, starts), @taken.size == old @taken.size
+fn Floor.try_step(edit self, who: Size, to: Tile) -> Bool {
+  claim every starts: [Vec2] {
+    if overfill_no_patch(old @taken, starts) { overfill_no_patch(@taken, starts) }
+  }
+
+  claim @taken.size == old @taken.size
   claim every k in 0..@taken.size {
     @taken[k] == (if result and k == who { some(to) } else { (old @taken)[k] })
   }
@@ -122,9 +123,6 @@ fn has_room(tile: Tile, heads: [Int]) -> Bool {
 fn is_full(patch: Int, heads: [Int]) -> Bool {
   0 <= patch < (rows - 1) * columns
     and patch % columns != columns - 1
-    and count_patch(patch, heads) >= most_in_a_patch
-}
-
-fn count_patch(patch: Int, heads: [Int]) -> Int {
-  heads[patch] + heads[patch + 1] + heads[patch + columns] + heads[patch + columns + 1]
+    and heads[patch] + heads[patch + 1] + heads[patch + columns] + heads[patch + columns + 1]
+      >= most_in_a_patch
 }

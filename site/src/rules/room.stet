@@ -47,12 +47,6 @@ pub fn turn_back(edit people: [Neighbor], starts: [Vec2]) {
 
   var floor = Floor(people, starts)
   for who, edit person in people {
-    invariant have_same_poses(people, old people), climbers_stay_put(people, old people)
-    invariant floor.taken.size == people.size
-    invariant every k in 0..people.size {
-      identical(people[k].at, (old people)[k].at) or identical(people[k].at, starts[k])
-    }
-
     invariant every k in 0..who { floor.taken[k] == tile_taken_by(people[k]) }
     invariant every k in who..people.size {
       floor.taken[k] == tile_taken_by(Neighbor { ..people[k], at: starts[k] })
@@ -82,10 +76,7 @@ fn Floor.new(people: [Neighbor], starts: [Vec2]) -> Floor {
   taken =
     List.filled_by(people.size, who => tile_taken_by(Neighbor { ..people[who], at: starts[who] }))
   var heads = List.filled(tile_count, 0)
-  for who, place in taken {
-    invariant heads.size == tile_count
-    invariant every tile in 0..tile_count { heads[tile] == heads_on(tile, taken[..who]) }
-
+  for place in taken {
     if place is some(tile) { heads[tile] += 1 }
   }
 

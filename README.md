@@ -117,7 +117,7 @@ Many of the tests use a *referee*, which watches every tick of whole days and ta
 **A crowd takes up room.**
 
 - Proved: nobody who's standing or laughing ever moves into a patch of two tiles by two that then has more than 40 such people. Any square meter that's square to the paving lies inside one of those patches. That leaves out somebody whose slide ends in the patch that they were already in.
-- Only tested: that no square meter holds more than 40 even so. The referee counts them on every tick, including those who lie laughing.
+- Only tested: that no square meter holds more than 40 even so. The proof takes the game's word for who's on which tile, so the referee counts them for itself on every tick, including those who lie laughing.
 - Only tested: that people do move where there's room, that a jam shows in the street, and that no square meter holds more than 10 a minute after its lanes are rubbed out. So is that a tick in a jam of two lanes takes at most four times as long as in the morning, which is timed natively. `test/jams.stet` tries 12 jams, and `slow/more_days.sh` tries 64.
 
 **A hint lays only lanes that a player could have swept.**

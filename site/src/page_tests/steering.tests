@@ -1,0 +1,79 @@
+// Sweeping by pointer and by keyboard, and taking over from Auntie.
+import test_tabs { becomes_true, css, role, wait }
+import ./pixels { develop, is_white, is_yellow, look, shows_arrow, shows_ring }
+import ./playing { has_both_lanes, hold, is_on, open_square, sweep, take_over }
+
+with test_tabs
+
+test "a sweep past the pole draws white arrows in and yellow ones out" {
+  set_time_limit(480s)
+  tab = open_square()
+  develop(tab, () => { expect not is_white(look(tab, -4.7, 0)) })
+  sweep(tab, -80, 60)
+  tab.point_at(css("canvas"), 460 + 90 * 4, 368 - 20 * 4)
+  develop(tab, () => {
+    expect is_white(look(tab, -4.7, 0)) and is_yellow(look(tab, 5.3, 0))
+
+    // The ring is under the pointer, even where the ground is foreshortened.
+    expect is_white(look(tab, 97, -20)) and is_white(look(tab, 83, -20))
+  })
+}
+
+test "the player takes over from Auntie, and is told what to sweep next" {
+  set_time_limit(480s)
+  tab = open_square()
+  sweep(tab, 80, 80)
+  wait(100ms)
+  expect tab.has_text(role(:status), "Auntie is showing")
+  sweep(tab, 80, 60)
+  wait(100ms)
+  expect tab.has_text(role(:status), "all the way to the pole")
+  sweep(tab, 60, 10)
+  wait(100ms)
+  expect tab.has_text(role(:status), "a way out")
+  sweep(tab, -10, -60)
+  wait(100ms)
+  expect tab.has_text(role(:status), "keep sweeping")
+}
+
+test "the keyboard alone lays a lane in and a separate exit, and gets a tower to slide" {
+  set_time_limit(480s)
+  tab = open_square()
+
+  // The ring starts in the middle of the window, and each step is 5 meters of the picture.
+  hold(tab, "down", 3)
+  hold(tab, "left", 15)
+  wait(100ms)
+  expect tab.has_text(role(:status), "Auntie is showing")
+  hold(tab, "shift+right", 13)
+  wait(100ms)
+  expect tab.has_text(role(:status), "a way out")
+  hold(tab, "right", 3)
+  hold(tab, "shift+right", 9)
+  develop(tab, () => {
+    expect shows_ring(tab, 700, 360)
+    expect shows_arrow(tab, -12.5, -2, is_white) and shows_arrow(tab, 12.5, -2, is_yellow)
+    expect not shows_arrow(tab, -5, -2, is_white) and not shows_arrow(tab, 5, -2, is_yellow)
+  })
+
+  expect becomes_true(20s, () => tab.has_text(role(:status), "The Peacock!"))
+}
+
+test "changing one's mind about Auntie keeps the lanes, unless the day has moved on with her" {
+  set_time_limit(480s)
+  is_paused = each(true, false)
+  tab = open_square()
+  take_over(tab)
+  if is_paused { tab.press("p") }
+  sweep(tab, 90, 5)
+  tab.click("Let Auntie steer")
+  wait(3s)
+  expect is_on(tab, "Let Auntie steer")
+  sweep(tab, -10, -90)
+  tab.hover("Pause")
+  develop(tab, () => {
+    expect shows_arrow(tab, 9.6, 0, is_white) == is_paused and shows_arrow(tab, -12.9, 0, is_yellow)
+  })
+
+  expect has_both_lanes(tab) == is_paused and not is_on(tab, "Let Auntie steer")
+}

@@ -1,4 +1,5 @@
 // The marks, and the three ways that a day ends. records.tests has what a win saves.
+import shading { vec2 }
 import test_tabs { becomes_true, css, role, wait }
 import ./layout { cramped_windows }
 import ./pixels { count_in_row, develop, is_grease, is_smeared, is_vivid, is_yellow, look }
@@ -46,17 +47,17 @@ test "left to Auntie, the day is won, the prizes come down, and the next square 
   wait(8s)
   develop(tab, () => {
     // The duck is the last prize to start down, under confetti, a firework and a dimmer sky.
-    expect is_yellow(look(tab, 2, -64.7))
-    expect [-80.0, -78.0, -76.0, -74.0].sum(y => count_in_row(tab, 22, y, is_vivid)) >= 1
-    expect count_in_row(tab, 61, -72.25, color => color.r > 245 and color.b > 245) >= 2
-    expect look(tab, -20, -90).b < 200
+    expect is_yellow(look(tab, vec2(2, -64.7)))
+    expect [-80.0, -78.0, -76.0, -74.0].sum(y => count_in_row(tab, vec2(22, F32(y)), is_vivid)) >= 1
+    expect count_in_row(tab, vec2(61, -72.25), color => color.r > 245 and color.b > 245) >= 2
+    expect look(tab, vec2(-20, -90)).b < 200
   })
 
   wait(35s)
   develop(tab, () => {
     // The clearing has emptied, and the side that the towers fell on is a puddle.
-    expect count_in_row(tab, -13, 0, is_smeared) >= 10
-    expect not is_grease(look(tab, -0.2, -60))
+    expect count_in_row(tab, vec2(-13, 0), is_smeared) >= 10
+    expect not is_grease(look(tab, vec2(-0.2, -60)))
   })
 
   expect cramped_windows(tab) == []

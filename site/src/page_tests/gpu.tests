@@ -1,4 +1,5 @@
 // A browser that has no GPU, or loses it.
+import shading { vec2 }
 import test_tabs { becomes_true, css, open_tab, wait }
 import ./pixels { develop, is_grease, look }
 import ./playing { open_square }
@@ -16,7 +17,7 @@ test "the day waits while the GPU is away, and then goes on" {
   tab.lose_gpu()
   expect becomes_true(10s, () => tab.is_visible("This page needs WebGPU."))
   expect becomes_true(10s, () => tab.is_visible("5:57"))
-  develop(tab, () => { expect is_grease(look(tab, -0.5, -60)) })
+  develop(tab, () => { expect is_grease(look(tab, vec2(-0.5, -60))) })
   expect tab.is_visible("5:57")
 }
 

@@ -1,22 +1,14 @@
 // Asking Auntie.
-import test_tabs { BrowserTab, TestColor, css, wait }
-import ../picture/stage { project }
+import shading { vec2 }
+import test_tabs { css, wait }
 import ../rules/auntie
 import ../rules/day { Day }
-import ../rules/lanes { Arrow }
-import ./pixels { develop, is_white, is_yellow, look, shows_arrow }
-import ./playing { has_both_lanes, is_on, no_kettles, open_square, skip_squares, take_over }
+import ./pixels { develop, is_white, is_yellow, over, shows_arrow }
+import ./playing {
+  has_both_lanes, is_on, no_kettles, open_square, point_at, skip_squares, take_over,
+}
 
 with test_tabs
-
-// Whether an arrow of this color is drawn at a place on the ground.
-fn shows_tip(tab: BrowserTab, arrow: Arrow, matches: fn(TestColor) -> Bool) -> Bool {
-  forward = project(arrow.heading).normalize_or_zero()
-  [0.1, 0.3, 0.5].any(ahead => {
-    tip = (project(arrow.at) + forward * F32(ahead)).to_f64()
-    matches(look(tab, tip.x, tip.y))
-  })
-}
 
 test "while paused, asking Auntie shows both lanes at once, and the day stays as it was" {
   set_time_limit(480s)
@@ -28,14 +20,11 @@ test "while paused, asking Auntie shows both lanes at once, and the day stays as
   wait(300ms)
   hint = auntie.give_hint(Day(9))
   (inward, outward) = (hint.way_in[hint.way_in.size - 2], hint.way_out[1])
-  develop(tab, () => {
-    expect not shows_tip(tab, inward, is_white) and not shows_tip(tab, outward, is_yellow)
-  })
-
-  for _ in 0..2 {
-    tab.click("Ask Auntie")
+  for has_asked in [false, true, true] {
+    if has_asked { tab.click("Ask Auntie") }
     develop(tab, () => {
-      expect shows_tip(tab, inward, is_white) and shows_tip(tab, outward, is_yellow)
+      expect shows_arrow(tab, over(inward.at), is_white, heading: inward.heading) == has_asked
+      expect shows_arrow(tab, over(outward.at), is_yellow, heading: outward.heading) == has_asked
     })
   }
 
@@ -46,18 +35,18 @@ test "while paused, asking Auntie shows both lanes at once, and the day stays as
 
 test "a drag goes on under the pointer after H" {
   set_time_limit(480s)
-  (tab, canvas) = (open_square(), css("canvas"))
+  tab = open_square()
   skip_squares(tab, 4)
-  tab.point_at(canvas, 460 - 20 * 4, 368 + 9 * 4)
+  point_at(tab, vec2(-20, 9))
   tab.pointer_down()
-  tab.point_at(canvas, 460 - 14 * 4, 368 + 9 * 4)
+  point_at(tab, vec2(-14, 9))
   wait(4s)
   tab.press("p")
   tab.press("h")
   wait(100ms)
-  tab.point_at(canvas, 460 + 20 * 4, 368 + 9 * 4)
+  point_at(tab, vec2(20, 9))
   develop(tab, () => {
-    expect [-12.5, -10.0, -7.5, -5.0, -2.5].all(x => shows_arrow(tab, x, 9, is_white))
+    expect [-12.5, -10.0, -7.5, -5.0, -2.5].all(x => shows_arrow(tab, vec2(F32(x), 9), is_white))
   })
 
   expect has_both_lanes(tab)

@@ -7,6 +7,11 @@ import ./playing { has_both_lanes, no_kettles, open_square, take_over, type_squa
 
 with test_tabs
 
+fn box_around(center: Vec2, half_size: Vec2) -> BoundingBox {
+  (corner, size) = ((center - half_size).to_f64(), (half_size * 2).to_f64())
+  BoundingBox { x: corner.x, y: corner.y, width: size.x, height: size.y }
+}
+
 // The parts of the canvas that have the prizes and the spyglass.
 pub fn sights_in(width: F64, height: F64) -> List<BoundingBox> {
   var viewport = Viewport()
@@ -17,11 +22,6 @@ pub fn sights_in(width: F64, height: F64) -> List<BoundingBox> {
     box_around((vec2(0, -78) - camera.top_left) * meter, vec2(20, 12) * meter),
     box_around(lens.center, vec2(lens.radius, lens.radius)),
   ]
-}
-
-pub fn box_around(center: Vec2, half_size: Vec2) -> BoundingBox {
-  (corner, size) = ((center - half_size).to_f64(), (half_size * 2).to_f64())
-  BoundingBox { x: corner.x, y: corner.y, width: size.x, height: size.y }
 }
 
 pub fn is_well_laid_out(tab: BrowserTab, width: F64, height: F64) -> Bool {

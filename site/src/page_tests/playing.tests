@@ -1,8 +1,10 @@
 // What the page's tests share for working the game and reading its panels.
-// At this size a meter is 4 pixels, and the foot of the pole is at (460, 368). Drawing is slow on a
-// software GPU, so it's off except in `develop`.
+import shading { Vec2, vec2 }
 import test_tabs { BrowserTab, css, open_blank_tab, role, wait }
+import ./pixels { pixel_of }
 
+// At this size a meter is 4 pixels. Drawing is slow on a software GPU, so it's off except in
+// `develop`.
 pub fn open_square(has_touch_screen: Bool = false) -> BrowserTab {
   tab = open_blank_tab()
   tab.add_gpu()
@@ -21,6 +23,7 @@ pub fn reload(tab: BrowserTab) {
   wait(200ms)
 }
 
+// Drags from one pixel of the window to another.
 pub fn drag(tab: BrowserTab, from: (F64, F64), to: (F64, F64)) {
   tab.point_at(css("canvas"), from.0, from.1)
   tab.pointer_down()
@@ -28,8 +31,14 @@ pub fn drag(tab: BrowserTab, from: (F64, F64), to: (F64, F64)) {
   tab.pointer_up()
 }
 
-pub fn sweep(tab: BrowserTab, from_x: F64, to_x: F64) {
-  drag(tab, (460 + from_x * 4, 368), (460 + to_x * 4, 368))
+pub fn point_at(tab: BrowserTab, point: Vec2) {
+  (x, y) = pixel_of(tab, point)
+  tab.point_at(css("canvas"), x, y)
+}
+
+// Drags along the line that runs from side to side through the foot of the pole.
+pub fn sweep(tab: BrowserTab, from_x: F32, to_x: F32) {
+  drag(tab, pixel_of(tab, vec2(from_x, 0)), pixel_of(tab, vec2(to_x, 0)))
 }
 
 pub fn hold(tab: BrowserTab, chord: Str, repeats: Int) {
@@ -39,7 +48,13 @@ pub fn hold(tab: BrowserTab, chord: Str, repeats: Int) {
   for key in reverse keys { tab.key_up(key) }
 }
 
-pub fn is_on(tab: BrowserTab, tool: Str) -> Bool { tab.attribute(tool, "aria-pressed") == "true" }
+pub fn is_on(tab: BrowserTab, tool: Str) -> Bool {
+  match tab.attribute(tool, "aria-pressed") {
+    some("true") => true
+    some("false") => false
+    else => panic("That tool isn't a switch.")
+  }
+}
 
 pub fn take_over(tab: BrowserTab) {
   tab.press("a")

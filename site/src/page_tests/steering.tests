@@ -1,21 +1,22 @@
 // Sweeping by pointer and by keyboard, and taking over from Auntie.
-import test_tabs { becomes_true, css, role, wait }
+import shading { vec2 }
+import test_tabs { becomes_true, role, wait }
 import ./pixels { develop, is_white, is_yellow, look, shows_arrow, shows_ring }
-import ./playing { has_both_lanes, hold, is_on, open_square, sweep, take_over }
+import ./playing { has_both_lanes, hold, is_on, open_square, point_at, sweep, take_over }
 
 with test_tabs
 
 test "a sweep past the pole draws white arrows in and yellow ones out" {
   set_time_limit(480s)
   tab = open_square()
-  develop(tab, () => { expect not is_white(look(tab, -4.7, 0)) })
+  develop(tab, () => { expect not is_white(look(tab, vec2(-4.7, 0))) })
   sweep(tab, -80, 60)
-  tab.point_at(css("canvas"), 460 + 90 * 4, 368 - 20 * 4)
+  point_at(tab, vec2(90, -20))
   develop(tab, () => {
-    expect is_white(look(tab, -4.7, 0)) and is_yellow(look(tab, 5.3, 0))
+    expect is_white(look(tab, vec2(-4.7, 0))) and is_yellow(look(tab, vec2(5.3, 0)))
 
     // The ring is under the pointer, even where the ground is foreshortened.
-    expect is_white(look(tab, 97, -20)) and is_white(look(tab, 83, -20))
+    expect is_white(look(tab, vec2(97, -20))) and is_white(look(tab, vec2(83, -20)))
   })
 }
 
@@ -52,8 +53,10 @@ test "the keyboard alone lays a lane in and a separate exit, and gets a tower to
   hold(tab, "shift+right", 9)
   develop(tab, () => {
     expect shows_ring(tab, 700, 360)
-    expect shows_arrow(tab, -12.5, -2, is_white) and shows_arrow(tab, 12.5, -2, is_yellow)
-    expect not shows_arrow(tab, -5, -2, is_white) and not shows_arrow(tab, 5, -2, is_yellow)
+    expect shows_arrow(tab, vec2(-12.5, -2), is_white)
+      and shows_arrow(tab, vec2(12.5, -2), is_yellow)
+    expect not shows_arrow(tab, vec2(-5, -2), is_white)
+      and not shows_arrow(tab, vec2(5, -2), is_yellow)
   })
 
   expect becomes_true(20s, () => tab.has_text(role(:status), "The Peacock!"))
@@ -72,7 +75,9 @@ test "changing one's mind about Auntie keeps the lanes, unless the day has moved
   sweep(tab, -10, -90)
   tab.hover("Pause")
   develop(tab, () => {
-    expect shows_arrow(tab, 9.6, 0, is_white) == is_paused and shows_arrow(tab, -12.9, 0, is_yellow)
+    leftward = vec2(-1, 0)
+    expect shows_arrow(tab, vec2(10, 0), is_white, heading: leftward) == is_paused
+    expect shows_arrow(tab, vec2(-12.5, 0), is_yellow, heading: leftward)
   })
 
   expect has_both_lanes(tab) == is_paused and not is_on(tab, "Let Auntie steer")

@@ -1,7 +1,7 @@
 // The toolbar's buttons, their keys, and the help.
 import random
 import test_tabs { css, role, wait }
-import ./playing { hold, is_on, open_square }
+import ./playing { has_both_lanes, hold, is_on, open_square, shows_square }
 
 with test_tabs
 
@@ -12,7 +12,7 @@ test "the buttons and keys pause the day, hand it over, start it again and move 
   wait(2s)
   expect tab.is_visible("6:00")
   tab.click("Sound")
-  expect tab.attribute("Sound", "aria-pressed") == "true"
+  expect is_on(tab, "Sound")
   tab.click("Pause")
   wait(2s)
   tab.click("How to play")
@@ -22,8 +22,8 @@ test "the buttons and keys pause the day, hand it over, start it again and move 
 
   tab.click("Let Auntie steer")
   wait(100ms)
-  expect tab.attribute("Let Auntie steer", "aria-pressed") == "false"
-  expect tab.has_text(role(:status), "keep sweeping")
+  expect not is_on(tab, "Let Auntie steer")
+  expect has_both_lanes(tab)
   tab.click("Rub out the lanes")
   wait(100ms)
   expect tab.has_text(role(:status), "all the way to the pole")
@@ -34,7 +34,7 @@ test "the buttons and keys pause the day, hand it over, start it again and move 
   tab.click("Next square")
   wait(300ms)
   expect tab.is_visible("No. 2, Fountain Place")
-  expect tab.attribute("Let Auntie steer", "aria-pressed") == "false"
+  expect not is_on(tab, "Let Auntie steer")
 }
 
 test "holding P down pauses the day once" {
@@ -71,7 +71,7 @@ test "in any order and however long it's held, each key does its own job once" {
     wait(300ms)
     expect ["Let Auntie steer", "Pause", "Sound"].map(tool => is_on(tab, tool))
       == [is_auntie_steering, is_paused, has_sound]
-    expect tab.has_text(css("hgroup"), "No. {number},")
+    expect shows_square(tab, number)
   }
 }
 

@@ -1,11 +1,12 @@
 // Zooming and panning.
 import shading { vec2 }
-import test_tabs { BrowserTab, css }
-import ./layout { box_around, is_well_laid_out, sights_in }
+import test_tabs { BoundingBox, BrowserTab, css }
+import ./layout { is_well_laid_out, sights_in }
 import ./pixels {
-  develop, is_grease, is_lantern, is_sandy, is_white, is_yellow, lanterns_of, look, shows_ring,
+  develop, is_grease, is_lantern, is_sandy, is_white, is_yellow, lanterns_of, look, pixel_of,
+  shows_ring,
 }
-import ./playing { drag, open_square, skip_squares }
+import ./playing { drag, is_on, open_square, skip_squares }
 
 with test_tabs
 
@@ -14,7 +15,7 @@ test "the wheel zooms in on what's under the pointer" {
   tab = open_square()
   tab.scroll_by(css("canvas"), 0, -2000)
   develop(tab, () => {
-    expect not is_white(look(tab, 30, -84)) and is_grease(look(tab, -0.5, -80))
+    expect not is_white(look(tab, vec2(30, -84))) and is_grease(look(tab, vec2(-0.5, -80)))
   })
 }
 
@@ -67,7 +68,7 @@ test "two fingers pinch and pan, and don't take over from Auntie" {
   tab.finger_move(canvas, 480, 372)
   tab.finger_up()
   develop(tab, () => { expect shows_close_up_of_tide_line(tab, 560, 372) })
-  expect tab.attribute("Let Auntie steer", "aria-pressed") == "true"
+  expect is_on(tab, "Let Auntie steer")
 }
 
 test "after zooming and panning, a sweep lays its lane under the pointer" {
@@ -81,7 +82,7 @@ test "after zooming and panning, a sweep lays its lane under the pointer" {
   drag(tab, (400, 450), (600, 282))
   tab.key_up("shift")
   develop(tab, () => { expect shows_close_up_of_tide_line(tab, 660, 80) })
-  expect tab.attribute("Let Auntie steer", "aria-pressed") == "true"
+  expect is_on(tab, "Let Auntie steer")
 
   // A meter is now 16 pixels, so this starts 30 meters from the pole's foot and ends 11 past it.
   drag(tab, (180, 464), (836, 464))
@@ -92,14 +93,14 @@ test "after zooming and panning, a sweep lays its lane under the pointer" {
 
   tab.click("Show all")
   develop(tab, () => {
-    expect is_white(look(tab, -4.7, 0)) and is_yellow(look(tab, 5.3, 0))
-    expect not is_yellow(look(tab, 12.8, 0))
+    expect is_white(look(tab, vec2(-4.7, 0))) and is_yellow(look(tab, vec2(5.3, 0)))
+    expect not is_yellow(look(tab, vec2(12.8, 0)))
   })
 }
 
 test "on a phone, \"Show all\" shows every corner and gateway, with the number and the marks" {
   set_time_limit(480s)
-  (tab, canvas) = (open_square(has_touch_screen: true), css("canvas"))
+  tab = open_square(has_touch_screen: true)
   (width, height) = each((390, 780), (320, 480))
   tab.resize(width, height)
   skip_squares(tab, 8)
@@ -110,20 +111,15 @@ test "on a phone, \"Show all\" shows every corner and gateway, with the number a
   expect tab.is_visible("No. 9, Cloister Court") and tab.texts(css(".marks b")) == ["0:45", "1:30"]
   expect tab.is_visible("0:45") and is_well_laid_out(tab, F64(width), F64(height))
 
-  // The picture is 230 meters wide, and its middle is 22 meters above the pole's foot.
-  (meter, middle) = (F32(width) / 230, vec2(F32(width), F32(height)) / 2)
-  paving = box_around(middle + vec2(0, 22) * meter, vec2(110, 39) * meter)
+  ((left, top), (right, bottom)) = (pixel_of(tab, vec2(-110, -39)), pixel_of(tab, vec2(110, 39)))
+  paving = BoundingBox { x: left, y: top, width: right - left, height: bottom - top }
   covers = tab.bounding_boxes(css(".panel")) + sights_in(F64(width), F64(height))
   expect not covers.any(cover => cover.overlaps(paving))
   develop(tab, () => {
     for corner in [vec2(-110, -39), vec2(110, -39), vec2(-110, 39), vec2(110, 39)] {
-      pixel = (middle + (corner + vec2(0, 22)) * meter).to_f64()
-      expect is_sandy(tab.color_at(canvas, pixel.x, pixel.y))
+      expect is_sandy(look(tab, corner))
     }
 
-    for lantern in lanterns_of(9) {
-      pixel = (middle + (lantern + vec2(0, 22)) * meter).to_f64()
-      expect is_lantern(tab.color_at(canvas, pixel.x, pixel.y))
-    }
+    for lantern in lanterns_of(9) { expect is_lantern(look(tab, lantern)) }
   })
 }

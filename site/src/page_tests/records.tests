@@ -1,7 +1,7 @@
 // What the browser keeps from one visit to the next: the last square, and the records.
 import test_tabs { BrowserTab, css, role, wait }
 import ./layout { cramped_windows }
-import ./playing { open_square, reload, shows_square, skip_squares, sweep, win_by_hand }
+import ./playing { is_on, open_square, reload, shows_square, skip_squares, sweep, win_by_hand }
 
 with test_tabs
 
@@ -72,42 +72,45 @@ test "the list has every record that can be read, and says when anything can't" 
   }
 }
 
-test "the player's win earns kettles, and its record outlasts a reload" {
+// A win by hand takes minutes to play, so each of these shows all that it can with one. The third
+// is on a touch screen in endings.tests, and is the first win that's ever saved.
+test "a better win earns kettles, and saves its record with the good ones but not the bad" {
   set_time_limit(20m)
   tab = open_square()
   skip_squares(tab, 1)
-  tab.store(:local, "records", `{"best":[[2,5],[7,3]]}`)
+  tab.store(:local, "records", `{"best":[[1,100],[2,5],[7,95],[3,361]]}`)
   win_by_hand(tab)
   expect tab.has_text(role(:status), "with 1:57 to spare! You've earned 2 kettles.")
   expect tab.count(css(".announcer .kettles svg")) == 2 and tab.is_disabled("Ask Auntie")
   expect cramped_windows(tab) == []
 
-  reload(tab)
-  expect shows_square(tab, 2) and tab.is_visible("6:00")
-  expect tab.stored(:local, "records") == `{"best":[[2,117],[7,3]]}`
-}
-
-test "a win doesn't replace a better record that another tab has set meanwhile" {
-  set_time_limit(20m)
-  tab = open_square()
-  skip_squares(tab, 1)
-  tab.store(:local, "records", `{"best":[[2,125]]}`)
-  win_by_hand(tab)
-  expect tab.has_text(role(:status), "You've earned 2 kettles.")
-  expect tab.stored(:local, "records") == `{"best":[[2,125]]}`
-}
-
-test "the next win keeps the good records, and drops the bad" {
-  set_time_limit(20m)
-  tab = open_square()
-  skip_squares(tab, 1)
-  tab.store(:local, "records", `{"best":[[1,100],[7,95],[3,361]]}`)
-  win_by_hand(tab)
-  expect tab.stored(:local, "records") == `{"best":[[1,100],[7,95],[2,117]]}`
-  for _ in 0..2 {
+  for is_reloaded in [false, true] {
+    if is_reloaded { reload(tab) }
+    expect shows_square(tab, 2) and tab.is_visible("6:00") == is_reloaded
+    expect tab.stored(:local, "records") == `{"best":[[1,100],[2,117],[7,95]]}`
     tab.click("Squares")
     expect records_shown(tab) == ["No. 1, 1:40", "No. 2, 1:57", "No. 7, 1:35"]
     expect not tab.is_visible(unreadable)
-    reload(tab)
   }
+}
+
+test "a win that doesn't beat another tab's record saves nothing, and the player goes on" {
+  set_time_limit(20m)
+  (tab, saved) = (open_square(), `{"best":[[2,125],[3,361]]}`)
+  skip_squares(tab, 1)
+  tab.store(:local, "records", saved)
+  win_by_hand(tab)
+  expect tab.has_text(role(:status), "with 1:57 to spare! You've earned 2 kettles.")
+  expect tab.stored(:local, "records") == saved
+  tab.click("Squares")
+  expect records_shown(tab) == ["No. 2, 2:05"] and tab.is_visible(unreadable)
+  tab.click("Close")
+
+  tab.click("On to the next square")
+  wait(300ms)
+  expect tab.is_visible("No. 3, Palm Circus") and not is_on(tab, "Let Auntie steer")
+  expect tab.texts(css("dd")) == ["6:00", "20,000", "0", "firm"]
+  expect tab.stored(:local, "square") == "3"
+  reload(tab)
+  expect shows_square(tab, 3)
 }

@@ -2,10 +2,7 @@
 import shading { vec2 }
 import test_tabs { BoundingBox, BrowserTab, css }
 import ./layout { is_well_laid_out, sights_in }
-import ./pixels {
-  develop, is_grease, is_lantern, is_sandy, is_white, is_yellow, lanterns_of, look, pixel_of,
-  shows_ring,
-}
+import ./pixels { develop, is_grease, is_lantern, is_sandy, is_white, is_yellow, lanterns_of, look, pixel_of, shows_ring }
 import ./playing { drag, is_on, open_square, skip_squares }
 
 with test_tabs

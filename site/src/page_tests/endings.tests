@@ -32,15 +32,24 @@ test "the marks show, and so does the moment when Auntie has cost the day its ke
   expect tab.texts(css(".marks b")) == ["0:45", "1:30"] and not tab.is_visible(no_kettles)
 }
 
-test "left to Auntie, the day is won, the prizes come down, and the next square opens" {
+test "left to Auntie, the slides are called, the prizes come down, and the next square opens" {
   set_time_limit(20m)
   tab = open_square(has_touch_screen: each(false, true))
-  wait(200s)
-  for _ in 0..160 {
+  var calls = List<Text>()
+  for _ in 0..360 {
     if tab.is_visible("On to the next square") { break }
+    line = tab.texts(role(:status))[0]
+    if line.contains(" neighbors") and calls.last() != line { calls.push(line) }
     wait(1s)
   }
 
+  expect calls[..5] == [
+    "The Peacock! 253 neighbors fan out across the square.",
+    "The Banana! 300 neighbors peel off three ways.",
+    "The Peacock! 351 neighbors fan out across the square.",
+    "The Long Noodle! 406 neighbors, served with extra oil.",
+    "The Carpet! 465 neighbors are rolled out for the guests.",
+  ]
   expect tab.has_text(role(:status), "They've done it") and tab.is_visible("pole 0%")
   expect tab.has_text(role(:status), "with 1:43 to spare! Auntie steered, so the kettles are hers.")
   expect tab.count(css(".announcer .kettles")) == 0

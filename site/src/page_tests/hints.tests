@@ -4,7 +4,9 @@ import test_tabs { css, wait }
 import ../rules/auntie
 import ../rules/day { Day }
 import ./pixels { develop, is_white, is_yellow, over, shows_arrow }
-import ./playing { has_both_lanes, is_on, no_kettles, open_square, point_at, skip_squares, take_over }
+import ./playing {
+  has_both_lanes, is_on, no_kettles, open_square, point_at, skip_squares, take_over,
+}
 
 with test_tabs
 

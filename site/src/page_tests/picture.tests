@@ -3,7 +3,10 @@ import shading { Vec2, vec2 }
 import test_tabs { BrowserTab, css, role, wait }
 import ../rules/plan { Plan }
 import ../rules/walls { Span }
-import ./pixels { count_in_row, develop, is_grease, is_hem, is_lantern, is_mat, is_red, is_sandy, is_smeared, is_vivid, is_white, is_yellow, lanterns_of, look, over, pixel_of, wall_height }
+import ./pixels {
+  count_in_row, develop, is_grease, is_hem, is_lantern, is_mat, is_red, is_sandy, is_smeared,
+  is_vivid, is_white, is_yellow, lanterns_of, look, over, pixel_of, wall_height,
+}
 import ./playing { drag, open_square, skip_squares, sweep, take_over }
 
 with test_tabs

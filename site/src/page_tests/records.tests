@@ -1,5 +1,5 @@
 // What the browser keeps from one visit to the next: the last square, and the records.
-import test_tabs { BrowserTab, css, role, wait }
+import test_tabs { BrowserTab, css, in_row, role, wait }
 import ./layout { cramped_windows }
 import ./playing { is_on, open_square, reload, shows_square, skip_squares, sweep, win_by_hand }
 
@@ -70,6 +70,15 @@ test "the list has every record that can be read, and says when anything can't" 
       tab.click("Close")
     }
   }
+}
+
+test "of several entries for one square, the list shows the best, and warns of the rest" {
+  set_time_limit(480s)
+  tab = open_square()
+  tab.store(:local, "records", `{"best":[[5,40],[5,90],[5,60]]}`)
+  tab.click("Squares")
+  expect records_shown(tab) == ["No. 5, 1:30"] and tab.is_visible(unreadable)
+  expect tab.is_visible(in_row("No. 5", role(:img, "3 kettles")))
 }
 
 // A win by hand takes minutes to play, so each of these shows all that it can with one. The third

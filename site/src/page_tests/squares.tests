@@ -28,6 +28,21 @@ test "the list has the first twelve squares and those with records, and stops th
     == [10, 1, 2, 3]
 }
 
+test "three hundred records are listed 25 to a page, and the last can be picked" {
+  set_time_limit(480s)
+  tab = open_square()
+  entries = List.filled_by(300, k => "[{k + 1},60]")
+  tab.store(:local, "records", "\{\"best\":[{entries.join(",")}]}")
+  tab.click("Squares")
+  expect tab.texts(css("td button")) == List.filled_by(25, k => "No. {k + 1}")
+  expect tab.is_visible("1–25 of 300")
+  tab.click("Page 12")
+  expect tab.texts(css("td button")) == List.filled_by(25, k => "No. {k + 276}")
+  tab.click("No. 300")
+  wait(300ms)
+  expect tab.is_visible("No. 300, Long Terraces") and tab.is_visible("6:00")
+}
+
 test "a square can be picked by keyboard or by touch, even the one that's being played" {
   set_time_limit(480s)
   tab = open_square(has_touch_screen: true)
@@ -78,4 +93,14 @@ test "a bad number is refused and leaves the day as it was, and the last square 
   tab.click("Next square")
   wait(300ms)
   expect shows_square(tab, 1)
+}
+
+test "a number may have commas, but only between its thousands" {
+  set_time_limit(480s)
+  tab = open_square()
+  tab.click("Squares")
+  type_square(tab, "1,00")
+  expect tab.is_visible(refusal) and shows_square(tab, 1)
+  type_square(tab, "1,000")
+  expect tab.is_visible("No. 1000, Long Terraces") and tab.is_visible("6:00")
 }

@@ -2,10 +2,26 @@
 import shading { vec2 }
 import test_tabs { BoundingBox, BrowserTab, css }
 import ./layout { is_well_laid_out, sights_in }
-import ./pixels { develop, is_grease, is_lantern, is_sandy, is_white, is_yellow, lanterns_of, look, pixel_of, shows_ring }
+import ./pixels {
+  develop, is_grease, is_lantern, is_sandy, is_white, is_yellow, lanterns_of, look, pixel_of,
+  shows_ring,
+}
 import ./playing { drag, is_on, open_square, skip_squares }
 
 with test_tabs
+
+test "each zoom button is disabled just when it can go no farther" {
+  set_time_limit(480s)
+  tab = open_square()
+  expect tab.is_disabled("Zoom out") and not tab.is_disabled("Zoom in")
+  for presses in 1..=3 {
+    tab.click("Zoom in")
+    expect not tab.is_disabled("Zoom out") and tab.is_disabled("Zoom in") == (presses == 3)
+  }
+
+  tab.click("Show all")
+  expect tab.is_disabled("Zoom out") and not tab.is_disabled("Zoom in")
+}
 
 test "the wheel zooms in on what's under the pointer" {
   set_time_limit(480s)

@@ -27,12 +27,20 @@ data Trial { seed: u32, player: Player, expected: Phase? = none }
 // `problem` is what went wrong, if anything did.
 data Verdict { problem: Text?, phase: Phase, ended_at: Int? }
 
-// Auntie's wins from before there were walls, which nothing about walls may move.
+// When Auntie wins if she's left to herself. Nearly any change to how a day goes would move these.
 table winning_tick(seed: u32) -> Int? {
   1    => 7728
   2    => 7074
   3    => 7648
   4    => 7630
+  5    => 7151
+  6    => 7271
+  7    => 7119
+  8    => 7090
+  9    => 7092
+  10   => 7212
+  11   => 7262
+  12   => 7190
   else => none
 }
 

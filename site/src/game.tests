@@ -220,6 +220,20 @@ test "a way in stays if the player takes over again before Auntie has had a tick
   expect arrows.count(arrow => arrow.is_exit) == 32 and not game.report().is_auntie_steering
 }
 
+test "even once the day is over, a sweep rubs out the lanes if Auntie has had a tick" {
+  set_time_limit(120s)
+  ticks = each(0, 1)
+  var game = left_alone(1, 0)
+  game.day = day.won_at(game.day, 7000)
+  sweep(edit game, [vec2(90, 0), vec2(5, 0)])
+  game.obey(:let_auntie_steer(true))
+  for _ in 0..ticks { game.step() }
+  expect game.day.lanes.arrows.size == 34 and game.snapshot().aunties_hand is none
+  sweep(edit game, [vec2(-10, 0), vec2(-90, 0)])
+  expect game.day.lanes.arrows.count(arrow => not arrow.is_exit)
+    == (if ticks == 0 { 34 } else { 0 })
+}
+
 type Move = sweep(from: i8, to: i8) | rub_out | let_auntie_steer(Bool) | step
 
 test "unless she gets a tick to steer, Auntie makes no difference to the lanes" (

@@ -62,7 +62,7 @@ export fn Game.obey(edit self, order: Order) {
   match order {
     :sweep_to(place) => {
       // The player takes over by sweeping, and Auntie rubs out the lanes if she has had a turn.
-      if @auntie.take() is some(marshal) and marshal.has_steered() { @day.lanes.clear() }
+      if @auntie.take() is some(marshal) and marshal.has_had_a_turn { @day.lanes.clear() }
       @day.lanes.sweep_to(place)
     }
     :end_sweep => if @auntie is none { @day.lanes.end_sweep() }

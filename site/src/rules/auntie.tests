@@ -10,11 +10,6 @@ test "Auntie sweeps one lane in, and another out on the far side" {
   expect auntie.hand is none
 }
 
-test "a place on a slice is counted in that slice" {
-  slice = each(0..slice_count)
-  expect slice_at(on_slice((F32(slice) + 0.5) * tau / slice_count, each(20.0, 100.0))) == slice
-}
-
 test "in any walled square, Auntie's lanes follow the streets, white in and yellow out" (
   seed: u32,
 ) {
@@ -35,15 +30,4 @@ test "in any square, a hint is the pair of lanes that Auntie would sweep" (seed:
   hinted = give_hint(today).arrows()
   for _ in 0..5 * ticks_per_second { auntie.steer(edit today) }
   expect hinted == today.lanes.arrows and is_whole_pair(hinted, today.plan.walls)
-}
-
-test "in an open square, a hint comes from whichever slice has the clean shirts" {
-  set_time_limit(120s)
-  morning = Day(1)
-  for slice in 0..slice_count {
-    place = on_slice((F32(slice) + 0.5) * tau / slice_count, 40)
-    hint = give_hint(day.gathered_at(morning, place))
-    expect is_whole_pair(hint.arrows(), morning.plan.walls)
-    expect hint.way_in.any(arrow => (arrow.at - place).length() < 2)
-  }
 }

@@ -2,7 +2,8 @@
 // change their colors.
 import shading { Vec2 }
 import ./lanes { Arrow, Lanes }
-import ./scout { Sweeps }
+import ./scout
+import ./sweeps { Sweeps }
 import ./walls { Walls }
 
 pub type Hint { pub readonly way_in: List<Arrow>, pub readonly way_out: List<Arrow> }

@@ -5,13 +5,11 @@ import ./day { Day }
 import ./grease { greasy_from }
 import ./square
 import ./streets { Routes, each_step_from, junction_at, junction_count, place_of }
+import ./sweeps { Sweeps }
 import ./walls { Walls }
 
 // What a lane would meet at a junction. `mess` counts greasy tiles.
 data Sight { clean: F32 = 0, greasy: F32 = 0, mess: F32 = 0, is_blocked: Bool = false }
-
-// The places that her hand passes through, in order.
-pub data Sweeps { way_in: List<Vec2> = [], way_out: List<Vec2> = [] }
 
 pub fn plan_sweeps(day: Day) -> Sweeps { plan_by(survey(day), day.plan.walls) }
 

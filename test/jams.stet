@@ -5,7 +5,7 @@ import parallel
 import random
 import shading { Vec2, direction, vec2 }
 import /site/src/rules/day { Day }
-import /site/src/rules/plan { Plan }
+import /site/src/rules/plan { Plan, is_walled }
 import /site/src/rules/square { corner, tile_at, tile_count, ticks_per_second }
 import ./referee/crush
 
@@ -34,7 +34,7 @@ fn draw_jam(seed: u32) -> Jam {
   plan = Plan(seed)
   traps = match rng.below(3) {
     0 => [plan.fixtures[rng.below(plan.fixtures.size)].at]
-    1 if seed >= 5 => plan.walls.stretches.flat_map(wall => [wall.from, wall.to])
+    1 if is_walled(seed) => plan.walls.stretches.flat_map(wall => [wall.from, wall.to])
     else => [corner, corner * -1, corner * vec2(1, -1), corner * vec2(-1, 1)]
   }
 

@@ -8,7 +8,7 @@ import /site/src/rules/auntie { Auntie }
 import /site/src/rules/day { Day, Phase, sunset_tick }
 import /site/src/rules/hint { Hint }
 import /site/src/rules/kettles
-import /site/src/rules/plan { anywhere }
+import /site/src/rules/plan { anywhere, is_walled }
 import /site/src/rules/square { corner, ticks_per_second }
 import ./referee/crossings { Survey }
 import ./referee/crush
@@ -158,11 +158,11 @@ fn play(trial: Trial, edit day: Day) -> Text? {
 
   // A player could make the same sweeps.
   spare = (sunset_tick - day.tick).ceil_div(ticks_per_second)
-  if trial.player == :auntie and trial.seed >= 5 and kettles.earned(trial.seed, spare) < 3 {
+  if trial.player == :auntie and is_walled(trial.seed) and kettles.earned(trial.seed, spare) < 3 {
     return "Auntie's sweeps don't reach the higher mark"
   }
 
-  var has_gone_out = List.filled(day.prizes.size, day.phase != :won or trial.seed < 5)
+  var has_gone_out = List.filled(day.prizes.size, day.phase != :won or not is_walled(trial.seed))
   for _ in 0..40 * ticks_per_second {
     if trial.player == :wild { steer_wildly(edit day, edit rng) }
     if step_with_referee(edit day, edit seen, survey) is some(foul) { return foul }
@@ -185,7 +185,7 @@ fn check_evening(day: Day, morning: Int) -> Text? {
   }
 
   // In a walled square they've been seen to go out, and the streets may lead back past the pole.
-  if day.seed >= 5 { return none }
+  if is_walled(day.seed) { return none }
   if day.prizes.any(prize => prize.holder is some(who) and day.people[who].at.length() < 17) {
     return "a prize never left the clearing"
   }

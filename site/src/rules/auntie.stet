@@ -4,6 +4,7 @@ import shading { Vec2 }
 import ./day { Day }
 import ./hint { Hint }
 import ./pinwheel
+import ./plan { is_walled }
 import ./scout
 import ./square { ticks_per_second }
 import ./sweeps { Sweeps }
@@ -44,9 +45,5 @@ pub fn Auntie.steer(edit self, edit day: Day) {
 pub fn give_hint(day: Day) -> Hint { Hint(plan_sweeps(day, 0), day.plan.walls) }
 
 fn plan_sweeps(day: Day, round: Int) -> Sweeps {
-  if day.plan.walls.are_absent() {
-    pinwheel.plan_sweeps(day, round)
-  } else {
-    scout.plan_sweeps(day)
-  }
+  if is_walled(day.seed) { scout.plan_sweeps(day) } else { pinwheel.plan_sweeps(day, round) }
 }

@@ -1,4 +1,5 @@
 import ./hint { is_whole_pair }
+import ./plan { walled }
 
 test "Auntie sweeps one lane in, and another out on the far side" {
   var today = Day(1), auntie = Auntie()
@@ -14,7 +15,7 @@ test "in any walled square, Auntie's lanes follow the streets, white in and yell
   seed: u32,
 ) {
   set_time_limit(240s)
-  var today = Day(max(seed, 5)), auntie = Auntie()
+  var today = Day(walled(seed)), auntie = Auntie()
   for _ in 0..5 * ticks_per_second { auntie.steer(edit today) }
   (arrows, walls) = (today.lanes.arrows, today.plan.walls)
   turn = arrows.find_where(arrow => arrow.is_exit) else panic("She swept no exit.")

@@ -1,5 +1,5 @@
 import shading { vec2 }
-import ./plan { Plan }
+import ./plan { Plan, walled }
 
 // Each lane is a row of arrows with no gap, that meets no wall, and has one end by the pole.
 pub fn is_whole_pair(arrows: [Arrow], walls: Walls) -> Bool {
@@ -48,7 +48,7 @@ test "a plan that would be the wrong color, broken or cut gives way to one by th
 
 test "the streets alone give a whole pair of lanes, which go out of the yard" (seed: u32) {
   set_time_limit(120s)
-  walls = Plan(max(seed, 5)).walls
+  walls = Plan(walled(seed)).walls
   arrows = Hint(Sweeps {}, walls).arrows()
   expect is_whole_pair(arrows, walls)
   expect not walls.is_in_yard(arrows[0].at) and not walls.is_in_yard(arrows[arrows.size - 1].at)

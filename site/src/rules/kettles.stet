@@ -1,4 +1,5 @@
 // What a win is worth.
+import ./plan { is_walled }
 import ./square { ticks_per_second }
 
 // Auntie may steer for this long at the start of a day, and it still counts as the player's.
@@ -8,7 +9,7 @@ pub const grace_ticks = 10 * ticks_per_second
 pub data Marks { two: Int, three: Int }
 
 pub fn marks_of(seed: u32) -> Marks {
-  if seed <= 4 { Marks { two: 60, three: 120 } } else { Marks { two: 45, three: 90 } }
+  if is_walled(seed) { Marks { two: 45, three: 90 } } else { Marks { two: 60, three: 120 } }
 }
 
 pub fn earned(seed: u32, seconds_to_spare: Int) -> Int {

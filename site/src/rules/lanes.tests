@@ -1,5 +1,5 @@
 import shading { vec2 }
-import ./plan
+import ./plan { Plan, walled }
 import ./streets
 import ./walls { one_wall }
 
@@ -137,7 +137,7 @@ test "outside the yard, an exit only starts in sight of the pole" {
 
 test "a way in stays white when it slants through a gateway, away from the pole" {
   // No. 6's yard has a gateway at x = 30, from y = 10 to 25.
-  var lanes = Lanes(plan.Plan(6).walls)
+  var lanes = Lanes(Plan(6).walls)
   lanes.sweep_to(vec2(33, F32(each(0..10)) / 4))
   for place in [vec2(31.5, 11), vec2(29.2, 23.5), vec2(5, 3)] { lanes.sweep_to(place) }
   expect lanes.arrows.all(arrow => not arrow.is_exit and not arrow.is_broken)
@@ -145,7 +145,7 @@ test "a way in stays white when it slants through a gateway, away from the pole"
 
 test "from anywhere in any walled square, the streets lead in white and out yellow" (seed: u32) {
   set_time_limit(120s)
-  walls = plan.Plan(max(seed, 5)).walls
+  walls = Plan(walled(seed)).walls
   routes = streets.Routes(streets.junction_at(Vec2.zero()), walls, _ => 1)
   for junction in routes.reached.filter(it => it % 23 == Int(seed) % 23) {
     way_in = routes.back_from(junction)

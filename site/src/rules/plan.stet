@@ -20,9 +20,11 @@ pub table Layout | title: Str {
 const first_walled = 5
 const first_tight = 9
 
+pub fn is_walled(seed: u32) -> Bool { seed >= first_walled }
+
 // The four open plans come once each, and then the four walled ones take turns.
 pub fn layout_of(seed: u32) -> Layout {
-  Layout.all[(Int(seed) + 3) % 4 + (if seed >= first_walled { 4 } else { 0 })]
+  Layout.all[(Int(seed) + 3) % 4 + (if is_walled(seed) { 4 } else { 0 })]
 }
 
 pub table FixtureKind | radius: F32 {

@@ -5,9 +5,15 @@ expect [5, 6, 7, 8, 9, 1000, 4_294_967_295].map(seed => layout_of(u32(seed)))
   == [:cloisters, :windmill, :zigzag, :terraces, :cloisters, :terraces, :zigzag]
 
 test "the first four squares are open, and every later one is walled" (seed: u32) {
-  expect Plan(seed).walls.stretches.is_empty() == (seed < 5)
-  expect Plan(seed).walls.gateways.is_empty() == (seed < 5)
+  (walls, is_open) = (Plan(seed).walls, seed < 5)
+  expect is_walled(seed) != is_open and walls.are_absent() == is_open
+  expect walls.stretches.is_empty() == is_open and walls.gateways.is_empty() == is_open
 }
+
+expect is_walled(5) and not is_walled(4)
+
+// Turns any number that a test draws into a walled square's.
+pub fn walled(seed: u32) -> u32 { max(seed, first_walled) }
 
 test "from No. 9 on, the gateways are narrower and fewer" {
   roomy = each(5..9)

@@ -70,6 +70,7 @@ fn fill_footprint(edit filled: [Bool], wall: Span) {
   }
 }
 
+// This is a shortcut for the walls' own geometry. To ask about a square, use `plan.is_walled`.
 pub fn Walls.are_absent(self) -> Bool { @filled.is_empty() }
 
 pub fn Walls.fill(self, tile: Int) -> Bool { @filled.get(tile) == true }

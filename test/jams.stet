@@ -49,10 +49,7 @@ fn build_up(jam: Jam) -> (Day, Int) {
   var day = Day(jam.seed), most = 0
   while day.tick < jam.seconds * ticks_per_second {
     if day.tick % (20 * ticks_per_second) == 0 {
-      for places in jam.sweeps {
-        for place in places { day.lanes.sweep_to(place) }
-        day.lanes.end_sweep()
-      }
+      for places in jam.sweeps { day.lanes.sweep(places) }
     }
 
     day.step()

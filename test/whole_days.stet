@@ -46,33 +46,28 @@ table winning_tick(seed: u32) -> Int? {
 
 fn steer_carelessly(edit day: Day) {
   if day.tick % 450 != 0 { return }
-  day.lanes.sweep_to(vec2(-100, F32(day.tick / 450 % 5 * 25 - 50)))
-  day.lanes.sweep_to(vec2(-3, 0))
-  day.lanes.end_sweep()
+  day.lanes.sweep([vec2(-100, F32(day.tick / 450 % 5 * 25 - 50)), vec2(-3, 0)])
 }
 
 // Half of the sweeps end at the pole, and the rest drive people into the walls and the fixtures.
 fn steer_wildly(edit day: Day, edit rng: Rng) {
   if rng.below(40) != 0 { return }
   if rng.below(20) == 0 { day.lanes.clear() }
-  day.lanes.sweep_to(anywhere(edit rng) * 1.2)
-  day.lanes.sweep_to(anywhere(edit rng) * (if rng.below(2) == 0 { 0 } else { 1.2 }))
-  day.lanes.end_sweep()
+  day.lanes.sweep([
+    anywhere(edit rng) * 1.2,
+    anywhere(edit rng) * (if rng.below(2) == 0 { 0 } else { 1.2 }),
+  ])
 }
 
 fn steer_straight(edit day: Day, way: Vec2) {
   if day.tick % (20 * ticks_per_second) != 0 { return }
-  day.lanes.sweep_to(corner * way * -1)
-  day.lanes.sweep_to(corner * way)
-  day.lanes.end_sweep()
+  day.lanes.sweep([corner * way * -1, corner * way])
 }
 
 fn steer_aimlessly(edit day: Day, edit rng: Rng) {
   if day.tick % (2 * ticks_per_second) != 0 { return }
   (turns, area) = rng.float32_pair()
-  day.lanes.sweep_to(anywhere(edit rng))
-  day.lanes.sweep_to(direction(turns * tau) * (area.sqrt() * 30))
-  day.lanes.end_sweep()
+  day.lanes.sweep([anywhere(edit rng), direction(turns * tau) * (area.sqrt() * 30)])
 }
 
 fn steer_by_asking(edit day: Day) {

@@ -85,7 +85,8 @@ fn left_alone(seed: u32, seconds: Int) -> Game {
   game
 }
 
-fn sweep(edit game: Game, places: [Vec2]) {
+// Gives the orders that a pointer would. Unlike `Lanes.sweep`, these take over from Auntie.
+fn drag(edit game: Game, places: [Vec2]) {
   for place in places { game.obey(:sweep_to(place)) }
   game.obey(:end_sweep)
 }
@@ -118,7 +119,7 @@ test "a hint keeps the player's lanes, their next sweep keeps hers, and both can
     vec2(-30, -30), vec2(30, -30), vec2(30, 30), vec2(-30, 30), vec2(-30, -30),
   ]
   play_until(edit game, 1)
-  sweep(edit game, loop_around)
+  drag(edit game, loop_around)
   play_until(edit game, 3)
   own = copy game.day.lanes.arrows
   game.obey(:ask_auntie)
@@ -127,7 +128,7 @@ test "a hint keeps the player's lanes, their next sweep keeps hers, and both can
 
   play_until(edit game, 5)
   hers = game.day.lanes.arrows.filter(arrow => arrow.age < 3)
-  sweep(edit game, loop_around.map(place => place * 1.5))
+  drag(edit game, loop_around.map(place => place * 1.5))
   expect keeps_the_rest(game, hers, newest_arrows(game))
   game.obey(:rub_out)
   expect game.day.lanes.arrows.is_empty()
@@ -153,7 +154,7 @@ test "a hint's way in is white, even where it starts at the tip of the player's 
   // The exit goes out along her way in, and turns back just at the end.
   places = hint.way_in.reversed().map(arrow => arrow.at)
   start = hint.way_in[0]
-  sweep(edit game, places + [start.at - start.heading * 9, start.at - start.heading * 2])
+  drag(edit game, places + [start.at - start.heading * 9, start.at - start.heading * 2])
   expect game.day.lanes.arrows.last() is some(tip)
     and tip.is_exit
     and tip.heading.dot(start.heading) > 0
@@ -211,10 +212,10 @@ test "a way in stays if the player takes over again before Auntie has had a tick
   set_time_limit(120s)
   ticks = each(0, 1, 90)
   var game = left_alone(1, 1)
-  sweep(edit game, [vec2(90, 0), vec2(5, 0)])
+  drag(edit game, [vec2(90, 0), vec2(5, 0)])
   game.obey(:let_auntie_steer(true))
   for _ in 0..ticks { game.step() }
-  sweep(edit game, [vec2(-10, 0), vec2(-90, 0)])
+  drag(edit game, [vec2(-10, 0), vec2(-90, 0)])
   arrows = game.day.lanes.arrows
   expect arrows.count(arrow => not arrow.is_exit) == (if ticks == 0 { 34 } else { 0 })
   expect arrows.count(arrow => arrow.is_exit) == 32 and not game.report().is_auntie_steering
@@ -225,11 +226,11 @@ test "even once the day is over, a sweep rubs out the lanes if Auntie has had a 
   ticks = each(0, 1)
   var game = left_alone(1, 0)
   game.day = day.won_at(game.day, 7000)
-  sweep(edit game, [vec2(90, 0), vec2(5, 0)])
+  drag(edit game, [vec2(90, 0), vec2(5, 0)])
   game.obey(:let_auntie_steer(true))
   for _ in 0..ticks { game.step() }
   expect game.day.lanes.arrows.size == 34 and game.snapshot().aunties_hand is none
-  sweep(edit game, [vec2(-10, 0), vec2(-90, 0)])
+  drag(edit game, [vec2(-10, 0), vec2(-90, 0)])
   expect game.day.lanes.arrows.count(arrow => not arrow.is_exit)
     == (if ticks == 0 { 34 } else { 0 })
 }
@@ -245,9 +246,8 @@ test "unless she gets a tick to steer, Auntie makes no difference to the lanes" 
     match move {
       :sweep(from, to) => {
         places = [vec2(F32(from), 20), vec2(F32(to), -20)]
-        sweep(edit game, places)
-        for place in places { own.sweep_to(place) }
-        own.end_sweep()
+        drag(edit game, places)
+        own.sweep(places)
       }
       :rub_out => {
         game.obey(:rub_out)
@@ -270,7 +270,7 @@ test "a sweep from the tip of a hint's exit carries that exit on" {
   tip = auntie.give_hint(game.day).way_out.last() else panic("no exit")
   has_asked = each(true, false)
   if has_asked { game.obey(:ask_auntie) }
-  sweep(edit game, [tip.at, tip.at + tip.heading * 3])
+  drag(edit game, [tip.at, tip.at + tip.heading * 3])
   expect game.day.lanes.arrows.last() is some(arrow) and arrow.is_exit == has_asked
 }
 
@@ -284,7 +284,7 @@ test "rubbing out the lanes makes the rest of an exit a new sweep, whoever is sw
 
   for x in [10, 60] { own.obey(:sweep_to(vec2(F32(x), 0))) }
   own.obey(:rub_out)
-  sweep(edit own, [vec2(60, 0), vec2(90, 0)])
+  drag(edit own, [vec2(60, 0), vec2(90, 0)])
   for lanes in [hers.day.lanes, own.day.lanes] {
     expect not lanes.arrows.is_empty() and lanes.exits().is_empty()
   }

@@ -41,7 +41,7 @@ test "the tallest tower slides into a corner of the yard, and its people have ro
   }
 
   var grease = Grease(List.filled(48, 0), people.size), lanes = Lanes(plan.walls)
-  for place in [vec2(-28, 22), vec2(29, 22)] { lanes.sweep_to(place) }
+  lanes.sweep([vec2(-28, 22), vec2(29, 22)])
   lanes.step()
   drift = Drift(people, plan.walls)
   tumble.collapse(edit people, style, corner)

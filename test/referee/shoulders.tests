@@ -57,8 +57,7 @@ test "on whichever tick a growing tower lets go, just those with nobody undernea
   set_time_limit(240s)
   is_sunset = each(true, false)
   var day = Day(2), newcomers = 0
-  day.lanes.sweep_to(vec2(-70, 0))
-  day.lanes.sweep_to(vec2(-5, 0))
+  day.lanes.sweep([vec2(-70, 0), vec2(-5, 0)])
   for _ in 0..150 {
     (before, after) = (Frame(day), after_letting_go(day, is_sunset))
     expect foul(before, after) is none

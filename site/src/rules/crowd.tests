@@ -1,22 +1,17 @@
+import ./lanes { swept }
+
 // Walks some people along some lanes. The first of them is greasy if `is_first_greasy`.
 fn after_walking(
   take people: List<Neighbor>,
-  strokes: [(Vec2, Vec2)],
+  sweeps: [List<Vec2>],
   seconds: Int,
   is_first_greasy: Bool = false,
   seed: u32 = 1,
 ) -> (List<Neighbor>, Grease) {
   plan = Plan(seed)
   var grease = Grease(List.filled(square.level_count, 30_000), people.size)
-  var lanes = Lanes(plan.walls)
+  lanes = swept(sweeps, plan.walls)
   if is_first_greasy { _ = grease.wipe([Neighbor { at: vec2(1, 0) }], 0) }
-  for (from, to) in strokes {
-    lanes.sweep_to(from)
-    lanes.sweep_to(to)
-    lanes.end_sweep()
-  }
-
-  lanes.step()
   drift = Drift(people, plan.walls)
   for _ in 0..seconds * square.ticks_per_second {
     starts = people.map(person => person.at)
@@ -45,7 +40,7 @@ test "any square has room for everybody, each on a tile of their own" (seed: u32
 
 test "a lane that stops short still gets people to the pole, and leaves the others alone" {
   people = [Neighbor { at: vec2(-40, 3) }, Neighbor { at: vec2(-40, 10) }]
-  (walked, _) = after_walking(people, [(vec2(-50, 0), vec2(-22, 0))], 7)
+  (walked, _) = after_walking(people, [[vec2(-50, 0), vec2(-22, 0)]], 7)
   expect walked[0].at.length() < 2
   expect walked[1].at == vec2(-40, 10)
 }
@@ -54,7 +49,7 @@ test "a greasy failure goes back for another try, unless there's a way out" {
   failure = Neighbor { at: vec2(12, 12), is_keen: true }
   (unled, _) = after_walking([failure], [], 7, is_first_greasy: true)
   expect unled[0].at.length() < 2
-  (led, _) = after_walking([failure], [(vec2(10, 0), vec2(60, 0))], 7, is_first_greasy: true)
+  (led, _) = after_walking([failure], [[vec2(10, 0), vec2(60, 0)]], 7, is_first_greasy: true)
   expect led[0].at.x > 45 and not led[0].is_keen
 }
 
@@ -86,7 +81,7 @@ test "people who can't get to the pole queue for it, and aren't crushed together
 }
 
 test "a clean shirt steps out of an exit, and doesn't follow it" {
-  (walked, _) = after_walking([Neighbor { at: vec2(30, 1) }], [(vec2(10, 0), vec2(60, 0))], 4)
+  (walked, _) = after_walking([Neighbor { at: vec2(30, 1) }], [[vec2(10, 0), vec2(60, 0)]], 4)
   expect walked[0].at.x == 30 and walked[0].at.y > 4
 }
 
@@ -129,10 +124,7 @@ test "two people on either side of a gateway's corner don't smear or bowl each o
 // No. 5's yard has a wall along its front, from y = 24 to 26, with no gateway.
 test "the greasy don't make for an exit behind a wall, but go back to the pole" {
   failure = Neighbor { at: vec2(20, 22), is_keen: true }
-  var lanes = Lanes(Plan(5).walls)
-  lanes.sweep_to(vec2(-20, 5))
-  lanes.sweep_to(vec2(-20, 30))
-  lanes.sweep_to(vec2(20, 30))
+  lanes = swept([[vec2(-20, 5), vec2(-20, 30), vec2(20, 30)]], Plan(5).walls)
   exits = lanes.exits().filter(exit => exit.y > 26)
   expect exit_in_sight(failure.at, exits, Walls.open()) is not none
   var person = copy failure

@@ -21,8 +21,7 @@ test "one sweep builds a tower on real shoulders, whose slide takes grease off t
   set_time_limit(120s)
   var day = Day(1), rises = 0
   morning = copy day.grease
-  day.lanes.sweep_to(vec2(-70, 0))
-  day.lanes.sweep_to(vec2(-5, 0))
+  day.lanes.sweep([vec2(-70, 0), vec2(-5, 0)])
   for _ in 0..16 * ticks_per_second {
     before = copy day.people
     day.step()
@@ -49,8 +48,7 @@ test "one sweep builds a tower on real shoulders, whose slide takes grease off t
 test "at sunset the day is lost, and the tower comes down" {
   set_time_limit(120s)
   var day = Day { ..Day(1), tick: sunset_tick - 4 * ticks_per_second }
-  day.lanes.sweep_to(vec2(-70, 0))
-  day.lanes.sweep_to(vec2(-5, 0))
+  day.lanes.sweep([vec2(-70, 0), vec2(-5, 0)])
   while day.tick < sunset_tick - 1 { day.step() }
   expect day.phase == :playing and day.people.any(person => person.height > 0)
   for _ in 0..3 * ticks_per_second { day.step() }
@@ -60,12 +58,7 @@ test "at sunset the day is lost, and the tower comes down" {
 test "a clean pole is climbed, and its prizes come down and go out over the crowd" {
   set_time_limit(240s)
   var day = Day { ..Day(1), grease: Grease(List.filled(square.level_count, 0), 20_000) }
-  for side in [vec2(-70, 0), vec2(70, 0)] {
-    day.lanes.sweep_to(side)
-    day.lanes.sweep_to(side / 10)
-    day.lanes.end_sweep()
-  }
-
+  for side in [vec2(-70, 0), vec2(70, 0)] { day.lanes.sweep([side, side / 10]) }
   for _ in 0..45 * ticks_per_second {
     if day.phase == :playing { expect day.prizes.all(prize => prize.holder is none) }
     day.step()
@@ -130,11 +123,7 @@ test "a lane drives a greasy crowd at a wall for a minute, and the other side st
   var people = day.people[..330].list()
   for who in 300..330 { people[who].at = vec2(F32(who - 315), 23.99) }
   for tick in 0..60 * ticks_per_second {
-    if tick % (20 * ticks_per_second) == 0 {
-      day.lanes.sweep_to(vec2(0, 43))
-      day.lanes.sweep_to(vec2(0, 24.5))
-      day.lanes.end_sweep()
-    }
+    if tick % (20 * ticks_per_second) == 0 { day.lanes.sweep([vec2(0, 43), vec2(0, 24.5)]) }
 
     // Only these 330 are stepped, which is much quicker.
     starts = people.map(person => person.at)

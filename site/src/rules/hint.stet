@@ -29,7 +29,7 @@ fn if_sound(sweeps: Sweeps, walls: Walls) -> Hint? {
 
 fn sweep_alone(places: [Vec2], walls: Walls) -> List<Arrow> {
   var sketch = Lanes(walls)
-  for place in places { sketch.sweep_to(place) }
+  sketch.sweep(places)
   sketch.arrows
 }
 

@@ -93,6 +93,12 @@ fn Lanes.carries_on_an_exit(self, start: Vec2, heading: Vec2) -> Bool {
 
 pub fn Lanes.end_sweep(edit self) { @pen = none }
 
+// Makes a whole sweep, from place to place.
+pub fn Lanes.sweep(edit self, places: [Vec2]) {
+  for place in places { @sweep_to(place) }
+  @end_sweep()
+}
+
 pub fn Lanes.clear(edit self) { self = Lanes(@walls) }
 
 // A new arrow rubs out those that it's drawn over.

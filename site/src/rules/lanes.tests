@@ -3,20 +3,16 @@ import ./plan { Plan, walled }
 import ./streets
 import ./walls { one_wall }
 
-fn swept(strokes: [(Vec2, Vec2)]) -> Lanes {
-  var lanes = Lanes()
-  for (from, to) in strokes {
-    lanes.sweep_to(from)
-    lanes.sweep_to(to)
-    lanes.end_sweep()
-  }
-
+// The lanes that some sweeps leave, a tick later.
+pub fn swept(sweeps: [List<Vec2>], take walls: Walls = Walls.open()) -> Lanes {
+  var lanes = Lanes(walls)
+  for places in sweeps { lanes.sweep(places) }
   lanes.step()
   lanes
 }
 
-const inward = (vec2(-60, 0), vec2(-10, 0))
-const outward = (vec2(10, 0), vec2(60, 0))
+const inward: List<Vec2> = [vec2(-60, 0), vec2(-10, 0)]
+const outward: List<Vec2> = [vec2(10, 0), vec2(60, 0)]
 
 test "a lane leads the way that it was swept, and draws people in from its sides" {
   lanes = swept([inward])
@@ -32,12 +28,12 @@ test "two sweeps aren't joined up, and only the outward one has exits" {
 }
 
 test "one sweep past the pole leads in and then out, but a distant one is never an exit" {
-  expect swept([(inward.0, outward.1)]).arrows.all(arrow => arrow.is_exit == (arrow.at.x > 0))
-  expect swept([(vec2(50, 0), vec2(90, 0))]).exits().is_empty()
+  expect swept([[inward[0], outward[1]]]).arrows.all(arrow => arrow.is_exit == (arrow.at.x > 0))
+  expect swept([[vec2(50, 0), vec2(90, 0)]]).exits().is_empty()
 }
 
 test "sweeping back over a lane turns it around" {
-  expect swept([inward, (inward.1, inward.0)]).flow_at(vec2(-30, 0))?.way == vec2(-1, 0)
+  expect swept([inward, inward.reversed()]).flow_at(vec2(-30, 0))?.way == vec2(-1, 0)
 }
 
 test "a lane fades after half a minute" {
@@ -49,14 +45,14 @@ test "a lane fades after half a minute" {
 }
 
 test "a wild scribble stays inside the square, and keeps only its newest arrows" {
-  lanes = swept(List.filled_by(9, k => (vec2(-900, F32(k) * 10), vec2(900, F32(k) * 10))))
+  lanes = swept(List.filled_by(9, k => [vec2(-900, F32(k) * 10), vec2(900, F32(k) * 10)]))
   expect lanes.arrows.size == 400
   expect lanes.arrows.all(arrow => arrow.at.x.abs() <= 110 and 20 <= arrow.at.y <= 65)
 }
 
 test "a lane that's laid over another is followed, and only rubs out what's under it" {
   var lanes = swept([inward])
-  lanes.lay_over(swept([(vec2(-30, -40), vec2(-30, 5))]).arrows)
+  lanes.lay_over(swept([[vec2(-30, -40), vec2(-30, 5)]]).arrows)
   expect lanes.arrows[..19] == swept([inward]).arrows.filter(arrow => arrow.at.x != -30)
   lanes.step()
   expect lanes.flow_at(vec2(-50, 0))?.way == vec2(1, 0)
@@ -65,12 +61,11 @@ test "a lane that's laid over another is followed, and only rubs out what's unde
 
 test "a lane that's laid beside the most arrows takes none away, until the next sweep" {
   var lanes =
-    swept(List.filled_by(5, k => (vec2(-110, F32(k + 1) * 10), vec2(110, F32(k + 1) * 10))))
+    swept(List.filled_by(5, k => [vec2(-110, F32(k + 1) * 10), vec2(110, F32(k + 1) * 10)]))
   (scribble, laid) = (copy lanes.arrows, swept([inward]).arrows)
   lanes.lay_over(laid)
   expect scribble.size == 400 and lanes.arrows == scribble + laid
-  lanes.sweep_to(vec2(0, -50))
-  lanes.sweep_to(vec2(0, -47))
+  lanes.sweep([vec2(0, -50), vec2(0, -47)])
   expect lanes.arrows[..399] == scribble[21..].list() + laid and lanes.arrows.size == 400
 }
 
@@ -85,30 +80,19 @@ test "once a lane is laid, the rest of a sweep is a new one from the same place"
     == [(62.5, false), (65, false), (67.5, false), (70, false)]
 }
 
-// Each sweep goes from place to place, in a square with a wall at x = 30 and a gateway at y = 15.
-fn swept_by_a_wall(sweeps: [List<Vec2>]) -> Lanes {
-  var lanes = Lanes(one_wall())
-  for sweep in sweeps {
-    for place in sweep { lanes.sweep_to(place) }
-    lanes.end_sweep()
-  }
-
-  lanes.step()
-  lanes
-}
-
+// `one_wall` is at x = 30, and has a gateway at y = 15.
 test "a sweep is broken once where it crosses a wall, however its arrows fall" {
   start = vec2(60 + F32(each(0..10)) / 4, F32(each(0, -40)))
-  breaks = swept_by_a_wall([[start, vec2(5, 0)]]).arrows.filter(arrow => arrow.is_broken)
+  breaks = swept([[start, vec2(5, 0)]], one_wall()).arrows.filter(arrow => arrow.is_broken)
   expect breaks.size == 1 and (breaks[0].at.x - 30).abs() < 1.7
 }
 
 test "a sweep through a gateway isn't broken" {
-  expect not swept_by_a_wall([[vec2(60, 15), vec2(5, 15)]]).arrows.any(arrow => arrow.is_broken)
+  expect not swept([[vec2(60, 15), vec2(5, 15)]], one_wall()).arrows.any(arrow => arrow.is_broken)
 }
 
 test "a lane that runs along a wall, or up to it, has no pull on the other side" {
-  lanes = swept_by_a_wall([each([vec2(32, -40), vec2(32, 0)], [vec2(60, -20), vec2(30, -20)])])
+  lanes = swept([each([vec2(32, -40), vec2(32, 0)], [vec2(60, -20), vec2(30, -20)])], one_wall())
   expect lanes.flow_at(vec2(31.5, -20)) is not none
   for y in -50..10 { expect lanes.flow_at(vec2(28.9, F32(y))) is none }
 }
@@ -119,27 +103,26 @@ const winding: List<Vec2> = [
 ]
 
 test "however the streets wind, a way out stays yellow and a way in stays white" {
-  expect swept_by_a_wall([winding]).arrows.all(arrow => arrow.is_exit)
-  expect swept_by_a_wall([winding.reversed()]).arrows.all(arrow => not arrow.is_exit)
+  expect swept([winding], one_wall()).arrows.all(arrow => arrow.is_exit)
+  expect swept([winding.reversed()], one_wall()).arrows.all(arrow => not arrow.is_exit)
 }
 
 test "a way out can be swept in two goes, and sweeping back along it makes a way in" {
-  expect swept_by_a_wall([winding[..3], winding[2..]]).exits().size > 40
-  expect swept_by_a_wall([winding[..3], winding[2..]]).arrows.all(arrow => arrow.is_exit)
-  lanes = swept_by_a_wall([winding, winding.reversed()])
+  expect swept([winding[..3], winding[2..]], one_wall()).exits().size > 40
+  expect swept([winding[..3], winding[2..]], one_wall()).arrows.all(arrow => arrow.is_exit)
+  lanes = swept([winding, winding.reversed()], one_wall())
   expect lanes.flow_at(vec2(60, -25))?.is_exit == false
 }
 
 test "outside the yard, an exit only starts in sight of the pole" {
-  expect swept_by_a_wall([[vec2(32, 16), vec2(64, 32)]]).arrows.all(arrow => arrow.is_exit)
-  expect swept_by_a_wall([[vec2(32, -16), vec2(64, -32)]]).exits().is_empty()
+  expect swept([[vec2(32, 16), vec2(64, 32)]], one_wall()).arrows.all(arrow => arrow.is_exit)
+  expect swept([[vec2(32, -16), vec2(64, -32)]], one_wall()).exits().is_empty()
 }
 
 test "a way in stays white when it slants through a gateway, away from the pole" {
   // No. 6's yard has a gateway at x = 30, from y = 10 to 25.
-  var lanes = Lanes(Plan(6).walls)
-  lanes.sweep_to(vec2(33, F32(each(0..10)) / 4))
-  for place in [vec2(31.5, 11), vec2(29.2, 23.5), vec2(5, 3)] { lanes.sweep_to(place) }
+  start = vec2(33, F32(each(0..10)) / 4)
+  lanes = swept([[start, vec2(31.5, 11), vec2(29.2, 23.5), vec2(5, 3)]], Plan(6).walls)
   expect lanes.arrows.all(arrow => not arrow.is_exit and not arrow.is_broken)
 }
 
@@ -151,7 +134,7 @@ test "from anywhere in any walled square, the streets lead in white and out yell
     way_in = routes.back_from(junction)
     for is_exit in [false, true] {
       var lanes = Lanes(walls)
-      for place in (if is_exit { way_in.reversed() } else { way_in }) { lanes.sweep_to(place) }
+      lanes.sweep(if is_exit { way_in.reversed() } else { way_in })
       expect lanes.arrows.all(arrow => arrow.is_exit == is_exit and not arrow.is_broken)
     }
   }

@@ -1,10 +1,6 @@
 import shading { Vec2, direction, vec2 }
-import /site/src/rules/crowd
-import /site/src/rules/drift { Drift }
-import /site/src/rules/grease { Grease }
-import /site/src/rules/lanes { Lanes }
+import /site/src/rules/huddle { Huddle }
 import /site/src/rules/neighbor { Stance }
-import /site/src/rules/plan { Plan }
 import /site/src/rules/tumble { Style }
 
 // Twenty people are standing at a place, and some more are a little way from them.
@@ -29,7 +25,7 @@ test is_allowed {
 test "the tallest tower slides into a corner of the yard, and its people have room to get up" {
   set_time_limit(240s)
   (style, waiting) = (each(Style.banana, Style.noodle), each(0, 1000))
-  (plan, corner) = (Plan(5), vec2(28.99, 23.99))
+  corner = vec2(28.99, 23.99)
   var people =
     List.filled_by(waiting, k => Neighbor { at: corner - vec2(F32(k % 32), F32(k / 32)) / 3.1 })
 
@@ -40,20 +36,14 @@ test "the tallest tower slides into a corner of the yard, and its people have ro
     }
   }
 
-  var grease = Grease(List.filled(48, 0), people.size), lanes = Lanes(plan.walls)
-  lanes.sweep([vec2(-28, 22), vec2(29, 22)])
-  lanes.step()
-  drift = Drift(people, plan.walls)
   tumble.collapse(edit people, style, corner)
-  var most = 0
+  var huddle = Huddle(people, seed: 5), most = 0
+  huddle.lanes.sweep([vec2(-28, 22), vec2(29, 22)])
   for _ in 0..300 {
-    starts = people.map(person => person.at)
-    crowd.walk(edit people, grease, lanes, drift, plan.walls)
-    tumble.step(edit people)
-    crowd.jostle(edit people, edit grease, plan, starts)
-    most = max(most, fullest(people))
+    huddle.step()
+    most = max(most, fullest(huddle.people))
   }
 
   expect most <= 40
-  expect people.all(person => person.stance == :standing)
+  expect huddle.people.all(person => person.stance == :standing)
 }

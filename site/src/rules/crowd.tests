@@ -1,25 +1,10 @@
+import ./huddle { Huddle }
 import ./lanes { swept }
 
-// Walks some people along some lanes. The first of them is greasy if `is_first_greasy`.
-fn after_walking(
-  take people: List<Neighbor>,
-  sweeps: [List<Vec2>],
-  seconds: Int,
-  is_first_greasy: Bool = false,
-  seed: u32 = 1,
-) -> (List<Neighbor>, Grease) {
-  plan = Plan(seed)
-  var grease = Grease(List.filled(square.level_count, 30_000), people.size)
-  lanes = swept(sweeps, plan.walls)
-  if is_first_greasy { _ = grease.wipe([Neighbor { at: vec2(1, 0) }], 0) }
-  drift = Drift(people, plan.walls)
-  for _ in 0..seconds * square.ticks_per_second {
-    starts = people.map(person => person.at)
-    walk(edit people, grease, lanes, drift, plan.walls)
-    jostle(edit people, edit grease, plan, starts)
-  }
-
-  (people, grease)
+fn after_walking(take huddle: Huddle, sweeps: [List<Vec2>], seconds: Int) -> Huddle {
+  for places in sweeps { huddle.lanes.sweep(places) }
+  for _ in 0..seconds * square.ticks_per_second { huddle.step() }
+  huddle
 }
 
 test "twenty thousand gather, clear of the pole and the fixtures" {
@@ -40,28 +25,28 @@ test "any square has room for everybody, each on a tile of their own" (seed: u32
 
 test "a lane that stops short still gets people to the pole, and leaves the others alone" {
   people = [Neighbor { at: vec2(-40, 3) }, Neighbor { at: vec2(-40, 10) }]
-  (walked, _) = after_walking(people, [[vec2(-50, 0), vec2(-22, 0)]], 7)
+  walked = after_walking(Huddle(people), [[vec2(-50, 0), vec2(-22, 0)]], 7).people
   expect walked[0].at.length() < 2
   expect walked[1].at == vec2(-40, 10)
 }
 
 test "a greasy failure goes back for another try, unless there's a way out" {
-  failure = Neighbor { at: vec2(12, 12), is_keen: true }
-  (unled, _) = after_walking([failure], [], 7, is_first_greasy: true)
+  failure = Huddle([Neighbor { at: vec2(12, 12), is_keen: true }], greasy: 1)
+  unled = after_walking(failure, [], 7).people
   expect unled[0].at.length() < 2
-  (led, _) = after_walking([failure], [[vec2(10, 0), vec2(60, 0)]], 7, is_first_greasy: true)
+  led = after_walking(failure, [[vec2(10, 0), vec2(60, 0)]], 7).people
   expect led[0].at.x > 45 and not led[0].is_keen
 }
 
 test "a greasy runner smears those in the way, and nobody else" {
   runner = Neighbor { at: vec2(-20, 0), is_keen: true }
   people = [runner, Neighbor { at: vec2(-15, 0.1) }, Neighbor { at: vec2(-15, 2) }]
-  (_, grease) = after_walking(people, [], 2, is_first_greasy: true)
+  grease = after_walking(Huddle(people, greasy: 1), [], 2).grease
   expect grease.is_greasy(1) and grease.on_people[2] == 0
 }
 
 test "two people on the same spot step apart" {
-  (walked, _) = after_walking([Neighbor { at: vec2(20, 0) }, Neighbor { at: vec2(20, 0) }], [], 1)
+  walked = after_walking(Huddle(List.filled(2, Neighbor { at: vec2(20, 0) })), [], 1).people
   expect (walked[0].at - walked[1].at).length() > 0.9
 }
 
@@ -76,32 +61,29 @@ test "onlookers drift into a gap in the crowd, and out of the clearing" {
 test "people who can't get to the pole queue for it, and aren't crushed together" {
   people =
     List.filled_by(400, k => Neighbor { at: vec2(F32(k % 20), F32(k / 20)) - 9.5, is_keen: true })
-  (walked, _) = after_walking(people, [], 8)
+  walked = after_walking(Huddle(people), [], 8).people
   expect walked.count(person => person.at.length() < 4) < 200
 }
 
 test "a clean shirt steps out of an exit, and doesn't follow it" {
-  (walked, _) = after_walking([Neighbor { at: vec2(30, 1) }], [[vec2(10, 0), vec2(60, 0)]], 4)
+  huddle = Huddle([Neighbor { at: vec2(30, 1) }])
+  walked = after_walking(huddle, [[vec2(10, 0), vec2(60, 0)]], 4).people
   expect walked[0].at.x == 30 and walked[0].at.y > 4
 }
 
 test "a bystander who's bowled over skids, laughs for a while and gets up" {
   skidder = Neighbor { at: vec2(0, 20), velocity: vec2(30, 0), stance: :sliding }
-  var people = [skidder, Neighbor { at: vec2(3, 20.2), seconds_in_stance: 60 }]
-  var grease = Grease(List.filled(square.level_count, 0), 2)
+  var huddle = Huddle([skidder, Neighbor { at: vec2(3, 20.2), seconds_in_stance: 60 }])
   var stances: List<neighbor.Stance> = [:standing], laughing_ticks = 0
-  (plan, lanes, drift) = (Plan(1), Lanes(), Drift(people))
   for _ in 0..6 * square.ticks_per_second {
-    starts = people.map(person => person.at)
-    walk(edit people, grease, lanes, drift, plan.walls)
-    tumble.step(edit people)
-    jostle(edit people, edit grease, plan, starts)
-    if stances.last() != people[1].stance { stances.push(people[1].stance) }
-    if people[1].stance == :laughing { laughing_ticks += 1 }
+    huddle.step()
+    stance = huddle.people[1].stance
+    if stances.last() != stance { stances.push(stance) }
+    if stance == :laughing { laughing_ticks += 1 }
   }
 
   expect stances == [:standing, :sliding, :laughing, :standing]
-  expect laughing_ticks >= 2 * square.ticks_per_second and people[1].at.x > 8
+  expect laughing_ticks >= 2 * square.ticks_per_second and huddle.people[1].at.x > 8
 }
 
 test "two people on either side of a gateway's corner don't smear or bowl each other over" {
@@ -133,7 +115,8 @@ test "the greasy don't make for an exit behind a wall, but go back to the pole" 
 }
 
 test "somebody who's keen gives up once a wall hides the pole" {
-  (walked, _) = after_walking([Neighbor { at: vec2(5, 30), is_keen: true }], [], 1, seed: 5)
+  huddle = Huddle([Neighbor { at: vec2(5, 30), is_keen: true }], seed: 5)
+  walked = after_walking(huddle, [], 1).people
   expect walked[0].at == vec2(5, 30) and not walked[0].is_keen
 }
 
@@ -147,4 +130,27 @@ test "a crush against a wall stirs nobody on its other side" {
   for x in -10..10 {
     expect crushed.velocity_at(vec2(F32(x), 23.9)) == calm.velocity_at(vec2(F32(x), 23.9))
   }
+}
+
+test "a lane drives a greasy crowd at a wall for a minute, and the other side stays spotless" {
+  set_time_limit(240s)
+
+  // The wall is from y = 24 to 26. The first 300 are soaked, and the next 30 line its inner side.
+  soaked = List.filled_by(300, k => Neighbor { at: vec2(F32(k % 20) / 2 - 5, 27 + F32(k / 20)) })
+  spotless = List.filled_by(30, k => Neighbor { at: vec2(F32(k - 15), 23.99) })
+  var huddle = Huddle(soaked + spotless, seed: 5, greasy: 300, drops: grease.armful)
+  for tick in 0..60 * square.ticks_per_second {
+    if tick % (20 * square.ticks_per_second) == 0 {
+      huddle.lanes.sweep([vec2(0, 43), vec2(0, 24.5)])
+    }
+
+    huddle.step()
+    expect huddle.people[..300].all(person => person.at.y > 25.9)
+  }
+
+  expect huddle.people[..300].count(person => person.at.y < 27) > 10
+  expect huddle.people[300..].all(person => person.at.y == 23.99)
+  expect huddle.grease.on_people[300..].sum() == 0 and huddle.grease.on_ground.sum() > 0
+  expect huddle.grease.on_ground[..square.tile_at(vec2(-110, 26))].sum() == 0
+  expect huddle.lanes.arrows.any(arrow => arrow.is_broken)
 }

@@ -107,35 +107,3 @@ test "the tallest tower slides into the nearest wall, and gets up laughing on th
   expect day.grease.on_pole.sum() + day.grease.on_people.sum() + day.grease.on_ground.sum()
     == 84_000
 }
-
-test "a lane drives a greasy crowd at a wall for a minute, and the other side stays spotless" {
-  set_time_limit(240s)
-  var coat = List.filled(square.level_count, Size(0))
-  coat[0] = 300 * grease.armful
-  var day = Day { ..Day(5), grease: Grease(coat, 20_000) }
-
-  // The wall is from y = 24 to 26. The first 300 are soaked, and the next 30 line its inner side.
-  for who in 0..300 {
-    _ = day.grease.wipe(List.filled(who + 1, Neighbor { at: vec2(1, 0) }), who)
-    day.people[who].at = vec2(F32(who % 20) / 2 - 5, 27 + F32(who / 20))
-  }
-
-  var people = day.people[..330].list()
-  for who in 300..330 { people[who].at = vec2(F32(who - 315), 23.99) }
-  for tick in 0..60 * ticks_per_second {
-    if tick % (20 * ticks_per_second) == 0 { day.lanes.sweep([vec2(0, 43), vec2(0, 24.5)]) }
-
-    // Only these 330 are stepped, which is much quicker.
-    starts = people.map(person => person.at)
-    day.lanes.step()
-    crowd.walk(edit people, day.grease, day.lanes, day.drift, day.plan.walls)
-    crowd.jostle(edit people, edit day.grease, day.plan, starts)
-    expect people[..300].all(person => person.at.y > 25.9)
-  }
-
-  expect people[..300].count(person => person.at.y < 27) > 10
-  expect people[300..].all(person => person.at.y == 23.99)
-  expect day.grease.on_people[300..].sum() == 0 and day.grease.on_ground.sum() > 0
-  expect day.grease.on_ground[..square.tile_at(vec2(-110, 26))].sum() == 0
-  expect day.lanes.arrows.any(arrow => arrow.is_broken)
-}

@@ -1,23 +1,21 @@
 // No person, grease or prize crosses a wall, and nobody is inside one. This goes by the walls as
 // they're drawn, and not by the tiles that the rules keep people off.
-import shading { Vec2, vec2 }
-import /site/src/rules/neighbor { Neighbor }
+import shading { Vec2 }
 import /site/src/rules/walls { Span }
 import ./frame { Frame }
+import ./paving { center_of, tile_count, tile_under }
 
 // `is_near` has an item for each tile, which is true within 5 meters of a wall.
 pub type Survey { walls: List<Span>, is_near: List<Bool> }
 
 pub fn Survey.new(walls: List<Span>) -> Survey {
-  is_near = List.filled_by(220 * 130, tile => {
+  is_near = List.filled_by(tile_count, tile => {
     center = center_of(tile)
     walls.any(wall => meets(wall, center, center, 5))
   })
 
   Survey { walls, is_near }
 }
-
-fn center_of(tile: Size) -> Vec2 { vec2(F32(tile % 220) - 109.5, F32(tile / 220) - 64.5) }
 
 // Whether any of the line between two places is within a margin of the wall's own line.
 fn meets(wall: Span, one: Vec2, other: Vec2, margin: F32) -> Bool {
@@ -41,15 +39,11 @@ fn Survey.parts(self, one: Vec2, other: Vec2, margin: F32 = 0.9) -> Bool {
   @walls.any(wall => meets(wall, one, other, margin))
 }
 
-fn Survey.is_by_a_wall(self, at: Vec2) -> Bool {
-  @is_near[(at.y + 65).to_int_clamped(0, 129) * 220 + (at.x + 110).to_int_clamped(0, 219)]
-}
-
 pub fn Survey.foul(self, before: Frame, after: Frame) -> Text? {
   if @walls.is_empty() { return none }
   for who, person in after.people {
     was = before.people[who]
-    if not @is_by_a_wall(person.at) and (person.at - was.at).length() < 3 { continue }
+    if not @is_near[tile_under(person.at)] and (person.at - was.at).length() < 3 { continue }
     if @parts(was.at, person.at) { return "neighbor {who} went into a wall" }
     is_bowled = was.stance == :standing and person.stance == :sliding
     if is_bowled and not @has_beside(who, after, other => after.people[other].stance == :sliding) {
@@ -80,8 +74,7 @@ pub fn Survey.foul(self, before: Frame, after: Frame) -> Text? {
 }
 
 fn Survey.could_be_smeared(self, who: Size, before: Frame, after: Frame) -> Bool {
-  at = after.people[who].at
-  tile = (at.y + 65).to_int_clamped(0, 129) * 220 + (at.x + 110).to_int_clamped(0, 219)
+  tile = tile_under(after.people[who].at)
   max(before.on_ground[tile], after.on_ground[tile]) > 0
     or @has_beside(who, after, other => after.on_people[other] > 0)
 }

@@ -1,3 +1,6 @@
+import shading { vec2 }
+import /site/src/rules/neighbor { Neighbor }
+
 // There's a wall at x = 30, which ends at y = 10.
 fn judge(before: Frame, after: Frame) -> Text? {
   Survey([Span { from: vec2(30, -65), to: vec2(30, 10) }]).foul(before, after)
@@ -7,7 +10,7 @@ fn pair(one: Vec2, other: Vec2) -> Frame {
   Frame {
     people: [Neighbor { at: one, stance: :sliding }, Neighbor { at: other }],
     on_people: [900, 0],
-    on_ground: List.filled(220 * 130, 0),
+    on_ground: List.filled(tile_count, 0),
     holders: [0],
   }
 }

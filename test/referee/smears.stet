@@ -3,6 +3,7 @@
 import shading { Vec2, vec2 }
 import /site/src/rules/neighbor { Neighbor }
 import ./frame { Frame }
+import ./paving { tile_count, tile_under }
 
 pub fn foul(before: Frame, after: Frame) -> Text? {
   floor = Floor(after.people)
@@ -63,15 +64,11 @@ fn hugged_by(person: Neighbor) -> Int? {
   if person.at.length() <= 1.3 { (person.height / 1.5).to_int_clamped() } else { none }
 }
 
-fn tile_under(at: Vec2) -> Int {
-  (at.y + 65).to_int_clamped(0, 129) * 220 + (at.x + 110).to_int_clamped(0, 219)
-}
-
 // The people over each tile, as a chain that starts in `first` and goes on in `next`.
 type Floor { first: List<u16?>, next: List<u16?> }
 
 fn Floor.new(people: [Neighbor]) -> Floor {
-  var first: List<u16?> = List.filled(220 * 130, none), next = List<u16?>()
+  var first: List<u16?> = List.filled(tile_count, none), next = List<u16?>()
   for who, person in people {
     next.push(replace(edit first[tile_under(person.at)], u16(who)))
   }

@@ -6,7 +6,7 @@ fn pair(greasy: Neighbor, clean: Neighbor) -> Frame {
     people: [greasy, clean],
     on_pole: List.filled(48, 900),
     on_people: [900, 0],
-    on_ground: List.filled(220 * 130, 0),
+    on_ground: List.filled(tile_count, 0),
   }
 }
 

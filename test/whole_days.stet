@@ -6,7 +6,6 @@ import random { Rng }
 import shading { Vec2, direction, vec2 }
 import /site/src/rules/auntie { Auntie }
 import /site/src/rules/day { Day, Phase, sunset_tick }
-import /site/src/rules/hint { Hint }
 import /site/src/rules/kettles
 import /site/src/rules/plan { anywhere, is_walled }
 import /site/src/rules/square { corner, ticks_per_second }
@@ -14,6 +13,7 @@ import ./referee/crossings { Survey }
 import ./referee/crush
 import ./referee/frame { Frame }
 import ./referee/handovers
+import ./referee/hints { is_whole_pair }
 import ./referee/laughter
 import ./referee/shoulders
 import ./referee/smears
@@ -75,12 +75,9 @@ fn steer_by_asking(edit day: Day) {
   day.lanes.lay_over(auntie.give_hint(day).arrows())
 }
 
-// However messy the square is, each of a hint's lanes reaches the pole with no gap.
-fn is_whole(hint: Hint) -> Bool {
-  [hint.way_in.reversed(), hint.way_out].all(lane => {
-    steps = List.filled_by(lane.size - 1, k => (lane[k + 1].at - lane[k].at).length())
-    lane[0].at.length() < 12 and steps.all(step => step < 2.6)
-  })
+// However messy the square is, Auntie has a whole hint to give.
+fn has_whole_hint(day: Day) -> Bool {
+  is_whole_pair(auntie.give_hint(day).arrows(), day.plan.walls.stretches)
 }
 
 // Steps the day on from the frame that was `seen` last, and returns any rule that this broke.
@@ -126,7 +123,7 @@ fn play(trial: Trial, edit day: Day) -> Text? {
       :asking => steer_by_asking(edit day)
     }
 
-    if day.tick % (2 * ticks_per_second) == 0 and not is_whole(auntie.give_hint(day)) {
+    if day.tick % (2 * ticks_per_second) == 0 and not has_whole_hint(day) {
       return "at tick {day.tick}, a hint wouldn't be whole"
     }
 

@@ -1,5 +1,5 @@
 import shading { vec2 }
-import ./rules/hint { is_whole_pair }
+import /test/referee/hints { is_whole_pair }
 import ./rules/lanes { Lanes }
 
 test "a tap in the middle of Auntie's sweep leaves her exit whole" {
@@ -105,7 +105,7 @@ test "one hint gets a tower to slide, and then fades" {
   set_time_limit(480s)
   var game = left_alone(each(1, 2, 3, 4, 5, 6, 7, 8, 9, 10, 11, 12, 1000, 4_294_967_295), 2)
   game.obey(:ask_auntie)
-  expect is_whole_pair(game.day.lanes.arrows, game.day.plan.walls)
+  expect is_whole_pair(game.day.lanes.arrows, game.day.plan.walls.stretches)
   play_until(edit game, 30)
   expect game.day.falls.any(fall => fall.style != :pancake)
   play_until(edit game, 33)
@@ -123,7 +123,7 @@ test "a hint keeps the player's lanes, their next sweep keeps hers, and both can
   play_until(edit game, 3)
   own = copy game.day.lanes.arrows
   game.obey(:ask_auntie)
-  expect is_whole_pair(newest_arrows(game), game.day.plan.walls)
+  expect is_whole_pair(newest_arrows(game), game.day.plan.walls.stretches)
   expect keeps_the_rest(game, own, newest_arrows(game))
 
   play_until(edit game, 5)
@@ -141,7 +141,7 @@ test "asking changes only the lanes, and asking again leaves the same pair" {
   game.obey(:ask_auntie)
   pair = copy game.day.lanes.arrows
   game.obey(:ask_auntie)
-  expect is_whole_pair(pair, before.plan.walls) and game.day.lanes.arrows == pair
+  expect is_whole_pair(pair, before.plan.walls.stretches) and game.day.lanes.arrows == pair
   expect game.day.tick == 150 and game.day.people == before.people
   expect game.day.grease == before.grease
 }

@@ -35,8 +35,8 @@ fn meets(wall: Span, one: Vec2, other: Vec2, margin: F32) -> Bool {
   enters <= leaves
 }
 
-fn Survey.parts(self, one: Vec2, other: Vec2, margin: F32 = 0.9) -> Bool {
-  @walls.any(wall => meets(wall, one, other, margin))
+pub fn is_wall_between(walls: [Span], one: Vec2, other: Vec2, margin: F32 = 0.9) -> Bool {
+  walls.any(wall => meets(wall, one, other, margin))
 }
 
 pub fn Survey.foul(self, before: Frame, after: Frame) -> Text? {
@@ -44,7 +44,7 @@ pub fn Survey.foul(self, before: Frame, after: Frame) -> Text? {
   for who, person in after.people {
     was = before.people[who]
     if not @is_near[tile_under(person.at)] and (person.at - was.at).length() < 3 { continue }
-    if @parts(was.at, person.at) { return "neighbor {who} went into a wall" }
+    if is_wall_between(@walls, was.at, person.at) { return "neighbor {who} went into a wall" }
     is_bowled = was.stance == :standing and person.stance == :sliding
     if is_bowled and not @has_beside(who, after, other => after.people[other].stance == :sliding) {
       return "neighbor {who} was bowled over from across a wall"
@@ -60,14 +60,16 @@ pub fn Survey.foul(self, before: Frame, after: Frame) -> Text? {
   for tile, drops in after.on_ground {
     if drops != before.on_ground[tile]
         and @is_near[tile]
-        and @parts(center_of(tile), center_of(tile)) {
+        and is_wall_between(@walls, center_of(tile), center_of(tile)) {
       return "tile {tile} was smeared under a wall"
     }
   }
 
   for k, holder in after.holders {
     (some(giver), some(taker)) = (before.holders[k], holder) else continue
-    if @parts(after.people[giver].at, after.people[taker].at) { return "prize {k} crossed a wall" }
+    if is_wall_between(@walls, after.people[giver].at, after.people[taker].at) {
+      return "prize {k} crossed a wall"
+    }
   }
 
   none
@@ -85,7 +87,7 @@ fn Survey.has_beside(self, who: Size, frame: Frame, matches: fn(Size) -> Bool) -
   at = frame.people[who].at
   for other, person in frame.people {
     if other == who or (person.at - at).length_squared() > 9 { continue }
-    if matches(other) and not @parts(at, person.at, margin: 0.1) { return true }
+    if matches(other) and not is_wall_between(@walls, at, person.at, margin: 0.1) { return true }
   }
 
   false

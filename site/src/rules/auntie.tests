@@ -1,4 +1,4 @@
-import ./hint { is_whole_pair }
+import /test/referee/hints { is_whole_pair }
 import ./plan { walled }
 
 test "Auntie sweeps one lane in, and another out on the far side" {
@@ -30,5 +30,5 @@ test "in any square, a hint is the pair of lanes that Auntie would sweep" (seed:
   var today = Day(max(seed, 1)), auntie = Auntie()
   hinted = give_hint(today).arrows()
   for _ in 0..5 * ticks_per_second { auntie.steer(edit today) }
-  expect hinted == today.lanes.arrows and is_whole_pair(hinted, today.plan.walls)
+  expect hinted == today.lanes.arrows and is_whole_pair(hinted, today.plan.walls.stretches)
 }

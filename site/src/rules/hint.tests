@@ -1,26 +1,6 @@
 import shading { vec2 }
+import /test/referee/hints { is_whole_pair }
 import ./plan { Plan, walled }
-
-// Each lane is a row of arrows with no gap, that meets no wall, and has one end by the pole.
-pub fn is_whole_pair(arrows: [Arrow], walls: Walls) -> Bool {
-  turn = arrows.find_where(arrow => arrow.is_exit) else return false
-  turn > 0
-    and arrows[turn..].all(arrow => arrow.is_exit)
-    and arrows.all(arrow => not arrow.is_broken)
-    and is_one_row(arrows[..turn], walls)
-    and is_one_row(arrows[turn..], walls)
-    and arrows[turn - 1].at.length() < 10
-    and arrows[turn].at.length() < 12
-}
-
-fn is_one_row(arrows: [Arrow], walls: Walls) -> Bool {
-  for k in 1..arrows.size {
-    (from, to) = (arrows[k - 1].at, arrows[k].at)
-    if (to - from).length() > 2.6 or walls.hide(from, to) { return false }
-  }
-
-  true
-}
 
 // No. 6's yard has a gateway at x = 30, from y = 10 to 25.
 const in_by_the_gateway: List<Vec2> = [vec2(50, 17), vec2(25, 17), vec2(5, 3)]
@@ -29,7 +9,7 @@ const out_to_the_left: List<Vec2> = [vec2(-8, 0), vec2(-25, 0)]
 test "a sound plan is swept as it is" {
   hint = Hint(Sweeps { way_in: in_by_the_gateway, way_out: out_to_the_left }, Plan(6).walls)
   expect hint.way_in[0].at == vec2(47.5, 17) and hint.way_out[0].at == vec2(-10.5, 0)
-  expect is_whole_pair(hint.arrows(), Plan(6).walls)
+  expect is_whole_pair(hint.arrows(), Plan(6).walls.stretches)
 }
 
 test "a plan that would be the wrong color, broken or cut gives way to one by the streets alone" {
@@ -50,6 +30,6 @@ test "the streets alone give a whole pair of lanes, which go out of the yard" (s
   set_time_limit(120s)
   walls = Plan(walled(seed)).walls
   arrows = Hint(Sweeps {}, walls).arrows()
-  expect is_whole_pair(arrows, walls)
+  expect is_whole_pair(arrows, walls.stretches)
   expect not walls.is_in_yard(arrows[0].at) and not walls.is_in_yard(arrows[arrows.size - 1].at)
 }

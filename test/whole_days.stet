@@ -9,14 +9,7 @@ import /site/src/rules/day { Day, Phase, sunset_tick }
 import /site/src/rules/kettles
 import /site/src/rules/plan { anywhere, is_walled }
 import /site/src/rules/square { corner, ticks_per_second }
-import ./referee/crossings { Survey }
-import ./referee/crush
-import ./referee/frame { Frame }
-import ./referee/handovers
-import ./referee/hints { is_whole_pair }
-import ./referee/laughter
-import ./referee/shoulders
-import ./referee/smears
+import ./referee/referee { Referee }
 
 // The careless player brings people in from the left, and never leads anybody out. The wild one
 // scribbles, and may win or lose. The straight one repeats a line through the pole, and the aimless
@@ -75,33 +68,6 @@ fn steer_by_asking(edit day: Day) {
   day.lanes.lay_over(auntie.give_hint(day).arrows())
 }
 
-// However messy the square is, Auntie has a whole hint to give.
-fn has_whole_hint(day: Day) -> Bool {
-  is_whole_pair(auntie.give_hint(day).arrows(), day.plan.walls.stretches)
-}
-
-// Steps the day on from the frame that was `seen` last, and returns any rule that this broke.
-fn step_with_referee(edit day: Day, edit seen: Frame, survey: Survey) -> Text? {
-  day.step()
-  before = replace(edit seen, Frame(day))
-  foul = shoulders.foul(before, seen)
-    else smears.foul(before, seen)
-    else laughter.foul(before, seen)
-    else handovers.foul(before, seen)
-    else survey.foul(before, seen)
-    else crush.foul(seen)
-  "at tick {day.tick}, {try foul}"
-}
-
-// Keeps the drops that each climber had on joining the tower.
-fn note_climbers(day: Day, edit brought: Map<Size, Size>) {
-  for who, person in day.people {
-    if person.stance == :climbing and not brought.has(who) {
-      brought[who] = day.grease.on_people[who]
-    }
-  }
-}
-
 fn judge(trial: Trial) -> Verdict {
   var day = Day(trial.seed)
   problem = play(trial, edit day)
@@ -110,9 +76,7 @@ fn judge(trial: Trial) -> Verdict {
 
 // Returns what went wrong, if anything did.
 fn play(trial: Trial, edit day: Day) -> Text? {
-  var marshal = Auntie(), rng = random.new(trial.seed)
-  (morning, survey) = (day.grease.on_pole.sum(), Survey(day.plan.walls.stretches))
-  var on_pole = morning, seen = Frame(day), brought = Map<Size, Size>()
+  var marshal = Auntie(), rng = random.new(trial.seed), referee = Referee(day)
   while day.phase == :playing {
     match trial.player {
       :auntie => marshal.steer(edit day)
@@ -123,24 +87,10 @@ fn play(trial: Trial, edit day: Day) -> Text? {
       :asking => steer_by_asking(edit day)
     }
 
-    if day.tick % (2 * ticks_per_second) == 0 and not has_whole_hint(day) {
-      return "at tick {day.tick}, a hint wouldn't be whole"
-    }
-
-    if step_with_referee(edit day, edit seen, survey) is some(foul) { return foul }
+    if referee.step(edit day) is some(foul) { return "at tick {day.tick}, {foul}" }
     if trial.player == :auntie and day.lanes.arrows.any(arrow => arrow.is_broken) {
       return "Auntie swept across a wall"
     }
-
-    if day.falls.last() is some(fall) and fall.tick == day.tick {
-      before = replace(edit on_pole, day.grease.on_pole.sum())
-      gain = brought.map((who, drops) => day.grease.on_people[who] - drops).sum()
-      brought.clear()
-      if fall.style != :pancake and on_pole >= before { return "a slide wiped nothing" }
-      if fall.style != :pancake and gain <= 0 { return "a slide left its climbers no filthier" }
-    }
-
-    note_climbers(day, edit brought)
   }
 
   if trial.expected is some(phase) and day.phase != phase { return "the day was {day.phase.name}" }
@@ -154,35 +104,12 @@ fn play(trial: Trial, edit day: Day) -> Text? {
     return "Auntie's sweeps don't reach the higher mark"
   }
 
-  var has_gone_out = List.filled(day.prizes.size, day.phase != :won or not is_walled(trial.seed))
   for _ in 0..40 * ticks_per_second {
     if trial.player == :wild { steer_wildly(edit day, edit rng) }
-    if step_with_referee(edit day, edit seen, survey) is some(foul) { return foul }
-    for k, prize in day.prizes {
-      at = day.people[prize.holder else continue].at
-      if (at / day.plan.walls.yard).max_abs_component() > 1.1 { has_gone_out[k] = true }
-    }
+    if referee.step(edit day) is some(foul) { return "at tick {day.tick}, {foul}" }
   }
 
-  if has_gone_out.has(false) { return "a prize never left the yard" }
-  check_evening(day, morning)
-}
-
-fn check_evening(day: Day, morning: Int) -> Text? {
-  evening = day.grease.on_pole.sum() + day.grease.on_people.sum() + day.grease.on_ground.sum()
-  if evening != morning { return "{morning} drops became {evening}" }
-  if day.people.any(person => person.stance != :standing) { return "somebody never got up" }
-  if day.prizes.any(prize => (prize.holder is none) == (day.phase == :won)) {
-    return "a prize is in the wrong place"
-  }
-
-  // In a walled square they've been seen to go out, and the streets may lead back past the pole.
-  if is_walled(day.seed) { return none }
-  if day.prizes.any(prize => prize.holder is some(who) and day.people[who].at.length() < 17) {
-    return "a prize never left the clearing"
-  }
-
-  none
+  referee.sum_up(day.phase == :won)
 }
 
 const few_trials: List<Trial> = [

@@ -2,13 +2,16 @@
 // measures, so that it can't share their mistakes.
 import /site/src/rules/day { Day }
 import /site/src/rules/neighbor { Neighbor }
+import /site/src/rules/tumble { Style }
 
+// `fall` is how a tower fell, if one did in this very tick.
 pub data Frame {
   people: List<Neighbor>,
   on_pole: List<Size> = [],
   on_people: List<Size> = [],
   on_ground: List<Size> = [],
   holders: List<Size?> = [],
+  fall: Style? = none,
 }
 
 pub fn Frame.new(day: Day) -> Frame {
@@ -18,5 +21,6 @@ pub fn Frame.new(day: Day) -> Frame {
     on_people: day.grease.on_people,
     on_ground: day.grease.on_ground,
     holders: day.prizes.map(prize => prize.holder),
+    fall: if day.falls.last() is some(fall) and fall.tick == day.tick { fall.style } else { none },
   }
 }

@@ -1,7 +1,16 @@
 // A hint is a whole pair of lanes: a white one in to the pole, and then a yellow one out from it.
+import /site/src/rules/auntie
+import /site/src/rules/day { Day }
 import /site/src/rules/lanes { Arrow }
 import /site/src/rules/walls { Span }
 import ./crossings
+
+// However messy the square is, Auntie has one to give. She's only asked every 60 ticks.
+pub fn foul(day: Day) -> Text? {
+  if day.phase != :playing or day.tick % 60 != 0 { return none }
+  is_whole = is_whole_pair(auntie.give_hint(day).arrows(), day.plan.walls.stretches)
+  if is_whole { none } else { "a hint wouldn't be whole" }
+}
 
 pub fn is_whole_pair(arrows: [Arrow], walls: [Span]) -> Bool {
   turn = arrows.find_where(arrow => arrow.is_exit) else return false

@@ -18,23 +18,21 @@ const hem: Rgb = srgb(0x9dffb0)
 // A mat reaches this far to each side of its wall, which is well clear of the lanterns.
 const mat_reach: F32 = 5.5
 
-// A mat is sorted this far in front of its middle, so that nobody who's standing by can cover it.
-pub const mat_lead: F32 = 9.5
-
-// The point is measured from the middle of the wall's front end. `extent` is its length from side
-// to side and from back to front, of which one is 0.
+// `extent` is the wall's length from side to side and from back to front, of which one is 0.
 pub fn paint_wall(edit brush: Brush, point: Vec2, extent: Vec2) {
   half_top = (extent / 2 + half_thickness) * vec2(1, foreshortening)
-  middle = vec2(0, extent.y / 2 * foreshortening)
-  whole = box(point, middle + vec2(0, wall_height / 2), half_top + vec2(0, wall_height / 2))
-  top = box(point, middle + vec2(0, wall_height), half_top)
+  whole = box(point, vec2(0, wall_height / 2), half_top + vec2(0, wall_height / 2))
+  top = box(point, vec2(0, wall_height), half_top)
   brush.paint(whole - edge_width(brush), mortar)
   brush.paint(whole, brick)
-  stagger: F32 = if stripes(point.y - 0.35, 1.4, 0.7) < 0 { 0.8 } else { 0 }
-  joints = min(stripes(point.y, 0.7, 0.1), stripes(point.x + stagger, 1.6, 0.1))
+
+  // The bricks and the coping stones are laid from the front end.
+  laid = point + project(vec2(0, extent.y / 2))
+  stagger: F32 = if stripes(laid.y - 0.35, 1.4, 0.7) < 0 { 0.8 } else { 0 }
+  joints = min(stripes(laid.y, 0.7, 0.1), stripes(laid.x + stagger, 1.6, 0.1))
   brush.paint(max(whole, joints), mortar, 0.4)
   brush.paint(top, coping)
-  along = if extent.y > 0 { point.y } else { point.x }
+  along = if extent.y > 0 { laid.y } else { laid.x }
   brush.paint(max(top, stripes(along + 0.75, 1.5, 0.15)), brick, 0.4)
 }
 
@@ -51,7 +49,7 @@ pub fn paint_gatepost(edit brush: Brush, point: Vec2) {
 pub fn paint_mat(edit brush: Brush, point: Vec2, extent: Vec2) {
   along = extent.normalize_or_zero()
   half = project(extent / 2 - along + vec2(along.y, along.x) * mat_reach)
-  offset = (point - project(vec2(0, mat_lead))).abs()
+  offset = point.abs()
   mat = box(offset, Vec2.zero(), half)
   brush.paint(mat, matting, 0.9)
 

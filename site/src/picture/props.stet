@@ -9,10 +9,15 @@ import ./stage { Brush, Stage, project }
 
 pub type PropKind = house | stall | fountain | palm | banyan | wall | gatepost | mat
 
-// `quirk` is a random number that makes this one different from others of its kind. A wall has an
-// `extent`, which reaches to both sides of `at`, or back from it. A gatepost is that far back, and
-// a mat's gateway is that long.
-pub data Prop { kind: PropKind, at: Vec2, quirk: F32 = 0, extent: Vec2 = Vec2.zero() }
+// `at` is the middle of its base. It's drawn over whatever has a smaller `depth`, which for a
+// person is their y. `extent` is the length of a wall or of a mat's gateway, from side to side and
+// from back to front. `quirk` is a random number that makes it different from others of its kind.
+pub data Prop { kind: PropKind, at: Vec2, depth: F32, extent: Vec2 = Vec2.zero(), quirk: F32 = 0 }
+
+// Most props are drawn at the depth where they stand.
+pub fn Prop.new(kind: PropKind, at: Vec2, quirk: F32) -> Prop {
+  Prop { kind, at, depth: at.y, quirk }
+}
 
 const awnings: [Rgb; 3] = [srgb(0xd92b2b), srgb(0x0c9a6a), srgb(0x1f6fd6)]
 const fruit: [Rgb; 3] = [srgb(0xffc21f), srgb(0xff6a2a), srgb(0x9bd63a)]
@@ -38,10 +43,10 @@ pub fn draw(
     :premultiplied,
     (corner, k) => {
       prop = try scenery.items().get(first + k)
-      reach = vec2(8.5, 15) + project(prop.extent) * vec2(0.5, 1)
+      half = project(prop.extent) / 2
       point = vec2(
-        if corner % 2 == 0 { -reach.x } else { reach.x },
-        if corner < 2 { reach.y } else { -5.5 },
+        if corner % 2 == 0 { -8.5 - half.x } else { 8.5 + half.x },
+        if corner < 2 { 15 + half.y } else { -5.5 - half.y },
       )
       (camera.project(project(prop.at) + point * vec2(1, -1)), point)
     },
@@ -59,7 +64,7 @@ fn Prop.color_at(self, stage: Stage, point: Vec2) -> Rgba {
     :palm => paint_palm(edit brush, point, (@quirk - 0.5) * 3 + wind * 0.2)
     :banyan => paint_banyan(edit brush, point, @quirk, wind)
     :wall => brickwork.paint_wall(edit brush, point, @extent)
-    :gatepost => brickwork.paint_gatepost(edit brush, point - project(@extent))
+    :gatepost => brickwork.paint_gatepost(edit brush, point)
     :mat => brickwork.paint_mat(edit brush, point, @extent)
   }
 

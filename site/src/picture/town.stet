@@ -5,26 +5,28 @@ import shading { Vec2, vec2 }
 import ../rules/plan { Fixture, Plan }
 import ../rules/square { corner }
 import ../rules/walls { Walls }
-import ./brickwork { mat_lead }
 import ./props { Prop, PropKind }
+
+// A mat's depth is this far in front of its middle, and a gatepost's in front of its wall, so that
+// nobody who's standing by can cover them.
+const mat_lead: F32 = 9.5
+const gatepost_lead: F32 = 5
 
 // All the scenery, from back to front.
 pub fn build(seed: u32, plan: Plan) -> List<Prop> {
   var rng = random.new(seed), scenery = brickwork_of(plan.walls)
   for fixture in plan.fixtures {
-    scenery.push(Prop { kind: kind_of(fixture), at: fixture.at, quirk: F32(rng.float()) })
+    scenery.push(Prop(kind_of(fixture), fixture.at, F32(rng.float())))
   }
 
   for plot in plots() {
     (x, y) = rng.float32_pair()
     kind: PropKind = if rng.chance(0.76) { :house } else { :banyan }
-    scenery.push(Prop { kind, at: plot + vec2(x, y) * 2 - 1, quirk: F32(rng.float()) })
-    if rng.chance(0.25) {
-      scenery.push(Prop { kind: :palm, at: plot + vec2(5, 1.5), quirk: x })
-    }
+    scenery.push(Prop(kind, plot + vec2(x, y) * 2 - 1, F32(rng.float())))
+    if rng.chance(0.25) { scenery.push(Prop(:palm, plot + vec2(5, 1.5), x)) }
   }
 
-  scenery.sort_with((a, b) => a.at.y < b.at.y)
+  scenery.sort_with((a, b) => a.depth < b.depth)
   scenery
 }
 
@@ -35,7 +37,8 @@ fn brickwork_of(walls: Walls) -> List<Prop> {
     front = max(wall.from.y, wall.to.y)
     stretches.push(Prop {
       kind: :wall,
-      at: vec2(wall.middle().x, front),
+      at: wall.middle(),
+      depth: front,
       extent: (wall.to - wall.from).abs(),
     })
 
@@ -43,17 +46,16 @@ fn brickwork_of(walls: Walls) -> List<Prop> {
       end = [wall.from, wall.to].first_where(it => it == gateway.from or it == gateway.to)
         else continue
 
-      // A post is set back from its gateway, and is sorted in front of its wall and of whoever
-      // leans on that.
+      // A post is set back from its gateway.
       at = end + (end - gateway.middle()).normalize_or_zero() * 1.5
-      depth = front + 5
-      posts.push(Prop { kind: :gatepost, at: vec2(at.x, depth), extent: vec2(0, depth - at.y) })
+      posts.push(Prop { kind: :gatepost, at, depth: front + gatepost_lead })
     }
   }
 
   mats = walls.gateways.map(gateway => Prop {
     kind: :mat,
-    at: gateway.middle() + vec2(0, mat_lead),
+    at: gateway.middle(),
+    depth: gateway.middle().y + mat_lead,
     extent: (gateway.to - gateway.from).abs(),
   })
 

@@ -36,16 +36,21 @@ pub fn Records.new() -> Records { Records {} }
 // Saved records whose entries haven't been looked into yet.
 data Entries is Json { best: List<json.RawJson> = [] }
 
+// What some saved text holds. It's whole if nothing in it had to be left out.
+pub data Reading { records: Records, is_whole: Bool }
+
 // Reads each entry by itself, and leaves out the bad ones. Of two for one square, the better stays.
-pub fn read_saved(text: Str) -> Records? {
+// Text that isn't a list of entries at all has no reading.
+pub fn read_saved(text: Str) -> Reading? {
   entries = try json.try_decode<Entries>(text)
   var best = Map<SquareNumber, Spare>()
   for entry in entries.best {
-    (number, spare) = json.try_decode<(SquareNumber, Spare)>(entry.text()) else continue
-    best[number] = max(spare, best.get(number) else spare)
+    // An entry is good if it would do as the only record.
+    alone = json.try_decode<Records>(json.encode(Entries { best: [entry] })) else continue
+    for number, spare in alone.best { best[number] = max(spare, best.get(number) else spare) }
   }
 
-  Records { best }
+  Reading { is_whole: best.size == entries.best.size, records: Records { best } }
 }
 
 pub fn Records.note(edit self, report: Report) {

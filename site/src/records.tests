@@ -21,9 +21,11 @@ test "only a better win of the player's own replaces a record" {
 }
 
 test "saved records that can't be true aren't read" {
-  text = each(`{"best":[[2,-1]]}`, `{"best":[[2,361]]}`, `{"best":[[0,5]]}`, `{"best":7}`, "[")
-  expect json.try_decode<Records>(text) is none
+  text = each(`{"best":[[2,-1]]}`, `{"best":[[2,361]]}`, `{"best":[[0,5]]}`)
+  expect read_saved(text) == Reading { records: Records(), is_whole: false }
 }
+
+expect read_saved(`{"best":7}`) is none and read_saved("[") is none
 
 const odd_entries: List<Text> = [
   "null", "7", "[]", "[2]", "[2,5,5]", `[2,"soon"]`, "[2,1.5]", "[2,1e999]", "[[2,5]]",
@@ -40,18 +42,27 @@ fn write_entry(entry: Entry) -> Text {
   }
 }
 
-test "whatever else is saved, each square keeps its best good entry" (entries: List<Entry>) {
-  var expected = Map<Int, Int>()
+test "whatever else is saved, each square keeps its best good entry, and any loss is told" (
+  entries: List<Entry>,
+) {
+  var expected = Map<Int, Int>(), is_whole = true
   for entry in entries {
     if entry is :pair(number, spare) and 1 <= number <= 4_294_967_295 and 0 <= spare <= 360 {
+      if expected.has(number) { is_whole = false }
       expected[number] = max(spare, expected.get(number) else 0)
+    } else {
+      is_whole = false
     }
   }
 
-  records = read_saved("\{\"best\":[{entries.map(write_entry).join(",")}]}") else Records()
-  expect records.best.size == expected.size
+  text = "\{\"best\":[{entries.map(write_entry).join(",")}]}"
+  reading = read_saved(text) else panic("That's a list of entries.")
+  records = reading.records
+  expect records.best.size == expected.size and reading.is_whole == is_whole
   for number, spare in expected { expect records.best.get(u32(number)) == spare }
-  expect json.try_decode<Records>(json.encode(records)) == records
+
+  // Whatever is saved next is whole.
+  expect read_saved(json.encode(records)) == Reading { records, is_whole: true }
 }
 
 test read_number {

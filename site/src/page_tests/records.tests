@@ -81,6 +81,17 @@ test "of several entries for one square, the list shows the best, and warns of t
   expect tab.is_visible(in_row("No. 5", role(:img, "3 kettles")))
 }
 
+test "while the list is open, its warning follows what another tab saves" {
+  set_time_limit(480s)
+  tab = open_square()
+  tab.store(:local, "records", `{"best":[[5,90]]}`)
+  tab.click("Squares")
+  for (saved, is_warned) in [(`{"best":[[5,90],[3,361]]}`, true), (`{"best":[[5,90]]}`, false)] {
+    tab.store(:local, "records", saved)
+    expect records_shown(tab) == ["No. 5, 1:30"] and tab.is_visible(unreadable) == is_warned
+  }
+}
+
 // A win by hand takes minutes to play, so each of these shows all that it can with one. The third
 // is on a touch screen in endings.tests, and is the first win that's ever saved.
 test "a better win earns kettles, and saves its record with the good ones but not the bad" {

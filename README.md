@@ -1,148 +1,126 @@
 # Everybody Wipes the Pole
 
-Twenty thousand neighbors have six minutes to get somebody up a greased pole that's hung with bicycles, kettles and rice. They heap onto one another's shoulders, touch fresh grease, and slither off across the square with some of it on their shirts. Then they get up, laughing, and try again.
+This is a game for the browser, in which twenty thousand neighbors have six minutes to get somebody up a greased pole that's hung with bicycles, kettles and rice. They heap onto one another's shoulders, touch fresh grease, and slide off with some of it on their shirts. Each slide leaves the pole cleaner, but nobody can stand on greasy people. So you direct the traffic, bringing clean shirts in along one lane and leading the greasy out along another.
 
-    stet run    # serves it at http://127.0.0.1:8080, for a browser that has WebGPU
+## Play your first square
 
-- **Drag toward the pole** to lay a white lane, which brings people in to climb. Lanes fade after half a minute.
-- **Drag away from the pole** to lay a yellow exit, which only the greasy take. It has to start within about 40 meters of the pole's foot, or it's a white lane. Without one they go back for another try, and the tower flops before it reaches anything to wipe.
-- **Scroll or pinch** to zoom, and use the right button or two fingers to look around. The spyglass in the corner follows the top climber all the way down.
-- **With a keyboard,** the arrows move the ring, and it lays a lane while Shift is held. Push it against the window's edge to look around.
-- **Ask Auntie,** or press H, and she lays one way in and one exit for you.
-- **Or just watch.** Auntie steers until you do, with the same sweeps that you have, and goes on to a new square after each party.
+1. Run this in the project's folder:
 
-The toolbar also pauses, starts over, rubs out the lanes, lists the squares and turns on the band. "Show all" fits the whole square in the window, even on a phone.
+       stet run
 
-## Lanes, walls, kettles and records
+2. Open http://127.0.0.1:8080 in a browser that has WebGPU. Square No. 1 starts, with Auntie steering to show how it's done.
+3. Press A to turn her off, and then Shift+R to start the square over.
+4. Drag once from the right edge of the crowd, straight through the foot of the pole, to the left edge. White arrows lead in to the pole, and yellow ones lead out.
+5. Watch a tower rise. Within twenty seconds it slides, and the announcer calls "The Peacock!"
 
-**Taking over.** A sweep takes over from Auntie, and rubs out the lanes if the day has moved on with her steering. If it hasn't, as when it's paused, they stay. They always stay when she's turned off by her button.
+To win, keep sweeping clean shirts in until the pole is wiped to the top.
 
-**Rubbing out** the lanes in mid-sweep makes the rest a new sweep, whoever is sweeping. So its color is decided afresh, and the rest of an exit may be white.
+Scroll or pinch to zoom, and look around with the right button or two fingers. "Show all" fits the whole square in the window, and the spyglass follows the top climber. With a keyboard, the arrows move the ring, which lays a lane while Shift is held, and looks around at the window's edge. The toolbar rubs out the lanes, pauses, starts over, goes to the next square and turns on the band, and "How to play" lists its keys.
 
-**Hints.** "Ask Auntie" lays one whole way in and one whole exit at once, as she would plan them for the square as it stands. The way in is white, the exit is yellow, and no wall breaks either. It works on every square, as often as the player likes, and while paused. It does nothing while she's steering, or once the day is won or lost.
+## The rules, and how sure we are of them
 
-- They're ordinary lanes, which fade or can be rubbed out, and the player's next sweep doesn't clear them. The player's own lanes stay, except where hers are drawn over them. As ever, a sweep leaves at most a kilometer of lanes, and the oldest go first. A hint takes none away on that account.
-- A hint after the first ten seconds costs the day its kettles.
-- A hint counts as the last sweep, so a sweep from the tip of its exit carries that exit on.
-- "Let Auntie steer" stays off, and she lays nothing more until she's asked again.
-- If the player is in the middle of a sweep, the rest of it is a new sweep from the same place, whose color is decided afresh.
-- In a very messy square, her plan's way in could start off yellow, or be cut by its exit. Then the hint goes by the streets alone, as if they were empty.
+What's *proved* holds for every square and every way of playing. What's *only tested* has been tried on examples, and that goes for any rule here that isn't said to be proved. What's *checked* is tested as the game runs, and the game panics if it fails.
 
-**Jams.** A crowd takes up room, in open squares as well as walled ones. No square meter holds more than 40 people, not counting the tower and its slides. Somebody who would step or be elbowed into a full spot stays where they were, so a jam backs up along the street. It clears once its lanes are gone.
+The proofs don't cover the page, the picture or the scoreboard, and they don't rule out a panic or a step that never ends. They also trust the game's own measures of what's touching, in reach or in sight.
 
-**Walls.** Nos. 1 to 4 are open. From No. 5 on, four walled plans take turns: Cloister Court, Windmill Wards, Zigzag Alleys and Long Terraces. The square's number mirrors its plan, and moves its gateways. Those are 13 meters wide, between green lanterns, and from No. 9 on they're 8 meters wide and there are fewer. A green mat marks each real opening on the ground. It's drawn over the crowd, who show through faintly, and under the lanes.
+### Lanes
 
-- Nobody gets through or over a wall, or is ever inside one. A slide that meets one ends in laughter on its own side.
-- Nobody is smeared, bowled over or handed a prize across a wall. The prizes go out by the gateways.
-- A lane moves nobody who's across a wall from it, and the greasy don't make for an exit that a wall hides. Somebody who's keen to climb gives up once a wall hides the pole.
-- Onlookers don't notice how full the next street is, so it takes a lane to refill the pole's yard.
-- A sweep across a wall is broken there by a red cross, and the announcer says why. Each piece is still a lane on its own side.
-- Following the streets never turns a way in yellow, or a way out white, since a sweep only changes color inside the pole's yard. An exit has to start in that yard, or in sight of the pole, or where the last sweep left an exit.
+A sweep toward the pole lays a white lane, which brings people in to climb. A sweep away from it lays a yellow exit, which only the greasy take. An exit has to start within about 40 meters of the pole's foot, or it's white. Without one, the greasy go back for another try, and the tower flops.
 
-**Kettles.** A win earns one kettle, or two or three if the time to spare, as displayed, reaches the square's two marks. On Nos. 1 to 4 those are 1:00 and 2:00, and in a walled square they're 0:45 and 1:30. A day earns nothing if Auntie steered or gave a hint after its first ten seconds, and the scoreboard says so from that moment. Handing over to her after the win costs nothing.
+Lanes fade after half a minute. A sweep leaves at most a kilometer of them, and the oldest go first. If they're rubbed out or a hint is given in mid-sweep, whoever is sweeping, the rest is a new sweep from the same place, and its color is decided afresh.
 
-**The end of a day.** In any window from 320 by 480 upright or 568 by 320 on its side, the panel for a win or a loss covers no other control, and takes at most a third of the window's height. A win's panel, even Auntie's, has a button that puts it away for the rest of that day. The party goes on, and the toolbar still has "Next square".
+It's proved that steering, by the player, by Auntie or with a hint, changes nothing in the square but its lanes. Where the arrows go, their colors and how people follow them are only tested.
 
-**Records.** The browser keeps each square's best time to spare, from which its kettles follow. A record never gets worse, and only the player's own win sets one. A reload starts the morning of the square that the player last chose or steered. Starting over counts as choosing, and Auntie's moving on doesn't. Getting a hint counts as steering. If saved progress can't be read or written, the game still plays, and "Squares" says when it isn't being saved.
+### Grease
 
-- A saved entry that can't be read, or can't be true, is left out, and the others are kept. Of two entries for one square, the better is kept. Saved text that isn't a JSON list of records at all has no entries to keep.
-- "Squares" says so while anything in the saved records is unreadable. The next saved win keeps the good entries and drops the bad. A win that sets no record isn't saved.
+The total grease never changes, and it only moves by touch. Each slide leaves the pole cleaner, and its climbers filthier between them. A tower whose greasy footing gives way first is a *flop*, and may wipe nothing. Footing goes by the tower's average, so two shirts in five can be greasy if they aren't soaked.
 
-**Squares** lists Nos. 1 to 12 and any other with a record, and takes any whole number from 1 to 4,294,967,295, with or without those commas. None is locked, and the square after the last is No. 1. The sun stands still while the list is open.
+- It's proved that the drops on the pole, the people and the ground always add up to the same, and that no level of the pole gets greasier.
+- It's proved that grease moves in just three ways, each of which changes only the two things involved. Somebody wipes a level that they can reach, treads on the tile under them, or brushes somebody whom they're touching. A brush with a greasy person leaves neither spotless.
+- It's only tested that every two people who touch are found, and that each slide before the day's end does its wiping.
 
-## Its rules
+### Towers
 
-Each rule below says what's *proved*, which holds for every square and every way of playing, and what's *only tested*. A few things are *checked* as the game runs, which panics if the check fails.
+Nobody rises without somebody underneath, and everybody gets up laughing.
 
-These gaps are shared by all the rules:
+- It's proved that everybody is on the ground, sliding, or in exactly one place in the tower. Each climber who's off the ground has somebody beneath them, no more than a level lower and less than a body's width to the side. A slide never goes upward.
+- It's proved that the only way out of a tower is to slide, and the only way out of a slide is to laugh on the ground, even for a bystander who's bowled over.
+- It's only tested that they do get up. A slide ends within 6 seconds, and a laugh lasts from about 2 seconds to 4.
 
-- The proofs cover the game that the page calls. Nothing about the page or the picture is proved, nor are the numbers on the scoreboard.
-- They don't rule out a panic, or a step that never ends.
-- They take the game's own measures on trust. What counts as touching, what's in reach, and whether a wall is in the line of sight are only tested.
-- Where a sweep's arrows go, what color they are and where a wall breaks them are only tested, and so is how people follow them.
+### Jams
 
-It's proved that steering, whether by the player, by Auntie or with a hint, changes nothing in the square but its lanes. It's only tested that taking over keeps them until Auntie has had a tick.
+No square meter holds more than 40 people, not counting the tower and its slides. Somebody who would step or be elbowed into a full spot stays where they were, so a jam backs up along the street. It clears once its lanes are gone.
 
-Many of the tests use a *referee*, which watches every tick of whole days and takes its own measurements. `test/whole_days.stet` has it watch three days: Auntie on Nos. 1 and 10, and a player who scribbles on No. 9. `slow/more_days.sh` has it watch 97, with several kinds of player.
+- It's proved that nobody who's standing or laughing moves into a patch of 2 meters by 2 that then holds more than 40 such people. That leaves out somebody whose slide ends in the patch that they were already in, and it trusts the game's count of who's on each tile.
+- So the limit for a square meter is only tested. So is that people move where there's room, that a jam shows, and that it thins to 10 on a square meter within a minute of losing its lanes. A tick in a jam of two lanes is tested, natively, to take at most four times as long as in the morning.
 
-**The total grease never changes.**
+### Walls
 
-- Proved: the drops on the pole, the people and the ground always add up to the same, and no level of the pole ever gets greasier.
+Nos. 1 to 4 are open. From No. 5 on, four walled plans take turns: Cloister Court, Windmill Wards, Zigzag Alleys and Long Terraces. The square's number mirrors its plan and moves its gateways. Those are 13 meters wide, and from No. 9 on they're fewer and 8 meters wide. Each has green lanterns, and a green mat that marks its opening, over the crowd and under the lanes.
 
-**Grease only moves by touch.**
+A wall stops people, grease, prizes and the pull of a lane, and a slide that meets one ends on its own side. Somebody who's keen to climb gives up once a wall hides the pole. Onlookers don't notice how full the next street is, so it takes a lane to refill the pole's yard.
 
-- Proved: it moves in just three ways, and each changes only the two things involved. Somebody wipes a level of the pole that they can reach, or treads on the tile under them, or brushes against somebody whom they're touching at that moment. A brush with a greasy person leaves neither spotless.
-- Only tested: that every two people who touch are found, and so do smear each other.
+A sweep across a wall is broken there by a red cross, and the announcer says why. Each piece is still a lane. A sweep only changes color inside the yard, so it can follow the streets however they wind. Here an exit also has to start in the yard, in sight of the pole, or where the last sweep or hint left an exit.
 
-**Each slide leaves the pole cleaner, and its climbers filthier between them.**
+- It's proved that nobody is ever inside a wall or gets across one, even in the air. Nobody is smeared, elbowed, bowled over or handed a prize across one, and no grease gets under one.
+- It's proved that when the lanes' pull is worked out, none reaches across a wall or comes from a broken arrow, and that the greasy never pick an exit that's out of sight. It's only tested that the lanes go by this square's own walls, and that their pull is kept up to date.
+- It's checked that no climber meets a wall, and tested that no plan has one within 24 meters of the pole.
 
-- This is only tested, of slides before the day is won or lost. So is that a player who feeds the pole from one side, with no exit, loses Nos. 1 and 2.
-- A *flop* doesn't count as a slide, and may wipe nothing. That's a tower whose greasy footing gives way before it reaches fresh grease.
-- Footing goes by the tower's average. So a tower in which two shirts in five are greasy can still reach the top, if they aren't soaked.
+### Winning
 
-**Nobody rises without somebody underneath.**
+A day is won when somebody gets to the top by sunset. The prizes then pass from hand to hand, and go out over the crowd by the gateways. Every square has enough clean shirts to win.
 
-- Proved: everybody is on the ground, sliding, or in exactly one place in the tower. After every step, each climber who's off the ground has somebody else beneath them, no more than a level lower and less than a body's width to the side. A slide never goes upward.
+- It's proved that a day is won just when somebody first gets to the top, and that by sunset it's won or lost for good. It's only tested that a day is never lost sooner.
+- It's proved that a prize is only untied after a win, within reach of somebody at the top. From then on somebody always holds it, and it only passes to somebody within two arms' length, both sideways and up or down. It's only tested that the prizes come down and go out.
+- It's proved that every day starts with 20,000 clean shirts, inside the square and outside every wall, stall, tree and fountain, and that nobody is added or lost. That's enough for a fresh tower for each armful of grease and one for the prizes, which says nothing about traffic or time. It's checked that the plan has room for them, and only tested that they can all walk to the pole.
+- It's only tested that a square can be won in time. Auntie wins the first 40, No. 1000 and No. 4,294,967,295, and reaches the higher mark in the walled ones.
+- It's only tested that winning takes skill. Feeding the pole with no exit loses Nos. 1 and 2. On Nos. 5 to 12, repeating one straight sweep loses in all four directions, and random sweeps win two of them at most.
 
-**Everybody gets up laughing.**
+The panel for a win or a loss covers no other control, and takes at most a third of the window's height, down to 320 by 480 upright or 568 by 320 on its side. Any win's panel can be put away for the rest of the day, while the party goes on.
 
-- Proved: the only way out of a tower is to slide, and the only way out of a slide is to laugh, on the ground. That includes a bystander who's bowled over.
-- Only tested: that they do get up. The referee sees every slide end within 6 seconds, and every laugh last from about 2 seconds to 4.
+### Auntie and her hints
 
-**Every seeded square has enough clean shirts to win.**
+Auntie steers until you do, with the same sweeps that you have, and goes on to a new square after each party. A sweep takes over from her, and rubs out the lanes if the day has moved on with her steering. They stay if it hasn't, as when it's paused, or if she's turned off by her button.
 
-- Proved: every day starts with 20,000 people in clean shirts, inside the square and outside every wall, stall, tree and fountain. Nobody is ever added or lost. That's enough to build a fresh tower for each armful of grease, and one more for the prizes, without using anybody twice. This is only a count, and says nothing about traffic or time.
-- Checked: that the street plan has room for them all.
-- Only tested: that everybody has a way to walk to the pole, on the first 40 squares and on random ones.
-- Only tested: that a square can be won before sunset. Auntie wins the first 40, No. 1000 and No. 4,294,967,295. She wins the walled ones among those in time for the higher mark, and Nos. 1 to 4 at the same ticks as before there were walls.
-- Only tested: that Nos. 5 to 12 take some skill. Repeating one straight sweep through the pole loses in all four directions, and random sweeps toward it win two of them at most.
+"Ask Auntie", or H, lays the way in and the exit that she would plan for the square as it stands, and leaves you steering. In a very messy square, where that pair would be the wrong color or cut itself, she plans for empty streets instead. You can ask on any square, as often as you like and while paused, but not while she's steering or once the day is over. Her lanes are ordinary ones, which your next sweep doesn't clear. Yours stay too, even beyond the kilometer, except where hers are drawn over them.
 
-**It takes somebody at the top by sunset to win.**
+- It's proved that asking lays all of the hint's arrows and no others, takes away no arrow that's more than 3 meters from them, and leaves you steering. While she steers, or once the day is over, it changes nothing.
+- It's checked that every hint's way in is white, its exit is yellow, and neither is broken. It's only tested that empty streets always give such a pair.
+- It's only tested that a hint is the pair that she'd sweep, that its lanes reach the pole with no gap, and that a tower then slides.
 
-- Proved: a day is won just when somebody first gets to the top. By sunset it's either won or lost, and it stays so.
-- Only tested: that a day is never lost before sunset.
+### Kettles and records
 
-**The prizes go from hand to hand.**
+A win earns one kettle, or two or three if the time to spare, as displayed, reaches the square's two marks. Those are 1:00 and 2:00 in an open square, and 0:45 and 1:30 in a walled one. A win is your own unless Auntie steered or gave a hint after the day's first ten seconds, which the scoreboard shows from that moment. Handing over to her after the win costs nothing.
 
-- Proved: a prize is only untied once the day is won, and starts within reach of somebody at the top. From then on somebody always holds it, and it only passes to somebody within two arms' length, both sideways and up or down.
-- Only tested: that the prizes do come down, find the gateways and go out over the crowd.
+The browser keeps each square's best time to spare, from which its kettles follow. A saved entry that can't be read, or can't be true, is left out, and so is the worse of two for one square. Text that isn't a JSON list of records has no entries to keep. "Squares" warns of any of these until a new record is saved, which drops the bad entries. A win that sets no record saves nothing. If progress can't be read or saved, the game still plays, and "Squares" says when it isn't being saved. A browser has no lock on its storage, so if two tabs save wins within a few milliseconds, one may be lost.
 
-**Nothing crosses a wall.**
+- It's proved that an undecided day stops being your own just when Auntie steers it or gives a hint after ten seconds, and then for good. Only your own win earns kettles or sets a record, and only on its own square. A better win always replaces a record, and no win lowers or removes one.
+- Working out the time to spare, saving, loading and the warning are only tested.
 
-- Proved: nobody is ever inside a wall, or gets across one, even in the air. Nobody is smeared, elbowed, bowled over or handed a prize across one, and no grease gets under one.
-- Proved: when the lanes' pull is worked out, none reaches across a wall or comes from a broken arrow. The greasy never pick an exit that's out of sight.
-- Only tested: that the lanes go by this square's own walls, and that their pull is kept up to date.
-- Checked: that no climber meets a wall. It's tested that no plan has one within 24 meters of the pole.
+### Choosing a square
 
-**A crowd takes up room.**
+"Squares" lists Nos. 1 to 12 and any other with a record, and the sun stands still while it's open. It also takes any whole number from 1 to 4,294,967,295, with or without those commas. None is locked, and the square after the last is No. 1.
 
-- Proved: nobody who's standing or laughing ever moves into a patch of two tiles by two that then has more than 40 such people. Any square meter that's square to the paving lies inside one of those patches. That leaves out somebody whose slide ends in the patch that they were already in.
-- Only tested: that no square meter holds more than 40 even so. The proof takes the game's word for who's on which tile, so the referee counts them for itself on every tick, including those who lie laughing.
-- Only tested: that people do move where there's room, that a jam shows in the street, and that no square meter holds more than 10 a minute after its lanes are rubbed out. So is that a tick in a jam of two lanes takes at most four times as long as in the morning, which is timed natively. `test/jams.stet` tries 12 jams, and `slow/more_days.sh` tries 64.
-
-**A hint lays only lanes that a player could have swept.**
-
-- Proved: asking lays all of the hint's arrows and no others, takes away no arrow that's more than 3 meters from them, and leaves the player steering. It changes nothing while Auntie steers, or once the day is won or lost.
-- Checked, for every hint: its way in is white, its exit is yellow, and neither is broken. If her plan fails, she plans for empty streets instead, and the game only panics if that fails too. It's tested on random squares that it doesn't.
-- Only tested: that the hint is the pair she'd sweep, that each lane reaches the pole with no gap, that a tower then slides, and that a drag goes on afterward. Its arrows come from the same code as a player's sweep.
-
-**Only the player's own win sets a record, and no record gets worse.**
-
-- Proved: an undecided day stops being the player's own just when Auntie steers it or gives a hint after its first ten seconds, and then for good. Only the player's own win earns kettles or sets a record, and only on its own square. A better win always replaces a record, and no win lowers or removes one.
-- Only tested: that the time to spare is worked out rightly, and that records are saved and loaded. The tests try another tab's record, nonsense and full storage.
-- Only tested: that a bad entry never costs good records, on drawn mixes of good and bad ones, and that "Squares" warns of it.
-- A browser has no lock on its storage, so if two tabs save wins within a few milliseconds, one may be lost.
-
-**The page's tests** draw it on a software GPU, and look for the crowd, the tower, the grease, the lanes, the prizes, the laughter and the fireworks. They look for the walls, the gateways, their mats and a broken lane too. They watch Auntie win a day, win one by hand and reload, lose one and try again, pick squares, ask Auntie, pinch, pan with two fingers and with Shift, sweep while zoomed in, play by keyboard, and lose the GPU while hidden or paused. They check the panels for overlaps, and the announcer's height, in about 160 windows down to 320 by 480. That's during play and after each kind of ending, with a mouse and with touch. They put the win's panel away by touch and by keyboard. Panning with the right button has no test. The page hasn't been timed on a real GPU, and the sound hasn't been listened to.
+A reload starts the morning of the square that you last chose or steered. Starting over counts as choosing and a hint counts as steering, but Auntie's moving on is neither.
 
 ## The code
 
-It's all in site/src, and the referee is in test/referee.
+The game is in site/src.
 
-- `rules/` is the world, and knows nothing of the page. Start with `day.stet`, which has the claims about a whole day. `masonry.stet` has the plans of the walls, and `barrier.stet` stops people at them. `room.stet` stops them at a full spot. `hint.stet` turns Auntie's plan into a hint.
+- `rules/` is the world, and knows nothing of the page. Start with `day.stet`, which has the claims about a whole day. Auntie plans an open square in `pinwheel.stet`, and a walled one in `scout.stet`.
 - `game.stet` runs a day as Wasm, 30 times a second, and hands the page a snapshot and a report.
 - `records.stet` has the rules of the records, and `progress.stet` keeps them in the browser.
-- `picture/` draws a snapshot. Start with `scene.stet`. There are no images, since each shape is cut out by a shader.
-- `app.stet` is the page, `session.stet` its loop, and `controls.stet` its pointer.
+- `picture/` draws a snapshot with shaders, and has no images. Start with `scene.stet`.
+- `app.stet` is the page, `session.stet` is its loop, and `controls.stet` is its pointer.
 
-The page uses Stet's look, icons, dialog, tooltips and shortcuts, along with extra/data_table, extra/gestures and the rules and buttons of extra/zoomable. It leaves out the `Zoomable` view, because a drag has to steer and the canvas has to be drawn again at each scale. It leaves out toasts, because the announcer is one line that's always there. It leaves out the combobox, because a square's number is typed in full and isn't picked from suggestions.
+The page uses Stet's look, icons, dialog, tooltips and shortcuts, along with extra/data_table, extra/gestures and the rules and buttons of extra/zoomable. It leaves out the `Zoomable` view, because a drag has to steer and the canvas has to be drawn again at each scale. It leaves out toasts, because the announcer is one line that's always there, and the combobox, because a square's number is typed in full.
+
+## The checks
+
+`stet prove --thorough` proves the claims, and `stet test --thorough --scripts` runs these tests.
+
+- Each module's tests are beside it.
+- site/src/page_tests plays the page on a software GPU, with a file for each subject.
+- test/whole_days.stet plays three whole days, and test/jams.stet makes 12 jams. The *referee* in test/referee watches them with its own measurements, so that it can't share the game's mistakes.
+
+slow/more_days.sh is run by hand, and tries 97 days and 64 jams. Among those are Auntie's wins on Nos. 1 to 12, which have to come at exact ticks. Panning with the right button has no test, the page hasn't been timed on a real GPU, and nobody has listened to the sound.

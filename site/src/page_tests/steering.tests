@@ -2,9 +2,27 @@
 import shading { vec2 }
 import test_tabs { becomes_true, role, wait }
 import ./pixels { develop, is_white, is_yellow, look, shows_arrow, shows_ring }
-import ./playing { has_both_lanes, hold, is_on, open_square, point_at, sweep, take_over }
+import ./playing {
+  has_both_lanes, hold, is_on, no_kettles, open_square, point_at, sweep, take_over,
+}
 
 with test_tabs
+
+test "README.md's first square goes as it says, for a quick reader or a slow one" {
+  set_time_limit(480s)
+  pause = each(300ms, 20s)
+  tab = open_square()
+  wait(pause)
+  expect tab.is_visible("No. 1, Market Square") and is_on(tab, "Let Auntie steer")
+  tab.press("a")
+  wait(200ms)
+  tab.press("shift+r")
+  wait(pause)
+  sweep(tab, 100, -100)
+  expect not tab.has_text(role(:status), "The Peacock!")
+  expect becomes_true(20s, () => tab.has_text(role(:status), "The Peacock!"))
+  expect not tab.is_visible(no_kettles)
+}
 
 test "a sweep past the pole draws white arrows in and yellow ones out" {
   set_time_limit(480s)
